@@ -1,0 +1,222 @@
+// A checked farm, in the units that the simulator uses: litres, millimetres, and hours since the
+// start. A millimetre of water on a square metre is a litre, so all the arithmetic is exact.
+import ./clock { Time, hours_per_day }
+import ./survey { Area, Depth, Share, ShiftHours, Survey }
+
+// A source or a field is given by its position in the farm's list. The drain is below everything.
+pub type Place = source(Size) | field(Size) | drain
+
+pub data Source { name: Text, level_mm: Int, litres_per_hour: List<Size> }
+
+pub data Field {
+  name: Text,
+  floor_mm: Int,
+  area_m2: Area,
+  start_mm: Depth,
+  target_mm: Depth,
+  brim_mm: Depth,  // water that's deeper than this goes over the spillway
+  spillway: Place,
+  litres_lost_per_day: List<Size>,
+  holds: List<Hold>,
+} where start_mm <= brim_mm and target_mm <= brim_mm
+
+// A hold covers the hours `from..until`, which may begin before the plan or end after it.
+pub data Hold { chemical: Text, from: Int, until: Int }
+
+// `capacity` is in litres per hour, for all the outlets together. They can't be opened separately.
+pub data Gate { name: Text, from: Place, outlets: List<Outlet>, capacity: Size, sill_mm: Depth }
+pub data Outlet { to: Place, share: Share }
+
+// Fields and gates are in order from the top of the hill down, and ties keep the survey's order.
+pub type Farm {
+  pub readonly start: Time,
+  pub readonly hours: Size,
+  pub readonly shift_hours: ShiftHours,
+  pub readonly sources: List<Source>,
+  pub readonly fields: List<Field>,
+  pub readonly gates: List<Gate>,
+}
+
+pub data Invalid { message: Text }
+
+pub Invalid is Shown {
+  fn text(self) -> Text { @message }
+}
+
+fn figure_at(daily: [Size], hour: Int) -> Size {
+  if daily.size == 1 { daily[0] } else { daily[hour / hours_per_day] }
+}
+
+pub fn Source.inflow(self, hour: Int) -> Size { figure_at(@litres_per_hour, hour) }
+
+// Spreads a day's loss over its hours, so that they add up to it exactly.
+pub fn Field.loss(self, hour: Int) -> Size {
+  daily = figure_at(@litres_lost_per_day, hour)
+  passed = hour % hours_per_day
+  daily * (passed + 1) / hours_per_day - daily * passed / hours_per_day
+}
+
+pub fn Field.litres_at(self, depth_mm: Int) -> Int { depth_mm * @area_m2 }
+pub fn Field.target(self) -> Int { @litres_at(@target_mm) }
+pub fn Field.brim(self) -> Int { @litres_at(@brim_mm) }
+
+// Rounds to the nearest millimetre.
+pub fn Field.depth_mm(self, litres: Int) -> Int { (litres + @area_m2 / 2) / @area_m2 }
+
+pub fn Hold.covers(self, hour: Int) -> Bool { @from <= hour < @until }
+pub fn Field.is_held(self, hour: Int) -> Bool { @holds.any(hold => hold.covers(hour)) }
+
+pub fn Gate.total_shares(self) -> Int { @outlets.sum(outlet => outlet.share) }
+
+pub fn Farm.name(self, place: Place) -> Str {
+  match place {
+    :source(at) => @sources[at].name
+    :field(at) => @fields[at].name
+    :drain => "drain"
+  }
+}
+
+pub fn Farm.new(given: Survey) -> Farm {
+  hours = given.days * hours_per_day
+  if not given.start.plus(hours).is_on_calendar() {
+    fail Invalid { message: "the plan runs past the year 9999" }
+  }
+
+  fields = given.fields.sorted_by(field => -field.elevation_m.units)
+  var sites = Sites { by_name: Map() }
+  sites.add("drain", Site { place: :drain, floor_mm: Int.min_value(), crest_mm: Int.min_value() })
+  for at, source in given.sources {
+    level_mm = source.elevation_m.units
+    sites.add(source.name, Site { place: :source(at), floor_mm: level_mm, crest_mm: level_mm })
+  }
+
+  for at, field in fields {
+    floor_mm = field.elevation_m.units
+    crest_mm = floor_mm + field.overflow_mm
+    sites.add(field.name, Site { place: :field(at), floor_mm, crest_mm })
+  }
+
+  for treatment in given.treatments {
+    if not fields.any(field => field.name == treatment.field) {
+      fail invalid("treatment {treatment.chemical}", "there is no field called {treatment.field}")
+    }
+  }
+
+  Farm {
+    start: given.start,
+    hours,
+    shift_hours: given.shift_hours,
+    sources: given.sources.map(source => checked_source(source, given.days)),
+    fields: fields.map(field => checked_field(field, given, sites)),
+    gates: checked_gates(given.gates, sites),
+  }
+}
+
+fn invalid(subject: Str, problem: Str) -> Invalid { Invalid { message: "{subject}: {problem}" } }
+
+// What a name in the survey stands for.
+type Site { place: Place, floor_mm: Int, crest_mm: Int }
+type Sites { by_name: Map<Text, Site> }
+
+fn Sites.add(edit self, name: Str, site: Site) {
+  if @by_name.has(name) { fail invalid(name, "that name is already taken") }
+  @by_name[name] = site
+}
+
+fn Sites.find(self, name: Str, subject: Str) -> Site {
+  @by_name.get(name) else fail invalid(subject, "there is no place called {name}")
+}
+
+fn check_daily(count: Int, days: Int, subject: Str, list: Str) {
+  if count != 1 and count != days {
+    fail invalid(subject, "{list} needs one figure, or one for each day")
+  }
+}
+
+fn checked_source(source: survey.Source, days: Int) -> Source {
+  check_daily(source.inflow_m3h.size, days, "source {source.name}", "inflow_m3h")
+  Source {
+    name: source.name,
+    level_mm: source.elevation_m.units,
+    litres_per_hour: source.inflow_m3h.map(flow => Size(flow.units)),
+  }
+}
+
+fn checked_field(field: survey.Field, whole: Survey, sites: Sites) -> Field {
+  subject = "field {field.name}"
+  check_daily(field.loss_mm_per_day.size, whole.days, subject, "loss_mm_per_day")
+  if max(field.depth_mm, field.target_mm) > field.overflow_mm {
+    fail invalid(subject, "depth_mm and target_mm can't be above overflow_mm")
+  }
+
+  // Nobody can close a spillway, so it has to run downhill however full the lower field is.
+  here = sites.find(field.name, subject)
+  below = sites.find(field.overflows_to, subject)
+  if below.place is :source(_)
+      or below.floor_mm >= here.floor_mm
+      or below.crest_mm > here.crest_mm {
+    fail invalid(
+      subject,
+      "it must overflow to the drain, or to a lower field with no higher a brim",
+    )
+  }
+
+  treatments = whole.treatments.filter(treatment => treatment.field == field.name)
+  Field {
+    name: field.name,
+    floor_mm: here.floor_mm,
+    area_m2: field.area_m2,
+    start_mm: field.depth_mm,
+    target_mm: field.target_mm,
+    brim_mm: field.overflow_mm,
+    spillway: below.place,
+    litres_lost_per_day: field.loss_mm_per_day.map(
+      loss => Size((loss.units * field.area_m2).ceil_div(100))
+    ),
+    holds: treatments.map(treatment => {
+      from = treatment.applied.hours_after(whole.start)
+      Hold { chemical: treatment.chemical, from, until: from + treatment.hold_hours }
+    }),
+  }
+}
+
+fn checked_gates(gates: [survey.Gate], sites: Sites) -> List<Gate> {
+  var names = Set<Text>(), with_heights = List<(Int, Gate)>()
+  for gate in gates {
+    subject = "gate {gate.name}"
+    if names.has(gate.name) { fail invalid(subject, "that name is already taken") }
+    names.add(gate.name)
+
+    from = sites.find(gate.from, subject)
+    if from.place is :drain { fail invalid(subject, "it can't draw from the drain") }
+    if from.place is :source(_) and gate.sill_mm > 0 {
+      fail invalid(subject, "only a gate out of a field has a sill")
+    }
+
+    outlets = checked_outlets(gate, sites, subject)
+    capacity = gate.capacity_m3h.units
+    checked = Gate { name: gate.name, from: from.place, outlets, capacity, sill_mm: gate.sill_mm }
+    with_heights.push((from.floor_mm, checked))
+  }
+
+  with_heights.sorted_by(((height, _)) => -height).map(((_, gate)) => gate)
+}
+
+fn checked_outlets(gate: survey.Gate, sites: Sites, subject: Str) -> List<Outlet> {
+  if gate.to.is_empty() { fail invalid(subject, "it leads nowhere") }
+  shares = gate.shares else List<Share>.filled(gate.to.size, 1)
+  if shares.size != gate.to.size { fail invalid(subject, "it needs one share for each outlet") }
+
+  var outlets = List<Outlet>()
+  for at, name in gate.to {
+    to = sites.find(name, subject).place
+    if to is :source(_) { fail invalid(subject, "it can't feed a source") }
+    if name == gate.from or gate.to[..at].has(name) {
+      fail invalid(subject, "it names {name} twice")
+    }
+
+    outlets.push(Outlet { to, share: shares[at] })
+  }
+
+  outlets
+}
