@@ -35,6 +35,14 @@ pub type Farm {
   pub readonly sources: List<Source>,
   pub readonly fields: List<Field>,
   pub readonly gates: List<Gate>,
+} where every field in fields { spills_downhill(field, fields) }
+
+fn spills_downhill(field: Field, fields: [Field]) -> Bool {
+  match field.spillway {
+    :source(_) => false
+    :field(at) => at < fields.size and fields[at].floor_mm < field.floor_mm
+    :drain => true
+  }
 }
 
 pub data Invalid { message: Text }
@@ -74,6 +82,21 @@ pub fn Farm.name(self, place: Place) -> Str {
     :field(at) => @fields[at].name
     :drain => "drain"
   }
+}
+
+// The height of a field's floor, or of a source's water.
+pub fn Farm.height_mm(self, place: Place) -> Int {
+  match place {
+    :source(at) => @sources[at].level_mm
+    :field(at) => @fields[at].floor_mm
+    :drain => Int.min_value()
+  }
+}
+
+pub fn Farm.is_uphill(self, from: Place, to: Place) -> Bool { @height_mm(to) > @height_mm(from) }
+
+pub fn Farm.start_volumes(self) -> List<Size> {
+  @fields.map(field => Size(field.litres_at(field.start_mm)))
 }
 
 pub fn Farm.new(given: Survey) -> Farm {

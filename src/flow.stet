@@ -1,0 +1,130 @@
+// How water moves in one hour. Fields lose water, then the open gates run from the top of the hill
+// down, and then whatever is above a field's brim goes over its spillway.
+import ./farm { Farm, Field, Gate, Place }
+import ./ledger { Ledger, Move }
+
+// `settings` has the litres per hour that each gate is opened for, and 0 for one that's shut.
+pub fn run_hour(farm: Farm, hour: Int, volumes: [Size], settings: [Size]) -> Ledger {
+  require volumes.size == farm.fields.size and settings.size == farm.gates.size
+
+  claim result.opening == volumes
+  claim every move in result.moves { is_lawful(farm, settings, move) }
+
+  losses = farm.fields.map(field => field.loss(hour))
+  var ledger = Ledger.new(volumes, losses, farm.sources.map(source => source.inflow(hour)))
+  for gate, setting in settings {
+    invariant every move in ledger.moves { is_lawful(farm, settings, move) }
+
+    if setting > 0 { run_gate(edit ledger, farm, settings, gate) }
+  }
+
+  for at, field in farm.fields {
+    invariant every move in ledger.moves { is_lawful(farm, settings, move) }
+
+    litres = ledger.volumes[at] - field.brim()
+    if litres > 0 {
+      ledger.record(Move { from: :field(at), to: field.spillway, way: :spillway, litres })
+    }
+  }
+
+  ledger
+}
+
+// Water never goes to higher ground, and leaves a place only by its spillway or an open gate of its
+// own.
+pub spec fn is_lawful(farm: Farm, settings: [Size], move: Move) -> Bool {
+  height(farm, move.to) <= height(farm, move.from) and match move.way {
+    :gate(at) => at < settings.size
+      and at < farm.gates.size
+      and settings[at] > 0
+      and farm.gates[at].from == move.from
+    :spillway => true
+  }
+}
+
+spec fn height(farm: Farm, place: Place) -> Int {
+  match place {
+    :source(at) if at < farm.sources.size => farm.sources[at].level_mm
+    :field(at) if at < farm.fields.size => farm.fields[at].floor_mm
+    else => Int.min_value()
+  }
+}
+
+fn run_gate(edit ledger: Ledger, farm: Farm, settings: [Size], at: Size) {
+  require settings[at] > 0
+  proved require every move in ledger.moves { is_lawful(farm, settings, move) }
+
+  claim ledger.opening == old ledger.opening
+  claim every move in ledger.moves { is_lawful(farm, settings, move) }
+
+  gate = farm.gates[at]
+  shares = gate.total_shares()
+  flow = min(settings[at], available(ledger, farm, gate))
+  for outlet in gate.outlets {
+    pour(edit ledger, farm, at, outlet.to, flow * outlet.share / shares)
+  }
+
+  // When water is short, what one outlet can't take goes to the others, up to their own shares of
+  // the setting.
+  if flow == settings[at] { return }
+  for outlet in gate.outlets {
+    missing = settings[at] * outlet.share / shares - flow * outlet.share / shares
+    pour(edit ledger, farm, at, outlet.to, min(missing, available(ledger, farm, gate)))
+  }
+}
+
+// The water that can reach a gate.
+fn available(ledger: Ledger, farm: Farm, gate: Gate) -> Int {
+  match gate.from {
+    :source(at) => ledger.unused[at]
+    :field(at) => max(ledger.volumes[at] - farm.fields[at].litres_at(gate.sill_mm), 0)
+    :drain => panic("no gate draws from the drain")
+  }
+}
+
+// Moves as much of `offered` through a gate as gravity will carry.
+fn pour(edit ledger: Ledger, farm: Farm, gate: Size, to: Place, offered: Int) {
+  from = farm.gates[gate].from
+  if farm.is_uphill(from, to) { return }
+  litres = match (from, to) {
+    (:source(source), :field(low)) =>
+      min(offered, room_below(farm.sources[source].level_mm, farm.fields[low], ledger.volumes[low]))
+    (:field(high), :field(low)) => until_level(
+      offered,
+      farm.fields[high],
+      ledger.volumes[high],
+      farm.fields[low],
+      ledger.volumes[low],
+    )
+    else => offered
+  }
+
+  if litres > 0 { ledger.record(Move { from, to, way: :gate(gate), litres }) }
+}
+
+// The litres that would bring a field's surface to a level. It's negative if it's already higher.
+fn room_below(level_mm: Int, field: Field, volume: Int) -> Int {
+  field.litres_at(level_mm - field.floor_mm) - volume
+}
+
+// How far one field's surface is above another's, multiplied by both areas to keep it whole.
+pub fn scaled_head(high: Field, high_volume: Int, low: Field, low_volume: Int) -> i128 {
+  i128(high_volume) * low.area_m2 + i128(room_below(high.floor_mm, low, low_volume)) * high.area_m2
+}
+
+// How much of `offered` runs from one field to another before their surfaces meet.
+fn until_level(offered: Int, high: Field, high_volume: Int, low: Field, low_volume: Int) -> Int {
+  // Afterward, the lower surface is no higher than the upper one.
+  claim result <= offered
+  claim if result > 0 {
+    (low.floor_mm * low.area_m2 + low_volume + result) * high.area_m2
+      <= (high.floor_mm * high.area_m2 + high_volume - result) * low.area_m2
+  }
+
+  // Water that's passing through can put a field over its brim for a moment, but gains no height by
+  // it.
+  litres = min(offered, room_below(high.floor_mm + high.brim_mm, low, low_volume))
+  head = scaled_head(high, high_volume, low, low_volume)
+  both_areas = i128(high.area_m2 + low.area_m2)
+  if litres * both_areas <= head { litres } else { min(litres, Int(head / both_areas)) }
+}
