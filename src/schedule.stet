@@ -1,0 +1,112 @@
+// When each gate is open, and how far. It's written as CSV, with a row for each opening.
+import csv
+import ./clock { Time }
+import ./farm { Farm, Invalid }
+import ./survey { CubicMetres, Flow }
+
+// A gate is open for the hours `from..until`, and set to pass this many litres in each.
+pub data Opening { gate: Size, from: Int, until: Int, litres_per_hour: Size }
+
+// `settings[hour][gate]` is in litres per hour, and 0 where the gate is shut.
+pub type Schedule { pub readonly settings: List<List<Size>> }
+
+pub fn Schedule.all_shut(farm: Farm) -> Schedule {
+  Schedule { settings: List.filled(farm.hours, List<Size>.filled(farm.gates.size, 0)) }
+}
+
+pub fn Schedule.add(edit self, farm: Farm, opening: Opening) {
+  if @objection(farm, opening) is some(problem) {
+    fail Invalid { message: "gate {farm.gates[opening.gate].name} {problem}" }
+  }
+
+  for hour in opening.from..opening.until {
+    @settings[hour][opening.gate] = opening.litres_per_hour
+  }
+}
+
+fn Schedule.objection(self, farm: Farm, opening: Opening) -> Text? {
+  capacity = farm.gates[opening.gate].capacity
+  if opening.until <= opening.from {
+    "has to open before it closes"
+  } else if opening.from < 0 or opening.until > farm.hours {
+    "can only be scheduled from {farm.start} to {farm.start.plus(farm.hours)}"
+  } else if opening.litres_per_hour > capacity {
+    "can't carry more than {cubic_metres(capacity)} m3/h"
+  } else if @settings[opening.from..opening.until].any(gates => gates[opening.gate] > 0) {
+    "is already open for some of that time"
+  } else {
+    none
+  }
+}
+
+// Lists the openings in the order that they begin, with one for as long as a setting stays the
+// same.
+pub fn Schedule.openings(self) -> List<Opening> {
+  var openings = List<Opening>()
+  for from, gates in @settings {
+    for gate, setting in gates {
+      if setting == 0 or (from > 0 and @settings[from - 1][gate] == setting) { continue }
+      var until = from + 1
+      while until < @settings.size and @settings[until][gate] == setting { until += 1 }
+      openings.push(Opening { gate, from, until, litres_per_hour: setting })
+    }
+  }
+
+  openings
+}
+
+pub fn cubic_metres(litres: Int) -> Text {
+  CubicMetres.units(litres).text().without_trailing_zeros()
+}
+
+// A blank flow means that the gate is fully open.
+data Row { gate: Text, open: Time, close: Time, flow_m3h: Flow? }
+
+Row is csv.Csv
+
+pub fn parse(text: Str, farm: Farm) -> Schedule {
+  var schedule = Schedule.all_shut(farm), reader = csv.named_reader(text, ',')
+  reader.rename_columns(name => name.trim())
+
+  // Otherwise a lone opening with no header would pass for an empty schedule, and so a safe one.
+  if not ["gate", "open", "close", "flow_m3h"].all(column => reader.names.has(column)) {
+    fail Invalid { message: "the first line must name the columns gate,open,close,flow_m3h" }
+  }
+
+  while reader.next() {
+    row = reader.decode<Row>(csv.RecordOptions { trim_cells: true, unescape_formulas: true })
+    schedule.add(farm, row.opening(farm)) catch e {
+      fail Invalid { message: "line {reader.line}: {e.message}" }
+    }
+  }
+
+  schedule
+}
+
+fn Row.opening(self, farm: Farm) -> Opening {
+  gate = farm.gates.find_where(known => known.name == @gate)
+    else fail Invalid { message: "there is no gate called {@gate}" }
+  Opening {
+    gate,
+    from: @open.hours_after(farm.start),
+    until: @close.hours_after(farm.start),
+    litres_per_hour: if @flow_m3h is some(flow) { flow.units } else { farm.gates[gate].capacity },
+  }
+}
+
+pub fn Schedule.to_csv(self, farm: Farm) -> Text {
+  var writer = csv.Writer.for_people(',', line_ending: :lf)
+  writer.write_header<Row>()
+  for opening in @openings() { writer.write_row(opening.cells(farm)) }
+  writer.take_text()
+}
+
+// The gate's name, its two times, and its flow in cubic metres per hour.
+pub fn Opening.cells(self, farm: Farm) -> List<Text> {
+  [
+    farm.gates[@gate].name,
+    "{farm.start.plus(@from)}",
+    "{farm.start.plus(@until)}",
+    cubic_metres(@litres_per_hour),
+  ]
+}
