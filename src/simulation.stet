@@ -1,0 +1,84 @@
+// Plays a schedule through, hour by hour, and checks it against the holding periods.
+import ./farm { Farm }
+import ./flow
+import ./holds { Breach }
+import ./ledger { Ledger }
+import ./schedule { Schedule }
+
+pub data Hour { ledger: Ledger, breaches: List<Breach> }
+pub data Forecast { hours: List<Hour> }
+
+// A schedule that breaks a hold is followed all the same, to show what it would do.
+pub fn forecast(farm: Farm, schedule: Schedule) -> Forecast {
+  require schedule.settings.size == farm.hours
+
+  claim result.hours.size == farm.hours
+  claim is_unbroken(result.hours)
+  claim every at, hour in result.hours { is_sound(farm, at, schedule.settings[at], hour) }
+
+  var hours = List<Hour>(), volumes = farm.start_volumes()
+  for at, settings in schedule.settings {
+    invariant hours.size == at and is_unbroken(hours)
+    invariant at == 0 or volumes == hours[at - 1].ledger.volumes
+    invariant every done, hour in hours { is_sound(farm, done, schedule.settings[done], hour) }
+
+    hour = next_hour(farm, at, volumes, settings)
+    volumes = hour.ledger.volumes
+    hours.push(hour)
+  }
+
+  Forecast { hours }
+}
+
+pub fn next_hour(farm: Farm, hour: Int, volumes: [Size], settings: [Size]) -> Hour {
+  claim result.ledger.opening == volumes and is_sound(farm, hour, settings, result)
+
+  ledger = flow.run_hour(farm, hour, volumes, settings)
+  breaches = holds.breaches(farm, hour, settings, ledger)
+  Hour { ledger, breaches }
+}
+
+// Each hour begins with the water that the one before it ended with.
+spec fn is_unbroken(hours: [Hour]) -> Bool {
+  every at in 1..hours.size { hours[at].ledger.opening == hours[at - 1].ledger.volumes }
+}
+
+pub spec fn is_sound(farm: Farm, at: Int, settings: [Size], hour: Hour) -> Bool {
+  holds.names_every_leak(hour.breaches, farm, at, hour.ledger)
+    and every move in hour.ledger.moves { flow.is_lawful(farm, settings, move) }
+}
+
+pub fn Forecast.keeps_holds(self) -> Bool { @hours.all(hour => hour.breaches.is_empty()) }
+
+// The litres in each field once this many hours have passed.
+pub fn Forecast.volumes_after(self, hours: Int) -> [Size] {
+  if hours == 0 { @hours[0].ledger.opening } else { @hours[hours - 1].ledger.volumes }
+}
+
+// The whole period's account, in litres. The first two figures add up to the other four.
+pub data Balance { at_start: Int, inflow: Int, unused: Int, lost: Int, drained: Int, at_end: Int }
+
+pub fn Forecast.balance(self) -> Balance {
+  require not @hours.is_empty()
+
+  claim if is_unbroken(@hours) {
+    result.at_start + result.inflow == result.unused + result.lost + result.drained + result.at_end
+  }
+
+  at_start = @hours[0].ledger.opening.sum()
+  var sums = Balance { at_start, inflow: 0, unused: 0, lost: 0, drained: 0, at_end: at_start }
+  for at, hour in @hours {
+    invariant sums.at_end == if at == 0 { at_start } else { @hours[at - 1].ledger.volumes.sum() }
+    invariant if is_unbroken(@hours) {
+      at_start + sums.inflow == sums.unused + sums.lost + sums.drained + sums.at_end
+    }
+
+    sums.inflow += hour.ledger.inflow.sum()
+    sums.unused += hour.ledger.unused.sum()
+    sums.lost += hour.ledger.lost.sum()
+    sums.drained += hour.ledger.drained()
+    sums.at_end = hour.ledger.volumes.sum()
+  }
+
+  sums
+}
