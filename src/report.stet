@@ -1,0 +1,158 @@
+// Writes forecasts out for people to read.
+import unicode { Align }
+import ./clock { hours_per_day }
+import ./farm { Farm }
+import ./holds { Breach }
+import ./ledger { Ledger, Way }
+import ./schedule { cubic_metres }
+import ./shortfalls { Shortfall }
+import ./simulation { Forecast }
+import ./survey { CubicMetres }
+
+pub fn of_check(farm: Farm, forecast: Forecast) -> Text {
+  short = shortfalls.find(farm, forecast).map(shortfall => (shortfall, List<Text>()))
+  forecast_sections(farm, forecast, short).join("\n")
+}
+
+// Each shortfall comes with its reasons, if any are known.
+fn forecast_sections(
+  farm: Farm,
+  forecast: Forecast,
+  short: [(Shortfall, List<Text>)],
+) -> List<Text> {
+  [
+    section("Holding periods", breach_lines(farm, forecast), "No treated water leaves its field."),
+    section("Depths in mm (* in a holding period)", depth_lines(farm, forecast)),
+    section("Shortfalls", shortfall_lines(farm, short), "Every field meets its target."),
+    section("Water balance in m3", balance_lines(forecast)),
+  ]
+}
+
+fn section(title: Str, lines: [Text], if_empty: Str = "") -> Text {
+  body: Text = if lines.is_empty() { if_empty } else { lines.join("\n  ") }
+  "{title}\n  {body}\n"
+}
+
+// The first few columns hold words, and the others hold numbers.
+fn table_lines(rows: [List<Text>], word_columns: Int = 1) -> List<Text> {
+  alignments =
+    List.filled_by(rows[0].size, at => if at < word_columns { Align.left } else { Align.right })
+  unicode.format_table(rows, alignments).lines().map(line => "{line}")
+}
+
+// The same breach in each of the hours `from..until`, and the water that it let out.
+type Incident { breach: Breach, from: Int, until: Int, litres: Int = 0 }
+
+fn incidents(forecast: Forecast) -> List<Incident> {
+  var found = List<Incident>(), latest = Map<Breach, Size>()
+  for at, hour in forecast.hours {
+    for breach in hour.breaches {
+      goes_on = latest.get(breach) is some(last) and found[last].until == at
+      if not goes_on {
+        latest[breach] = found.size
+        found.push(Incident { breach, from: at, until: at })
+      }
+
+      edit incident = found[latest.get(breach) else panic("it was just added")]
+      incident.until += 1
+      incident.litres += escaped(breach, hour.ledger)
+    }
+  }
+
+  found
+}
+
+fn escaped(breach: Breach, ledger: Ledger) -> Int {
+  way: Way = match breach.cause {
+    :open_gate(gate) => :gate(gate)
+    :overflow => :spillway
+    :backflow(_) => return 0  // It isn't simulated.
+  }
+
+  ledger.moves.sum(move => if move.from == :field(breach.field) and move.way == way {
+    move.litres
+  } else {
+    0
+  })
+}
+
+fn breach_lines(farm: Farm, forecast: Forecast) -> List<Text> {
+  incidents(forecast).map(incident => {
+    field = farm.fields[incident.breach.field]
+    amount = "{cubic_metres(incident.litres)} m3"
+    what = match incident.breach.cause {
+      :open_gate(gate) => "has gate {farm.gates[gate].name} open, which lets out {amount}"
+      :backflow(gate) => "can drain backward through gate {farm.gates[gate].name}"
+      :overflow => "overflows {amount} into {farm.name(field.spillway)}"
+    }
+
+    holds =
+      field.holds.filter(hold => max(hold.from, incident.from) < min(hold.until, incident.until))
+    chemicals = holds.map(hold => hold.chemical).join(", ")
+    "BROKEN: {field.name} ({chemicals}) {what}, {period(farm, incident.from, incident.until)}"
+  })
+}
+
+fn period(farm: Farm, from: Int, until: Int) -> Text {
+  first = farm.start.plus(from)
+  if from == until { "at {first}" } else { "from {first} to {farm.start.plus(until)}" }
+}
+
+fn depth_lines(farm: Farm, forecast: Forecast) -> List<Text> {
+  days = farm.hours / hours_per_day
+  var header: List<Text> = ["field", "target", "start"]
+  for day in 1..=days { header.push("day {day}") }
+
+  var rows: List<List<Text>> = [header]
+  for at, field in farm.fields {
+    var row: List<Text> = [field.name, "{field.target_mm}"]
+    for day in 0..=days {
+      hour = day * hours_per_day
+      mark = if field.is_held(hour) { "*" } else { "" }
+      row.push("{mark}{field.depth_mm(forecast.volumes_after(hour)[at])}")
+    }
+
+    rows.push(row)
+  }
+
+  table_lines(rows)
+}
+
+// Shifts in a row that leave a field short for the same reasons share an entry.
+fn shortfall_lines(farm: Farm, short: [(Shortfall, List<Text>)]) -> List<Text> {
+  var lines = List<Text>(), first = 0
+  for at, (shortfall, reasons) in short {
+    goes_on = short.get(at + 1) is some((next, next_reasons))
+      and next.field == shortfall.field
+      and next.hour == shortfall.hour + farm.shift_hours
+      and next_reasons == reasons
+    if goes_on { continue }
+
+    field = farm.fields[shortfall.field]
+    worst = short[first..at + 1].map(entry => entry.0.litres).max() else panic("it has this one")
+    amount =
+      "{field.target_mm - field.depth_mm(field.target() - worst)} mm ({cubic_metres(worst)} m3)"
+    at_most = if first == at { "" } else { "up to " }
+    lines.push(
+      "{field.name} is {at_most}{amount} short {period(farm, short[first].0.hour, shortfall.hour)}"
+    )
+    for reason in reasons { lines.push("  - {reason}") }
+    first = at + 1
+  }
+
+  lines
+}
+
+fn balance_lines(forecast: Forecast) -> List<Text> {
+  balance = forecast.balance()
+  table_lines([
+    balance_row("  in the fields at the start", balance.at_start),
+    balance_row("+ inflow", balance.inflow),
+    balance_row("- inflow not taken", balance.unused),
+    balance_row("- daily losses", balance.lost),
+    balance_row("- sent to the drain", balance.drained),
+    balance_row("= in the fields at the end", balance.at_end),
+  ])
+}
+
+fn balance_row(label: Str, litres: Int) -> List<Text> { [label, CubicMetres.units(litres).text()] }
