@@ -72,6 +72,7 @@ pub fn Field.brim(self) -> Int { @litres_at(@brim_mm) }
 pub fn Field.depth_mm(self, litres: Int) -> Int { (litres + @area_m2 / 2) / @area_m2 }
 
 pub fn Hold.covers(self, hour: Int) -> Bool { @from <= hour < @until }
+pub fn Hold.overlaps(self, from: Int, until: Int) -> Bool { max(@from, from) < min(@until, until) }
 pub fn Field.is_held(self, hour: Int) -> Bool { @holds.any(hold => hold.covers(hour)) }
 
 pub fn Gate.total_shares(self) -> Int { @outlets.sum(outlet => outlet.share) }

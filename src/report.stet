@@ -86,8 +86,7 @@ fn breach_lines(farm: Farm, forecast: Forecast) -> List<Text> {
       :overflow => "overflows {amount} into {farm.name(field.spillway)}"
     }
 
-    holds =
-      field.holds.filter(hold => max(hold.from, incident.from) < min(hold.until, incident.until))
+    holds = field.holds.filter(hold => hold.overlaps(incident.from, incident.until))
     chemicals = holds.map(hold => hold.chemical).join(", ")
     "BROKEN: {field.name} ({chemicals}) {what}, {period(farm, incident.from, incident.until)}"
   })

@@ -1,0 +1,49 @@
+// Tries one set of gate settings for a whole shift. The planner learns what water does only from
+// here, so it has no physics of its own that could disagree with the simulator's.
+import ./farm { Farm }
+import ./simulation
+
+// The hours `from..until`, and the litres in each field when they begin.
+pub data Shift { from: Int, until: Int, opening: List<Size> }
+
+pub fn Shift.hours(self) -> Int { @until - @from }
+
+// Settings that keep every hold, and what comes of them, in litres.
+pub type Trial {
+  pub readonly settings: List<Size>,
+  pub readonly volumes: List<Size>,   // in each field at the end
+  pub readonly received: List<Int>,   // by each field
+  pub readonly spilled: List<Int>,    // by each field
+  pub readonly unused: List<Int>,     // at each source
+  pub readonly last_flow: List<Int>,  // through each gate in the last hour
+}
+
+// Fails with the first Breach, if there is one.
+pub fn Trial.new(farm: Farm, shift: Shift, take settings: List<Size>) -> Trial {
+  var trial = Trial {
+    settings,
+    volumes: shift.opening,
+    received: List.filled(farm.fields.size, 0),
+    spilled: List.filled(farm.fields.size, 0),
+    unused: List.filled(farm.sources.size, 0),
+    last_flow: List.filled(farm.gates.size, 0),
+  }
+
+  for at in shift.from..shift.until {
+    hour = simulation.next_hour(farm, at, trial.volumes, trial.settings)
+    if hour.breaches.first() is some(breach) { fail breach }
+
+    for source, litres in hour.ledger.unused { trial.unused[source] += litres }
+    for move in hour.ledger.moves {
+      if move.to is :field(field) { trial.received[field] += move.litres }
+      match move.way {
+        :gate(gate) => if at == shift.until - 1 { trial.last_flow[gate] += move.litres }
+        :spillway => if move.from is :field(field) { trial.spilled[field] += move.litres }
+      }
+    }
+
+    trial.volumes = hour.ledger.volumes
+  }
+
+  trial
+}
