@@ -16,13 +16,14 @@ pub type Blocker =
 // A change to one gate's setting, which should bring the field `to` this many more litres an hour.
 pub data Leg { gate: Size, change: Int, to: Size, rate: Int }
 
-// The legs are in order from the field up to its supply.
-pub data Route { legs: List<Leg> = [], uses_surplus: Bool = false }
+// The legs are in order from the field up to its supply. `donors` are the fields whose surplus it
+// uses.
+pub data Route { legs: List<Leg> = [], donors: List<Size> = [] }
 
 pub data Request {
   field: Size,
   rate: Int,  // in litres per hour
-  may_use_surplus: Bool = true,
+  barred_donors: List<Size> = [],
   barred: List<(Size, Size)> = [],  // each is a gate, and an outlet that it's not to be used for
 }
 
@@ -120,9 +121,9 @@ fn Search.through_gate(self, need: Need, field: Size, inlet: Inlet, request: Req
 
   sill = @farm.fields[feeder].litres_at(gate.sill_mm)
   surplus = @trial.volumes[feeder] + @trial.spilled[feeder] - max(@aims[feeder], sill)
-  if request.may_use_surplus and surplus >= @shift.hours() {
+  if surplus >= @shift.hours() and not request.barred_donors.has(feeder) {
     above.rate -= min(rate, surplus / @shift.hours())
-    above.route.uses_surplus = true
+    above.route.donors.push(feeder)
   }
 
   above

@@ -1,0 +1,143 @@
+// Chooses the gate settings for one shift. It starts with every gate shut, and hands out water a
+// small portion at a time. A portion is kept only if the simulator shows that it breaks no hold,
+// reaches its field, and takes nothing that another field needs.
+import ./farm { Farm, Place }
+import ./holds { Breach }
+import ./routes { Blocker, Leg, Network, Request, Route, Search }
+import ./trial { Shift, Trial }
+
+pub type Allocation {
+  farm: read Farm,
+  network: read Network,
+  shift: Shift,
+  pub readonly trial: Trial,
+}
+
+pub fn Allocation.new(farm: Farm, network: Network, take shift: Shift) -> Allocation {
+  trial = Trial.new(farm, shift, List<Size>.filled(farm.gates.size, 0)) catch _ {
+    panic("no water moves while every gate is shut")
+  }
+
+  Allocation { farm, network, shift, trial }
+}
+
+// Brings each field toward its aim, in litres, always serving the one with the smallest fraction of
+// it. Returns what blocked each field, which is nothing if it got there.
+pub fn Allocation.fill(edit self, aims: [Int]) -> List<List<Blocker>> {
+  // Water for one field can open a way to another that was blocked, so go round until nothing
+  // changes. The blockers are then true of the final settings.
+  loop {
+    before = copy @trial.volumes
+    blockers = @serve_until_blocked(aims)
+    if @trial.volumes == before { return blockers }
+  }
+}
+
+fn Allocation.serve_until_blocked(edit self, aims: [Int]) -> List<List<Blocker>> {
+  hours = @shift.hours()
+  var blockers = List.filled(aims.size, List<Blocker>())
+
+  // In litres per hour. A portion starts as a millimetre of depth, and shrinks when it won't fit.
+  var portions = @farm.fields.map(field => field.area_m2.ceil_div(hours))
+  while @neediest(aims, blockers) is some(field) {
+    rate = min(portions[field], (aims[field] - @trial.volumes[field]).ceil_div(hours))
+    :blocked(obstacles) = @supply(Request { field, rate }, aims) else continue
+    if rate > 1 { portions[field] = rate.ceil_div(4) } else { blockers[field] = obstacles }
+  }
+
+  blockers
+}
+
+fn Allocation.neediest(self, aims: [Int], blockers: [List<Blocker>]) -> Size? {
+  volumes = @trial.volumes
+  var neediest: Size? = none
+  for at, aim in aims {
+    if volumes[at] >= aim or not blockers[at].is_empty() { continue }
+    if neediest is some(other) and i128(volumes[other]) * aim <= i128(volumes[at]) * aims[other] {
+      continue
+    }
+
+    neediest = at
+  }
+
+  neediest
+}
+
+type Outcome = supplied | blocked(List<Blocker>)
+
+// Tries one route after another, until one works or none is left.
+fn Allocation.supply(edit self, take request: Request, aims: [Int]) -> Outcome {
+  var blockers = List<Blocker>()
+  loop {
+    search = Search { farm: @farm, network: @network, shift: @shift, trial: @trial, aims }
+    route = search.find(request, edit blockers) else break
+    @trial = @try_route(route, aims) catch rejection {
+      if route.donors.last() is some(donor) and rejection.blocker is :too_low(_) | :gate_full(_) {
+        // The surplus may lie too low to flow, where fresh water from above would not.
+        request.barred_donors.push(donor)
+      } else {
+        request.barred.push((rejection.leg.gate, rejection.leg.to))
+      }
+
+      blockers.push_unique(rejection.blocker)
+      continue
+    }
+
+    return :supplied
+  }
+
+  if blockers.is_empty() { blockers.push(:unconnected) }
+  :blocked(blockers)
+}
+
+type Rejection { leg: Leg, blocker: Blocker }
+
+fn Allocation.try_route(self, route: Route, aims: [Int]) -> Trial {
+  var settings = @trial.settings
+  for leg in route.legs {
+    settings[leg.gate] = min(settings[leg.gate] + leg.change, @farm.gates[leg.gate].capacity)
+  }
+
+  trial = Trial.new(@farm, @shift, settings) catch breach {
+    leg = leaking_leg(@farm, route, breach)
+    fail Rejection { leg, blocker: :would_leak(leg.gate, breach.field) }
+  }
+
+  field = route.legs[0].to
+  if trial.volumes[field] > @trial.volumes[field] and @deprives_nobody(trial, aims) { return trial }
+
+  // The water stopped at the highest gate that didn't deliver.
+  leg = route.legs.last_where(
+    each => trial.received[each.to] - @trial.received[each.to] < each.rate * @shift.hours()
+  ) else route.legs[0]
+  is_wide_open = @trial.settings[leg.gate] == @farm.gates[leg.gate].capacity
+  fail Rejection {
+    leg,
+    blocker: if is_wide_open { :gate_full(leg.gate) } else { :too_low(leg.gate) },
+  }
+}
+
+fn Allocation.deprives_nobody(self, trial: Trial, aims: [Int]) -> Bool {
+  every at, aim in aims { trial.volumes[at] >= min(@trial.volumes[at], aim) }
+}
+
+// Picks the gate to blame for a breach. If it's no shared gate, it's the one into the field itself.
+fn leaking_leg(farm: Farm, route: Route, breach: Breach) -> Leg {
+  route.legs.first_where(leg => match breach.cause {
+    :open_gate(gate) | :backflow(gate) => leg.gate == gate
+    :overflow => farm.gates[leg.gate].outlets.any(
+      outlet => outlet.to != :field(leg.to) and spills_to(farm, outlet.to, breach.field)
+    )
+  }) else route.legs[0]
+}
+
+// Whether a flood in a place would reach a field.
+fn spills_to(farm: Farm, from: Place, field: Size) -> Bool {
+  var place = from
+  while place is :field(at) {
+    if at == field { return true }
+    place = farm.fields[at].spillway
+  }
+
+  false
+}

@@ -1,0 +1,86 @@
+import ./samples { built, hillside, paddy, sluice, sprayed }
+import ./survey { Survey }
+
+// Each field's depth when the plan ends, and what blocks the short ones then, from the top down.
+data Ending { depths: List<Int>, blockers: List<Blocker> = [] }
+
+fn ending(given: Survey) -> Ending {
+  farm = built(given)
+  made = plan(farm)
+  volumes = made.forecast.volumes_after(farm.hours)
+  Ending {
+    depths: List.filled_by(volumes.size, at => farm.fields[at].depth_mm(volumes[at])),
+    blockers: made.unmet
+      .filter(unmet => unmet.shortfall.hour == farm.hours)
+      .flat_map(unmet => unmet.blockers),
+  }
+}
+
+test "a chain of fields is filled to its targets" {
+  fields = [paddy("a", 3, 0, loss: 5), paddy("b", 2, 20, loss: 7), paddy("c", 1, 49)]
+  gates = [sluice("in", "canal", "a"), sluice("ab", "a", "b"), sluice("bc", "b", "c")]
+  expect ending(hillside(fields, gates)) == Ending { depths: [50, 50, 50] }
+}
+
+test "scarce water brings fields to the same fraction of their targets, wherever they lie" {
+  deep = survey.Field { ..paddy("b", 1, 0), target_mm: 100, area_m2: 2500 }
+  gates = [sluice("in", "canal", "a"), sluice("ab", "a", "b")]
+  expect ending(hillside([paddy("a", 2, 0), deep], gates, inflow: [5]))
+    == Ending { depths: [20, 40], blockers: [:source_used_up(0), :source_used_up(0)] }
+}
+
+test "a field gives away its surplus, and nothing that it needs" {
+  given = hillside([paddy("a", 2, 60), paddy("b", 1, 0)], [sluice("ab", "a", "b")])
+  expect ending(given) == Ending { depths: [50, 10], blockers: [:unconnected] }
+}
+
+test "no water passes through a held field until its hold ends" {
+  fields = [paddy("a", 2, 40), paddy("b", 1, 20)]
+  gates = [sluice("in", "canal", "a"), sluice("ab", "a", "b")]
+  expect ending(hillside(fields, gates, [sprayed("a", 0, 24)]))
+    == Ending { depths: [50, 20], blockers: [:held_above(0)] }
+  expect ending(hillside(fields, gates, [sprayed("a", 0, 12)])) == Ending { depths: [50, 50] }
+}
+
+test "a shared gate opens only as far as a held neighbor has room" {
+  given = hillside(
+    [paddy("a", 2, 90), paddy("b", 1, 20)],
+    [sluice("fork", "canal", "a b")],
+    [sprayed("a", 0, 24)],
+  )
+  expect ending(given) == Ending { depths: [100, 30], blockers: [:would_leak(0, 0)] }
+}
+
+test "a neighbor's overflow isn't sent through a held field" {
+  fields = [paddy("a", 3, 95, "held"), paddy("b", 2, 20), paddy("held", 1, 95)]
+  expect ending(hillside(fields, [sluice("fork", "canal", "a b")], [sprayed("held", 0, 24)]))
+    == Ending { depths: [100, 30, 100], blockers: [:would_leak(0, 2)] }
+}
+
+test "water takes a longer way round a held field" {
+  fields = [paddy("held", 4, 100), paddy("x", 3), paddy("y", 2), paddy("b", 1, 20)]
+  gates = [
+    sluice("fork", "canal", "held b"),
+    sluice("in", "canal", "x"),
+    sluice("round", "x", "y b"),
+  ]
+  expect ending(hillside(fields, gates, [sprayed("held", 0, 24)]))
+    == Ending { depths: [100, 50, 80, 50] }
+}
+
+test "a field is filled above its target to push water into a level neighbor" {
+  deep = survey.Field { ..paddy("b", 1), target_mm: 70 }
+  gates = [sluice("in", "canal", "a"), sluice("ab", "a", "b")]
+  expect ending(hillside([paddy("a", 1), deep], gates)) == Ending { depths: [70, 70] }
+}
+
+test "a narrow gate, high ground and a low canal are each named" {
+  expect ending(hillside([paddy("a", 1, 0)], [sluice("in", "canal", "a", 1)]))
+    == Ending { depths: [24], blockers: [:gate_full(0)] }
+
+  intake = sluice("in", "canal", "a")
+  expect ending(hillside([paddy("a", 21, 0)], [intake]))
+    == Ending { depths: [0], blockers: [:uphill(0, 0)] }
+  expect ending(hillside([paddy("a", 19.97, 0)], [intake]))
+    == Ending { depths: [30], blockers: [:too_low(0)] }
+}
