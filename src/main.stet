@@ -3,6 +3,7 @@ import cli
 import io
 import system
 import ./farm { Farm }
+import ./planner
 import ./report
 import ./schedule { Schedule }
 import ./simulation
@@ -10,7 +11,12 @@ import ./survey
 
 // Plans and checks gate openings for terraced rice paddies.
 type Command =
+  | plan(farm: cli.File, PlanOptions)          // plan the gate openings, and predict the depths
   | check(farm: cli.File, schedule: cli.File)  // simulate a schedule, and check its holding periods
+
+data PlanOptions {
+  csv: Bool,  // print just the schedule, in the form that check reads
+}
 
 Command is cli.Cli
 
@@ -33,6 +39,13 @@ fn read_schedule(file: cli.File, farm: Farm) -> Schedule {
 
 fn run(command: Command) -> Answer {
   match command {
+    :plan(farm_file, options) => {
+      farm = read_farm(farm_file)
+      plan = planner.plan(farm)
+      Answer {
+        output: if options.csv { plan.schedule.to_csv(farm) } else { report.of_plan(farm, plan) },
+      }
+    }
     :check(farm_file, schedule_file) => {
       farm = read_farm(farm_file)
       forecast = simulation.forecast(farm, read_schedule(schedule_file, farm))

@@ -3,6 +3,7 @@ import server/scenarios { CommandResult, run_command, start_command, write_file 
 
 const terraces: [u8] = embed "../examples/terraces.json"
 const handwritten: [u8] = embed "../examples/handwritten.csv"
+const plan_report: [u8] = embed "../examples/plan.txt"
 const check_report: [u8] = embed "../examples/check.txt"
 
 fn with_tool(scene: fn()) {
@@ -10,6 +11,21 @@ fn with_tool(scene: fn()) {
     write_file("farm", terraces)
     write_file("gates", handwritten)
     scene()
+  })
+}
+
+test "the example's plan" with scenarios {
+  with_tool(() => {
+    expect run_command("plan farm") == CommandResult { stdout: plan_report.utf8_lossy() }
+  })
+}
+
+test "a plan's own schedule passes the check, with the same depths" with scenarios {
+  with_tool(() => {
+    write_file("gates", run_command("plan farm --csv").stdout)
+    checked = run_command("check farm gates")
+    (holds_and_depths, _) = checked.stdout.cut_text("Shortfalls")
+    expect checked.exit_code == 0 and plan_report.contains(holds_and_depths)
   })
 }
 

@@ -1,10 +1,12 @@
-// Writes forecasts out for people to read.
+// Writes plans and forecasts out for people to read.
 import unicode { Align }
 import ./clock { hours_per_day }
 import ./farm { Farm }
 import ./holds { Breach }
 import ./ledger { Ledger, Way }
-import ./schedule { cubic_metres }
+import ./planner { Plan }
+import ./routes { Blocker }
+import ./schedule { Schedule, cubic_metres }
 import ./shortfalls { Shortfall }
 import ./simulation { Forecast }
 import ./survey { CubicMetres }
@@ -12,6 +14,35 @@ import ./survey { CubicMetres }
 pub fn of_check(farm: Farm, forecast: Forecast) -> Text {
   short = shortfalls.find(farm, forecast).map(shortfall => (shortfall, List<Text>()))
   forecast_sections(farm, forecast, short).join("\n")
+}
+
+pub fn of_plan(farm: Farm, plan: Plan) -> Text {
+  openings = section("Gate openings", opening_lines(farm, plan.schedule), "Every gate stays shut.")
+  short = plan.unmet.map(
+    unmet => (unmet.shortfall, unmet.blockers.map(blocker => explain(farm, blocker)))
+  )
+  "{openings}\n{forecast_sections(farm, plan.forecast, short).join("\n")}"
+}
+
+pub fn explain(farm: Farm, blocker: Blocker) -> Text {
+  match blocker {
+    :source_used_up(source) => "{farm.sources[source].name} has no more water"
+    :gate_full(gate) => "gate {farm.gates[gate].name} can't carry any more"
+    :held_above(field) =>
+      "the water would have to come from {farm.fields[field].name}, which is in a holding period"
+    :would_leak(gate, field) => "opening gate {farm.gates[gate].name} any more would let treated water out of {farm.fields[field].name}"
+    :uphill(gate, field) =>
+      "gate {farm.gates[gate].name} would have to run uphill to {farm.fields[field].name}"
+    :too_low(gate) => "the water behind gate {farm.gates[gate].name} doesn't stand high enough"
+    :unconnected => "no gates connect it to a source"
+  }
+}
+
+fn opening_lines(farm: Farm, schedule: Schedule) -> List<Text> {
+  var rows = schedule.openings().map(opening => opening.cells(farm))
+  if rows.is_empty() { return [] }
+  rows.insert(0, ["gate", "open", "close", "m3/h"])
+  table_lines(rows, word_columns: 3)
 }
 
 // Each shortfall comes with its reasons, if any are known.

@@ -28,6 +28,9 @@ cat > farm.json <<'END'
                  "hold_hours": 48}]}
 END
 
+expect_exit 0 "$PROGRAM" plan farm.json
+expect_text out 'Every field meets its target.'
+
 printf 'gate,open,close,flow_m3h\nin,2027-05-01 06:00,2027-05-01 13:00,\n' > flood.csv
 expect_exit 1 "$PROGRAM" check farm.json flood.csv
 expect_text out 'BROKEN: a (molinate) overflows 10 m3 into drain'
