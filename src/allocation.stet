@@ -103,8 +103,8 @@ fn Allocation.try_route(self, route: Route, aims: [Int]) -> Trial {
     fail Rejection { leg, blocker: :would_leak(leg.gate, breach.field) }
   }
 
-  field = route.legs[0].to
-  if trial.volumes[field] > @trial.volumes[field] and @deprives_nobody(trial, aims) { return trial }
+  has_arrived = trial.volumes[route.field] > @trial.volumes[route.field]
+  if has_arrived and @deprives_nobody(trial, aims) { return trial }
 
   // The water stopped at the highest gate that didn't deliver.
   leg = route.legs.last_where(

@@ -217,6 +217,10 @@ fn checked_gates(gates: [survey.Gate], sites: Sites) -> List<Gate> {
       fail invalid(subject, "only a gate out of a field has a sill")
     }
 
+    if from.floor_mm + gate.sill_mm > from.crest_mm {
+      fail invalid(subject, "its sill is above the depth at which its field overflows")
+    }
+
     outlets = checked_outlets(gate, sites, subject)
     capacity = gate.capacity_m3h.units
     checked = Gate { name: gate.name, from: from.place, outlets, capacity, sill_mm: gate.sill_mm }

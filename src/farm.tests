@@ -40,6 +40,10 @@ test "a gate that makes no sense is refused" {
     (sluice("g", "a", "canal"), "it can't feed a source"),
     (sluice("g", "drain", "a"), "it can't draw from the drain"),
     (sluice("g", "canal", "a", sill_mm: 5), "only a gate out of a field has a sill"),
+    (
+      sluice("g", "a", "b", sill_mm: 101),
+      "its sill is above the depth at which its field overflows",
+    ),
     (survey.Gate { ..sluice("g", "a", "b"), shares: [1, 2] }, "it needs one share for each outlet"),
   )
   expect complaint(hillside([paddy("a", 2), paddy("b", 1)], [gate])) == "gate g: {problem}"

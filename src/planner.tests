@@ -84,3 +84,17 @@ test "a narrow gate, high ground and a low canal are each named" {
   expect ending(hillside([paddy("a", 19.97, 0)], [intake]))
     == Ending { depths: [30], blockers: [:too_low(0)] }
 }
+
+test "a field is raised to a high sill for its neighbor, even if that takes several shifts" {
+  gates = [sluice("in", "canal", "a", 1), sluice("ab", "a", "b", sill_mm: 80)]
+  expect ending(hillside([paddy("a", 2), paddy("b", 1, 40)], gates, days: 2))
+    == Ending { depths: [80, 50] }
+}
+
+test "a field with no gate is fed by overflow, unless the field above is held" {
+  fields = [paddy("a", 2, 50, "b"), paddy("b", 1, 20)]
+  gates = [sluice("in", "canal", "a")]
+  expect ending(hillside(fields, gates)) == Ending { depths: [100, 50] }
+  expect ending(hillside(fields, gates, [sprayed("a", 0, 24)]))
+    == Ending { depths: [50, 20], blockers: [:held_above(0)] }
+}

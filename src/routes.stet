@@ -16,9 +16,9 @@ pub type Blocker =
 // A change to one gate's setting, which should bring the field `to` this many more litres an hour.
 pub data Leg { gate: Size, change: Int, to: Size, rate: Int }
 
-// The legs are in order from the field up to its supply. `donors` are the fields whose surplus it
+// The legs are in order from `field` up to its supply. `donors` are the fields whose surplus it
 // uses.
-pub data Route { legs: List<Leg> = [], donors: List<Size> = [] }
+pub data Route { field: Size, legs: List<Leg> = [], donors: List<Size> = [] }
 
 pub data Request {
   field: Size,
@@ -27,8 +27,8 @@ pub data Request {
   barred: List<(Size, Size)> = [],  // each is a gate, and an outlet that it's not to be used for
 }
 
-// For each field, the gates that feed it.
-pub type Network { inlets: List<List<Inlet>> }
+// For each field, the gates that feed it, and the fields that may be overflowed to feed it.
+pub type Network { inlets: List<List<Inlet>>, spillers: List<List<Size>> }
 
 // `live_shares` leaves out the gate's uphill outlets, which take no water.
 type Inlet { gate: Size, share: Int, live_shares: Int }
@@ -36,27 +36,37 @@ type Inlet { gate: Size, share: Int, live_shares: Int }
 pub fn Network.new(farm: Farm) -> Network {
   var inlets = List.filled(farm.fields.size, List<Inlet>())
   for at, gate in farm.gates {
-    live_shares = gate.outlets.sum(outlet => if farm.is_uphill(gate.from, outlet.to) {
-      0
-    } else {
-      outlet.share
-    })
-
+    live = gate.outlets.filter(outlet => not farm.is_uphill(gate.from, outlet.to))
+    live_shares = live.sum(outlet => outlet.share)
     for outlet in gate.outlets {
       :field(field) = outlet.to else continue
       inlets[field].push(Inlet { gate: at, share: outlet.share, live_shares })
     }
   }
 
-  Network { inlets }
+  // Flooding one field to feed another is only worth it if no gate can do the job.
+  var spillers = List.filled(farm.fields.size, List<Size>())
+  for at, field in farm.fields {
+    :field(below) = field.spillway else continue
+    if inlets[below].all(inlet => farm.is_uphill(farm.gates[inlet.gate].from, field.spillway)) {
+      spillers[below].push(at)
+    }
+  }
+
+  Network { inlets, spillers }
 }
 
 // Part of a route, which is complete once `place` has found `rate` more litres an hour.
-type Need { place: Place, rate: Int, route: Route }
+type Need { place: Place, rate: Int, route: Route, approach: Approach = :direct }
+
+// These are in order of preference.
+type Approach =
+  | direct
+  | priming  // raise a field on the way, which is still too shallow to pass water on
 
 // A shared gate multiplies what's needed, so this prefers the routes that send least astray.
 fn is_more_promising(a: Need, b: Need) -> Bool {
-  (a.rate, a.route.legs.size) < (b.rate, b.route.legs.size)
+  (Int(a.approach), a.rate, a.route.legs.size) < (Int(b.approach), b.rate, b.route.legs.size)
 }
 
 // `aims` has the litres that each field should end the shift with. Anything more is its surplus.
@@ -71,10 +81,8 @@ pub data Search {
 // Adds each obstacle that it meets to `blockers`.
 pub fn Search.find(self, request: Request, edit blockers: List<Blocker>) -> Route? {
   var needs = Heap<Need>(), visited = Set<Place>()
-  needs.push(
-    Need { place: :field(request.field), rate: request.rate, route: Route {} },
-    is_more_promising,
-  )
+  route = Route { field: request.field }
+  needs.push(Need { place: :field(request.field), rate: request.rate, route }, is_more_promising)
   while needs.pop(is_more_promising) is some(need) {
     if visited.has(need.place) { continue }
     visited.add(need.place)
@@ -94,6 +102,14 @@ pub fn Search.find(self, request: Request, edit blockers: List<Blocker>) -> Rout
           }
 
           needs.push(above, is_more_promising)
+        }
+
+        for spiller in @network.spillers[field] {
+          if @is_held(spiller) {
+            blockers.push_unique(:held_above(spiller))
+          } else {
+            needs.push(@over_spillway(need, spiller, request), is_more_promising)
+          }
         }
       }
       :drain => panic("no gate draws from the drain")
@@ -120,6 +136,8 @@ fn Search.through_gate(self, need: Need, field: Size, inlet: Inlet, request: Req
   :field(feeder) = gate.from else return above
 
   sill = @farm.fields[feeder].litres_at(gate.sill_mm)
+  if @trial.volumes[feeder] < sill { return @priming(feeder, sill, request) }
+
   surplus = @trial.volumes[feeder] + @trial.spilled[feeder] - max(@aims[feeder], sill)
   if surplus >= @shift.hours() and not request.barred_donors.has(feeder) {
     above.rate -= min(rate, surplus / @shift.hours())
@@ -127,6 +145,20 @@ fn Search.through_gate(self, need: Need, field: Size, inlet: Inlet, request: Req
   }
 
   above
+}
+
+fn Search.over_spillway(self, need: Need, spiller: Size, request: Request) -> Need {
+  brim = @farm.fields[spiller].brim()
+  if @trial.volumes[spiller] < brim { return @priming(spiller, brim, request) }
+  Need { ..need, place: :field(spiller) }
+}
+
+// Starts a new route, to raise a feeder toward `volume` by about the depth that was requested.
+fn Search.priming(self, feeder: Size, volume: Int, request: Request) -> Need {
+  same_depth =
+    1 + (request.rate - 1) * @farm.fields[feeder].area_m2 / @farm.fields[request.field].area_m2
+  rate = min(same_depth, (volume - @trial.volumes[feeder]).ceil_div(@shift.hours()))
+  Need { place: :field(feeder), rate, route: Route { field: feeder }, approach: :priming }
 }
 
 // Gates stay as they're set for a whole shift, so a hold in any part of it counts.
