@@ -79,7 +79,7 @@ fn Allocation.supply(edit self, take request: Request, aims: [Int]) -> Outcome {
         request.barred.push((rejection.leg.gate, rejection.leg.to))
       }
 
-      blockers.push_unique(rejection.blocker)
+      if not route.diverts() { blockers.push_unique(rejection.blocker) }
       continue
     }
 

@@ -98,3 +98,10 @@ test "a field with no gate is fed by overflow, unless the field above is held" {
   expect ending(hillside(fields, gates, [sprayed("a", 0, 24)]))
     == Ending { depths: [50, 20], blockers: [:held_above(0)] }
 }
+
+test "a field with two sources leaves the scarce one to a field that has no other" {
+  gates = [sluice("ca", "canal", "a"), sluice("sa", "spring", "a"), sluice("cb", "canal", "b")]
+  var given = hillside([paddy("a", 2, 0), paddy("b", 1, 26)], gates, inflow: [1])
+  given.sources.push(survey.Source { name: "spring", elevation_m: 5, inflow_m3h: [10] })
+  expect ending(given) == Ending { depths: [50, 50] }
+}

@@ -1,6 +1,6 @@
 // Searches uphill from a field for a way to bring it more water. A route is only a proposal, which
 // the planner then tries in the simulator.
-import ./farm { Farm, Place }
+import ./farm { Farm, Outlet, Place }
 import ./trial { Shift, Trial }
 
 // Why a field can't have more water.
@@ -20,6 +20,8 @@ pub data Leg { gate: Size, change: Int, to: Size, rate: Int }
 // uses.
 pub data Route { field: Size, legs: List<Leg> = [], donors: List<Size> = [] }
 
+pub fn Route.diverts(self) -> Bool { @legs.any(leg => leg.change < 0) }
+
 pub data Request {
   field: Size,
   rate: Int,  // in litres per hour
@@ -27,8 +29,15 @@ pub data Request {
   barred: List<(Size, Size)> = [],  // each is a gate, and an outlet that it's not to be used for
 }
 
-// For each field, the gates that feed it, and the fields that may be overflowed to feed it.
-pub type Network { inlets: List<List<Inlet>>, spillers: List<List<Size>> }
+pub type Network {
+  inlets: List<List<Inlet>>,  // for each field, the gates that feed it
+  spillers: List<List<Size>>,  // for each field, those that may be overflowed to feed it
+  diversions: Map<Place, List<Diversion>>,  // by the place that they draw from
+}
+
+// An unshared gate that could be turned down, since the water that it carries has another way to
+// go.
+type Diversion { gate: Size, to: Size }
 
 // `live_shares` leaves out the gate's uphill outlets, which take no water.
 type Inlet { gate: Size, share: Int, live_shares: Int }
@@ -53,7 +62,19 @@ pub fn Network.new(farm: Farm) -> Network {
     }
   }
 
-  Network { inlets, spillers }
+  Network { inlets, spillers, diversions: diversions(farm, inlets) }
+}
+
+fn diversions(farm: Farm, inlets: [List<Inlet>]) -> Map<Place, List<Diversion>> {
+  var found = Map<Place, List<Diversion>>()
+  for at, gate in reverse farm.gates {
+    [Outlet { to: :field(to), .. }] = gate.outlets else continue
+    if inlets[to].size > 1 or found.has(:field(to)) {
+      found.get_or_insert(gate.from, []).push(Diversion { gate: at, to })
+    }
+  }
+
+  found
 }
 
 // Part of a route, which is complete once `place` has found `rate` more litres an hour.
@@ -62,7 +83,8 @@ type Need { place: Place, rate: Int, route: Route, approach: Approach = :direct 
 // These are in order of preference.
 type Approach =
   | direct
-  | priming  // raise a field on the way, which is still too shallow to pass water on
+  | priming    // raise a field on the way, which is still too shallow to pass water on
+  | diverting  // take over another field's supply, and find it a new one
 
 // A shared gate multiplies what's needed, so this prefers the routes that send least astray.
 fn is_more_promising(a: Need, b: Need) -> Bool {
@@ -87,36 +109,68 @@ pub fn Search.find(self, request: Request, edit blockers: List<Blocker>) -> Rout
     if visited.has(need.place) { continue }
     visited.add(need.place)
 
-    match need.place {
-      :source(source) => {
-        if @trial.unused[source] >= need.rate * @shift.hours() { return need.route }
-        blockers.push_unique(:source_used_up(source))
-      }
-      :field(field) => {
-        if need.rate == 0 { return need.route }
-        for inlet in @network.inlets[field] {
-          if request.barred.has((inlet.gate, field)) { continue }
-          above = @through_gate(need, field, inlet, request) catch blocker {
-            blockers.push_unique(blocker)
-            continue
-          }
+    if @is_met(need) { return need.route }
 
-          needs.push(above, is_more_promising)
-        }
-
-        for spiller in @network.spillers[field] {
-          if @is_held(spiller) {
-            blockers.push_unique(:held_above(spiller))
-          } else {
-            needs.push(@over_spillway(need, spiller, request), is_more_promising)
-          }
-        }
+    var obstacles = List<Blocker>()
+    for next in @ways_to_meet(need, request, edit obstacles) {
+      // Diverting water just to prime a field could go back and forth forever.
+      if need.approach is :direct or next.approach == need.approach {
+        needs.push(next, is_more_promising)
       }
-      :drain => panic("no gate draws from the drain")
     }
+
+    // What stops some other field from changing its supply would only confuse the report.
+    if need.approach is :diverting { continue }
+    for obstacle in obstacles { blockers.push_unique(obstacle) }
   }
 
   none
+}
+
+fn Search.is_met(self, need: Need) -> Bool {
+  spare = if need.place is :source(source) { @trial.unused[source] } else { 0 }
+  need.rate * @shift.hours() <= spare
+}
+
+fn Search.ways_to_meet(
+  self,
+  need: Need,
+  request: Request,
+  edit obstacles: List<Blocker>,
+) -> List<Need> {
+  var ways = @diverted(need, request)
+  match need.place {
+    :source(source) => obstacles.push(:source_used_up(source))
+    :field(field) => {
+      for inlet in @network.inlets[field] {
+        if request.barred.has((inlet.gate, field)) { continue }
+        ways.push(@through_gate(need, field, inlet, request)) catch blocker {
+          obstacles.push(blocker)
+        }
+      }
+
+      for spiller in @network.spillers[field] {
+        ways.push(@over_spillway(need, spiller, request)) catch blocker { obstacles.push(blocker) }
+      }
+    }
+    :drain => panic("no gate draws from the drain")
+  }
+
+  ways
+}
+
+// A place can meet a need by sending less to some field, which then has that need instead.
+fn Search.diverted(self, need: Need, request: Request) -> List<Need> {
+  options = @network.diversions.get(need.place) else return []
+  var ways = List<Need>()
+  for Diversion { gate, to } in options {
+    if @trial.last_flow[gate] < need.rate or request.barred.has((gate, to)) { continue }
+    var below = Need { ..need, place: :field(to), approach: :diverting }
+    below.route.legs.push(Leg { gate, change: -need.rate, to, rate: -need.rate })
+    ways.push(below)
+  }
+
+  ways
 }
 
 // Follows a field's need up through one of its gates, or fails with what's in the way.
@@ -130,7 +184,7 @@ fn Search.through_gate(self, need: Need, field: Size, inlet: Inlet, request: Req
   rate = per_share * inlet.live_shares
   if @trial.last_flow[inlet.gate] + rate > gate.capacity { fail :gate_full(inlet.gate) }
 
-  var above = Need { place: gate.from, rate, route: need.route }
+  var above = Need { ..need, place: gate.from, rate }
   change = per_share * gate.total_shares()
   above.route.legs.push(Leg { gate: inlet.gate, change, to: field, rate: need.rate })
   :field(feeder) = gate.from else return above
@@ -147,7 +201,8 @@ fn Search.through_gate(self, need: Need, field: Size, inlet: Inlet, request: Req
   above
 }
 
-fn Search.over_spillway(self, need: Need, spiller: Size, request: Request) -> Need {
+fn Search.over_spillway(self, need: Need, spiller: Size, request: Request) -> Need fails Blocker {
+  if @is_held(spiller) { fail :held_above(spiller) }
   brim = @farm.fields[spiller].brim()
   if @trial.volumes[spiller] < brim { return @priming(spiller, brim, request) }
   Need { ..need, place: :field(spiller) }
