@@ -21,9 +21,21 @@ pub fn Allocation.new(farm: Farm, network: Network, take shift: Shift) -> Alloca
   Allocation { farm, network, shift, trial }
 }
 
+// Serves every field's target before anyone's reserve. Returns what kept each field from its
+// target.
+pub fn Allocation.share_out(
+  edit self,
+  targets: [Int],
+  with_reserves: [Int],
+) -> List<List<Blocker>> {
+  blockers = @fill(targets)
+  if with_reserves != targets { _ = @fill(with_reserves) }
+  blockers
+}
+
 // Brings each field toward its aim, in litres, always serving the one with the smallest fraction of
 // it. Returns what blocked each field, which is nothing if it got there.
-pub fn Allocation.fill(edit self, aims: [Int]) -> List<List<Blocker>> {
+fn Allocation.fill(edit self, aims: [Int]) -> List<List<Blocker>> {
   // Water for one field can open a way to another that was blocked, so go round until nothing
   // changes. The blockers are then true of the final settings.
   loop {

@@ -14,6 +14,20 @@ pub data Unmet { shortfall: Shortfall, blockers: List<Blocker> }
 pub fn plan(farm: Farm) -> Plan {
   claim nothing_leaves_a_hold(farm, result.forecast)
 
+  // The first plan looks no further than each shift. Its shortfalls show who should stock up.
+  first = plan_with_reserves(farm, [])
+  if first.unmet.is_empty() { return first }
+
+  // Stocking up can backfire, as when it leaves a held field no room for a shared gate's water.
+  second = plan_with_reserves(farm, first.unmet.map(unmet => unmet.shortfall))
+  if second.total_shortfall() < first.total_shortfall() { second } else { first }
+}
+
+fn Plan.total_shortfall(self) -> i128 { @unmet.sum(unmet => i128(unmet.shortfall.litres)) }
+
+fn plan_with_reserves(farm: Farm, foreseen: [Shortfall]) -> Plan {
+  claim nothing_leaves_a_hold(farm, result.forecast)
+
   network = Network.new(farm)
   targets = farm.fields.map(field => field.target())
   var schedule = Schedule.all_shut(farm), volumes = farm.start_volumes()
@@ -22,7 +36,7 @@ pub fn plan(farm: Farm) -> Plan {
     from = number * farm.shift_hours
     until = from + farm.shift_hours
     var allocation = Allocation.new(farm, network, Shift { from, until, opening: volumes })
-    blockers.push(allocation.fill(targets))
+    blockers.push(allocation.share_out(targets, with_reserves(farm, foreseen, until)))
     volumes = allocation.trial.volumes
     for gate, litres_per_hour in allocation.trial.settings {
       schedule.add(farm, Opening { gate, from, until, litres_per_hour }) catch e {
@@ -38,6 +52,19 @@ pub fn plan(farm: Farm) -> Plan {
   })
 
   Plan { schedule, forecast, unmet }
+}
+
+// Each field's target, plus as much as it can store of its worst shortfall after this hour.
+fn with_reserves(farm: Farm, foreseen: [Shortfall], hour: Int) -> List<Int> {
+  var aims = farm.fields.map(field => field.target())
+  for shortfall in foreseen {
+    if shortfall.hour <= hour { continue }
+    field = farm.fields[shortfall.field]
+    aims[shortfall.field] =
+      max(aims[shortfall.field], min(field.target() + shortfall.litres, field.brim()))
+  }
+
+  aims
 }
 
 // A finished plan goes through the same check as a handwritten schedule.

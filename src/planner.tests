@@ -105,3 +105,13 @@ test "a field with two sources leaves the scarce one to a field that has no othe
   given.sources.push(survey.Source { name: "spring", elevation_m: 5, inflow_m3h: [10] })
   expect ending(given) == Ending { depths: [50, 50] }
 }
+
+test "a field stocks up before a hold cuts it off, or the canal runs dry" {
+  fields = [paddy("a", 2, loss: 10), paddy("b", 1, loss: 10)]
+  gates = [sluice("in", "canal", "a"), sluice("ab", "a", "b")]
+  given = each(
+    hillside(fields, gates, [sprayed("a", 24, 96)], days: 4),
+    hillside(fields, gates, inflow: [9, 0, 0, 0], days: 4),
+  )
+  expect plan(built(given)).unmet.is_empty() and ending(given) == Ending { depths: [50, 50] }
+}
