@@ -1,12 +1,14 @@
 Gate openings
-  gate    open              close              m3/h
-  intake  2027-05-01 06:00  2027-05-01 18:00  5.165
-  fork    2027-05-01 06:00  2027-05-01 18:00  2.166
-  intake  2027-05-01 18:00  2027-05-03 06:00      1
-  fork    2027-05-01 18:00  2027-05-03 06:00    0.5
-  intake  2027-05-03 06:00  2027-05-04 06:00      8
-  fork    2027-05-03 06:00  2027-05-03 18:00  8.332
-  fork    2027-05-03 18:00  2027-05-04 06:00      8
+  gate     open              close              m3/h
+  intake   2027-05-01 06:00  2027-05-01 18:00  5.165
+  fork     2027-05-01 06:00  2027-05-01 18:00  2.166
+  intake   2027-05-01 18:00  2027-05-03 06:00      1
+  fork     2027-05-01 18:00  2027-05-03 06:00    0.5
+  intake   2027-05-03 06:00  2027-05-04 06:00      8
+  fork     2027-05-03 06:00  2027-05-03 18:00  8.332
+  outfall  2027-05-03 06:00  2027-05-03 18:00  1.415
+  fork     2027-05-03 18:00  2027-05-04 06:00      8
+  outfall  2027-05-03 18:00  2027-05-04 06:00   3.25
 
 Holding periods
   No treated water leaves its field.
@@ -16,7 +18,7 @@ Depths in mm (* in a holding period)
   top         50     40     55     55     47
   east        60    *90   *100    100    100
   west        50     30     27     21     46
-  bottom      50     50     42     34     87
+  bottom      50     50     42     34     50
 
 Shortfalls
   top is 3 mm (5.996 m3) short at 2027-05-04 06:00
@@ -33,5 +35,5 @@ Water balance in m3
   + inflow                      768.000
   - inflow not taken            478.020
   - daily losses                162.000
-  - sent to the drain             0.000
-  = in the fields at the end    462.980
+  - sent to the drain            55.980
+  = in the fields at the end    407.000

@@ -27,10 +27,44 @@ pub fn Allocation.share_out(
   edit self,
   targets: [Int],
   with_reserves: [Int],
+  may_drain: Bool,
 ) -> List<List<Blocker>> {
-  blockers = @fill(targets)
-  if with_reserves != targets { _ = @fill(with_reserves) }
-  blockers
+  loop {
+    blockers = @fill(targets)
+    if with_reserves != targets { _ = @fill(with_reserves) }
+
+    // Draining makes room, which may let a shared gate open further without flooding a held field.
+    has_drained = may_drain and @drain_surplus(with_reserves)
+    needs_room = blockers.any(list => list.any(blocker => blocker is :would_leak(_, _)))
+    if not (has_drained and needs_room) { return blockers }
+  }
+}
+
+// Lets out the surplus that nobody took, and returns whether there was any.
+fn Allocation.drain_surplus(edit self, aims: [Int]) -> Bool {
+  var has_drained = false
+  for at in 0..@farm.gates.size {
+    gate = @farm.gates[at]
+    :field(field) = gate.from else continue
+    if not gate.only_drains() { continue }
+    kept = max(aims[field], @farm.fields[field].litres_at(gate.sill_mm))
+    surplus = @trial.volumes[field] + @trial.spilled[field] - kept
+    var rate = min(surplus / @shift.hours(), gate.capacity - @trial.settings[at])
+    while rate > 0 and not @open_further(at, rate, aims) { rate /= 2 }
+    if rate > 0 { has_drained = true }
+  }
+
+  has_drained
+}
+
+// Returns false, and changes nothing, if that would break a hold or deprive a field.
+fn Allocation.open_further(edit self, gate: Size, rate: Int, aims: [Int]) -> Bool {
+  var settings = @trial.settings
+  settings[gate] += rate
+  trial = Trial.new(@farm, @shift, settings) catch _ { return false }
+  if not @deprives_nobody(trial, aims) { return false }
+  @trial = trial
+  true
 }
 
 // Brings each field toward its aim, in litres, always serving the one with the smallest fraction of

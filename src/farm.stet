@@ -75,6 +75,7 @@ pub fn Hold.covers(self, hour: Int) -> Bool { @from <= hour < @until }
 pub fn Hold.overlaps(self, from: Int, until: Int) -> Bool { max(@from, from) < min(@until, until) }
 pub fn Field.is_held(self, hour: Int) -> Bool { @holds.any(hold => hold.covers(hour)) }
 
+pub fn Gate.only_drains(self) -> Bool { @outlets.all(outlet => outlet.to is :drain) }
 pub fn Gate.total_shares(self) -> Int { @outlets.sum(outlet => outlet.share) }
 
 pub fn Farm.name(self, place: Place) -> Str {

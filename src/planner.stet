@@ -14,18 +14,27 @@ pub data Unmet { shortfall: Shortfall, blockers: List<Blocker> }
 pub fn plan(farm: Farm) -> Plan {
   claim nothing_leaves_a_hold(farm, result.forecast)
 
-  // The first plan looks no further than each shift. Its shortfalls show who should stock up.
-  first = plan_with_reserves(farm, [])
-  if first.unmet.is_empty() { return first }
+  // The first draft looks no further than each shift. Its shortfalls show who should stock up.
+  var best = draft(farm, [], may_drain: true)
+  foreseen = best.unmet.map(unmet => unmet.shortfall)
 
-  // Stocking up can backfire, as when it leaves a held field no room for a shared gate's water.
-  second = plan_with_reserves(farm, first.unmet.map(unmet => unmet.shortfall))
-  if second.total_shortfall() < first.total_shortfall() { second } else { first }
+  // Stocking up can leave a held field no room for a shared gate's water, and draining can throw
+  // away what a neighbor could have had later. So try both ways, and keep whichever is best.
+  for may_drain in [true, false] {
+    invariant nothing_leaves_a_hold(farm, best.forecast)
+
+    if best.unmet.is_empty() { break }
+    other = draft(farm, foreseen, may_drain)
+    if other.total_shortfall() < best.total_shortfall() { best = other }
+    if not farm.gates.any(gate => gate.only_drains()) { break }
+  }
+
+  best
 }
 
 fn Plan.total_shortfall(self) -> i128 { @unmet.sum(unmet => i128(unmet.shortfall.litres)) }
 
-fn plan_with_reserves(farm: Farm, foreseen: [Shortfall]) -> Plan {
+fn draft(farm: Farm, foreseen: [Shortfall], may_drain: Bool) -> Plan {
   claim nothing_leaves_a_hold(farm, result.forecast)
 
   network = Network.new(farm)
@@ -36,7 +45,7 @@ fn plan_with_reserves(farm: Farm, foreseen: [Shortfall]) -> Plan {
     from = number * farm.shift_hours
     until = from + farm.shift_hours
     var allocation = Allocation.new(farm, network, Shift { from, until, opening: volumes })
-    blockers.push(allocation.share_out(targets, with_reserves(farm, foreseen, until)))
+    blockers.push(allocation.share_out(targets, with_reserves(farm, foreseen, until), may_drain))
     volumes = allocation.trial.volumes
     for gate, litres_per_hour in allocation.trial.settings {
       schedule.add(farm, Opening { gate, from, until, litres_per_hour }) catch e {

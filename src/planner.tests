@@ -115,3 +115,22 @@ test "a field stocks up before a hold cuts it off, or the canal runs dry" {
   )
   expect plan(built(given)).unmet.is_empty() and ending(given) == Ending { depths: [50, 50] }
 }
+
+test "surplus goes to a neighbor first, then to the drain, and nowhere during a hold" {
+  fields = [paddy("a", 2, 90), paddy("b", 1, 40)]
+  gates = [sluice("out", "a", "drain"), sluice("ab", "a", "b")]
+  expect ending(hillside(fields, gates)) == Ending { depths: [50, 50] }
+  expect ending(hillside(fields, gates, [sprayed("a", 0, 24)])).depths == [90, 40]
+}
+
+test "a neighbor is drained so that a shared gate doesn't flood the held field below it" {
+  fields = [paddy("a", 3, 100, "held"), paddy("b", 2, 0), paddy("held", 1, 100)]
+  gates = [sluice("fork", "canal", "a b"), sluice("out", "a", "drain")]
+  expect plan(built(hillside(fields, gates, [sprayed("held", 0, 24)]))).unmet.is_empty()
+}
+
+test "surplus isn't drained while a neighbor is still waiting for it" {
+  gates = [sluice("out", "a", "drain"), sluice("ab", "a", "b", 1)]
+  expect ending(hillside([paddy("a", 2, 100), paddy("b", 1, 10)], gates, days: 2))
+    == Ending { depths: [60, 50] }
+}
