@@ -11,6 +11,7 @@ pub type Allocation {
   network: read Network,
   shift: Shift,
   pub readonly trial: Trial,
+  primed: Set<Size> = Set(),  // the fields that were raised to pass water to another
 }
 
 pub fn Allocation.new(farm: Farm, network: Network, take shift: Shift) -> Allocation {
@@ -29,32 +30,36 @@ pub fn Allocation.share_out(
   with_reserves: [Int],
   may_drain: Bool,
 ) -> List<List<Blocker>> {
+  var blockers = @fill(targets)
   loop {
-    blockers = @fill(targets)
+    before = copy @trial.volumes
     if with_reserves != targets { _ = @fill(with_reserves) }
+    if may_drain { @drain_surplus(with_reserves) }
+    if @trial.volumes == before { return blockers }
 
-    // Draining makes room, which may let a shared gate open further without flooding a held field.
-    has_drained = may_drain and @drain_surplus(with_reserves)
-    needs_room = blockers.any(list => list.any(blocker => blocker is :would_leak(_, _)))
-    if not (has_drained and needs_room) { return blockers }
+    // That may have cleared a way to a target, as when draining makes room below a shared gate.
+    missing = @missing(targets)
+    blockers = @fill(targets)
+    if @missing(targets) == missing { return blockers }
   }
 }
 
-// Lets out the surplus that nobody took, and returns whether there was any.
-fn Allocation.drain_surplus(edit self, aims: [Int]) -> Bool {
-  var has_drained = false
+fn Allocation.missing(self, aims: [Int]) -> List<Int> {
+  List.filled_by(aims.size, at => max(aims[at] - @trial.volumes[at], 0))
+}
+
+// Lets out the surplus that nobody took.
+fn Allocation.drain_surplus(edit self, aims: [Int]) {
   for at in 0..@farm.gates.size {
     gate = @farm.gates[at]
     :field(field) = gate.from else continue
     if not gate.only_drains() { continue }
+    if @primed.has(field) { continue }  // Draining it would undo that.
     kept = max(aims[field], @farm.fields[field].litres_at(gate.sill_mm))
     surplus = @trial.volumes[field] + @trial.spilled[field] - kept
     var rate = min(surplus / @shift.hours(), gate.capacity - @trial.settings[at])
     while rate > 0 and not @open_further(at, rate, aims) { rate /= 2 }
-    if rate > 0 { has_drained = true }
   }
-
-  has_drained
 }
 
 // Returns false, and changes nothing, if that would break a hold or deprive a field.
@@ -62,7 +67,7 @@ fn Allocation.open_further(edit self, gate: Size, rate: Int, aims: [Int]) -> Boo
   var settings = @trial.settings
   settings[gate] += rate
   trial = Trial.new(@farm, @shift, settings) catch _ { return false }
-  if not @deprives_nobody(trial, aims) { return false }
+  if @deprived_by(trial, aims) is not none { return false }
   @trial = trial
   true
 }
@@ -118,9 +123,10 @@ fn Allocation.supply(edit self, take request: Request, aims: [Int]) -> Outcome {
     search = Search { farm: @farm, network: @network, shift: @shift, trial: @trial, aims }
     route = search.find(request, edit blockers) else break
     @trial = @try_route(route, aims) catch rejection {
-      if route.donors.last() is some(donor) and rejection.blocker is :too_low(_) | :gate_full(_) {
-        // The surplus may lie too low to flow, where fresh water from above would not.
+      if route.donors.last() is some(donor) and rejection.blocker is not :would_leak(_, _) {
+        // The surplus may lie too low, or be feeding someone, so try fresh water from above.
         request.barred_donors.push(donor)
+        if rejection.blocker is not :needed_by(_) { continue }  // The gate may not be to blame.
       } else {
         request.barred.push((rejection.leg.gate, rejection.leg.to))
       }
@@ -129,6 +135,7 @@ fn Allocation.supply(edit self, take request: Request, aims: [Int]) -> Outcome {
       continue
     }
 
+    if route.field != request.field { @primed.add(route.field) }
     return :supplied
   }
 
@@ -149,22 +156,49 @@ fn Allocation.try_route(self, route: Route, aims: [Int]) -> Trial {
     fail Rejection { leg, blocker: :would_leak(leg.gate, breach.field) }
   }
 
-  has_arrived = trial.volumes[route.field] > @trial.volumes[route.field]
-  if has_arrived and @deprives_nobody(trial, aims) { return trial }
-
-  // The water stopped at the highest gate that didn't deliver.
-  leg = route.legs.last_where(
-    each => trial.received[each.to] - @trial.received[each.to] < each.rate * @shift.hours()
-  ) else route.legs[0]
-  is_wide_open = @trial.settings[leg.gate] == @farm.gates[leg.gate].capacity
-  fail Rejection {
-    leg,
-    blocker: if is_wide_open { :gate_full(leg.gate) } else { :too_low(leg.gate) },
-  }
+  deprived = @deprived_by(trial, aims)
+  if deprived is none and @is_progress(route, trial) { return trial }
+  fail @rejection(route, trial, deprived)
 }
 
-fn Allocation.deprives_nobody(self, trial: Trial, aims: [Int]) -> Bool {
-  every at, aim in aims { trial.volumes[at] >= min(@trial.volumes[at], aim) }
+fn Allocation.is_progress(self, route: Route, trial: Trial) -> Bool {
+  if trial.volumes[route.field] > @trial.volumes[route.field] { return true }
+
+  // A field that's level with a neighbor may not rise at first, as the new water only takes the
+  // place of the neighbor's. This can't go on forever, as long as gates are only being opened.
+  leg = route.legs[0]
+  not route.diverts() and @extra_delivered(leg, trial) >= leg.rate * @shift.hours()
+}
+
+fn Allocation.extra_delivered(self, leg: Leg, trial: Trial) -> Int {
+  trial.delivered(leg.gate, leg.to) - @trial.delivered(leg.gate, leg.to)
+}
+
+// Works out why a route that broke no hold still didn't do its job.
+fn Allocation.rejection(self, route: Route, trial: Trial, deprived: Size?) -> Rejection {
+  // If the water stopped on the way, it did so at the highest gate that didn't deliver.
+  stalled = route.legs.last_where(leg => @extra_delivered(leg, trial) < leg.rate * @shift.hours())
+  leg = stalled else route.legs[0]
+  blocker: Blocker = if stalled is none and deprived is some(field) {
+    :needed_by(field)
+  } else if @trial.settings[leg.gate] + leg.change > @farm.gates[leg.gate].capacity {
+    :gate_full(leg.gate)
+  } else if @farm.gates[leg.gate].from is :source(source) and trial.ran_out[source] {
+    :source_used_up(source)
+  } else {
+    :too_low(leg.gate)
+  }
+
+  Rejection { leg, blocker }
+}
+
+// Finds a field that a trial leaves below its aim, and worse off than it is now.
+fn Allocation.deprived_by(self, trial: Trial, aims: [Int]) -> Size? {
+  for at, aim in aims {
+    if trial.volumes[at] < min(@trial.volumes[at], aim) { return at }
+  }
+
+  none
 }
 
 // Picks the gate to blame for a breach. If it's no shared gate, it's the one into the field itself.

@@ -134,3 +134,27 @@ test "surplus isn't drained while a neighbor is still waiting for it" {
   expect ending(hillside([paddy("a", 2, 100), paddy("b", 1, 10)], gates, days: 2))
     == Ending { depths: [60, 50] }
 }
+
+test "a full field isn't drawn down while its overflow is feeding another" {
+  fields = [paddy("a", 3, 100, "b"), paddy("b", 2, 0), paddy("c", 1, 40)]
+  gates = [sluice("in", "canal", "a"), sluice("ac", "a", "c")]
+  var given = hillside(fields, gates, inflow: [1])
+  given.shift_hours = 24
+  expect ending(given) == Ending {
+    depths: [100, 24, 40],
+    blockers: [:source_used_up(0), :needed_by(1), :source_used_up(0)],
+  }
+}
+
+test "a high source takes over where a low one can't fill a field" {
+  gates = [sluice("low", "canal", "a"), sluice("high", "spring", "a b")]
+  var given = hillside([paddy("a", 19.97, 30, loss: 12), paddy("b", 1, 100)], gates)
+  given.sources.push(survey.Source { name: "spring", elevation_m: 25, inflow_m3h: [10] })
+  expect ending(given) == Ending { depths: [50, 100] }
+}
+
+test "a field that's being raised for its neighbor isn't drained meanwhile" {
+  gates = [sluice("in", "canal", "a", 1), sluice("out", "a", "drain")]
+  expect ending(hillside([paddy("a", 2, 50, "b"), paddy("b", 1, 20)], gates))
+    == Ending { depths: [74, 20], blockers: [:gate_full(0)] }
+}

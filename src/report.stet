@@ -34,6 +34,7 @@ pub fn explain(farm: Farm, blocker: Blocker) -> Text {
     :uphill(gate, field) =>
       "gate {farm.gates[gate].name} would have to run uphill to {farm.fields[field].name}"
     :too_low(gate) => "the water behind gate {farm.gates[gate].name} doesn't stand high enough"
+    :needed_by(field) => "the water would be taken from {farm.fields[field].name}, which needs it"
     :unconnected => "no gates connect it to a source"
   }
 }

@@ -7,10 +7,11 @@ import ./trial { Shift, Trial }
 pub type Blocker =
   | source_used_up(source: Size)
   | gate_full(gate: Size)
-  | held_above(field: Size)              // the water would have to leave this held field
+  | held_above(field: Size)  // the water would have to leave this held field
   | would_leak(gate: Size, field: Size)  // the gate would let water out of this held field
-  | uphill(gate: Size, field: Size)      // this outlet is above the gate's supply
-  | too_low(gate: Size)                  // the water behind the gate doesn't stand high enough
+  | uphill(gate: Size, field: Size)  // this outlet is above the gate's supply
+  | too_low(gate: Size)  // the water behind the gate doesn't stand high enough
+  | needed_by(field: Size)  // the water would be taken from this field, which has none to spare
   | unconnected
 
 // A change to one gate's setting, which should bring the field `to` this many more litres an hour.

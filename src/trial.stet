@@ -1,6 +1,7 @@
 // Tries one set of gate settings for a whole shift. The planner learns what water does only from
 // here, so it has no physics of its own that could disagree with the simulator's.
 import ./farm { Farm }
+import ./ledger { Move }
 import ./simulation
 
 // The hours `from..until`, and the litres in each field when they begin.
@@ -12,10 +13,11 @@ pub fn Shift.hours(self) -> Int { @until - @from }
 pub type Trial {
   pub readonly settings: List<Size>,
   pub readonly volumes: List<Size>,   // in each field at the end
-  pub readonly received: List<Int>,   // by each field
   pub readonly spilled: List<Int>,    // by each field
   pub readonly unused: List<Int>,     // at each source
+  pub readonly ran_out: List<Bool>,   // whether each source did, in any hour
   pub readonly last_flow: List<Int>,  // through each gate in the last hour
+  moves: List<Move> = [],
 }
 
 // Fails with the first Breach, if there is one.
@@ -23,9 +25,9 @@ pub fn Trial.new(farm: Farm, shift: Shift, take settings: List<Size>) -> Trial {
   var trial = Trial {
     settings,
     volumes: shift.opening,
-    received: List.filled(farm.fields.size, 0),
     spilled: List.filled(farm.fields.size, 0),
     unused: List.filled(farm.sources.size, 0),
+    ran_out: List.filled(farm.sources.size, false),
     last_flow: List.filled(farm.gates.size, 0),
   }
 
@@ -33,17 +35,28 @@ pub fn Trial.new(farm: Farm, shift: Shift, take settings: List<Size>) -> Trial {
     hour = simulation.next_hour(farm, at, trial.volumes, trial.settings)
     if hour.breaches.first() is some(breach) { fail breach }
 
-    for source, litres in hour.ledger.unused { trial.unused[source] += litres }
+    for source, litres in hour.ledger.unused {
+      trial.unused[source] += litres
+      if litres == 0 { trial.ran_out[source] = true }
+    }
+
     for move in hour.ledger.moves {
-      if move.to is :field(field) { trial.received[field] += move.litres }
       match move.way {
         :gate(gate) => if at == shift.until - 1 { trial.last_flow[gate] += move.litres }
         :spillway => if move.from is :field(field) { trial.spilled[field] += move.litres }
       }
     }
 
+    trial.moves.extend(hour.ledger.moves)
     trial.volumes = hour.ledger.volumes
   }
 
   trial
+}
+
+// The litres that a gate brought to one of its outlets.
+pub fn Trial.delivered(self, gate: Size, field: Size) -> Int {
+  @moves
+    .filter(move => move.way == :gate(gate) and move.to == :field(field))
+    .sum(move => move.litres)
 }

@@ -1,0 +1,232 @@
+// Audits plans and schedules on random farms. The audit works from the survey as the user wrote it,
+// so it also covers the conversion to a Farm, which the claims take for granted.
+import random { Rng }
+import ./farm { Farm, Place }
+import ./ledger { Ledger }
+import ./planner { Plan, Unmet }
+import ./routes { Blocker }
+import ./samples { built, hillside, paddy, sluice, sprayed }
+import ./schedule { Opening, Schedule }
+import ./simulation { Forecast }
+import ./survey { CubicMetres, Survey }
+
+fn pick(edit rng: Rng, choices: [Int]) -> Int { choices[rng.below(choices.size)] }
+fn thousandths(count: Int) -> CubicMetres { CubicMetres.units(count) }
+
+// Level neighbors, loops, uphill outlets, dry days and overlapping holds are all common.
+fn random_survey(edit rng: Rng) -> Survey {
+  inflow = List<survey.Flow>.filled_by(2, _ => thousandths(pick(edit rng, [0, 700, 5000, 90_000])))
+  var given = hillside([], [], inflow: inflow, days: 2)
+  given.shift_hours = pick(edit rng, [3, 12, 24])
+  given.sources.push(survey.Source { name: "spring", elevation_m: 1.06, inflow_m3h: [2] })
+  count = 1 + rng.below(6)
+  for at in 0..count {
+    given.fields.push(random_field(edit rng, "f{at}", given.fields))
+    from = rng.below(60) - 20
+    if rng.chance(0.4) {
+      given.treatments.push(sprayed("f{rng.below(count)}", from, from + rng.below(60)))
+    }
+  }
+
+  for at in 0..rng.below(2 * count + 2) {
+    from: Text = match rng.below(5) {
+      0 => "canal"
+      1 => "spring"
+      else => "f{rng.below(count)}"
+    }
+
+    to = given.fields
+      .filter(field => field.name != from and rng.chance(0.35))
+      .map(field => field.name)
+    outlets: Text = if to.is_empty() { "drain" } else { to.join(" ") }
+    sill = if from.starts_with("f") { pick(edit rng, [0, 20, 70, 100]) } else { 0 }
+    given.gates.push(
+      sluice("g{at}", from, outlets, thousandths(pick(edit rng, [0, 900, 8000, 60_000])), sill)
+    )
+  }
+
+  given
+}
+
+fn random_field(edit rng: Rng, name: Str, others: [survey.Field]) -> survey.Field {
+  heights: List<survey.Metres> = [0, 1, 1, 1.02, 2, 3]
+  height = heights[rng.below(heights.size)]
+  lower = others.last_where(other => other.elevation_m < height)
+  survey.Field {
+    ..paddy(name, height, pick(edit rng, [0, 30, 95, 100]), lower?.name else "drain"),
+    area_m2: pick(edit rng, [1, 137, 1000, 4000]),
+    target_mm: pick(edit rng, [0, 50, 50, 100]),
+    loss_mm_per_day: [6, if rng.chance(0.5) { 0 } else { 30 }],
+  }
+}
+
+fn surveyed(given: Survey, name: Str) -> survey.Field? {
+  given.fields.first_where(field => field.name == name)
+}
+
+fn elevation(given: Survey, name: Str) -> survey.Metres {
+  if name == "drain" { return -10_000 }
+  source = given.sources.first_where(known => known.name == name)
+  source?.elevation_m else surveyed(given, name)?.elevation_m else panic("it's in the survey")
+}
+
+fn is_treated(given: Survey, name: Str, hour: Int) -> Bool {
+  now = given.start.plus(hour)
+  given.treatments.any(
+    spray => spray.field == name and 0 <= now.hours_after(spray.applied) < spray.hold_hours
+  )
+}
+
+// Replays the moves on books of its own. Returns how many of them left a held field.
+fn audit(given: Survey, farm: Farm, followed: Schedule, forecast: Forecast) -> Int {
+  var water = Map.of(given.fields, field => ("{field.name}", field.depth_mm * field.area_m2))
+  var leaks = 0
+  for at, hour in forecast.hours {
+    for source in given.sources {
+      water[source.name] = source.inflow_m3h[at / 24 % source.inflow_m3h.size].units
+    }
+
+    for field in given.fields {
+      daily = field.loss_mm_per_day[at / 24].units * field.area_m2 / 100
+      edit held = water.get_or_insert(field.name, 0)
+      held = max(held - (daily * (at % 24 + 1) / 24 - daily * (at % 24) / 24), 0)
+    }
+
+    var carried = List.filled(farm.gates.size, 0)
+    for move in hour.ledger.moves {
+      (from, to) = (farm.name(move.from), farm.name(move.to))
+      water.get_or_insert(from, 0) -= move.litres
+      water.get_or_insert(to, 0) += move.litres
+      expect water.get_or_insert(from, 0) >= 0 and elevation(given, to) <= elevation(given, from)
+      if move.way is :gate(gate) { carried[gate] += move.litres }
+      if is_treated(given, from, at) {
+        expect hour.breaches.any(breach => farm.fields[breach.field].name == from)
+        leaks += 1
+      }
+    }
+
+    for gate, litres in carried {
+      expect litres <= followed.settings[at][gate] <= farm.gates[gate].capacity
+    }
+
+    for number, field in farm.fields {
+      expect water.get(field.name) == hour.ledger.volumes[number]
+      expect hour.ledger.volumes[number] <= 100 * field.area_m2
+    }
+  }
+
+  expect forecast.balance().drained == water.get_or_insert("drain", 0)
+  leaks
+}
+
+fn audit_shortfalls(given: Survey, farm: Farm, plan: Plan) {
+  for at, field in farm.fields {
+    for hour in given.shift_hours..=48 by given.shift_hours {
+      missing = field.target_mm * field.area_m2 - plan.forecast.hours[hour - 1].ledger.volumes[at]
+      listed =
+        plan.unmet.filter(unmet => unmet.shortfall.field == at and unmet.shortfall.hour == hour)
+      expect listed.size == if F64(missing) / F64(field.area_m2) > 0.5 { 1 } else { 0 }
+      for unmet in listed {
+        expect unmet.shortfall.litres == missing and not unmet.blockers.is_empty()
+        for blocker in unmet.blockers {
+          if not is_borne_out(blocker, unmet, given, farm, plan) {
+            panic("{blocker} isn't true of {unmet}")
+          }
+        }
+      }
+    }
+  }
+}
+
+// Whether the forecast agrees with a blocker, give or take the litres that rounding leaves over.
+fn is_borne_out(blocker: Blocker, unmet: Unmet, given: Survey, farm: Farm, plan: Plan) -> Bool {
+  hours = List.filled_by(given.shift_hours, back => unmet.shortfall.hour - 1 - back)
+  match blocker {
+    :source_used_up(source) =>
+      hours.any(hour => plan.forecast.hours[hour].ledger.unused[source] < 50)
+    :gate_full(gate) => farm.gates[gate].capacity - plan.schedule.settings[hours[0]][gate] < 50
+    :held_above(field) | :would_leak(_, field) =>
+      hours.any(hour => is_treated(given, farm.fields[field].name, hour))
+    :uphill(gate, field) =>
+      elevation(given, farm.name(farm.gates[gate].from)) < elevation(given, farm.fields[field].name)
+    :too_low(gate) => hours.any(hour => has_stalled(farm, gate, plan.forecast.hours[hour].ledger))
+    :needed_by(field) =>
+      plan.forecast.volumes_after(unmet.shortfall.hour)[field] < farm.fields[field].target() + 50
+    :unconnected => not is_connected(given, farm, :field(unmet.shortfall.field))
+  }
+}
+
+// Whether the water behind a gate is down to its sill, or to the surface of one of its outlets.
+fn has_stalled(farm: Farm, at: Size, ledger: Ledger) -> Bool {
+  gate = farm.gates[at]
+  brim = F64(farm.height_mm(gate.from) + 100)
+  behind = min(surface_mm(farm, gate.from, ledger, at, -50), brim)
+  if gate.from is :field(_) and behind <= F64(farm.height_mm(gate.from) + gate.sill_mm) {
+    return true
+  }
+
+  gate.outlets.any(outlet => {
+    not farm.is_uphill(gate.from, outlet.to)
+      and behind <= surface_mm(farm, outlet.to, ledger, at, 50)
+  })
+}
+
+// A place's surface just after a gate has run.
+fn surface_mm(farm: Farm, place: Place, ledger: Ledger, gate: Size, extra_litres: Int) -> F64 {
+  height = F64(farm.height_mm(place))
+  :field(at) = place else return height
+  var litres = ledger.opening[at] - ledger.lost[at] + extra_litres
+  for move in ledger.moves {
+    if not (move.way is :gate(earlier) and earlier <= gate) { continue }
+    if move.to == place { litres += move.litres }
+    if move.from == place { litres -= move.litres }
+  }
+
+  height + F64(litres) / F64(farm.fields[at].area_m2)
+}
+
+fn is_connected(given: Survey, farm: Farm, place: Place) -> Bool {
+  var reached = Set.of(given.sources.map(source => "{source.name}"))
+  for _ in given.fields {
+    for gate in given.gates {
+      for to in gate.to {
+        if reached.has(gate.from) and elevation(given, to) <= elevation(given, gate.from) {
+          reached.add(to)
+        }
+      }
+    }
+  }
+
+  reached.has(farm.name(place))
+}
+
+// A longer search found these farms, on which it's hard to name the right blocker.
+const awkward_seeds: List<Int> = [5441, 25_703, 26_740, 33_683, 46_011, 63_301, 63_449, 82_692]
+
+test "a plan keeps every rule, and explains every shortfall" {
+  set_time_limit(120s)
+  seeds = List.filled_by(2500, seed => Int(seed)) + awkward_seeds
+  var rng = random.new(seeds[each(0..seeds.size)])
+  given = random_survey(edit rng)
+  farm = built(given)
+  plan = planner.plan(farm)
+  expect audit(given, farm, plan.schedule, plan.forecast) == 0
+  audit_shortfalls(given, farm, plan)
+  expect simulation.forecast(farm, schedule.parse(plan.schedule.to_csv(farm), farm))
+    == plan.forecast
+}
+
+test "a careless schedule is accounted for, and its leaks are reported" (seed: u32) {
+  var rng = random.new(seed)
+  given = random_survey(edit rng)
+  farm = built(given)
+  var careless = Schedule.all_shut(farm)
+  for at, gate in farm.gates {
+    from = rng.below(24)
+    litres_per_hour = rng.below(gate.capacity + 1)
+    careless.add(farm, Opening { gate: at, from, until: from + 1 + rng.below(24), litres_per_hour })
+  }
+
+  forecast = simulation.forecast(farm, careless)
+  if audit(given, farm, careless, forecast) > 0 { expect not forecast.keeps_holds() }
+}

@@ -1,0 +1,42 @@
+#!/bin/sh
+# Plans a week for a large cooperative, with shared gates, holds and a dry spell, and checks the
+# schedule. Set FIELDS or DAYS to try another size.
+set -eu
+
+awk -v count="${FIELDS:-100}" -v days="${DAYS:-7}" '
+function comma(is_first) { return is_first ? "" : "," }
+BEGIN {
+  printf "{\"start\": \"2027-05-01 06:00\", \"days\": %d,\n", days
+  printf "\"sources\": [{\"name\": \"canal\", \"elevation_m\": 900, \"inflow_m3h\": ["
+  for (day = 0; day < days; day++) printf "%s%d", comma(day == 0), count * (day % 7 < 4 ? 2 : 0.3)
+
+  # Ten fields make a row of the hillside, and each overflows into the one below it.
+  print "]}],\n\"fields\": ["
+  for (at = 0; at < count; at++) {
+    printf "%s{\"name\": \"f%d\", \"elevation_m\": %d,", comma(at == 0), at, 899 - int(at / 10)
+    printf " \"area_m2\": %d, \"depth_mm\": %d,", 800 + at * 371 % 2000, 20 + at * 7 % 40
+    printf " \"target_mm\": 50, \"overflow_mm\": 120, \"loss_mm_per_day\": [%d],", 5 + at % 4
+    printf " \"overflows_to\": \"%s\"}\n", at + 10 < count ? "f" (at + 10) : "drain"
+  }
+
+  # Each pair of fields shares a gate from the row above.
+  print "],\n\"gates\": ["
+  for (at = 0; at + 1 < count; at += 2) {
+    from = at < 10 ? "canal" : "f" (at - 10)
+    printf "%s{\"name\": \"g%d\", \"from\": \"%s\",", comma(at == 0), at, from
+    printf " \"to\": [\"f%d\", \"f%d\"],", at, at + 1
+    printf " \"shares\": [%d, 1], \"capacity_m3h\": 400}\n", 1 + 2 * int((count - 1 - at) / 10)
+  }
+
+  print "],\n\"treatments\": ["
+  for (at = 3; at < count; at += 13) {
+    printf "%s{\"field\": \"f%d\", \"chemical\": \"molinate\",", comma(at == 3), at
+    printf " \"applied\": \"2027-05-0%d 09:00\", \"hold_hours\": 72}\n", 1 + at % 6
+  }
+  print "]}"
+}' > farm.json
+
+"$PROGRAM" plan farm.json --csv > gates.csv
+"$PROGRAM" check farm.json gates.csv > report
+grep -q 'No treated water leaves its field' report
+grep -q '^g0,' gates.csv
