@@ -123,15 +123,8 @@ fn Allocation.supply(edit self, take request: Request, aims: [Int]) -> Outcome {
     search = Search { farm: @farm, network: @network, shift: @shift, trial: @trial, aims }
     route = search.find(request, edit blockers) else break
     @trial = @try_route(route, aims) catch rejection {
-      if route.donors.last() is some(donor) and rejection.blocker is not :would_leak(_, _) {
-        // The surplus may lie too low, or be feeding someone, so try fresh water from above.
-        request.barred_donors.push(donor)
-        if rejection.blocker is not :needed_by(_) { continue }  // The gate may not be to blame.
-      } else {
-        request.barred.push((rejection.leg.gate, rejection.leg.to))
-      }
-
-      if not route.diverts() { blockers.push_unique(rejection.blocker) }
+      is_worth_reporting = avoid(edit request, route, rejection)
+      if is_worth_reporting and not route.diverts() { blockers.push_unique(rejection.blocker) }
       continue
     }
 
@@ -144,6 +137,24 @@ fn Allocation.supply(edit self, take request: Request, aims: [Int]) -> Outcome {
 }
 
 type Rejection { leg: Leg, blocker: Blocker }
+
+// Changes a request so that the next search finds another route. Returns whether the blocker is
+// worth reporting.
+fn avoid(edit request: Request, route: Route, rejection: Rejection) -> Bool {
+  if route.donors.last() is some(donor) and rejection.blocker is not :would_leak(_, _) {
+    // The surplus may lie too low, or be feeding someone, so try fresh water from above.
+    request.barred_donors.push(donor)
+    return rejection.blocker is :needed_by(_)
+  }
+
+  if rejection.blocker is :too_low(gate) and not request.stalled.has(gate) {
+    request.stalled.push(gate)
+  } else {
+    request.barred.push((rejection.leg.gate, rejection.leg.to))
+  }
+
+  true
+}
 
 fn Allocation.try_route(self, route: Route, aims: [Int]) -> Trial {
   var settings = @trial.settings

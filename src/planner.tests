@@ -158,3 +158,10 @@ test "a field that's being raised for its neighbor isn't drained meanwhile" {
   expect ending(hillside([paddy("a", 2, 50, "b"), paddy("b", 1, 20)], gates))
     == Ending { depths: [74, 20], blockers: [:gate_full(0)] }
 }
+
+test "water is pushed along a row of level fields" {
+  fields = List.filled_by(5, at => paddy("f{at}", 1, 30, loss: 7))
+  var gates = List.filled_by(4, at => sluice("g{at}", "f{at}", "f{at + 1}", sill_mm: 20))
+  gates.push(sluice("in", "canal", "f0"))
+  expect ending(hillside(fields, gates, days: 2)).blockers.is_empty()
+}

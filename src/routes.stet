@@ -1,6 +1,7 @@
 // Searches uphill from a field for a way to bring it more water. A route is only a proposal, which
 // the planner then tries in the simulator.
 import ./farm { Farm, Outlet, Place }
+import ./flow
 import ./trial { Shift, Trial }
 
 // Why a field can't have more water.
@@ -27,6 +28,7 @@ pub data Request {
   field: Size,
   rate: Int,  // in litres per hour
   barred_donors: List<Size> = [],
+  stalled: List<Size> = [],         // gates that need deeper water behind them
   barred: List<(Size, Size)> = [],  // each is a gate, and an outlet that it's not to be used for
 }
 
@@ -193,6 +195,10 @@ fn Search.through_gate(self, need: Need, field: Size, inlet: Inlet, request: Req
   sill = @farm.fields[feeder].litres_at(gate.sill_mm)
   if @trial.volumes[feeder] < sill { return @priming(feeder, sill, request) }
 
+  if request.stalled.has(inlet.gate) and @can_rise_above(feeder, field) {
+    return @priming(feeder, @farm.fields[feeder].brim(), request)
+  }
+
   surplus = @trial.volumes[feeder] + @trial.spilled[feeder] - max(@aims[feeder], sill)
   if surplus >= @shift.hours() and not request.barred_donors.has(feeder) {
     above.rate -= min(rate, surplus / @shift.hours())
@@ -200,6 +206,12 @@ fn Search.through_gate(self, need: Need, field: Size, inlet: Inlet, request: Req
   }
 
   above
+}
+
+fn Search.can_rise_above(self, feeder: Size, field: Size) -> Bool {
+  high = @farm.fields[feeder]
+  @trial.volumes[feeder] < high.brim()
+    and flow.scaled_head(high, high.brim(), @farm.fields[field], @trial.volumes[field]) > 0
 }
 
 fn Search.over_spillway(self, need: Need, spiller: Size, request: Request) -> Need fails Blocker {
