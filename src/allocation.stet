@@ -88,12 +88,13 @@ fn Allocation.serve_until_blocked(edit self, aims: [Int]) -> List<List<Blocker>>
   hours = @shift.hours()
   var blockers = List.filled(aims.size, List<Blocker>())
 
-  // In litres per hour. A portion starts as a millimetre of depth, and shrinks when it won't fit.
-  var portions = @farm.fields.map(field => field.area_m2.ceil_div(hours))
+  // A portion starts as a millimetre of depth. When it won't fit, it's divided into more parts,
+  // until one is just a litre an hour on any field that might have to be primed.
+  most_parts = @farm.fields.map(field => field.area_m2.ceil_div(hours)).max() else return []
+  var parts = List.filled(aims.size, 1)
   while @neediest(aims, blockers) is some(field) {
-    rate = min(portions[field], (aims[field] - @trial.volumes[field]).ceil_div(hours))
-    :blocked(obstacles) = @supply(Request { field, rate }, aims) else continue
-    if rate > 1 { portions[field] = rate.ceil_div(4) } else { blockers[field] = obstacles }
+    :blocked(obstacles) = @supply(Request { field, parts_per_mm: parts[field] }, aims) else continue
+    if parts[field] < most_parts { parts[field] *= 4 } else { blockers[field] = obstacles }
   }
 
   blockers

@@ -26,7 +26,7 @@ pub fn Route.diverts(self) -> Bool { @legs.any(leg => leg.change < 0) }
 
 pub data Request {
   field: Size,
-  rate: Int,  // in litres per hour
+  parts_per_mm: Int,  // the request is for one such part of depth
   barred_donors: List<Size> = [],
   stalled: List<Size> = [],         // gates that need deeper water behind them
   barred: List<(Size, Size)> = [],  // each is a gate, and an outlet that it's not to be used for
@@ -106,8 +106,7 @@ pub data Search {
 // Adds each obstacle that it meets to `blockers`.
 pub fn Search.find(self, request: Request, edit blockers: List<Blocker>) -> Route? {
   var needs = Heap<Need>(), visited = Set<Place>()
-  route = Route { field: request.field }
-  needs.push(Need { place: :field(request.field), rate: request.rate, route }, is_more_promising)
+  needs.push(@portion(request.field, @aims[request.field], request), is_more_promising)
   while needs.pop(is_more_promising) is some(need) {
     if visited.has(need.place) { continue }
     visited.add(need.place)
@@ -221,12 +220,15 @@ fn Search.over_spillway(self, need: Need, spiller: Size, request: Request) -> Ne
   Need { ..need, place: :field(spiller) }
 }
 
-// Starts a new route, to raise a feeder toward `volume` by about the depth that was requested.
+// Starts a route that would bring a field one portion closer to `volume`.
+fn Search.portion(self, field: Size, volume: Int, request: Request) -> Need {
+  litres =
+    min(@farm.fields[field].area_m2.ceil_div(request.parts_per_mm), volume - @trial.volumes[field])
+  Need { place: :field(field), rate: litres.ceil_div(@shift.hours()), route: Route { field } }
+}
+
 fn Search.priming(self, feeder: Size, volume: Int, request: Request) -> Need {
-  same_depth =
-    1 + (request.rate - 1) * @farm.fields[feeder].area_m2 / @farm.fields[request.field].area_m2
-  rate = min(same_depth, (volume - @trial.volumes[feeder]).ceil_div(@shift.hours()))
-  Need { place: :field(feeder), rate, route: Route { field: feeder }, approach: :priming }
+  Need { ..@portion(feeder, volume, request), approach: :priming }
 }
 
 // Gates stay as they're set for a whole shift, so a hold in any part of it counts.

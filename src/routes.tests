@@ -6,10 +6,11 @@ import ./survey { Survey }
 fn search_lowest(given: Survey) -> (Text, List<Blocker>) {
   farm = built(given)
   network = Network.new(farm)
-  shift = Shift { from: 0, until: 12, opening: farm.start_volumes() }
+  shift = Shift { from: 0, until: 1, opening: farm.start_volumes() }
   trial = Trial.new(farm, shift, List<Size>.filled(farm.gates.size, 0))
-  aims = farm.fields.map(field => field.target())
-  request = Request { field: farm.fields.size - 1, rate: 1000 }
+  var aims = farm.fields.map(field => field.target())
+  aims[aims.size - 1] += 1000
+  request = Request { field: farm.fields.size - 1, parts_per_mm: 1 }
 
   var blockers = List<Blocker>()
   route = Search { farm, network, shift, trial, aims }.find(request, edit blockers)
@@ -18,9 +19,9 @@ fn search_lowest(given: Survey) -> (Text, List<Blocker>) {
 }
 
 test "a shared gate draws for all its outlets, first from the surplus of the field above" {
-  fields = [paddy("top", 3, 56), paddy("a", 2), paddy("b", 1)]
+  fields = [paddy("top", 3, 51), paddy("a", 2), paddy("b", 1)]
   gates = [sluice("in", "canal", "top"), sluice("fork", "top", "a b")]
-  expect search_lowest(hillside(fields, gates)).0 == "fork 2000, in 1500"
+  expect search_lowest(hillside(fields, gates)).0 == "fork 2000, in 1000"
 }
 
 test "a field's own gate is preferred to a shared one" {
@@ -34,7 +35,7 @@ test "each way in has its obstacle named" {
     sluice("narrow", "canal", "b", 0.9),
     sluice("ab", "a", "b"),
   ]
-  given = hillside([paddy("a", 2), paddy("b", 1)], gates, [sprayed("a", 11, 12)], inflow: [0.5])
+  given = hillside([paddy("a", 2), paddy("b", 1)], gates, [sprayed("a", 0, 1)], inflow: [0.5])
   (route, blockers) = search_lowest(given)
   expect route == "none" and blockers == [:gate_full(1), :held_above(0), :source_used_up(0)]
 }
