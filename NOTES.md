@@ -16,3 +16,25 @@
 4. If my handwritten schedule lets treated water out, the check tells me.
 5. If a plan leaves my field short, it says by how much, and what blocked the water.
 6. If I follow the printed schedule, I get the printed depths.
+
+## Other rules
+- A gate carries nothing to a higher floor, even if the water behind it stands higher. Such a gate is
+  accepted, and reported as a blocker. A spillway that could run uphill is refused.
+- When water is short, gates at the same height draw in the order of the farm's file.
+- What one outlet of a shared gate can't take stays behind the gate. The others get no more than
+  their own shares of the setting.
+- In an hour, a gate brings a field no more than would raise it to the surface behind the gate. So
+  the flow through small fields on nearly level ground is underestimated.
+- An open gate out of a held field is a breach, even if no flow is predicted.
+- An open gate into a held field is a breach if that field's water stands above the other side's.
+  That backflow isn't simulated, for held fields or others.
+- A hold includes the hour that it's applied, and not the hour at which it ends. The planner keeps a
+  field's gates shut for every shift that its hold touches.
+- The planner may fill a field above its target, up to overflowing if it isn't held, to serve another.
+  It only feeds a field by overflow on purpose if no gate leads down to that field.
+- The planner only drains surplus through gates that lead to nothing but the drain.
+- Shortfalls are measured at the end of each shift. Half a millimetre or less isn't reported. Only a
+  plan names blockers, and the check of a schedule doesn't.
+- A schedule's row is refused if it's outside the period, is above the gate's capacity, or overlaps
+  an earlier opening of that gate.
+- A farm's unknown keys are refused. Its numbers have generous limits, which are in src/survey.stet.
