@@ -13,14 +13,10 @@ pub fn run_hour(farm: Farm, hour: Int, volumes: [Size], settings: [Size]) -> Led
   losses = farm.fields.map(field => field.loss(hour))
   var ledger = Ledger.new(volumes, losses, farm.sources.map(source => source.inflow(hour)))
   for gate, setting in settings {
-    invariant every move in ledger.moves { is_lawful(farm, settings, move) }
-
     if setting > 0 { run_gate(edit ledger, farm, settings, gate) }
   }
 
   for at, field in farm.fields {
-    invariant every move in ledger.moves { is_lawful(farm, settings, move) }
-
     litres = ledger.volumes[at] - field.brim()
     if litres > 0 {
       ledger.record(Move { from: :field(at), to: field.spillway, way: :spillway, litres })

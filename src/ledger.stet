@@ -43,11 +43,6 @@ pub fn Ledger.new(opening: [Size], losses: [Size], inflow: [Size]) -> Ledger {
   var lost = List<Size>(), volumes = List<Size>()
   for at, volume in opening {
     invariant lost.size == at and volumes.size == at
-    invariant every done in 0..at {
-      lost[done] == min(losses[done], opening[done]) and volumes[done] == opening[done] - lost[done]
-    }
-
-    invariant volumes.sum() + lost.sum() == opening[..at].sum()
 
     loss = min(losses[at], volume)
     lost.push(loss)

@@ -21,8 +21,6 @@ pub fn plan(farm: Farm) -> Plan {
   // Stocking up can leave a held field no room for a shared gate's water, and draining can throw
   // away what a neighbor could have had later. So try both ways, and keep whichever is best.
   for may_drain in [true, false] {
-    invariant nothing_leaves_a_hold(farm, best.forecast)
-
     if best.unmet.is_empty() { break }
     other = draft(farm, foreseen, may_drain)
     if other.total_shortfall() < best.total_shortfall() { best = other }

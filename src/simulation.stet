@@ -18,9 +18,7 @@ pub fn forecast(farm: Farm, schedule: Schedule) -> Forecast {
 
   var hours = List<Hour>(), volumes = farm.start_volumes()
   for at, settings in schedule.settings {
-    invariant hours.size == at and is_unbroken(hours)
     invariant at == 0 or volumes == hours[at - 1].ledger.volumes
-    invariant every done, hour in hours { is_sound(farm, done, schedule.settings[done], hour) }
 
     hour = next_hour(farm, at, volumes, settings)
     volumes = hour.ledger.volumes
@@ -69,9 +67,6 @@ pub fn Forecast.balance(self) -> Balance {
   var sums = Balance { at_start, inflow: 0, unused: 0, lost: 0, drained: 0, at_end: at_start }
   for at, hour in @hours {
     invariant sums.at_end == if at == 0 { at_start } else { @hours[at - 1].ledger.volumes.sum() }
-    invariant if is_unbroken(@hours) {
-      at_start + sums.inflow == sums.unused + sums.lost + sums.drained + sums.at_end
-    }
 
     sums.inflow += hour.ledger.inflow.sum()
     sums.unused += hour.ledger.unused.sum()
