@@ -14,11 +14,13 @@ pub fn forecast(farm: Farm, schedule: Schedule) -> Forecast {
 
   claim result.hours.size == farm.hours
   claim is_unbroken(result.hours)
+  claim if farm.hours > 0 { result.hours[0].ledger.opening == farm.start_volumes() }
   claim every at, hour in result.hours { is_sound(farm, at, schedule.settings[at], hour) }
 
   var hours = List<Hour>(), volumes = farm.start_volumes()
   for at, settings in schedule.settings {
     invariant at == 0 or volumes == hours[at - 1].ledger.volumes
+    invariant farm.start_volumes() == if at == 0 { volumes } else { hours[0].ledger.opening }
 
     hour = next_hour(farm, at, volumes, settings)
     volumes = hour.ledger.volumes
@@ -43,6 +45,7 @@ spec fn is_unbroken(hours: [Hour]) -> Bool {
 
 pub spec fn is_sound(farm: Farm, at: Int, settings: [Size], hour: Hour) -> Bool {
   holds.names_every_leak(hour.breaches, farm, at, hour.ledger)
+    and every breach in hour.breaches { holds.is_in_hold(farm, breach.field, at) }
     and every move in hour.ledger.moves { flow.is_lawful(farm, settings, move) }
 }
 
