@@ -1,67 +1,22 @@
 // Audits plans and schedules on random farms. The audit works from the survey as the user wrote it,
 // so it also covers the conversion to a Farm, which the claims take for granted.
-import random { Rng }
+import random
+import ./drawn { Kind, careless_schedule, random_survey }
 import ./farm { Farm, Place }
 import ./ledger { Ledger }
 import ./planner { Plan, Unmet }
 import ./routes { Blocker }
-import ./samples { built, hillside, paddy, sluice, sprayed }
-import ./schedule { Opening, Schedule }
+import ./samples { built }
+import ./schedule { Schedule }
 import ./simulation { Forecast }
-import ./survey { CubicMetres, Survey }
-
-fn pick(edit rng: Rng, choices: [Int]) -> Int { choices[rng.below(choices.size)] }
-fn thousandths(count: Int) -> CubicMetres { CubicMetres.units(count) }
-
-// Level neighbors, loops, uphill outlets, dry days and overlapping holds are all common.
-fn random_survey(edit rng: Rng) -> Survey {
-  inflow = List<survey.Flow>.filled_by(2, _ => thousandths(pick(edit rng, [0, 700, 5000, 90_000])))
-  var given = hillside([], [], inflow: inflow, days: 2)
-  given.shift_hours = pick(edit rng, [3, 12, 24])
-  given.sources.push(survey.Source { name: "spring", elevation_m: 1.06, inflow_m3h: [2] })
-  count = 1 + rng.below(6)
-  for at in 0..count {
-    given.fields.push(random_field(edit rng, "f{at}", given.fields))
-    from = rng.below(60) - 20
-    if rng.chance(0.4) {
-      given.treatments.push(sprayed("f{rng.below(count)}", from, from + rng.below(60)))
-    }
-  }
-
-  for at in 0..rng.below(2 * count + 2) {
-    from: Text = match rng.below(5) {
-      0 => "canal"
-      1 => "spring"
-      else => "f{rng.below(count)}"
-    }
-
-    to = given.fields
-      .filter(field => field.name != from and rng.chance(0.35))
-      .map(field => field.name)
-    outlets: Text = if to.is_empty() { "drain" } else { to.join(" ") }
-    sill = if from.starts_with("f") { pick(edit rng, [0, 20, 70, 100]) } else { 0 }
-    given.gates.push(
-      sluice("g{at}", from, outlets, thousandths(pick(edit rng, [0, 900, 8000, 60_000])), sill)
-    )
-  }
-
-  given
-}
-
-fn random_field(edit rng: Rng, name: Str, others: [survey.Field]) -> survey.Field {
-  heights: List<survey.Metres> = [0, 1, 1, 1.02, 2, 3]
-  height = heights[rng.below(heights.size)]
-  lower = others.last_where(other => other.elevation_m < height)
-  survey.Field {
-    ..paddy(name, height, pick(edit rng, [0, 30, 95, 100]), lower?.name else "drain"),
-    area_m2: pick(edit rng, [1, 137, 1000, 4000]),
-    target_mm: pick(edit rng, [0, 50, 50, 100]),
-    loss_mm_per_day: [6, if rng.chance(0.5) { 0 } else { 30 }],
-  }
-}
+import ./survey { Survey }
 
 fn surveyed(given: Survey, name: Str) -> survey.Field? {
   given.fields.first_where(field => field.name == name)
+}
+
+fn brim_mm(given: Survey, name: Str) -> Int {
+  surveyed(given, name)?.overflow_mm else panic("it's a field")
 }
 
 fn elevation(given: Survey, name: Str) -> survey.Metres {
@@ -87,7 +42,8 @@ fn audit(given: Survey, farm: Farm, followed: Schedule, forecast: Forecast) -> I
     }
 
     for field in given.fields {
-      daily = field.loss_mm_per_day[at / 24].units * field.area_m2 / 100
+      loss = field.loss_mm_per_day[at / 24 % field.loss_mm_per_day.size]
+      daily = (loss.units * field.area_m2 + 99) / 100
       edit held = water.get_or_insert(field.name, 0)
       held = max(held - (daily * (at % 24 + 1) / 24 - daily * (at % 24) / 24), 0)
     }
@@ -111,7 +67,7 @@ fn audit(given: Survey, farm: Farm, followed: Schedule, forecast: Forecast) -> I
 
     for number, field in farm.fields {
       expect water.get(field.name) == hour.ledger.volumes[number]
-      expect hour.ledger.volumes[number] <= 100 * field.area_m2
+      expect hour.ledger.volumes[number] <= brim_mm(given, field.name) * field.area_m2
     }
   }
 
@@ -159,7 +115,8 @@ fn is_borne_out(blocker: Blocker, unmet: Unmet, given: Survey, farm: Farm, plan:
 // Whether the water behind a gate is down to its sill, or to the surface of one of its outlets.
 fn has_stalled(farm: Farm, at: Size, ledger: Ledger) -> Bool {
   gate = farm.gates[at]
-  brim = F64(farm.height_mm(gate.from) + 100)
+  depth = if gate.from is :field(feeder) { farm.fields[feeder].brim_mm } else { 0 }
+  brim = F64(farm.height_mm(gate.from) + depth)
   behind = min(surface_mm(farm, gate.from, ledger, at, -50), brim)
   if gate.from is :field(_) and behind <= F64(farm.height_mm(gate.from) + gate.sill_mm) {
     return true
@@ -203,30 +160,33 @@ fn is_connected(given: Survey, farm: Farm, place: Place) -> Bool {
 // A longer search found these farms, on which it's hard to name the right blocker.
 const awkward_seeds: List<Int> = [5441, 25_703, 26_740, 33_683, 46_011, 63_301, 63_449, 82_692]
 
-test "a plan keeps every rule, and explains every shortfall" {
-  set_time_limit(120s)
-  seeds = List.filled_by(2500, seed => Int(seed)) + awkward_seeds
-  var rng = random.new(seeds[each(0..seeds.size)])
-  given = random_survey(edit rng)
+fn audit_plan(seed: Int, kind: Kind) {
+  var rng = random.new(seed)
+  given = random_survey(edit rng, kind)
   farm = built(given)
   plan = planner.plan(farm)
   expect audit(given, farm, plan.schedule, plan.forecast) == 0
-  audit_shortfalls(given, farm, plan)
+  if kind is :even { audit_shortfalls(given, farm, plan) }
   expect simulation.forecast(farm, schedule.parse(plan.schedule.to_csv(farm), farm))
     == plan.forecast
 }
 
-test "a careless schedule is accounted for, and its leaks are reported" (seed: u32) {
-  var rng = random.new(seed)
-  given = random_survey(edit rng)
-  farm = built(given)
-  var careless = Schedule.all_shut(farm)
-  for at, gate in farm.gates {
-    from = rng.below(24)
-    litres_per_hour = rng.below(gate.capacity + 1)
-    careless.add(farm, Opening { gate: at, from, until: from + 1 + rng.below(24), litres_per_hour })
-  }
+test "a plan keeps every rule, and explains every shortfall" {
+  set_time_limit(120s)
+  seeds = List.filled_by(2500, seed => Int(seed)) + awkward_seeds
+  audit_plan(seeds[each(0..seeds.size)], :even)
+}
 
+test "a plan keeps every rule on a farm with uneven shares and brims" {
+  set_time_limit(120s)
+  audit_plan(each(0..1500), :uneven)
+}
+
+test "a careless schedule is accounted for, and its leaks are reported" (seed: u32, kind: Kind) {
+  var rng = random.new(seed)
+  given = random_survey(edit rng, kind)
+  farm = built(given)
+  careless = careless_schedule(edit rng, farm)
   forecast = simulation.forecast(farm, careless)
   if audit(given, farm, careless, forecast) > 0 { expect not forecast.keeps_holds() }
 }

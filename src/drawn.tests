@@ -1,0 +1,119 @@
+// Random farms and schedules for the audits. A seed always gives the same farm.
+import random { Rng }
+import ./farm { Farm }
+import ./samples { hillside, paddy, sluice, sprayed }
+import ./schedule { Opening, Schedule }
+import ./survey { CubicMetres, DailyLoss, Share, Survey }
+
+// An even farm has equal shares, brims of 100 mm and whole millimetres of loss.
+pub type Kind = even | uneven
+
+pub fn random_survey(edit rng: Rng, kind: Kind) -> Survey {
+  var given = even_survey(edit rng)
+  if kind is :uneven { make_uneven(edit rng, edit given) }
+  given
+}
+
+// Opens each gate a few times, with no thought for the holds.
+pub fn careless_schedule(edit rng: Rng, farm: Farm) -> Schedule {
+  var careless = Schedule.all_shut(farm)
+  for at, gate in farm.gates {
+    var from = rng.below(24)
+    while from < farm.hours {
+      until = min(from + 1 + rng.below(24), farm.hours)
+      litres_per_hour = if rng.chance(0.2) { gate.capacity } else { rng.below(gate.capacity + 1) }
+      careless.add(farm, Opening { gate: at, from, until, litres_per_hour })
+      from = until + pick(edit rng, [0, 1, 5, 48])
+    }
+  }
+
+  careless
+}
+
+fn pick(edit rng: Rng, choices: [Int]) -> Int { choices[rng.below(choices.size)] }
+fn thousandths(count: Int) -> CubicMetres { CubicMetres.units(count) }
+
+// Level neighbors, loops, uphill outlets, dry days and overlapping holds are all common.
+fn even_survey(edit rng: Rng) -> Survey {
+  inflow = List<survey.Flow>.filled_by(2, _ => thousandths(pick(edit rng, [0, 700, 5000, 90_000])))
+  var given = hillside([], [], inflow: inflow, days: 2)
+  given.shift_hours = pick(edit rng, [3, 12, 24])
+  given.sources.push(survey.Source { name: "spring", elevation_m: 1.06, inflow_m3h: [2] })
+  count = 1 + rng.below(6)
+  for at in 0..count {
+    given.fields.push(random_field(edit rng, "f{at}", given.fields))
+    from = rng.below(60) - 20
+    if rng.chance(0.4) {
+      given.treatments.push(sprayed("f{rng.below(count)}", from, from + rng.below(60)))
+    }
+  }
+
+  for at in 0..rng.below(2 * count + 2) {
+    from: Text = match rng.below(5) {
+      0 => "canal"
+      1 => "spring"
+      else => "f{rng.below(count)}"
+    }
+
+    to = given.fields
+      .filter(field => field.name != from and rng.chance(0.35))
+      .map(field => field.name)
+    outlets: Text = if to.is_empty() { "drain" } else { to.join(" ") }
+    sill = if from.starts_with("f") { pick(edit rng, [0, 20, 70, 100]) } else { 0 }
+    given.gates.push(
+      sluice("g{at}", from, outlets, thousandths(pick(edit rng, [0, 900, 8000, 60_000])), sill)
+    )
+  }
+
+  given
+}
+
+fn random_field(edit rng: Rng, name: Str, others: [survey.Field]) -> survey.Field {
+  heights: List<survey.Metres> = [0, 1, 1, 1.02, 2, 3]
+  height = heights[rng.below(heights.size)]
+  lower = others.last_where(other => other.elevation_m < height)
+  survey.Field {
+    ..paddy(name, height, pick(edit rng, [0, 30, 95, 100]), lower?.name else "drain"),
+    area_m2: pick(edit rng, [1, 137, 1000, 4000]),
+    target_mm: pick(edit rng, [0, 50, 50, 100]),
+    loss_mm_per_day: [6, if rng.chance(0.5) { 0 } else { 30 }],
+  }
+}
+
+fn make_uneven(edit rng: Rng, edit given: Survey) {
+  given.shift_hours = pick(edit rng, [1, 2, 4, 6, 8, 12, 24])
+  for at in 0..given.fields.size {
+    set_brim(edit given, at, pick(edit rng, [40, 100, 115, 250]))
+  }
+
+  for edit field in given.fields {
+    field.area_m2 += rng.below(3)
+    if rng.chance(0.5) { field.loss_mm_per_day = [DailyLoss.units(rng.below(2000))] }
+  }
+
+  for at in 0..given.fields.size {
+    below =
+      given.fields.first_where(field => field.name == given.fields[at].overflows_to) else continue
+    if crest_mm(below) > crest_mm(given.fields[at]) { given.fields[at].overflows_to = "drain" }
+  }
+
+  for edit gate in given.gates {
+    if not gate.to.has("drain") and rng.chance(0.15) { gate.to.insert(0, "drain") }
+    gate.shares = List<Share>.filled_by(gate.to.size, _ => pick(edit rng, [1, 1, 2, 3, 7]))
+  }
+
+  for at, edit treatment in given.treatments { treatment.chemical = "spray{at}" }
+}
+
+// Scales a field's depths and sills along with its brim, which was 100 mm.
+fn set_brim(edit given: Survey, at: Size, brim_mm: Int) {
+  edit field = given.fields[at]
+  field.overflow_mm = brim_mm
+  field.depth_mm = field.depth_mm * brim_mm / 100
+  field.target_mm = field.target_mm * brim_mm / 100
+  for edit gate in given.gates {
+    if gate.from == field.name { gate.sill_mm = gate.sill_mm * brim_mm / 100 }
+  }
+}
+
+fn crest_mm(field: survey.Field) -> Int { field.elevation_m.units + field.overflow_mm }
