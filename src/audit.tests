@@ -3,7 +3,9 @@
 import random
 import ./drawn { Kind, careless_schedule, random_survey }
 import ./farm { Farm, Place }
-import ./ledger { Ledger }
+import ./holds { Breach }
+import ./ledger { Ledger, Way }
+import ./model { Leak, Transfer, floor_mm, is_treated, surveyed }
 import ./planner { Plan, Unmet }
 import ./routes { Blocker }
 import ./samples { built }
@@ -11,25 +13,8 @@ import ./schedule { Schedule }
 import ./simulation { Forecast }
 import ./survey { Survey }
 
-fn surveyed(given: Survey, name: Str) -> survey.Field? {
-  given.fields.first_where(field => field.name == name)
-}
-
 fn brim_mm(given: Survey, name: Str) -> Int {
   surveyed(given, name)?.overflow_mm else panic("it's a field")
-}
-
-fn elevation(given: Survey, name: Str) -> survey.Metres {
-  if name == "drain" { return -10_000 }
-  source = given.sources.first_where(known => known.name == name)
-  source?.elevation_m else surveyed(given, name)?.elevation_m else panic("it's in the survey")
-}
-
-fn is_treated(given: Survey, name: Str, hour: Int) -> Bool {
-  now = given.start.plus(hour)
-  given.treatments.any(
-    spray => spray.field == name and 0 <= now.hours_after(spray.applied) < spray.hold_hours
-  )
 }
 
 // Replays the moves on books of its own. Returns how many of them left a held field.
@@ -53,7 +38,8 @@ fn audit(given: Survey, farm: Farm, followed: Schedule, forecast: Forecast) -> I
       (from, to) = (farm.name(move.from), farm.name(move.to))
       water.get_or_insert(from, 0) -= move.litres
       water.get_or_insert(to, 0) += move.litres
-      expect water.get_or_insert(from, 0) >= 0 and elevation(given, to) <= elevation(given, from)
+      expect water.get_or_insert(from, 0) >= 0 and floor_mm(given, to) <= floor_mm(given, from)
+      expect is_built(given, from, to, way_name(farm, move.way))
       if move.way is :gate(gate) { carried[gate] += move.litres }
       if is_treated(given, from, at) {
         expect hour.breaches.any(breach => farm.fields[breach.field].name == from)
@@ -73,6 +59,48 @@ fn audit(given: Survey, farm: Farm, followed: Schedule, forecast: Forecast) -> I
 
   expect forecast.balance().drained == water.get_or_insert("drain", 0)
   leaks
+}
+
+// Whether the survey has such a way from one place to another.
+fn is_built(given: Survey, from: Str, to: Str, through: Str) -> Bool {
+  if through == "spillway" { return surveyed(given, from)?.overflows_to == to }
+  given.gates.any(gate => gate.name == through and gate.from == from and gate.to.has(to))
+}
+
+fn way_name(farm: Farm, way: Way) -> Str {
+  if way is :gate(at) { farm.gates[at].name } else { "spillway" }
+}
+
+// Every move and breach has to be the one that the plain simulator works out, to the litre.
+fn compare_with_model(given: Survey, farm: Farm, followed: Schedule, forecast: Forecast) {
+  expected = model.simulate_plainly(given, drawn.by_name(farm, followed))
+  expect forecast.hours.size == expected.size
+  for at, hour in forecast.hours {
+    expect expected[at].transfers == hour.ledger.moves.map(move => Transfer {
+      from: farm.name(move.from),
+      to: farm.name(move.to),
+      through: way_name(farm, move.way),
+      litres: move.litres,
+    })
+
+    expect expected[at].leaks == hour.breaches.map(breach => as_leak(farm, breach))
+    for number, field in farm.fields {
+      expect expected[at].water.get(field.name) == hour.ledger.volumes[number]
+    }
+
+    for number, source in farm.sources {
+      expect expected[at].water.get(source.name) == hour.ledger.unused[number]
+    }
+  }
+}
+
+fn as_leak(farm: Farm, breach: Breach) -> Leak {
+  field = farm.fields[breach.field].name
+  match breach.cause {
+    :open_gate(gate) => Leak { field, through: farm.gates[gate].name }
+    :backflow(gate) => Leak { field, through: farm.gates[gate].name, is_backward: true }
+    :overflow => Leak { field, through: "spillway" }
+  }
 }
 
 fn audit_shortfalls(given: Survey, farm: Farm, plan: Plan) {
@@ -104,7 +132,7 @@ fn is_borne_out(blocker: Blocker, unmet: Unmet, given: Survey, farm: Farm, plan:
     :held_above(field) | :would_leak(_, field) =>
       hours.any(hour => is_treated(given, farm.fields[field].name, hour))
     :uphill(gate, field) =>
-      elevation(given, farm.name(farm.gates[gate].from)) < elevation(given, farm.fields[field].name)
+      floor_mm(given, farm.name(farm.gates[gate].from)) < floor_mm(given, farm.fields[field].name)
     :too_low(gate) => hours.any(hour => has_stalled(farm, gate, plan.forecast.hours[hour].ledger))
     :needed_by(field) =>
       plan.forecast.volumes_after(unmet.shortfall.hour)[field] < farm.fields[field].target() + 50
@@ -147,7 +175,7 @@ fn is_connected(given: Survey, farm: Farm, place: Place) -> Bool {
   for _ in given.fields {
     for gate in given.gates {
       for to in gate.to {
-        if reached.has(gate.from) and elevation(given, to) <= elevation(given, gate.from) {
+        if reached.has(gate.from) and floor_mm(given, to) <= floor_mm(given, gate.from) {
           reached.add(to)
         }
       }
@@ -166,6 +194,7 @@ fn audit_plan(seed: Int, kind: Kind) {
   farm = built(given)
   plan = planner.plan(farm)
   expect audit(given, farm, plan.schedule, plan.forecast) == 0
+  compare_with_model(given, farm, plan.schedule, plan.forecast)
   if kind is :even { audit_shortfalls(given, farm, plan) }
   expect simulation.forecast(farm, schedule.parse(plan.schedule.to_csv(farm), farm))
     == plan.forecast
@@ -182,11 +211,21 @@ test "a plan keeps every rule on a farm with uneven shares and brims" {
   audit_plan(each(0..1500), :uneven)
 }
 
-test "a careless schedule is accounted for, and its leaks are reported" (seed: u32, kind: Kind) {
+fn audit_careless(seed: Int, kind: Kind) {
   var rng = random.new(seed)
   given = random_survey(edit rng, kind)
   farm = built(given)
   careless = careless_schedule(edit rng, farm)
   forecast = simulation.forecast(farm, careless)
   if audit(given, farm, careless, forecast) > 0 { expect not forecast.keeps_holds() }
+  compare_with_model(given, farm, careless, forecast)
+}
+
+test "a careless schedule is accounted for, and its leaks are reported" (seed: u32, kind: Kind) {
+  audit_careless(seed, kind)
+}
+
+test "careless schedules on many uneven farms flow as the model says" {
+  set_time_limit(120s)
+  audit_careless(each(0..1000), :uneven)
 }

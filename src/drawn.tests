@@ -1,6 +1,7 @@
 // Random farms and schedules for the audits. A seed always gives the same farm.
 import random { Rng }
 import ./farm { Farm }
+import ./model { Settings }
 import ./samples { hillside, paddy, sluice, sprayed }
 import ./schedule { Opening, Schedule }
 import ./survey { CubicMetres, DailyLoss, Share, Survey }
@@ -28,6 +29,18 @@ pub fn careless_schedule(edit rng: Rng, farm: Farm) -> Schedule {
   }
 
   careless
+}
+
+// A schedule as the plain simulator takes it.
+pub fn by_name(farm: Farm, followed: Schedule) -> Settings {
+  var settings: Settings = Map()
+  for hour, gates in followed.settings {
+    for at, litres in gates {
+      if litres > 0 { settings[(farm.gates[at].name, hour)] = litres }
+    }
+  }
+
+  settings
 }
 
 fn pick(edit rng: Rng, choices: [Int]) -> Int { choices[rng.below(choices.size)] }

@@ -1,0 +1,178 @@
+// A slow, plain simulator, written from README.md and NOTES.md. It works by name from the survey,
+// and shares no code with the real one, so keep it that way.
+import ./survey { Field, Gate, Survey }
+
+// `through` is a gate's name, or "spillway".
+pub data Transfer { from: Text, to: Text, through: Text, litres: Int }
+
+// Treated water can leave `field` through a gate or the spillway.
+pub data Leak { field: Text, through: Text, is_backward: Bool = false }
+
+// `water` has the litres that are left in each field, and at each source, when the hour ends.
+// The rest is about just this hour.
+pub data Hour {
+  water: Map<Text, Int>,
+  inflow: Int = 0,
+  lost: Int = 0,
+  transfers: List<Transfer> = [],
+  leaks: List<Leak> = [],
+}
+
+// The litres per hour that a gate is set to in an hour, for each that's open.
+pub type Settings = Map<(Text, Int), Int>
+
+pub fn simulate_plainly(given: Survey, settings: Settings) -> List<Hour> {
+  var hours = List<Hour>(), water = at_start(given)
+  for at in 0..given.days * 24 {
+    open = given.gates
+      .filter(gate => settings.has((gate.name, at)))
+      .sorted_by(gate => -floor_mm(given, gate.from))
+    var hour = Hour { water }
+    hour.gain_and_lose(given, at)
+    for gate in open { hour.run(given, gate, settings.get((gate.name, at)) else 0) }
+    hour.spill(given)
+    hour.leaks = leaks(given, at, open, water, hour)
+    water = hour.water
+    hours.push(hour)
+  }
+
+  hours
+}
+
+pub fn at_start(given: Survey) -> Map<Text, Int> {
+  Map.of(given.fields, field => ("{field.name}", field.depth_mm * field.area_m2))
+}
+
+pub fn top_down(given: Survey) -> List<Field> {
+  given.fields.sorted_by(field => -field.elevation_m.units)
+}
+
+pub fn surveyed(given: Survey, name: Str) -> Field? {
+  given.fields.first_where(field => field.name == name)
+}
+
+// The height of a field's floor, or of a source's water.
+pub fn floor_mm(given: Survey, name: Str) -> Int {
+  if name == "drain" { return -20_000_000 }
+  source = given.sources.first_where(known => known.name == name)
+  (source?.elevation_m else surveyed(given, name)?.elevation_m else panic("it's surveyed")).units
+}
+
+pub fn chemicals(given: Survey, name: Str, hour: Int) -> List<Text> {
+  now = given.start.hours_since_1970 + hour
+  given.treatments
+    .filter(spray => spray.field == name)
+    .filter(spray => 0 <= now - spray.applied.hours_since_1970 < spray.hold_hours)
+    .map(spray => "{spray.chemical}")
+}
+
+pub fn is_treated(given: Survey, name: Str, hour: Int) -> Bool {
+  not chemicals(given, name, hour).is_empty()
+}
+
+pub fn litres_in(water: Map<Text, Int>, name: Str) -> Int { water.get(name) else 0 }
+
+fn Hour.gain_and_lose(edit self, given: Survey, at: Int) {
+  for source in given.sources {
+    litres = source.inflow_m3h[at / 24 % source.inflow_m3h.size].units
+    @water[source.name] = litres
+    @inflow += litres
+  }
+
+  for field in given.fields {
+    hundredths_mm = field.loss_mm_per_day[at / 24 % field.loss_mm_per_day.size].units
+    daily = (hundredths_mm * field.area_m2 + 99) / 100
+    due = daily * (at % 24 + 1) / 24 - daily * (at % 24) / 24
+    litres = min(due, litres_in(@water, field.name))
+    @water.get_or_insert(field.name, 0) -= litres
+    @lost += litres
+  }
+}
+
+// Each outlet is offered its share of what the gate can draw, and then the rest of its share of the
+// setting.
+fn Hour.run(edit self, given: Survey, gate: Gate, setting: Int) {
+  drawn = min(setting, @above_sill(given, gate))
+  for at, to in gate.to { @pour(given, gate, to, share_of(drawn, gate, at)) }
+  for at, to in gate.to {
+    @pour(given, gate, to, share_of(setting, gate, at) - share_of(drawn, gate, at))
+  }
+}
+
+fn share_of(litres: Int, gate: Gate, outlet: Size) -> Int {
+  shares = gate.shares else return litres / gate.to.size
+  litres * shares[outlet] / shares.sum(share => Int(share))
+}
+
+fn Hour.above_sill(self, given: Survey, gate: Gate) -> Int {
+  area = surveyed(given, gate.from)?.area_m2 else 0
+  max(litres_in(@water, gate.from) - gate.sill_mm * area, 0)
+}
+
+// Searches for the most that can pass and not end up higher than the water behind the gate.
+fn Hour.pour(edit self, given: Survey, gate: Gate, to: Str, offered: Int) {
+  if floor_mm(given, to) > floor_mm(given, gate.from) { return }
+  behind = litres_in(@water, gate.from)
+  var most = 0, too_much = min(offered, @above_sill(given, gate)) + 1
+  while too_much - most > 1 {
+    litres = (most + too_much) / 2
+    upper = surface(given, gate.from, min(behind - litres, brimful(given, gate.from) else behind))
+    lower = surface(given, to, litres_in(@water, to) + litres)
+    if lower.is_above(upper) { too_much = litres } else { most = litres }
+  }
+
+  @transfer(Transfer { from: gate.from, to, through: gate.name, litres: most })
+}
+
+fn Hour.spill(edit self, given: Survey) {
+  for field in top_down(given) {
+    litres = litres_in(@water, field.name) - field.overflow_mm * field.area_m2
+    @transfer(Transfer { from: field.name, to: field.overflows_to, through: "spillway", litres })
+  }
+}
+
+fn Hour.transfer(edit self, take transfer: Transfer) {
+  if transfer.litres <= 0 { return }
+  @water.get_or_insert(transfer.from, 0) -= transfer.litres
+  if transfer.to != "drain" { @water.get_or_insert(transfer.to, 0) += transfer.litres }
+  @transfers.push(transfer)
+}
+
+fn brimful(given: Survey, name: Str) -> Int? {
+  field = try surveyed(given, name)
+  field.overflow_mm * field.area_m2
+}
+
+// A height in millimetres, as an exact fraction.
+type Surface { numerator: i128, denominator: i128 }
+
+fn Surface.is_above(self, other: Surface) -> Bool {
+  @numerator * other.denominator > other.numerator * @denominator
+}
+
+fn surface(given: Survey, name: Str, litres: Int) -> Surface {
+  floor = i128(floor_mm(given, name))
+  field = surveyed(given, name) else return Surface { numerator: floor, denominator: 1 }
+  Surface { numerator: floor * field.area_m2 + litres, denominator: field.area_m2 }
+}
+
+fn leaks(given: Survey, at: Int, open: [Gate], before: Map<Text, Int>, hour: Hour) -> List<Leak> {
+  var found = hour.transfers
+    .filter(transfer => transfer.through == "spillway")
+    .map(transfer => Leak { field: transfer.from, through: "spillway" })
+  for gate in open { found.push(Leak { field: gate.from, through: gate.name }) }
+  for gate in open {
+    for to in gate.to {
+      if runs_back(given, gate, to, before) or runs_back(given, gate, to, hour.water) {
+        found.push(Leak { field: to, through: gate.name, is_backward: true })
+      }
+    }
+  }
+
+  found.filter(leak => is_treated(given, leak.field, at))
+}
+
+fn runs_back(given: Survey, gate: Gate, to: Str, water: Map<Text, Int>) -> Bool {
+  behind = surface(given, gate.from, litres_in(water, gate.from))
+  litres_in(water, to) > 0 and surface(given, to, litres_in(water, to)).is_above(behind)
+}
