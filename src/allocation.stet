@@ -123,7 +123,7 @@ fn Allocation.supply(edit self, take request: Request, aims: [Int]) -> Outcome {
   loop {
     search = Search { farm: @farm, network: @network, shift: @shift, trial: @trial, aims }
     route = search.find(request, edit blockers) else break
-    @trial = @try_route(route, aims) catch rejection {
+    @trial = @try_route(route, request.field, aims) catch rejection {
       is_worth_reporting = avoid(edit request, route, rejection)
       if is_worth_reporting and not route.diverts() { blockers.push_unique(rejection.blocker) }
       continue
@@ -157,7 +157,7 @@ fn avoid(edit request: Request, route: Route, rejection: Rejection) -> Bool {
   true
 }
 
-fn Allocation.try_route(self, route: Route, aims: [Int]) -> Trial {
+fn Allocation.try_route(self, route: Route, short: Size, aims: [Int]) -> Trial {
   var settings = @trial.settings
   for leg in route.legs {
     settings[leg.gate] = min(settings[leg.gate] + leg.change, @farm.gates[leg.gate].capacity)
@@ -170,7 +170,7 @@ fn Allocation.try_route(self, route: Route, aims: [Int]) -> Trial {
 
   deprived = @deprived_by(trial, aims)
   if deprived is none and @is_progress(route, trial) { return trial }
-  fail @rejection(route, trial, deprived)
+  fail @rejection(route, short, trial, deprived)
 }
 
 fn Allocation.is_progress(self, route: Route, trial: Trial) -> Bool {
@@ -186,13 +186,19 @@ fn Allocation.extra_delivered(self, leg: Leg, trial: Trial) -> Int {
   trial.delivered(leg.gate, leg.to) - @trial.delivered(leg.gate, leg.to)
 }
 
-// Works out why a route that broke no hold still didn't do its job.
-fn Allocation.rejection(self, route: Route, trial: Trial, deprived: Size?) -> Rejection {
+// Works out why a route that broke no hold still didn't help the field that's `short`.
+fn Allocation.rejection(
+  self,
+  route: Route,
+  short: Size,
+  trial: Trial,
+  deprived: Size?,
+) -> Rejection {
   // If the water stopped on the way, it did so at the highest gate that didn't deliver.
   stalled = route.legs.last_where(leg => @extra_delivered(leg, trial) < leg.rate * @shift.hours())
   leg = stalled else route.legs[0]
   blocker: Blocker = if stalled is none and deprived is some(field) {
-    :needed_by(field)
+    if field == short { :no_gain(leg.gate) } else { :needed_by(field) }
   } else if @trial.settings[leg.gate] + leg.change > @farm.gates[leg.gate].capacity {
     :gate_full(leg.gate)
   } else if @farm.gates[leg.gate].from is :source(source) and trial.ran_out[source] {
@@ -213,14 +219,26 @@ fn Allocation.deprived_by(self, trial: Trial, aims: [Int]) -> Size? {
   none
 }
 
-// Picks the gate to blame for a breach. If it's no shared gate, it's the one into the field itself.
+// Picks the gate to blame for a breach: the one that's breached, or a shared one that floods a
+// neighbor. Failing those, it's the lowest one that could have had a part in it.
 fn leaking_leg(farm: Farm, route: Route, breach: Breach) -> Leg {
-  route.legs.first_where(leg => match breach.cause {
+  obvious = route.legs.first_where(leg => match breach.cause {
     :open_gate(gate) | :backflow(gate) => leg.gate == gate
     :overflow => farm.gates[leg.gate].outlets.any(
       outlet => outlet.to != :field(leg.to) and spills_to(farm, outlet.to, breach.field)
     )
-  }) else route.legs[0]
+  })
+
+  obvious else route.legs.first_where(leg => may_cause(farm, leg.gate, breach)) else route.legs[0]
+}
+
+// Whether a gate sends water toward the held field, or lowers the water that it would run back to.
+fn may_cause(farm: Farm, at: Size, breach: Breach) -> Bool {
+  gate = farm.gates[at]
+  gate.outlets.any(outlet => spills_to(farm, outlet.to, breach.field))
+    or (breach.cause is :backflow(open)
+      and gate.from is :field(_)
+      and gate.from == farm.gates[open].from)
 }
 
 // Whether a flood in a place would reach a field.

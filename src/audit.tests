@@ -1,13 +1,13 @@
 // Audits plans and schedules on random farms. The audit works from the survey as the user wrote it,
 // so it also covers the conversion to a Farm, which the claims take for granted.
 import random
+import ./blockers { audit_shortfalls }
 import ./drawn { Kind, careless_schedule, random_survey }
-import ./farm { Farm, Place }
+import ./farm { Farm }
 import ./holds { Breach }
-import ./ledger { Ledger, Way }
+import ./ledger { Way }
 import ./model { Leak, Transfer, floor_mm, is_treated, surveyed }
-import ./planner { Plan, Unmet }
-import ./routes { Blocker }
+import ./planner
 import ./samples { built }
 import ./schedule { Schedule }
 import ./simulation { Forecast }
@@ -103,90 +103,12 @@ fn as_leak(farm: Farm, breach: Breach) -> Leak {
   }
 }
 
-fn audit_shortfalls(given: Survey, farm: Farm, plan: Plan) {
-  for at, field in farm.fields {
-    for hour in given.shift_hours..=48 by given.shift_hours {
-      missing = field.target_mm * field.area_m2 - plan.forecast.hours[hour - 1].ledger.volumes[at]
-      listed =
-        plan.unmet.filter(unmet => unmet.shortfall.field == at and unmet.shortfall.hour == hour)
-      expect listed.size == if F64(missing) / F64(field.area_m2) > 0.5 { 1 } else { 0 }
-      for unmet in listed {
-        expect unmet.shortfall.litres == missing and not unmet.blockers.is_empty()
-        for blocker in unmet.blockers {
-          if not is_borne_out(blocker, unmet, given, farm, plan) {
-            panic("{blocker} isn't true of {unmet}")
-          }
-        }
-      }
-    }
-  }
-}
-
-// Whether the forecast agrees with a blocker, give or take the litres that rounding leaves over.
-fn is_borne_out(blocker: Blocker, unmet: Unmet, given: Survey, farm: Farm, plan: Plan) -> Bool {
-  hours = List.filled_by(given.shift_hours, back => unmet.shortfall.hour - 1 - back)
-  match blocker {
-    :source_used_up(source) =>
-      hours.any(hour => plan.forecast.hours[hour].ledger.unused[source] < 50)
-    :gate_full(gate) => farm.gates[gate].capacity - plan.schedule.settings[hours[0]][gate] < 50
-    :held_above(field) | :would_leak(_, field) =>
-      hours.any(hour => is_treated(given, farm.fields[field].name, hour))
-    :uphill(gate, field) =>
-      floor_mm(given, farm.name(farm.gates[gate].from)) < floor_mm(given, farm.fields[field].name)
-    :too_low(gate) => hours.any(hour => has_stalled(farm, gate, plan.forecast.hours[hour].ledger))
-    :needed_by(field) =>
-      plan.forecast.volumes_after(unmet.shortfall.hour)[field] < farm.fields[field].target() + 50
-    :unconnected => not is_connected(given, farm, :field(unmet.shortfall.field))
-  }
-}
-
-// Whether the water behind a gate is down to its sill, or to the surface of one of its outlets.
-fn has_stalled(farm: Farm, at: Size, ledger: Ledger) -> Bool {
-  gate = farm.gates[at]
-  depth = if gate.from is :field(feeder) { farm.fields[feeder].brim_mm } else { 0 }
-  brim = F64(farm.height_mm(gate.from) + depth)
-  behind = min(surface_mm(farm, gate.from, ledger, at, -50), brim)
-  if gate.from is :field(_) and behind <= F64(farm.height_mm(gate.from) + gate.sill_mm) {
-    return true
-  }
-
-  gate.outlets.any(outlet => {
-    not farm.is_uphill(gate.from, outlet.to)
-      and behind <= surface_mm(farm, outlet.to, ledger, at, 50)
-  })
-}
-
-// A place's surface just after a gate has run.
-fn surface_mm(farm: Farm, place: Place, ledger: Ledger, gate: Size, extra_litres: Int) -> F64 {
-  height = F64(farm.height_mm(place))
-  :field(at) = place else return height
-  var litres = ledger.opening[at] - ledger.lost[at] + extra_litres
-  for move in ledger.moves {
-    if not (move.way is :gate(earlier) and earlier <= gate) { continue }
-    if move.to == place { litres += move.litres }
-    if move.from == place { litres -= move.litres }
-  }
-
-  height + F64(litres) / F64(farm.fields[at].area_m2)
-}
-
-fn is_connected(given: Survey, farm: Farm, place: Place) -> Bool {
-  var reached = Set.of(given.sources.map(source => "{source.name}"))
-  for _ in given.fields {
-    for gate in given.gates {
-      for to in gate.to {
-        if reached.has(gate.from) and floor_mm(given, to) <= floor_mm(given, gate.from) {
-          reached.add(to)
-        }
-      }
-    }
-  }
-
-  reached.has(farm.name(place))
-}
-
 // A longer search found these farms, on which it's hard to name the right blocker.
-const awkward_seeds: List<Int> = [5441, 25_703, 26_740, 33_683, 46_011, 63_301, 63_449, 82_692]
+const awkward_seeds: List<Int> = [
+  5441, 25_703, 26_740, 33_683, 46_011, 63_301, 63_449, 82_692, 3501, 7879, 36_334,
+]
+
+const awkward_uneven_seeds: List<Int> = [6527, 11_313, 11_802, 21_762, 32_717, 74_181]
 
 fn audit_plan(seed: Int, kind: Kind) {
   var rng = random.new(seed)
@@ -195,7 +117,7 @@ fn audit_plan(seed: Int, kind: Kind) {
   plan = planner.plan(farm)
   expect audit(given, farm, plan.schedule, plan.forecast) == 0
   compare_with_model(given, farm, plan.schedule, plan.forecast)
-  if kind is :even { audit_shortfalls(given, farm, plan) }
+  audit_shortfalls(given, farm, plan, most_slack: if kind is :even { 50 } else { Int.max_value() })
   expect simulation.forecast(farm, schedule.parse(plan.schedule.to_csv(farm), farm))
     == plan.forecast
 }
@@ -206,9 +128,10 @@ test "a plan keeps every rule, and explains every shortfall" {
   audit_plan(seeds[each(0..seeds.size)], :even)
 }
 
-test "a plan keeps every rule on a farm with uneven shares and brims" {
+test "so does a plan for a farm with uneven shares and brims" {
   set_time_limit(120s)
-  audit_plan(each(0..1500), :uneven)
+  seeds = List.filled_by(1500, seed => Int(seed)) + awkward_uneven_seeds
+  audit_plan(seeds[each(0..seeds.size)], :uneven)
 }
 
 fn audit_careless(seed: Int, kind: Kind) {

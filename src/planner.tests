@@ -165,3 +165,27 @@ test "water is pushed along a row of level fields" {
   gates.push(sluice("in", "canal", "f0"))
   expect ending(hillside(fields, gates, days: 2)).blockers.is_empty()
 }
+
+test "a short field isn't told about gates that only lead back from itself" {
+  fields = [paddy("a", 1), paddy("b", 1, 20)]
+  gates = [sluice("ab", "a", "b"), sluice("ba", "b", "a")]
+  expect ending(hillside(fields, gates, [sprayed("b", 0, 24)])).blockers == [:unconnected]
+
+  fields_on_steps = [paddy("a", 2), paddy("b", 1, 20)]
+  expect ending(hillside(fields_on_steps, gates)).blockers == [:unconnected]
+}
+
+test "the gate that's blamed for a leak is one that sends water toward the held field" {
+  // Since c is too full to take its share, half of what comes in overflows from a.
+  fields = [paddy("a", 3, 100, "held"), paddy("c", 3, 100), paddy("b", 2, 0), paddy("held", 1, 100)]
+  gates = [sluice("in", "canal", "a"), sluice("step", "a", "b c", sill_mm: 100)]
+  expect ending(hillside(fields, gates, [sprayed("held", 0, 24)])).blockers == [:would_leak(0, 3)]
+}
+
+test "a field isn't said to be short for its own sake" {
+  // All that the fork could add for b is what a is already overflowing into it.
+  full = survey.Field { ..paddy("a", 3, 100, "b"), target_mm: 100 }
+  fields = [full, paddy("b", 2, 0), paddy("c", 1)]
+  gates = [sluice("in", "canal", "a b", 1), sluice("fork", "a", "b c")]
+  expect ending(hillside(fields, gates)).blockers == [:gate_full(0)]
+}

@@ -35,6 +35,8 @@ pub fn explain(farm: Farm, blocker: Blocker) -> Text {
       "gate {farm.gates[gate].name} would have to run uphill to {farm.fields[field].name}"
     :too_low(gate) => "the water behind gate {farm.gates[gate].name} doesn't stand high enough"
     :needed_by(field) => "the water would be taken from {farm.fields[field].name}, which needs it"
+    :no_gain(gate) =>
+      "opening gate {farm.gates[gate].name} any more would only take water that already reaches it"
     :unconnected => "no gates connect it to a source"
   }
 }

@@ -13,6 +13,7 @@ pub type Blocker =
   | uphill(gate: Size, field: Size)  // this outlet is above the gate's supply
   | too_low(gate: Size)  // the water behind the gate doesn't stand high enough
   | needed_by(field: Size)  // the water would be taken from this field, which has none to spare
+  | no_gain(gate: Size)  // the gate would only take water that already reaches the field
   | unconnected
 
 // A change to one gate's setting, which should bring the field `to` this many more litres an hour.
@@ -80,8 +81,15 @@ fn diversions(farm: Farm, inlets: [List<Inlet>]) -> Map<Place, List<Diversion>> 
   found
 }
 
-// Part of a route, which is complete once `place` has found `rate` more litres an hour.
-type Need { place: Place, rate: Int, route: Route, approach: Approach = :direct }
+// Part of a route, which is complete once `place` has found `rate` more litres an hour. `waiting`
+// has the places that the search passed on its way up.
+type Need {
+  place: Place,
+  rate: Int,
+  route: Route,
+  approach: Approach = :direct,
+  waiting: List<Place> = [],
+}
 
 // These are in order of preference.
 type Approach =
@@ -117,7 +125,7 @@ pub fn Search.find(self, request: Request, edit blockers: List<Blocker>) -> Rout
     for next in @ways_to_meet(need, request, edit obstacles) {
       // Diverting water just to prime a field could go back and forth forever.
       if need.approach is :direct or next.approach == need.approach {
-        needs.push(next, is_more_promising)
+        needs.push(Need { ..next, waiting: need.waiting + [need.place] }, is_more_promising)
       }
     }
 
@@ -146,6 +154,10 @@ fn Search.ways_to_meet(
     :field(field) => {
       for inlet in @network.inlets[field] {
         if request.barred.has((inlet.gate, field)) { continue }
+
+        // Water that came from a waiting field would only go round in a circle, so whatever stops
+        // it is no reason for the shortfall.
+        if need.waiting.has(@farm.gates[inlet.gate].from) { continue }
         ways.push(@through_gate(need, field, inlet, request)) catch blocker {
           obstacles.push(blocker)
         }

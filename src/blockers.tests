@@ -1,0 +1,217 @@
+// Audits what a plan says about its shortfalls. A blocker has to lie on a way to the field that's
+// short, and be borne out by the forecast. Between them, they have to block every way.
+import ./farm { Farm, Place }
+import ./ledger { Ledger }
+import ./model { is_treated }
+import ./planner { Plan, Unmet }
+import ./routes { Blocker }
+import ./survey { Survey }
+
+// A gate or a spillway that water would pass. `step` is the litres an hour that it has to carry for
+// one litre an hour to reach the field that's short, since a shared gate feeds all its outlets.
+data Link { from: Place, to: Size, gate: Size?, step: Int }
+
+// The links from a field up to some place, with none visited twice.
+type Path = List<Link>
+
+// One shortfall, and every path that leads to its field.
+data Case {
+  given: read Survey,
+  farm: read Farm,
+  plan: read Plan,
+  unmet: read Unmet,
+  paths: [Path],
+  most_slack: Int,
+}
+
+// Rounding may leave a step's worth of litres over, but no more than `most_slack`.
+pub fn audit_shortfalls(given: Survey, farm: Farm, plan: Plan, most_slack: Int) {
+  for at, field in farm.fields {
+    paths = paths_to(farm, at, [], 1)
+    for hour in given.shift_hours..=48 by given.shift_hours {
+      missing = field.target_mm * field.area_m2 - plan.forecast.hours[hour - 1].ledger.volumes[at]
+      listed =
+        plan.unmet.filter(unmet => unmet.shortfall.field == at and unmet.shortfall.hour == hour)
+      expect listed.size == if F64(missing) / F64(field.area_m2) > 0.5 { 1 } else { 0 }
+      for unmet in listed {
+        expect unmet.shortfall.litres == missing and not unmet.blockers.is_empty()
+        if Case { given, farm, plan, unmet, paths, most_slack }.fault() is some(fault) {
+          panic("{fault}: {unmet}")
+        }
+      }
+    }
+  }
+}
+
+fn Case.fault(self) -> Text? {
+  for blocker in @unmet.blockers {
+    if not @is_true(blocker) { return "{blocker} isn't true" }
+  }
+
+  for path in @paths {
+    if @is_usable(path) and not @is_blocked(path) { return "nothing blocks {path}" }
+  }
+
+  none
+}
+
+// `below` is the path that's been followed up to `field` so far.
+fn paths_to(farm: Farm, field: Size, below: [Link], rate: Int) -> List<Path> {
+  var links = List<Link>()
+  for at, gate in farm.gates {
+    outlet = gate.outlets.first_where(outlet => outlet.to == :field(field)) else continue
+    step = rate.ceil_div(outlet.share) * gate.total_shares()
+    links.push(Link { from: gate.from, to: field, gate: at, step })
+  }
+
+  for at, above in farm.fields {
+    if above.spillway != :field(field) { continue }
+    links.push(Link { from: :field(at), to: field, gate: none, step: rate })
+  }
+
+  var paths = List<Path>()
+  for link in links {
+    if below.any(passed => link.from == :field(passed.to)) { continue }
+    path = below + [link]
+    paths.push(path)
+    if link.from is :field(feeder) and not is_uphill(farm, link) {
+      paths.append(paths_to(farm, feeder, path, link.step))
+    }
+  }
+
+  paths
+}
+
+fn is_uphill(farm: Farm, link: Link) -> Bool {
+  farm.fields[link.to].floor_mm > farm.height_mm(link.from)
+}
+
+// Whether a path starts at a source, and only overflows into fields that no gate leads down to.
+fn Case.is_usable(self, path: Path) -> Bool {
+  top = path[path.size - 1]
+  top.from is :source(_)
+    and not is_uphill(@farm, top)
+    and path.all(link => link.gate is not none or not has_gate_from_above(@farm, link.to))
+}
+
+fn has_gate_from_above(farm: Farm, field: Size) -> Bool {
+  farm.gates.any(gate => {
+    farm.height_mm(gate.from) >= farm.fields[field].floor_mm
+      and gate.outlets.any(outlet => outlet.to == :field(field))
+  })
+}
+
+fn Case.is_blocked(self, path: Path) -> Bool {
+  path.any(link => @unmet.blockers.any(blocker => @stands_at(blocker, link)))
+}
+
+fn Case.is_true(self, blocker: Blocker) -> Bool {
+  if blocker is :unconnected { return not @paths.any(path => @is_usable(path)) }
+  @paths.any(path => {
+    top = path[path.size - 1]
+    @stands_at(blocker, top) and @is_borne_out(blocker, min(top.step + 1, @most_slack))
+  })
+}
+
+// Whether a blocker is about this link, or the water behind it.
+fn Case.stands_at(self, blocker: Blocker, link: Link) -> Bool {
+  if is_uphill(@farm, link) {
+    return blocker is :uphill(gate, field) and link.gate == gate and link.to == field
+  }
+
+  match blocker {
+    :source_used_up(source) => link.from == :source(source)
+    :gate_full(gate) | :too_low(gate) => link.gate == gate
+    :held_above(field) => link.from == :field(field)
+    :would_leak(gate, field) =>
+      link.gate == gate and @disturbed_by(gate).any(place => @reaches(place, field))
+    :no_gain(gate) => link.gate == gate
+    :needed_by(field) => field != @unmet.shortfall.field and @reaches(link.from, field)
+    :uphill(_, _) | :unconnected => false
+  }
+}
+
+// A gate raises its outlets and lowers its supply, and water backs up in the fields that feed those
+// outlets. Any of them could then make a held field below it leak.
+fn Case.disturbed_by(self, at: Size) -> List<Place> {
+  gate = @farm.gates[at]
+  List<Place>.filled_by(@farm.fields.size, field => :field(field)).filter(place => {
+    place == gate.from
+      or gate.outlets.any(outlet => outlet.to is :field(field) and @reaches(place, field))
+  })
+}
+
+fn Case.setting(self, gate: Size) -> Int {
+  @plan.schedule.settings[@unmet.shortfall.hour - 1][gate]
+}
+
+// Whether a field is this place, or is fed from it by spillways and the gates that are open.
+fn Case.reaches(self, from: Place, field: Size) -> Bool {
+  var reached: List<Place> = [from], next = 0
+  while next < reached.size {
+    place = reached[next]
+    next += 1
+    if place is :field(at) { reached.push_unique(@farm.fields[at].spillway) }
+    for at, gate in @farm.gates {
+      if gate.from != place or @setting(at) == 0 { continue }
+      for outlet in gate.outlets { reached.push_unique(outlet.to) }
+    }
+  }
+
+  reached.has(:field(field))
+}
+
+// Whether the forecast agrees with a blocker, give or take `slack` litres an hour.
+fn Case.is_borne_out(self, blocker: Blocker, slack: Int) -> Bool {
+  end = @unmet.shortfall.hour
+  hours = List.filled_by(@given.shift_hours, back => end - 1 - back)
+  forecast = @plan.forecast
+  match blocker {
+    :source_used_up(source) => hours.any(hour => forecast.hours[hour].ledger.unused[source] < slack)
+    :gate_full(gate) => @farm.gates[gate].capacity - @setting(gate) < slack
+    :held_above(field) | :would_leak(_, field) =>
+      hours.any(hour => is_treated(@given, @farm.fields[field].name, hour))
+    :too_low(gate) =>
+      hours.any(hour => has_stalled(@farm, gate, forecast.hours[hour].ledger, @over_shift(slack)))
+    :needed_by(field) =>
+      forecast.volumes_after(end)[field] < @farm.fields[field].target() + @over_shift(slack)
+    :no_gain(_) => hours.any(
+      hour => forecast.hours[hour].ledger.moves.any(
+        move => move.to == :field(@unmet.shortfall.field)
+      )
+    )
+    :uphill(_, _) | :unconnected => true  // These only depend on the lie of the land.
+  }
+}
+
+fn Case.over_shift(self, slack: Int) -> Int { min(slack * @given.shift_hours, @most_slack) }
+
+// Whether the water behind a gate is down to its sill, or to the surface of one of its outlets.
+fn has_stalled(farm: Farm, at: Size, ledger: Ledger, slack: Int) -> Bool {
+  gate = farm.gates[at]
+  depth = if gate.from is :field(feeder) { farm.fields[feeder].brim_mm } else { 0 }
+  brim = F64(farm.height_mm(gate.from) + depth)
+  behind = min(surface_mm(farm, gate.from, ledger, at, -slack), brim)
+  if gate.from is :field(_) and behind <= F64(farm.height_mm(gate.from) + gate.sill_mm) {
+    return true
+  }
+
+  gate.outlets.any(outlet => {
+    not farm.is_uphill(gate.from, outlet.to)
+      and behind <= surface_mm(farm, outlet.to, ledger, at, slack)
+  })
+}
+
+// A place's surface just after a gate has run.
+fn surface_mm(farm: Farm, place: Place, ledger: Ledger, gate: Size, extra_litres: Int) -> F64 {
+  height = F64(farm.height_mm(place))
+  :field(at) = place else return height
+  var litres = ledger.opening[at] - ledger.lost[at] + extra_litres
+  for move in ledger.moves {
+    if not (move.way is :gate(earlier) and earlier <= gate) { continue }
+    if move.to == place { litres += move.litres }
+    if move.from == place { litres -= move.litres }
+  }
+
+  height + F64(litres) / F64(farm.fields[at].area_m2)
+}
