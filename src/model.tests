@@ -1,6 +1,6 @@
 // A slow, plain simulator, written from README.md and NOTES.md. It works by name from the survey,
 // and shares no code with the real one, so keep it that way.
-import ./survey { Field, Gate, Survey }
+import ./survey { Field, Gate, Survey, Treatment }
 
 // `through` is a gate's name, or "spillway".
 pub data Transfer { from: Text, to: Text, through: Text, litres: Int }
@@ -39,7 +39,7 @@ pub fn simulate_plainly(given: Survey, settings: Settings) -> List<Hour> {
   hours
 }
 
-pub fn at_start(given: Survey) -> Map<Text, Int> {
+fn at_start(given: Survey) -> Map<Text, Int> {
   Map.of(given.fields, field => ("{field.name}", field.depth_mm * field.area_m2))
 }
 
@@ -58,16 +58,13 @@ pub fn floor_mm(given: Survey, name: Str) -> Int {
   (source?.elevation_m else surveyed(given, name)?.elevation_m else panic("it's surveyed")).units
 }
 
-pub fn chemicals(given: Survey, name: Str, hour: Int) -> List<Text> {
-  now = given.start.hours_since_1970 + hour
-  given.treatments
-    .filter(spray => spray.field == name)
-    .filter(spray => 0 <= now - spray.applied.hours_since_1970 < spray.hold_hours)
-    .map(spray => "{spray.chemical}")
+pub fn holds_back(given: Survey, spray: Treatment, name: Str, hour: Int) -> Bool {
+  since = given.start.hours_since_1970 + hour - spray.applied.hours_since_1970
+  spray.field == name and 0 <= since < spray.hold_hours
 }
 
 pub fn is_treated(given: Survey, name: Str, hour: Int) -> Bool {
-  not chemicals(given, name, hour).is_empty()
+  given.treatments.any(spray => holds_back(given, spray, name, hour))
 }
 
 pub fn litres_in(water: Map<Text, Int>, name: Str) -> Int { water.get(name) else 0 }
