@@ -26,15 +26,17 @@ pub fn run_hour(farm: Farm, hour: Int, volumes: [Size], settings: [Size]) -> Led
   ledger
 }
 
-// Water never goes to higher ground, and leaves a place only by its spillway or an open gate of its
-// own.
+// Water never goes to higher ground. It leaves a place only through an open gate of its own, for
+// one of that gate's outlets, or over its spillway, for the place that the spillway leads to.
 pub spec fn is_lawful(farm: Farm, settings: [Size], move: Move) -> Bool {
   height(farm, move.to) <= height(farm, move.from) and match move.way {
     :gate(at) => at < settings.size
       and at < farm.gates.size
       and settings[at] > 0
       and farm.gates[at].from == move.from
-    :spillway => true
+      and any outlet in farm.gates[at].outlets { outlet.to == move.to }
+    :spillway =>
+      move.from is :field(at) and at < farm.fields.size and farm.fields[at].spillway == move.to
   }
 }
 
