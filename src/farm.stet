@@ -35,12 +35,16 @@ pub type Farm {
   pub readonly sources: List<Source>,
   pub readonly fields: List<Field>,
   pub readonly gates: List<Gate>,
-} where every field in fields { spills_downhill(field, fields) }
+} where every at in 0..fields.size { spills_downhill(fields, at) }
 
-fn spills_downhill(field: Field, fields: [Field]) -> Bool {
-  match field.spillway {
+// A spillway leads to the drain, or to a later field with a lower floor and no higher a brim.
+fn spills_downhill(fields: [Field], from: Size) -> Bool {
+  high = fields[from]
+  match high.spillway {
     :source(_) => false
-    :field(at) => at < fields.size and fields[at].floor_mm < field.floor_mm
+    :field(to) => from < to < fields.size
+      and fields[to].floor_mm < high.floor_mm
+      and fields[to].floor_mm + fields[to].brim_mm <= high.floor_mm + high.brim_mm
     :drain => true
   }
 }

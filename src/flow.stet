@@ -9,6 +9,8 @@ pub fn run_hour(farm: Farm, hour: Int, volumes: [Size], settings: [Size]) -> Led
 
   claim result.opening == volumes
   claim every move in result.moves { is_lawful(farm, settings, move) }
+  claim never_climbs(farm, result)
+  claim is_within_brims(farm, result.volumes)
 
   losses = farm.fields.map(field => field.loss(hour))
   var ledger = Ledger.new(volumes, losses, farm.sources.map(source => source.inflow(hour)))
@@ -17,6 +19,11 @@ pub fn run_hour(farm: Farm, hour: Int, volumes: [Size], settings: [Size]) -> Led
   }
 
   for at, field in farm.fields {
+    invariant never_climbs(farm, ledger)
+    invariant every done in 0..at {
+      ledger.volumes[done] <= farm.fields[done].brim_mm * farm.fields[done].area_m2
+    }
+
     litres = ledger.volumes[at] - field.brim()
     if litres > 0 {
       ledger.record(Move { from: :field(at), to: field.spillway, way: :spillway, litres })
@@ -48,10 +55,54 @@ spec fn height(farm: Farm, place: Place) -> Int {
   }
 }
 
+// Every move ran downhill, judged by the water that it left on its two sides.
+pub spec fn never_climbs(farm: Farm, ledger: Ledger) -> Bool {
+  every at, move in ledger.moves {
+    runs_downhill(
+      farm,
+      move,
+      ledger.litres_after(at + 1, move.from),
+      ledger.litres_after(at + 1, move.to),
+    )
+  }
+}
+
+// `behind` and `ahead` are the litres on each side once the move is made.
+spec fn runs_downhill(farm: Farm, move: Move, behind: Int, ahead: Int) -> Bool {
+  :field(to) = move.to else return move.to is :drain
+  low = farm.fields.get(to) else return false
+  :field(from) = move.from else return is_at_or_below(low, ahead, height(farm, move.from))
+  high = farm.fields.get(from) else return false
+  crest_mm = high.floor_mm + high.brim_mm
+  match move.way {
+    :gate(_) => is_at_or_below(low, ahead, crest_mm) and is_no_higher(low, ahead, high, behind)
+    // The upper field is left full, and the lower one can't stand above its own brim.
+    :spillway => behind == high.brim_mm * high.area_m2 and low.floor_mm + low.brim_mm <= crest_mm
+  }
+}
+
+// These two compare surfaces. The heights are multiplied by areas, to keep them whole.
+spec fn is_at_or_below(field: Field, litres: Int, level_mm: Int) -> Bool {
+  field.floor_mm * field.area_m2 + litres <= level_mm * field.area_m2
+}
+
+spec fn is_no_higher(low: Field, low_litres: Int, high: Field, high_litres: Int) -> Bool {
+  opaque
+  (low.floor_mm * low.area_m2 + low_litres) * high.area_m2
+    <= (high.floor_mm * high.area_m2 + high_litres) * low.area_m2
+}
+
+pub spec fn is_within_brims(farm: Farm, volumes: [Size]) -> Bool {
+  volumes.size == farm.fields.size
+    and every at, field in farm.fields { volumes[at] <= field.brim_mm * field.area_m2 }
+}
+
 fn run_gate(edit ledger: Ledger, farm: Farm, settings: [Size], at: Size) {
   require settings[at] > 0
   proved require every move in ledger.moves { is_lawful(farm, settings, move) }
+  proved require never_climbs(farm, ledger)
 
+  claim never_climbs(farm, ledger)
   claim ledger.opening == old ledger.opening
   claim every move in ledger.moves { is_lawful(farm, settings, move) }
 
@@ -82,6 +133,10 @@ fn available(ledger: Ledger, farm: Farm, gate: Gate) -> Int {
 
 // Moves as much of `offered` through a gate as gravity will carry.
 fn pour(edit ledger: Ledger, farm: Farm, gate: Size, to: Place, offered: Int) {
+  proved require never_climbs(farm, ledger)
+
+  claim never_climbs(farm, ledger)
+
   from = farm.gates[gate].from
   if farm.is_uphill(from, to) { return }
   litres = match (from, to) {
@@ -97,7 +152,16 @@ fn pour(edit ledger: Ledger, farm: Farm, gate: Size, to: Place, offered: Int) {
     else => offered
   }
 
-  if litres > 0 { ledger.record(Move { from, to, way: :gate(gate), litres }) }
+  if litres <= 0 { return }
+  prove from is not :field(..) or from != to
+  move = Move { from, to, way: :gate(gate), litres }
+  ledger.record(move)
+  prove runs_downhill(
+    farm,
+    move,
+    ledger.litres_after(ledger.moves.size, from),
+    ledger.litres_after(ledger.moves.size, to),
+  )
 }
 
 // The litres that would bring a field's surface to a level. It's negative if it's already higher.
@@ -114,9 +178,9 @@ pub fn scaled_head(high: Field, high_volume: Int, low: Field, low_volume: Int) -
 fn until_level(offered: Int, high: Field, high_volume: Int, low: Field, low_volume: Int) -> Int {
   // Afterward, the lower surface is no higher than the upper one.
   claim result <= offered
+  claim is_at_or_below(low, low_volume + result, high.floor_mm + high.brim_mm)
   claim if result > 0 {
-    (low.floor_mm * low.area_m2 + low_volume + result) * high.area_m2
-      <= (high.floor_mm * high.area_m2 + high_volume - result) * low.area_m2
+    is_no_higher(low, low_volume + result, high, high_volume - result)
   }
 
   // Water that's passing through can put a field over its brim for a moment, but gains no height by

@@ -33,6 +33,15 @@ pub spec fn gain(moves: [Move], place: Place) -> Int {
   )
 }
 
+// The litres in a field once the hour's first `count` moves were made, or 0 for any other place.
+pub spec fn Ledger.litres_after(self, count: Int, place: Place) -> Int {
+  if place is :field(at) and at < @opening.size and 0 <= count <= @moves.size {
+    @opening[at] - @lost[at] + gain(@moves[..count], place)
+  } else {
+    0
+  }
+}
+
 // Begins an hour by taking its losses. A field can't lose more than it has.
 pub fn Ledger.new(opening: [Size], losses: [Size], inflow: [Size]) -> Ledger {
   require losses.size == opening.size
@@ -57,6 +66,12 @@ pub fn Ledger.record(edit self, move: Move) {
 
   claim @moves == old @moves + [move]
   claim @opening == old @opening and @lost == old @lost and @inflow == old @inflow
+  claim every at, litres in @volumes { @litres_after(@moves.size, :field(at)) == litres }
+  claim every count in 0..@moves.size {
+    every place: Place {
+      @litres_after(count, place) == (old self).litres_after(count, place)
+    }
+  }
 
   match move.from {
     :source(at) => @unused[at] -= move.litres
