@@ -59,13 +59,48 @@ fn figure_at(daily: [Size], hour: Int) -> Size {
   if daily.size == 1 { daily[0] } else { daily[hour / hours_per_day] }
 }
 
-pub fn Source.inflow(self, hour: Int) -> Size { figure_at(@litres_per_hour, hour) }
+// A daily list has a figure for each day, or one for all of them.
+pub spec fn figure_on(daily: [Size], day: Int) -> Int {
+  daily.get(if daily.size == 1 { 0 } else { day }) else 0
+}
+
+pub fn Source.inflow(self, hour: Int) -> Size {
+  claim result == figure_on(@litres_per_hour, hour / 24)
+
+  figure_at(@litres_per_hour, hour)
+}
 
 // Spreads a day's loss over its hours, so that they add up to it exactly.
 pub fn Field.loss(self, hour: Int) -> Size {
+  claim result == @loss_due(hour)
+
   daily = figure_at(@litres_lost_per_day, hour)
   passed = hour % hours_per_day
   daily * (passed + 1) / hours_per_day - daily * passed / hours_per_day
+}
+
+pub spec fn Field.loss_due(self, hour: Int) -> Int {
+  daily = figure_on(@litres_lost_per_day, hour / 24)
+  daily * (hour % 24 + 1) / 24 - daily * (hour % 24) / 24
+}
+
+// The hours of a day add up to its loss, and each is within a litre of an even part.
+pub proof fn spreads_loss_evenly(field: Field, day: Size) {
+  spec daily = figure_on(field.litres_lost_per_day, day)
+
+  claim range_list(0, 24).sum(passed => field.loss_due(24 * day + passed)) == daily
+  claim every passed in 0..24 { -24 < 24 * field.loss_due(24 * day + passed) - daily < 24 }
+
+  loses_so_far(field, day, 24)
+}
+
+proof fn loses_so_far(field: Field, day: Size, hours: Int) {
+  require 0 <= hours <= 24
+
+  claim range_list(0, hours).sum(passed => field.loss_due(24 * day + passed))
+    == figure_on(field.litres_lost_per_day, day) * hours / 24
+
+  if hours > 0 { loses_so_far(field, day, hours - 1) }
 }
 
 pub fn Field.litres_at(self, depth_mm: Int) -> Int { depth_mm * @area_m2 }
@@ -102,6 +137,9 @@ pub fn Farm.height_mm(self, place: Place) -> Int {
 pub fn Farm.is_uphill(self, from: Place, to: Place) -> Bool { @height_mm(to) > @height_mm(from) }
 
 pub fn Farm.start_volumes(self) -> List<Size> {
+  claim result.size == @fields.size
+  claim every at, field in @fields { result[at] == field.start_mm * field.area_m2 }
+
   @fields.map(field => Size(field.litres_at(field.start_mm)))
 }
 

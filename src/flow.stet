@@ -1,6 +1,6 @@
 // How water moves in one hour. Fields lose water, then the open gates run from the top of the hill
 // down, and then whatever is above a field's brim goes over its spillway.
-import ./farm { Farm, Field, Gate, Place }
+import ./farm { Farm, Field, Gate, Place, figure_on }
 import ./ledger { Ledger, Move }
 
 // `settings` has the litres per hour that each gate is opened for, and 0 for one that's shut.
@@ -8,6 +8,7 @@ pub fn run_hour(farm: Farm, hour: Int, volumes: [Size], settings: [Size]) -> Led
   require volumes.size == farm.fields.size and settings.size == farm.gates.size
 
   claim result.opening == volumes
+  claim has_farms_figures(farm, hour, result)
   claim every move in result.moves { is_lawful(farm, settings, move) }
   claim never_climbs(farm, result)
   claim is_within_brims(farm, result.volumes)
@@ -31,6 +32,18 @@ pub fn run_hour(farm: Farm, hour: Int, volumes: [Size], settings: [Size]) -> Led
   }
 
   ledger
+}
+
+// The books have each source's inflow for that hour, and each field's loss, unless it ran dry.
+pub spec fn has_farms_figures(farm: Farm, hour: Int, ledger: Ledger) -> Bool {
+  ledger.inflow.size == farm.sources.size
+    and ledger.opening.size == farm.fields.size
+    and every at, source in farm.sources {
+      ledger.inflow[at] == figure_on(source.litres_per_hour, hour / 24)
+    }
+    and every at, field in farm.fields {
+      ledger.lost[at] == min(field.loss_due(hour), ledger.opening[at])
+    }
 }
 
 // Water never goes to higher ground. It leaves a place only through an open gate of its own, for
@@ -104,6 +117,7 @@ fn run_gate(edit ledger: Ledger, farm: Farm, settings: [Size], at: Size) {
 
   claim never_climbs(farm, ledger)
   claim ledger.opening == old ledger.opening
+  claim ledger.lost == old ledger.lost and ledger.inflow == old ledger.inflow
   claim every move in ledger.moves { is_lawful(farm, settings, move) }
 
   gate = farm.gates[at]

@@ -2,7 +2,7 @@
 import ./farm { Farm }
 import ./flow
 import ./holds { Breach }
-import ./ledger { Ledger }
+import ./ledger { Ledger, gain }
 import ./schedule { Schedule }
 
 pub data Hour { ledger: Ledger, breaches: List<Breach> }
@@ -47,6 +47,9 @@ pub spec fn is_sound(farm: Farm, at: Int, settings: [Size], hour: Hour) -> Bool 
   holds.names_every_leak(hour.breaches, farm, at, hour.ledger)
     and every breach in hour.breaches { holds.is_in_hold(farm, breach.field, at) }
     and every move in hour.ledger.moves { flow.is_lawful(farm, settings, move) }
+    and flow.never_climbs(farm, hour.ledger)
+    and flow.is_within_brims(farm, hour.ledger.volumes)
+    and flow.has_farms_figures(farm, at, hour.ledger)
 }
 
 pub fn Forecast.keeps_holds(self) -> Bool { @hours.all(hour => hour.breaches.is_empty()) }
@@ -62,6 +65,12 @@ pub data Balance { at_start: Int, inflow: Int, unused: Int, lost: Int, drained: 
 pub fn Forecast.balance(self) -> Balance {
   require not @hours.is_empty()
 
+  claim result.at_start == @hours[0].ledger.opening.sum()
+  claim result.inflow == @hours.sum(hour => hour.ledger.inflow.sum())
+  claim result.unused == @hours.sum(hour => hour.ledger.unused.sum())
+  claim result.lost == @hours.sum(hour => hour.ledger.lost.sum())
+  claim result.drained == @hours.sum(hour => gain(hour.ledger.moves, :drain))
+  claim result.at_end == @hours[@hours.size - 1].ledger.volumes.sum()
   claim if is_unbroken(@hours) {
     result.at_start + result.inflow == result.unused + result.lost + result.drained + result.at_end
   }
