@@ -12,7 +12,9 @@ pub data Plan { schedule: Schedule, forecast: Forecast, unmet: List<Unmet> }
 pub data Unmet { shortfall: Shortfall, blockers: List<Blocker> }
 
 pub fn plan(farm: Farm) -> Plan {
+  claim result.forecast == simulation.forecast(farm, result.schedule)
   claim nothing_leaves_a_hold(farm, result.forecast)
+  claim result.unmet.map(unmet => unmet.shortfall) == shortfalls.find(farm, result.forecast)
 
   // The first draft looks no further than each shift. Its shortfalls show who should stock up.
   var best = draft(farm, [], may_drain: true)
@@ -33,7 +35,9 @@ pub fn plan(farm: Farm) -> Plan {
 fn Plan.total_shortfall(self) -> i128 { @unmet.sum(unmet => i128(unmet.shortfall.litres)) }
 
 fn draft(farm: Farm, foreseen: [Shortfall], may_drain: Bool) -> Plan {
+  claim result.forecast == simulation.forecast(farm, result.schedule)
   claim nothing_leaves_a_hold(farm, result.forecast)
+  claim result.unmet.map(unmet => unmet.shortfall) == shortfalls.find(farm, result.forecast)
 
   network = Network.new(farm)
   targets = farm.fields.map(field => field.target())
@@ -76,6 +80,7 @@ fn with_reserves(farm: Farm, foreseen: [Shortfall], hour: Int) -> List<Int> {
 
 // A finished plan goes through the same check as a handwritten schedule.
 fn checked_forecast(farm: Farm, schedule: Schedule) -> Forecast {
+  claim result == simulation.forecast(farm, schedule)
   claim nothing_leaves_a_hold(farm, result)
 
   forecast = simulation.forecast(farm, schedule)

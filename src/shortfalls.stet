@@ -7,9 +7,28 @@ pub data Shortfall { field: Size, hour: Int, litres: Int }
 
 // Lists them by field, and then by time. Half a millimetre or less doesn't count.
 pub fn find(farm: Farm, forecast: Forecast) -> List<Shortfall> {
+  claim every shortfall in result { is_real(farm, forecast, shortfall) }
+  claim every at in 0..farm.fields.size {
+    every shift in 0..farm.hours / farm.shift_hours { is_listed(result, farm, forecast, at, shift) }
+  }
+
   var found = List<Shortfall>()
   for at, field in farm.fields {
+    invariant every done in 0..at {
+      every shift in 0..farm.hours / farm.shift_hours {
+        is_listed(found, farm, forecast, done, shift)
+      }
+    }
+
     for shift in 0..farm.hours / farm.shift_hours {
+      invariant every done in 0..at {
+        every any_shift in 0..farm.hours / farm.shift_hours {
+          is_listed(found, farm, forecast, done, any_shift)
+        }
+      }
+
+      invariant every done in 0..shift { is_listed(found, farm, forecast, at, done) }
+
       hour = (shift + 1) * farm.shift_hours
       litres = field.target() - forecast.volumes_after(hour)[at]
       if litres * 2 > field.area_m2 { found.push(Shortfall { field: at, hour, litres }) }
@@ -17,4 +36,27 @@ pub fn find(farm: Farm, forecast: Forecast) -> List<Shortfall> {
   }
 
   found
+}
+
+// The litres that a field lacks of its target once this many hours have passed.
+spec fn missing(farm: Farm, forecast: Forecast, at: Int, hours: Int) -> Int {
+  field = farm.fields.get(at) else return 0
+  hour = forecast.hours.get(hours - 1) else return 0
+  field.target_mm * field.area_m2 - (hour.ledger.volumes.get(at) else 0)
+}
+
+spec fn is_short(farm: Farm, forecast: Forecast, at: Int, hours: Int) -> Bool {
+  farm.fields.get(at) is some(field) and 2 * missing(farm, forecast, at, hours) > field.area_m2
+}
+
+spec fn is_real(farm: Farm, forecast: Forecast, shortfall: Shortfall) -> Bool {
+  is_short(farm, forecast, shortfall.field, shortfall.hour)
+    and shortfall.litres == missing(farm, forecast, shortfall.field, shortfall.hour)
+}
+
+// Whether a field is in the list for the end of a shift, if it's short then.
+spec fn is_listed(found: [Shortfall], farm: Farm, forecast: Forecast, at: Int, shift: Int) -> Bool {
+  end = (shift + 1) * farm.shift_hours
+  not is_short(farm, forecast, at, end)
+    or found.any(shortfall => shortfall.field == at and shortfall.hour == end)
 }
