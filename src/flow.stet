@@ -60,7 +60,7 @@ pub spec fn is_lawful(farm: Farm, settings: [Size], move: Move) -> Bool {
   }
 }
 
-spec fn height(farm: Farm, place: Place) -> Int {
+pub spec fn height(farm: Farm, place: Place) -> Int {
   match place {
     :source(at) if at < farm.sources.size => farm.sources[at].level_mm
     :field(at) if at < farm.fields.size => farm.fields[at].floor_mm
@@ -95,11 +95,11 @@ spec fn runs_downhill(farm: Farm, move: Move, behind: Int, ahead: Int) -> Bool {
 }
 
 // These two compare surfaces. The heights are multiplied by areas, to keep them whole.
-spec fn is_at_or_below(field: Field, litres: Int, level_mm: Int) -> Bool {
+pub spec fn is_at_or_below(field: Field, litres: Int, level_mm: Int) -> Bool {
   field.floor_mm * field.area_m2 + litres <= level_mm * field.area_m2
 }
 
-spec fn is_no_higher(low: Field, low_litres: Int, high: Field, high_litres: Int) -> Bool {
+pub spec fn is_no_higher(low: Field, low_litres: Int, high: Field, high_litres: Int) -> Bool {
   opaque
   (low.floor_mm * low.area_m2 + low_litres) * high.area_m2
     <= (high.floor_mm * high.area_m2 + high_litres) * low.area_m2

@@ -27,10 +27,53 @@ pub spec fn is_in_hold(farm: Farm, field: Size, hour: Int) -> Bool {
     and any hold in farm.fields[field].holds { hold.from <= hour and hour < hold.until }
 }
 
+// Whether the breaches are all of those that happened, and no others.
+pub spec fn is_exact(
+  breaches: [Breach],
+  farm: Farm,
+  hour: Int,
+  settings: [Size],
+  ledger: Ledger,
+) -> Bool {
+  every breach: Breach {
+    breaches.has(breach)
+      == (is_in_hold(farm, breach.field, hour) and has_happened(breach, farm, settings, ledger))
+  }
+}
+
+spec fn has_happened(breach: Breach, farm: Farm, settings: [Size], ledger: Ledger) -> Bool {
+  here: Place = :field(breach.field)
+  match breach.cause {
+    :overflow => ledger.moves.any(move => move.way is :spillway and move.from == here)
+    :open_gate(at) => is_open(farm, settings, at) and farm.gates[at].from == here
+    :backflow(at) => is_open(farm, settings, at)
+      and farm.gates[at].outlets.any(outlet => outlet.to == here)
+      and (would_run_back(farm, breach.field, farm.gates[at].from, ledger.opening)
+        or would_run_back(farm, breach.field, farm.gates[at].from, ledger.volumes))
+  }
+}
+
+spec fn is_open(farm: Farm, settings: [Size], gate: Size) -> Bool {
+  gate < farm.gates.size and gate < settings.size and settings[gate] > 0
+}
+
+spec fn would_run_back(farm: Farm, at: Size, supply: Place, volumes: [Size]) -> Bool {
+  opaque
+  field = farm.fields.get(at) else return false
+  litres = volumes.get(at) else return false
+  litres > 0 and match supply {
+    :source(_) => not flow.is_at_or_below(field, litres, flow.height(farm, supply))
+    :field(other) => farm.fields.get(other) is some(feeder)
+      and not flow.is_no_higher(field, litres, feeder, volumes.get(other) else 0)
+    :drain => true
+  }
+}
+
 pub fn breaches(farm: Farm, hour: Int, settings: [Size], ledger: Ledger) -> List<Breach> {
   proved require every move in ledger.moves { flow.is_lawful(farm, settings, move) }
 
   claim names_every_leak(result, farm, hour, ledger)
+  claim is_exact(result, farm, hour, settings, ledger)
   claim every breach in result { is_in_hold(farm, breach.field, hour) }
 
   overflows(farm, hour, ledger)
@@ -44,9 +87,13 @@ fn held_field(farm: Farm, place: Place, hour: Int) -> Size? {
 
 fn overflows(farm: Farm, hour: Int, ledger: Ledger) -> List<Breach> {
   claim every breach in result { is_in_hold(farm, breach.field, hour) }
+  claim every breach in result {
+    breach.cause is :overflow and has_happened(breach, farm, [], ledger)
+  }
+
   claim every move in ledger.moves {
     if move.way is :spillway and move.from is :field(at) and is_in_hold(farm, at, hour) {
-      names(result, at)
+      result.has(Breach { field: at, cause: :overflow })
     }
   }
 
@@ -62,9 +109,15 @@ fn overflows(farm: Farm, hour: Int, ledger: Ledger) -> List<Breach> {
 
 fn open_gates(farm: Farm, hour: Int, settings: [Size]) -> List<Breach> {
   claim every breach in result { is_in_hold(farm, breach.field, hour) }
+  claim every breach in result {
+    breach.cause is :open_gate(at)
+      and is_open(farm, settings, at)
+      and farm.gates[at].from == :field(breach.field)
+  }
+
   claim every at, gate in farm.gates {
     if settings[at] > 0 and gate.from is :field(field) and is_in_hold(farm, field, hour) {
-      names(result, field)
+      result.has(Breach { field, cause: :open_gate(at) })
     }
   }
 
@@ -82,6 +135,16 @@ fn open_gates(farm: Farm, hour: Int, settings: [Size]) -> List<Breach> {
 // valve.
 fn backflows(farm: Farm, hour: Int, settings: [Size], ledger: Ledger) -> List<Breach> {
   claim every breach in result { is_in_hold(farm, breach.field, hour) }
+  claim every breach in result { has_happened(breach, farm, settings, ledger) }
+  claim every at, gate in farm.gates {
+    every outlet in gate.outlets {
+      if outlet.to is :field(field)
+          and is_in_hold(farm, field, hour)
+          and has_happened(Breach { field, cause: :backflow(at) }, farm, settings, ledger) {
+        result.has(Breach { field, cause: :backflow(at) })
+      }
+    }
+  }
 
   var found = List<Breach>()
   for at, gate in farm.gates {
@@ -100,6 +163,8 @@ fn backflows(farm: Farm, hour: Int, settings: [Size], ledger: Ledger) -> List<Br
 
 // Whether a field has water whose surface is higher than the other place's.
 fn stands_above(farm: Farm, at: Size, other: Place, volumes: [Size]) -> Bool {
+  claim result == would_run_back(farm, at, other, volumes)
+
   field = farm.fields[at]
   volumes[at] > 0 and match other {
     :source(source) => volumes[at] > field.litres_at(farm.sources[source].level_mm - field.floor_mm)

@@ -13,7 +13,7 @@ pub data Unmet { shortfall: Shortfall, blockers: List<Blocker> }
 
 pub fn plan(farm: Farm) -> Plan {
   claim result.forecast == simulation.forecast(farm, result.schedule)
-  claim nothing_leaves_a_hold(farm, result.forecast)
+  claim result.forecast.keeps_holds() and nothing_leaves_a_hold(farm, result.forecast)
   claim result.unmet.map(unmet => unmet.shortfall) == shortfalls.find(farm, result.forecast)
 
   // The first draft looks no further than each shift. Its shortfalls show who should stock up.
@@ -36,7 +36,7 @@ fn Plan.total_shortfall(self) -> i128 { @unmet.sum(unmet => i128(unmet.shortfall
 
 fn draft(farm: Farm, foreseen: [Shortfall], may_drain: Bool) -> Plan {
   claim result.forecast == simulation.forecast(farm, result.schedule)
-  claim nothing_leaves_a_hold(farm, result.forecast)
+  claim result.forecast.keeps_holds() and nothing_leaves_a_hold(farm, result.forecast)
   claim result.unmet.map(unmet => unmet.shortfall) == shortfalls.find(farm, result.forecast)
 
   network = Network.new(farm)
@@ -81,7 +81,7 @@ fn with_reserves(farm: Farm, foreseen: [Shortfall], hour: Int) -> List<Int> {
 // A finished plan goes through the same check as a handwritten schedule.
 fn checked_forecast(farm: Farm, schedule: Schedule) -> Forecast {
   claim result == simulation.forecast(farm, schedule)
-  claim nothing_leaves_a_hold(farm, result)
+  claim result.keeps_holds() and nothing_leaves_a_hold(farm, result)
 
   forecast = simulation.forecast(farm, schedule)
   if not forecast.keeps_holds() { panic("each shift's settings kept the holds in their trial") }

@@ -46,13 +46,18 @@ spec fn is_unbroken(hours: [Hour]) -> Bool {
 pub spec fn is_sound(farm: Farm, at: Int, settings: [Size], hour: Hour) -> Bool {
   holds.names_every_leak(hour.breaches, farm, at, hour.ledger)
     and every breach in hour.breaches { holds.is_in_hold(farm, breach.field, at) }
+    and holds.is_exact(hour.breaches, farm, at, settings, hour.ledger)
     and every move in hour.ledger.moves { flow.is_lawful(farm, settings, move) }
     and flow.never_climbs(farm, hour.ledger)
     and flow.is_within_brims(farm, hour.ledger.volumes)
     and flow.has_farms_figures(farm, at, hour.ledger)
 }
 
-pub fn Forecast.keeps_holds(self) -> Bool { @hours.all(hour => hour.breaches.is_empty()) }
+pub fn Forecast.keeps_holds(self) -> Bool {
+  claim result == every hour in @hours { hour.breaches.size == 0 }
+
+  @hours.all(hour => hour.breaches.is_empty())
+}
 
 // The litres in each field once this many hours have passed.
 pub fn Forecast.volumes_after(self, hours: Int) -> [Size] {
