@@ -1,7 +1,7 @@
 // A checked farm, in the units that the simulator uses: litres, millimetres, and hours since the
 // start. A millimetre of water on a square metre is a litre, so all the arithmetic is exact.
 import ./clock { Time, hours_per_day }
-import ./survey { Area, Depth, Share, ShiftHours, Survey }
+import ./survey { Area, Depth, Share, ShiftHours, Survey, Treatment }
 
 // A source or a field is given by its position in the farm's list. The drain is below everything.
 pub type Place = source(Size) | field(Size) | drain
@@ -143,7 +143,30 @@ pub fn Farm.start_volumes(self) -> List<Size> {
   @fields.map(field => Size(field.litres_at(field.start_mm)))
 }
 
+// Whether a field has a hold for just the hours that a treatment asks for.
+spec fn holds_for(field: Field, treatment: Treatment, start: Time) -> Bool {
+  from = treatment.applied.hours_since_1970 - start.hours_since_1970
+  field.holds.any(hold => hold.from == from and hold.until == from + treatment.hold_hours)
+}
+
+spec fn has_its_treatments(field: Field, given: Survey) -> Bool {
+  every treatment in given.treatments {
+    if treatment.field == field.name { holds_for(field, treatment, given.start) }
+  }
+}
+
 pub fn Farm.new(given: Survey) -> Farm {
+  // No treatment is dropped, or given to the wrong field or hours.
+  claim if succeeds {
+    every treatment in given.treatments {
+      result.fields.any(field => field.name == treatment.field)
+    }
+  }
+
+  claim if succeeds {
+    every field in result.fields { has_its_treatments(field, given) }
+  }
+
   hours = given.days * hours_per_day
   if not given.start.plus(hours).is_on_calendar() {
     fail Invalid { message: "the plan runs past the year 9999" }
@@ -210,6 +233,10 @@ fn checked_source(source: survey.Source, days: Int) -> Source {
 }
 
 fn checked_field(field: survey.Field, whole: Survey, sites: Sites) -> Field {
+  claim if succeeds {
+    result.name == field.name and has_its_treatments(result, whole)
+  }
+
   subject = "field {field.name}"
   check_daily(field.loss_mm_per_day.size, whole.days, subject, "loss_mm_per_day")
   if max(field.depth_mm, field.target_mm) > field.overflow_mm {

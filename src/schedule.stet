@@ -15,12 +15,29 @@ pub fn Schedule.all_shut(farm: Farm) -> Schedule {
 }
 
 pub fn Schedule.add(edit self, farm: Farm, opening: Opening) {
+  // The opening is made in full, or refused, and nothing else changes.
+  claim if fails { self == old self }
+  claim if succeeds { @is_opened(old self, opening, opening.until) }
+
   if @objection(farm, opening) is some(problem) {
     fail Invalid { message: "gate {farm.gates[opening.gate].name} {problem}" }
   }
 
   for hour in opening.from..opening.until {
+    invariant @is_opened(old self, opening, hour)
+
     @settings[hour][opening.gate] = opening.litres_per_hour
+  }
+}
+
+// Whether this is the schedule `before`, with an opening's hours up to `until` added.
+spec fn Schedule.is_opened(self, before: Schedule, opening: Opening, until: Int) -> Bool {
+  every hour: Int {
+    every gate: Int {
+      is_new = gate == opening.gate and opening.from <= hour < until
+      @setting(hour, gate)
+        == if is_new { opening.litres_per_hour } else { before.setting(hour, gate) }
+    }
   }
 }
 
@@ -42,17 +59,64 @@ fn Schedule.objection(self, farm: Farm, opening: Opening) -> Text? {
 // Lists the openings in the order that they begin, with one for as long as a setting stays the
 // same.
 pub fn Schedule.openings(self) -> List<Opening> {
+  // Following them sets each gate just as the schedule does.
+  claim every opening in result { @agrees_with(opening) }
+  claim every hour, gates in @settings {
+    every gate, setting in gates {
+      if setting > 0 { opens(result, gate, hour) }
+    }
+  }
+
   var openings = List<Opening>()
   for from, gates in @settings {
+    invariant every opening in openings { @agrees_with(opening) }
+    invariant every hour in 0..from {
+      every gate in 0..@settings[hour].size { @is_listed(openings, gate, hour) }
+    }
+
     for gate, setting in gates {
+      invariant every opening in openings { @agrees_with(opening) }
+      invariant every hour in 0..from {
+        every other in 0..@settings[hour].size { @is_listed(openings, other, hour) }
+      }
+
+      invariant every other in 0..gate { @is_listed(openings, other, from) }
+
       if setting == 0 or (from > 0 and @settings[from - 1][gate] == setting) { continue }
       var until = from + 1
-      while until < @settings.size and @settings[until][gate] == setting { until += 1 }
+      while until < @settings.size and @settings[until][gate] == setting {
+        invariant every hour in from..until { @setting(hour, gate) == setting }
+
+        until += 1
+      }
+
       openings.push(Opening { gate, from, until, litres_per_hour: setting })
     }
   }
 
   openings
+}
+
+spec fn Schedule.setting(self, hour: Int, gate: Int) -> Int {
+  gates = @settings.get(hour) else return 0
+  gates.get(gate) else 0
+}
+
+// Whether the gate has an opening's setting for all of its hours, and not for the hour after.
+spec fn Schedule.agrees_with(self, opening: Opening) -> Bool {
+  opening.litres_per_hour > 0
+    and @setting(opening.until, opening.gate) != opening.litres_per_hour
+    and every hour in opening.from..opening.until {
+      @setting(hour, opening.gate) == opening.litres_per_hour
+    }
+}
+
+spec fn Schedule.is_listed(self, openings: [Opening], gate: Int, hour: Int) -> Bool {
+  @setting(hour, gate) == 0 or opens(openings, gate, hour)
+}
+
+spec fn opens(openings: [Opening], gate: Int, hour: Int) -> Bool {
+  openings.any(opening => opening.gate == gate and opening.from <= hour < opening.until)
 }
 
 pub fn cubic_metres(litres: Int) -> Text {
