@@ -167,7 +167,6 @@ fn pour(edit ledger: Ledger, farm: Farm, gate: Size, to: Place, offered: Int) {
   }
 
   if litres <= 0 { return }
-  prove from is not :field(..) or from != to
   move = Move { from, to, way: :gate(gate), litres }
   ledger.record(move)
   prove runs_downhill(

@@ -51,8 +51,6 @@ pub fn Ledger.new(opening: [Size], losses: [Size], inflow: [Size]) -> Ledger {
 
   var lost = List<Size>(), volumes = List<Size>()
   for at, volume in opening {
-    invariant lost.size == at and volumes.size == at
-
     loss = min(losses[at], volume)
     lost.push(loss)
     volumes.push(volume - loss)

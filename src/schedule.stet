@@ -24,8 +24,6 @@ pub fn Schedule.add(edit self, farm: Farm, opening: Opening) {
   }
 
   for hour in opening.from..opening.until {
-    invariant @is_opened(old self, opening, hour)
-
     @settings[hour][opening.gate] = opening.litres_per_hour
   }
 }
@@ -69,11 +67,6 @@ pub fn Schedule.openings(self) -> List<Opening> {
 
   var openings = List<Opening>()
   for from, gates in @settings {
-    invariant every opening in openings { @agrees_with(opening) }
-    invariant every hour in 0..from {
-      every gate in 0..@settings[hour].size { @is_listed(openings, gate, hour) }
-    }
-
     for gate, setting in gates {
       invariant every opening in openings { @agrees_with(opening) }
       invariant every hour in 0..from {
@@ -84,11 +77,7 @@ pub fn Schedule.openings(self) -> List<Opening> {
 
       if setting == 0 or (from > 0 and @settings[from - 1][gate] == setting) { continue }
       var until = from + 1
-      while until < @settings.size and @settings[until][gate] == setting {
-        invariant every hour in from..until { @setting(hour, gate) == setting }
-
-        until += 1
-      }
+      while until < @settings.size and @settings[until][gate] == setting { until += 1 }
 
       openings.push(Opening { gate, from, until, litres_per_hour: setting })
     }

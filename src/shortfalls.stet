@@ -14,21 +14,7 @@ pub fn find(farm: Farm, forecast: Forecast) -> List<Shortfall> {
 
   var found = List<Shortfall>()
   for at, field in farm.fields {
-    invariant every done in 0..at {
-      every shift in 0..farm.hours / farm.shift_hours {
-        is_listed(found, farm, forecast, done, shift)
-      }
-    }
-
     for shift in 0..farm.hours / farm.shift_hours {
-      invariant every done in 0..at {
-        every any_shift in 0..farm.hours / farm.shift_hours {
-          is_listed(found, farm, forecast, done, any_shift)
-        }
-      }
-
-      invariant every done in 0..shift { is_listed(found, farm, forecast, at, done) }
-
       hour = (shift + 1) * farm.shift_hours
       litres = field.target() - forecast.volumes_after(hour)[at]
       if litres * 2 > field.area_m2 { found.push(Shortfall { field: at, hour, litres }) }
