@@ -81,14 +81,29 @@ fn diversions(farm: Farm, inlets: [List<Inlet>]) -> Map<Place, List<Diversion>> 
   found
 }
 
-// Part of a route, which is complete once `place` has found `rate` more litres an hour. `waiting`
-// has the places that the search passed on its way up.
+// Part of a route, which is complete once `place` has found `rate` more litres an hour. It's
+// looking on behalf of `asked_by`.
 type Need {
   place: Place,
   rate: Int,
   route: Route,
   approach: Approach = :direct,
-  waiting: List<Place> = [],
+  asked_by: Place? = none,
+}
+
+// Each place that a search has visited, and the one that it came there from.
+type Trail { asked_by: Map<Place, Place?> = Map() }
+
+// Whether the search passed through `waiting` on its way to `place`.
+fn Trail.passed(self, waiting: Place, place: Place) -> Bool {
+  if not @asked_by.has(waiting) { return false }
+  var here = place
+  while @asked_by.get(here) is some(some(below)) {
+    if below == waiting { return true }
+    here = below
+  }
+
+  false
 }
 
 // These are in order of preference.
@@ -113,19 +128,19 @@ pub data Search {
 
 // Adds each obstacle that it meets to `blockers`.
 pub fn Search.find(self, request: Request, edit blockers: List<Blocker>) -> Route? {
-  var needs = Heap<Need>(), visited = Set<Place>()
+  var needs = Heap<Need>(), trail = Trail {}
   needs.push(@portion(request.field, @aims[request.field], request), is_more_promising)
   while needs.pop(is_more_promising) is some(need) {
-    if visited.has(need.place) { continue }
-    visited.add(need.place)
+    if trail.asked_by.has(need.place) { continue }
+    trail.asked_by[need.place] = need.asked_by
 
     if @is_met(need) { return need.route }
 
     var obstacles = List<Blocker>()
-    for next in @ways_to_meet(need, request, edit obstacles) {
+    for next in take @ways_to_meet(need, request, trail, edit obstacles) {
       // Diverting water just to prime a field could go back and forth forever.
       if need.approach is :direct or next.approach == need.approach {
-        needs.push(Need { ..next, waiting: need.waiting + [need.place] }, is_more_promising)
+        needs.push(Need { ..next, asked_by: need.place }, is_more_promising)
       }
     }
 
@@ -146,6 +161,7 @@ fn Search.ways_to_meet(
   self,
   need: Need,
   request: Request,
+  trail: Trail,
   edit obstacles: List<Blocker>,
 ) -> List<Need> {
   var ways = @diverted(need, request)
@@ -157,7 +173,7 @@ fn Search.ways_to_meet(
 
         // Water that came from a waiting field would only go round in a circle, so whatever stops
         // it is no reason for the shortfall.
-        if need.waiting.has(@farm.gates[inlet.gate].from) { continue }
+        if trail.passed(@farm.gates[inlet.gate].from, need.place) { continue }
         ways.push(@through_gate(need, field, inlet, request)) catch blocker {
           obstacles.push(blocker)
         }
