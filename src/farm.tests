@@ -65,3 +65,12 @@ test "other mistakes in a survey are refused" {
   expect complaint(hillside([paddy("a", 1, 101)], [])).contains("above overflow_mm")
   expect complaint(hillside([a], [], inflow: [1, 2], days: 3)).contains("one for each day")
 }
+
+test "a plan has to end on the calendar" {
+  var given = hillside([paddy("a", 1)], [], days: 2)
+  given.start = Time.read("9999-12-29 23:00") else panic("that's a time")
+  expect complaint(given) == "none"
+
+  given.start = given.start.plus(1)
+  expect complaint(given) == "the plan runs past the year 9999"
+}

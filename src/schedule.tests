@@ -48,3 +48,22 @@ test "a schedule reads back as it was written" (flows: [u8; 24]) {
 
   expect parse(schedule.to_csv(farm), farm) == schedule
 }
+
+test "any gate's name reads back as it was written" (name: survey.Name) {
+  farm = one_gate(name)
+  var schedule = Schedule.all_shut(farm)
+  schedule.add(farm, Opening { gate: 0, from: 1, until: 24, litres_per_hour: 1 })
+  expect parse(schedule.to_csv(farm), farm) == schedule
+}
+
+test "a slip that could hide an opening from the check is refused" {
+  row = "g,2027-05-01 09:00,2027-05-01 10:00"
+  (text, problem) = each(
+    ("gate,open,close,flow_m3h,note\n{row},0,\"oops\n{row},5,\n", "a quote isn't closed"),
+    ("gate,open,close,flow_m3h, flow_m3h\n{row},0,5\n", "two columns have the same name"),
+    ("gate,open,close,flow_m3h,note\r{row},5,\r", "a CR isn't followed by an LF"),
+    ("{header}{row},0,5\n", "a different number of cells"),
+    ("{header}{row},0.0004\n", "at most 3 decimal places"),
+  )
+  expect complaint(text).contains(problem)
+}

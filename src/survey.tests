@@ -17,6 +17,7 @@ test "the example is read, with its defaults" {
 test "a misspelled name or a bad value is refused, and named" {
   (good, bad, place) = each(
     (`"treatments"`, `"treatment"`, "treatment"),
+    (`"days": 3`, `"days": 3, "treatments": []`, "treatments"),
     (`"area_m2": 2000`, `"area_m2": 0`, "fields[0].area_m2"),
     (`[12, 12, 8]`, `[12, -1, 8]`, "inflow_m3h[1]"),
     (`"days": 3`, `"days": 3, "shift_hours": 5`, "shift_hours"),
