@@ -26,8 +26,8 @@
 - In an hour, a gate brings a field no more than would raise it to the surface behind the gate. So
   the flow through small fields on nearly level ground is underestimated.
 - An open gate out of a held field is a breach, even if no flow is predicted.
-- An open gate into a held field is a breach if that field's water stands above the other side's.
-  That backflow isn't simulated, for held fields or others.
+- An open gate into a held field is a breach if that field's water stands above the other side's
+  as an hour begins or ends. That backflow isn't simulated, for held fields or others.
 - A hold includes the hour that it's applied, and not the hour at which it ends. The planner keeps a
   field's gates shut for every shift that its hold touches.
 - The planner may fill a field above its target, up to overflowing if it isn't held, to serve another.
@@ -35,6 +35,9 @@
 - The planner only drains surplus through gates that lead to nothing but the drain.
 - Shortfalls are measured at the end of each shift. Half a millimetre or less isn't reported. Only a
   plan names blockers, and the check of a schedule doesn't.
+- A blocker is always on a way to the field that's short. A way that leads back from that field, or
+  from another that the water has to pass, doesn't count.
+- A day's loss is rounded up to a whole litre, and spread evenly over its hours.
 - A schedule's row is refused if it's outside the period, is above the gate's capacity, or overlaps
   an earlier opening of that gate.
 - A farm's unknown keys are refused. Its numbers have generous limits, which are in src/survey.stet.

@@ -56,15 +56,41 @@ ground take longer.
 ## What's proved
 These hold for the forecast of any schedule, planned or handwritten:
 - Every litre is accounted for: in each field and source in each hour, and over the whole period.
-- Water never moves to higher ground. The amount that's worked out for a gate between two fields
-  never leaves the lower surface above the upper one.
-- Whenever water leaves a field by a gate or by overflow during one of its holds, the forecast has a
-  breach for that field and hour. No field that isn't held has one.
+  The books start from the farm's depths, and have its own inflow and losses for each hour. A day's
+  hourly losses add up to its figure, except that a field can't lose water that it doesn't have.
+- Water never moves to higher ground. Each time that a gate brings a field water, it leaves that
+  field's surface no higher than the source or field that it came from. A spillway only runs to a
+  field whose brim is no higher, and no field ends an hour above its brim.
+- Water only moves through an open gate to one of that gate's outlets, or over a field's spillway to
+  where that leads.
+- Whenever water leaves a field during one of its holds, the forecast has a breach for that field
+  and hour. Its breaches are exactly these: a held field overflows, has a gate open, or stands above
+  the other side of an open gate into it as the hour begins or ends.
 
-**Checked on every call:** a finished plan goes through that same check, and the planner panics
-rather than return one that lets water out of a held field.
+And of the rest:
+- A farm has a hold for each treatment in its survey, on that field and for those hours.
+- A plan's forecast is the forecast of its schedule.
+- A plan lists each field that ends a shift more than half a millimetre short, with the litres that
+  it lacks, and no others.
+- An opening that's accepted sets its own gate and hours, and changes nothing else. A schedule's
+  list of openings sets each gate just as the schedule does.
 
-**Only tested:** reading the files, including which hours a treatment holds; how much a gate carries
-and a field loses; warnings of backflow; the reports; that the planner finds water and shares it
-fairly; and the shortfalls and their blockers. Plans for 2,500 random farms are audited against their
-surveys, and their printed schedules are replayed.
+The proofs start from a `Survey` and a `Schedule`, and stop before anything is printed. They're about
+calls that return, so they don't rule out a panic or show that planning ends.
+
+**Checked on every call:** a finished plan goes through the same check as a handwritten schedule, and
+the planner panics rather than return one with a breach. That a farm's spillways run downhill is
+checked as the farm is made.
+
+**Only tested:**
+- Reading and writing the files, and turning the rest of a survey into a farm: its units, its names,
+  and that it has no holds but its treatments'.
+- How much a gate carries, including its setting, capacity, sill and shares. Plans for 4,000 random
+  farms and 1,000 careless schedules have to match a [plain simulator](src/model.tests), move for
+  move. That was written from the same rules, so it doesn't show that real water behaves so.
+- The blockers. On those farms, each has to stand on a way to the short field and agree with the
+  forecast, and each way that the planner could use has to have one. Where a gate would cause a
+  leak or deprive a neighbor, the test sees that the two are linked, but doesn't try opening it.
+- The reports. On 600 farms, a plan's printed openings are followed in the plain simulator, and each
+  depth, shortfall, breach and balance of a plan or a check is compared with what that gives.
+- The exit codes, and that the planner finds water and shares it fairly. These only have examples.
