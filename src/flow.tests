@@ -51,3 +51,9 @@ test "overflow runs on through each full field below" {
   ledger = first_hour(hillside(fields, [sluice("g", "canal", "a")]), [20_000])
   expect ledger.volumes == [100_000, 100_000] and ledger.drained() == 5000
 }
+
+test "a shared gate brings level fields up together" {
+  fields = [paddy("a", 1, 90), paddy("b", 1, 0), paddy("c", 1, 0)]
+  expect first_hour(hillside(fields, [sluice("g", "a", "b c")]), [100_000]).volumes
+    == [30_000, 30_000, 30_000]
+}

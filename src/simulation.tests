@@ -54,3 +54,11 @@ test "a gate that would let held water run backward is a breach" {
   given = hillside(fields, [sluice("g", "a", "b held")], [sprayed("held", 0, 24)])
   expect opened(given, 1, 1000).hours[0].breaches == [Breach { field: 0, cause: :backflow(0) }]
 }
+
+test "a held field gets its share of what a full neighbor can't take, wherever it's listed" {
+  // The canal brings 108 m3, so b and held get 54 each, and held has room for 40.
+  fields = [paddy("full", 19.95), paddy("held", 2, 60), paddy("b", 1, 0)]
+  fork = sluice("g", "canal", each("b held full", "held b full"))
+  result = opened(hillside(fields, [fork], [sprayed("held", 0, 24)], inflow: [9]), 12, 100_000)
+  expect not result.keeps_holds() and result.balance().drained == 14_000
+}
