@@ -1,3 +1,5 @@
+import random
+import ./drawn { Kind, random_survey }
 import ./samples { built, hillside, paddy, sluice }
 import ./survey { Survey }
 
@@ -56,4 +58,35 @@ test "a shared gate brings level fields up together" {
   fields = [paddy("a", 1, 90), paddy("b", 1, 0), paddy("c", 1, 0)]
   expect first_hour(hillside(fields, [sluice("g", "a", "b c")]), [100_000]).volumes
     == [30_000, 30_000, 30_000]
+}
+
+// The litres that each outlet gets, by name, in an hour for which only this gate is open.
+fn split_by(take given: Survey, gate: survey.Gate, setting: Size) -> Map<Text, Int> {
+  given.gates = [gate]
+  farm = built(given)
+  var split = Map<Text, Int>()
+  for move in first_hour(given, [setting]).moves {
+    if move.way is :gate(_) { split.get_or_insert(farm.name(move.to), 0) += move.litres }
+  }
+
+  split
+}
+
+test "the order of a gate's outlets only decides who gets the odd litres" {
+  set_time_limit(120s)
+  var rng = random.new(each(0..1000))
+  given = random_survey(edit rng, each(Kind.all))
+  for gate in given.gates {
+    mirrored = survey.Gate {
+      ..gate,
+      to: gate.to.reversed(),
+      shares: gate.shares.map(all => all.reversed()),
+    }
+
+    setting = rng.below(200_000)
+    (one, other) = (split_by(given, gate, setting), split_by(given, mirrored, setting))
+    for to in gate.to {
+      expect ((one.get(to) else 0) - (other.get(to) else 0)).abs() < gate.to.size
+    }
+  }
 }
