@@ -21,8 +21,9 @@
 - A gate carries nothing to a higher floor, even if the water behind it stands higher. Such a gate is
   accepted, and reported as a blocker. A spillway that could run uphill is refused.
 - When water is short, gates at the same height draw in the order of the farm's file.
-- What one outlet of a shared gate can't take stays behind the gate. The others get no more than
-  their own shares of the setting.
+- A shared gate's outlets fill side by side, by their shares, and their order only decides the odd
+  litres. What one can't take stays behind the gate, where the others can draw it, up to their own
+  shares of the setting.
 - In an hour, a gate brings a field no more than would raise it to the surface behind the gate. So
   the flow through small fields on nearly level ground is underestimated.
 - An open gate out of a held field is a breach, even if no flow is predicted.

@@ -86,8 +86,8 @@ checked as the farm is made.
 - Reading and writing the files, and turning the rest of a survey into a farm: its units, its names,
   and that it has no holds but its treatments'.
 - How much a gate carries, including its setting, capacity, sill and shares. Plans for 4,000 random
-  farms and 1,000 careless schedules have to match a [plain simulator](src/model.tests), move for
-  move. That was written from the same rules, so it doesn't show that real water behaves so.
+  farms and 1,000 careless schedules have to match a [plain simulator](src/model.tests), to the
+  litre. That was written from the same rules, so it doesn't show that real water behaves so.
 - The blockers. On those farms, each has to stand on a way to the short field and agree with the
   forecast, and each way that the planner could use has to have one. Where a gate would cause a
   leak or deprive a neighbor, the test sees that the two are linked, but doesn't try opening it.

@@ -71,17 +71,27 @@ fn way_name(farm: Farm, way: Way) -> Str {
   if way is :gate(at) { farm.gates[at].name } else { "spillway" }
 }
 
-// Every move and breach has to be the one that the plain simulator works out, to the litre.
+// The litres that took each way. A shared gate can feed an outlet in several moves.
+fn totals(transfers: [Transfer]) -> Map<(Text, Text, Text), Int> {
+  var found = Map<(Text, Text, Text), Int>()
+  for each in transfers {
+    found.get_or_insert((each.from, each.to, each.through), 0) += each.litres
+  }
+
+  found
+}
+
+// Every flow and breach has to be the one that the plain simulator works out, to the litre.
 fn compare_with_model(given: Survey, farm: Farm, followed: Schedule, forecast: Forecast) {
   expected = model.simulate_plainly(given, drawn.by_name(farm, followed))
   expect forecast.hours.size == expected.size
   for at, hour in forecast.hours {
-    expect expected[at].transfers == hour.ledger.moves.map(move => Transfer {
+    expect totals(expected[at].transfers) == totals(hour.ledger.moves.map(move => Transfer {
       from: farm.name(move.from),
       to: farm.name(move.to),
       through: way_name(farm, move.way),
       litres: move.litres,
-    })
+    }))
 
     expect expected[at].leaks == hour.breaches.map(breach => as_leak(farm, breach))
     for number, field in farm.fields {

@@ -1,6 +1,6 @@
 // How water moves in one hour. Fields lose water, then the open gates run from the top of the hill
 // down, and then whatever is above a field's brim goes over its spillway.
-import ./farm { Farm, Field, Gate, Place, figure_on }
+import ./farm { Farm, Field, Gate, Outlet, Place, figure_on }
 import ./ledger { Ledger, Move }
 
 // `settings` has the litres per hour that each gate is opened for, and 0 for one that's shut.
@@ -120,20 +120,52 @@ fn run_gate(edit ledger: Ledger, farm: Farm, settings: [Size], at: Size) {
   claim ledger.lost == old ledger.lost and ledger.inflow == old ledger.inflow
   claim every move in ledger.moves { is_lawful(farm, settings, move) }
 
+  // The outlets run side by side, each at its share of the setting, until it's level with the water
+  // behind the gate or that water is gone. Each stage ends when one of them is about to stop.
   gate = farm.gates[at]
-  shares = gate.total_shares()
-  flow = min(settings[at], available(ledger, farm, gate))
-  for outlet in gate.outlets {
-    pour(edit ledger, farm, at, outlet.to, flow * outlet.share / shares)
+  var stage = Stage { shares: gate.total_shares() }
+  while stage.until < settings[at]
+      and stage.stopped.size < gate.outlets.size
+      and available(ledger, farm, gate) > 0 {
+    stage.from = stage.until
+    stage.until = stage_end(ledger, farm, gate, stage, settings[at])
+    for outlet in gate.outlets {
+      due = stage.due(outlet, stage.until)
+      poured = pour(edit ledger, farm, at, outlet.to, min(due, available(ledger, farm, gate)))
+      if poured < due { stage.stopped.push(outlet.to) }
+    }
   }
+}
 
-  // When water is short, what one outlet can't take goes to the others, up to their own shares of
-  // the setting.
-  if flow == settings[at] { return }
-  for outlet in gate.outlets {
-    missing = settings[at] * outlet.share / shares - flow * outlet.share / shares
-    pour(edit ledger, farm, at, outlet.to, min(missing, available(ledger, farm, gate)))
-  }
+// The litres `from..until` of a gate's setting, and the outlets that can take no more.
+type Stage { shares: Int, from: Int = 0, until: Int = 0, stopped: List<Place> = [] }
+
+// An outlet's part of a stage, if that ends at `until`.
+fn Stage.due(self, outlet: Outlet, until: Int) -> Int {
+  if @stopped.has(outlet.to) { return 0 }
+  given = if @from == 0 { 0 } else { @from * outlet.share / @shares }
+  until * outlet.share / @shares - given
+}
+
+// How far the outlets can all keep running. It's at least a litre further, to see which of them
+// stops.
+fn stage_end(ledger: Ledger, farm: Farm, gate: Gate, stage: Stage, setting: Int) -> Int {
+  is_alone = stage.stopped.size + 1 == gate.outlets.size
+  if is_alone or all_keep_running(ledger, farm, gate, stage, setting) { return setting }
+  least = stage.from + 1
+  if not all_keep_running(ledger, farm, gate, stage, least) { return least }
+  least + (setting - least).partition_point(
+    passed => all_keep_running(ledger, farm, gate, stage, least + passed + 1)
+  )
+}
+
+// Whether each outlet could take its part, even after the others have drawn theirs.
+fn all_keep_running(ledger: Ledger, farm: Farm, gate: Gate, stage: Stage, until: Int) -> Bool {
+  total = gate.outlets.sum(outlet => stage.due(outlet, until))
+  total <= available(ledger, farm, gate) and gate.outlets.all(outlet => {
+    due = stage.due(outlet, until)
+    due == 0 or carried(ledger, farm, gate.from, outlet.to, due, total - due) == due
+  })
 }
 
 // The water that can reach a gate.
@@ -145,28 +177,15 @@ fn available(ledger: Ledger, farm: Farm, gate: Gate) -> Int {
   }
 }
 
-// Moves as much of `offered` through a gate as gravity will carry.
-fn pour(edit ledger: Ledger, farm: Farm, gate: Size, to: Place, offered: Int) {
+// Moves as much of `offered` through a gate as gravity will carry, and returns how much that is.
+fn pour(edit ledger: Ledger, farm: Farm, gate: Size, to: Place, offered: Int) -> Int {
   proved require never_climbs(farm, ledger)
 
   claim never_climbs(farm, ledger)
 
   from = farm.gates[gate].from
-  if farm.is_uphill(from, to) { return }
-  litres = match (from, to) {
-    (:source(source), :field(low)) =>
-      min(offered, room_below(farm.sources[source].level_mm, farm.fields[low], ledger.volumes[low]))
-    (:field(high), :field(low)) => until_level(
-      offered,
-      farm.fields[high],
-      ledger.volumes[high],
-      farm.fields[low],
-      ledger.volumes[low],
-    )
-    else => offered
-  }
-
-  if litres <= 0 { return }
+  litres = carried(ledger, farm, from, to, offered, 0)
+  if litres <= 0 { return 0 }
   move = Move { from, to, way: :gate(gate), litres }
   ledger.record(move)
   prove runs_downhill(
@@ -175,6 +194,26 @@ fn pour(edit ledger: Ledger, farm: Farm, gate: Size, to: Place, offered: Int) {
     ledger.litres_after(ledger.moves.size, from),
     ledger.litres_after(ledger.moves.size, to),
   )
+
+  litres
+}
+
+// How much of `offered` gravity would carry, once `drawn` litres have left by other outlets. It can
+// be negative, if the water ahead already stands higher.
+fn carried(ledger: Ledger, farm: Farm, from: Place, to: Place, offered: Int, drawn: Int) -> Int {
+  if farm.is_uphill(from, to) { return 0 }
+  match (from, to) {
+    (:source(source), :field(low)) =>
+      min(offered, room_below(farm.sources[source].level_mm, farm.fields[low], ledger.volumes[low]))
+    (:field(high), :field(low)) => until_level(
+      offered,
+      farm.fields[high],
+      ledger.volumes[high] - drawn,
+      farm.fields[low],
+      ledger.volumes[low],
+    )
+    else => offered
+  }
 }
 
 // The litres that would bring a field's surface to a level. It's negative if it's already higher.

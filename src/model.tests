@@ -86,13 +86,42 @@ fn Hour.gain_and_lose(edit self, given: Survey, at: Int) {
   }
 }
 
-// Each outlet is offered its share of what the gate can draw, and then the rest of its share of the
-// setting.
+// Goes through the setting a litre at a time, and gives each outlet its share until it refuses one.
+// To save time, it takes a longer stride wherever no outlet would refuse any of it.
 fn Hour.run(edit self, given: Survey, gate: Gate, setting: Int) {
-  drawn = min(setting, @above_sill(given, gate))
-  for at, to in gate.to { @pour(given, gate, to, share_of(drawn, gate, at)) }
+  var taken = List.filled(gate.to.size, 0), is_running = List.filled(gate.to.size, true)
+  var done = 0, stride = setting
+  while done < setting {
+    stride = min(stride, setting - done)
+    wanted = List.filled_by(taken.size, at => if is_running[at] {
+      share_of(done + stride, gate, at)
+    } else {
+      taken[at]
+    })
+
+    is_refused = List
+      .filled_by(taken.size, at => at)
+      .any(at => wanted[at] > taken[at] and not @can_carry(given, gate, wanted, at))
+    if not is_refused {
+      taken = wanted
+    } else if stride > 1 {
+      stride /= 2
+      continue
+    } else {
+      for at, litres in wanted {
+        before = replace(edit taken[at], litres)
+        if litres == before or @can_carry(given, gate, taken, at) { continue }
+        taken[at] = before
+        is_running[at] = false
+      }
+    }
+
+    done += stride
+    stride *= 2
+  }
+
   for at, to in gate.to {
-    @pour(given, gate, to, share_of(setting, gate, at) - share_of(drawn, gate, at))
+    @transfer(Transfer { from: gate.from, to, through: gate.name, litres: taken[at] })
   }
 }
 
@@ -106,19 +135,15 @@ fn Hour.above_sill(self, given: Survey, gate: Gate) -> Int {
   max(litres_in(@water, gate.from) - gate.sill_mm * area, 0)
 }
 
-// Searches for the most that can pass and not end up higher than the water behind the gate.
-fn Hour.pour(edit self, given: Survey, gate: Gate, to: Str, offered: Int) {
-  if floor_mm(given, to) > floor_mm(given, gate.from) { return }
-  behind = litres_in(@water, gate.from)
-  var most = 0, too_much = min(offered, @above_sill(given, gate)) + 1
-  while too_much - most > 1 {
-    litres = (most + too_much) / 2
-    upper = surface(given, gate.from, min(behind - litres, brimful(given, gate.from) else behind))
-    lower = surface(given, to, litres_in(@water, to) + litres)
-    if lower.is_above(upper) { too_much = litres } else { most = litres }
-  }
-
-  @transfer(Transfer { from: gate.from, to, through: gate.name, litres: most })
+// Whether a gate has this much for its outlets, and one of them ends up no higher than the water
+// behind it.
+fn Hour.can_carry(self, given: Survey, gate: Gate, litres: [Int], outlet: Size) -> Bool {
+  to = gate.to[outlet]
+  if floor_mm(given, to) > floor_mm(given, gate.from) { return false }
+  if litres.sum() > @above_sill(given, gate) { return false }
+  behind = litres_in(@water, gate.from) - litres.sum()
+  upper = surface(given, gate.from, min(behind, brimful(given, gate.from) else behind))
+  not surface(given, to, litres_in(@water, to) + litres[outlet]).is_above(upper)
 }
 
 fn Hour.spill(edit self, given: Survey) {
