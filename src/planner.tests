@@ -189,3 +189,14 @@ test "a field isn't said to be short for its own sake" {
   gates = [sluice("in", "canal", "a b", 1), sluice("fork", "a", "b c")]
   expect ending(hillside(fields, gates)).blockers == [:gate_full(0)]
 }
+
+test "scarce water isn't piled up behind a sill that it can't reach, while another field dries" {
+  wide = survey.Field { ..paddy("a", 3, 70, loss: 5), area_m2: 10_000 }
+  fields = [wide, paddy("b", 2, 10, loss: 5), paddy("c", 1, 40, loss: 10)]
+  gates = [
+    sluice("in", "canal", "a"),
+    sluice("ab", "a", "b", sill_mm: 95),
+    sluice("own", "canal", "c"),
+  ]
+  expect ending(hillside(fields, gates, inflow: [3], days: 4)).depths == [74, 0, 50]
+}
