@@ -9,10 +9,10 @@ import ./survey { Survey }
 
 // A gate or a spillway that water would pass. `step` is the litres an hour that it has to carry for
 // one litre an hour to reach the field that's short, since a shared gate feeds all its outlets.
-data Link { from: Place, to: Size, gate: Size?, step: Int }
+pub data Link { from: Place, to: Size, gate: Size?, step: Int }
 
 // The links from a field up to some place, with none visited twice.
-type Path = List<Link>
+pub type Path = List<Link>
 
 // One shortfall, and every path that leads to its field.
 data Case {
@@ -49,14 +49,14 @@ fn Case.fault(self) -> Text? {
   }
 
   for path in @paths {
-    if @is_usable(path) and not @is_blocked(path) { return "nothing blocks {path}" }
+    if is_usable(@farm, path) and not @is_blocked(path) { return "nothing blocks {path}" }
   }
 
   none
 }
 
 // `below` is the path that's been followed up to `field` so far.
-fn paths_to(farm: Farm, field: Size, below: [Link], rate: Int) -> List<Path> {
+pub fn paths_to(farm: Farm, field: Size, below: [Link], rate: Int) -> List<Path> {
   var links = List<Link>()
   for at, gate in farm.gates {
     outlet = gate.outlets.first_where(outlet => outlet.to == :field(field)) else continue
@@ -87,11 +87,11 @@ fn is_uphill(farm: Farm, link: Link) -> Bool {
 }
 
 // Whether a path starts at a source, and only overflows into fields that no gate leads down to.
-fn Case.is_usable(self, path: Path) -> Bool {
+pub fn is_usable(farm: Farm, path: Path) -> Bool {
   top = path[path.size - 1]
   top.from is :source(_)
-    and not is_uphill(@farm, top)
-    and path.all(link => link.gate is not none or not has_gate_from_above(@farm, link.to))
+    and not is_uphill(farm, top)
+    and path.all(link => link.gate is not none or not has_gate_from_above(farm, link.to))
 }
 
 fn has_gate_from_above(farm: Farm, field: Size) -> Bool {
@@ -106,7 +106,7 @@ fn Case.is_blocked(self, path: Path) -> Bool {
 }
 
 fn Case.is_true(self, blocker: Blocker) -> Bool {
-  if blocker is :unconnected { return not @paths.any(path => @is_usable(path)) }
+  if blocker is :unconnected { return not @paths.any(path => is_usable(@farm, path)) }
   @paths.any(path => {
     top = path[path.size - 1]
     @stands_at(blocker, top) and @is_borne_out(blocker, min(top.step + 1, @most_slack))

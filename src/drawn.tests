@@ -15,6 +15,34 @@ pub fn random_survey(edit rng: Rng, kind: Kind) -> Survey {
   given
 }
 
+// Fields that compete for a scarce canal, with one way in to each. Many can only be fed by raising
+// the one above: to a high sill, to its brim, or over their own level.
+pub fn branching_survey(edit rng: Rng) -> Survey {
+  var given = hillside([], [], inflow: [thousandths(pick(edit rng, [700, 2000, 5000]))], days: 2)
+  given.shift_hours = pick(edit rng, [3, 12, 24])
+  for at in 0..2 + rng.below(5) {
+    var field = random_field(edit rng, "f{at}", [])
+    field.elevation_m = 10
+    if at == 0 or rng.chance(0.4) {
+      given.gates.push(sluice("g{at}", "canal", field.name))
+    } else {
+      edit above = given.fields[rng.below(at)]
+      is_level = rng.chance(0.3)
+      field.elevation_m = if is_level { above.elevation_m } else { above.elevation_m - 1 }
+      if not is_level and above.overflows_to == "drain" and rng.chance(0.3) {
+        above.overflows_to = field.name
+      } else {
+        sill = pick(edit rng, [0, 20, 70, 100])
+        given.gates.push(sluice("g{at}", above.name, field.name, sill_mm: sill))
+      }
+    }
+
+    given.fields.push(field)
+  }
+
+  given
+}
+
 // Opens each gate a few times, with no thought for the holds.
 pub fn careless_schedule(edit rng: Rng, farm: Farm) -> Schedule {
   var careless = Schedule.all_shut(farm)
