@@ -93,4 +93,6 @@ checked as the farm is made.
   leak or deprive a neighbor, the test sees that the two are linked, but doesn't try opening it.
 - The reports. On 600 farms, a plan's printed openings are followed in the plain simulator, and each
   depth, shortfall, breach and balance of a plan or a check is compared with what that gives.
+- Waste. On 1,500 farms with no shared gates, no field goes short of water that's sent where nobody
+  needs it.
 - The exit codes, and that the planner finds water and shares it fairly. These only have examples.

@@ -79,25 +79,75 @@ fn Allocation.fill(edit self, aims: [Int]) -> List<List<Blocker>> {
   // changes. The blockers are then true of the final settings.
   loop {
     before = copy @trial.volumes
-    blockers = @serve_until_blocked(aims)
-    if @trial.volumes == before { return blockers }
+    var round = @serve_until_blocked(aims, :needed)
+
+    // Nobody else can use what's left, so it may go to priming that will take several shifts.
+    if round.took_back and @trial.volumes == before { round = @serve_until_blocked(aims, :spare) }
+    if @trial.volumes == before { return round.blockers }
   }
 }
 
-fn Allocation.serve_until_blocked(edit self, aims: [Int]) -> List<List<Blocker>> {
-  hours = @shift.hours()
-  var blockers = List.filled(aims.size, List<Blocker>())
+// Water that others may need is only spent on priming if that pays off within the shift.
+type Water = needed | spare
 
-  // A portion starts as a millimetre of depth. When it won't fit, it's divided into more parts,
-  // until one is just a litre an hour on any field that might have to be primed.
-  most_parts = @farm.fields.map(field => field.area_m2.ceil_div(hours)).max() else return []
-  var parts = List.filled(aims.size, 1)
+type Round { blockers: List<List<Blocker>>, took_back: Bool }
+
+fn Allocation.serve_until_blocked(edit self, aims: [Int], water: Water) -> Round {
+  var blockers = List.filled(aims.size, List<Blocker>())
+  var requests = List.filled_by(aims.size, field => Request { field, parts_per_mm: 1 })
   while @neediest(aims, blockers) is some(field) {
-    :blocked(obstacles) = @supply(Request { field, parts_per_mm: parts[field] }, aims) else continue
-    if parts[field] < most_parts { parts[field] *= 4 } else { blockers[field] = obstacles }
+    blockers[field] = @take_turn(edit requests[field], aims, water)
   }
 
-  blockers
+  Round { blockers, took_back: requests.any(request => not request.may_prime) }
+}
+
+// Serves a field until it gains some water, which may mean priming others first. Returns what
+// blocked it, or nothing if it gained.
+fn Allocation.take_turn(
+  edit self,
+  edit request: Request,
+  aims: [Int],
+  water: Water,
+) -> List<Blocker> {
+  volume = @trial.volumes[request.field]
+  var blockers = List<Blocker>(), before_priming: (Allocation, Request)? = none
+  while @trial.volumes[request.field] <= volume and blockers.is_empty() {
+    match take @supply(copy request, aims) {
+      :supplied(field, trial) => {
+        if field != request.field {
+          if before_priming is none { before_priming = (self, request) }
+          @primed.add(field)
+        }
+
+        @trial = trial
+      }
+      :blocked(obstacles) => if request.parts_per_mm < @most_parts() {
+        request.parts_per_mm *= 4
+      } else {
+        blockers = obstacles
+      }
+    }
+  }
+
+  (earlier, asked) = take before_priming else return blockers
+  if water is :spare or (blockers.is_empty() and request == asked) { return blockers }
+
+  // The field gained nothing, or only a smaller portion, which might have reached it anyway. The
+  // priming is taken back unless it made the difference.
+  var unprimed = earlier, direct = Request { ..asked, may_prime: false }
+  obstacles = unprimed.take_turn(edit direct, aims, water)
+  if blockers.is_empty() and not obstacles.is_empty() { return blockers }
+  self = unprimed
+  request = direct
+  obstacles
+}
+
+// A portion starts as a millimetre of depth. When it won't fit, it's divided into more parts, until
+// one is just a litre an hour on any field that might have to be primed.
+fn Allocation.most_parts(self) -> Int {
+  widest = @farm.fields.map(field => field.area_m2).max() else panic("a field is being served")
+  widest.ceil_div(@shift.hours())
 }
 
 fn Allocation.neediest(self, aims: [Int], blockers: [List<Blocker>]) -> Size? {
@@ -115,22 +165,22 @@ fn Allocation.neediest(self, aims: [Int], blockers: [List<Blocker>]) -> Size? {
   neediest
 }
 
-type Outcome = supplied | blocked(List<Blocker>)
+// The portion goes to the field that asked, or primes one on the way to it.
+type Outcome = supplied(field: Size, Trial) | blocked(List<Blocker>)
 
 // Tries one route after another, until one works or none is left.
-fn Allocation.supply(edit self, take request: Request, aims: [Int]) -> Outcome {
+fn Allocation.supply(self, take request: Request, aims: [Int]) -> Outcome {
   var blockers = List<Blocker>()
   loop {
     search = Search { farm: @farm, network: @network, shift: @shift, trial: @trial, aims }
     route = search.find(request, edit blockers) else break
-    @trial = @try_route(route, request.field, aims) catch rejection {
+    trial = @try_route(route, request.field, aims) catch rejection {
       is_worth_reporting = avoid(edit request, route, rejection)
       if is_worth_reporting and not route.diverts() { blockers.push_unique(rejection.blocker) }
       continue
     }
 
-    if route.field != request.field { @primed.add(route.field) }
-    return :supplied
+    return :supplied(route.field, trial)
   }
 
   if blockers.is_empty() { blockers.push(:unconnected) }

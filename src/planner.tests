@@ -200,3 +200,15 @@ test "scarce water isn't piled up behind a sill that it can't reach, while anoth
   ]
   expect ending(hillside(fields, gates, inflow: [3], days: 4)).depths == [74, 0, 50]
 }
+
+test "nor does a trickle by another gate make that worthwhile" {
+  wide = survey.Field { ..paddy("a", 3, 70), area_m2: 10_000 }
+  gates = [
+    sluice("in", "canal", "a"),
+    sluice("ab", "a", "b", sill_mm: 95),
+    sluice("trickle", "canal", "b", 0.04),
+    sluice("own", "canal", "c"),
+  ]
+  fields = [wide, paddy("b", 2, 10), paddy("c", 1, 30)]
+  expect ending(hillside(fields, gates, inflow: [3])).depths == [75, 11, 50]
+}

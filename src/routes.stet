@@ -28,6 +28,7 @@ pub fn Route.diverts(self) -> Bool { @legs.any(leg => leg.change < 0) }
 pub data Request {
   field: Size,
   parts_per_mm: Int,  // the request is for one such part of depth
+  may_prime: Bool = true,
   barred_donors: List<Size> = [],
   stalled: List<Size> = [],         // gates that need deeper water behind them
   barred: List<(Size, Size)> = [],  // each is a gate, and an outlet that it's not to be used for
@@ -138,6 +139,8 @@ pub fn Search.find(self, request: Request, edit blockers: List<Blocker>) -> Rout
 
     var obstacles = List<Blocker>()
     for next in take @ways_to_meet(need, request, trail, edit obstacles) {
+      if next.approach is :priming and not request.may_prime { continue }
+
       // Diverting water just to prime a field could go back and forth forever.
       if need.approach is :direct or next.approach == need.approach {
         needs.push(Need { ..next, asked_by: need.place }, is_more_promising)
