@@ -212,3 +212,15 @@ test "nor does a trickle by another gate make that worthwhile" {
   fields = [wide, paddy("b", 2, 10), paddy("c", 1, 30)]
   expect ending(hillside(fields, gates, inflow: [3])).depths == [75, 11, 50]
 }
+
+test "a field is told what stopped it, even if others then use up the canal" {
+  // Day 1 has water to spare, and c stocks up on all of it.
+  thirsty = survey.Field { ..paddy("c", 1), area_m2: 10_000, loss_mm_per_day: [0, 40] }
+  (fields, outlets, cause) = each<(List<survey.Field>, Str, Blocker)>(
+    ([paddy("held", 3, 100), paddy("b", 2, 20), thirsty], "held b", :would_leak(0, 0)),
+    ([paddy("held", 3, 100), paddy("b", 19.97, 30), thirsty], "b", :too_low(0)),
+  )
+  gates = [sluice("g", "canal", outlets), sluice("own", "canal", "c")]
+  given = hillside(fields, gates, [sprayed("held", 0, 48)], inflow: [5, 0], days: 2)
+  expect plan(built(given)).unmet[0].blockers.has(cause)
+}
