@@ -1,9 +1,10 @@
 // Tries other settings for a shift that a plan leaves short, to see whether it had to.
 import random
-import ./blockers { Path, is_usable, paths_to }
-import ./drawn { branching_survey }
+import ./blockers { Link, Path, is_from_source, is_usable, paths_to }
+import ./drawn { Kind, branching_survey, random_survey }
 import ./farm { Farm }
-import ./planner { Plan }
+import ./flow
+import ./planner { Plan, Unmet }
 import ./samples { built }
 import ./shortfalls { Shortfall }
 import ./trial { Shift, Trial }
@@ -39,17 +40,61 @@ fn wasteful_gate(farm: Farm, plan: Plan, short: Shortfall) -> Text? {
   none
 }
 
+test "a shortfall is only put down to a lack of water if more water would get somewhere" {
+  set_time_limit(120s)
+  var rng = random.new(each(0..750))
+  var given = random_survey(edit rng, each(Kind.all))
+  farm = built(given)
+  plan = planner.plan(farm)
+  for edit source in given.sources { source.inflow_m3h = [1_000_000] }
+  ample = built(given)
+  for unmet in plan.unmet {
+    if only_lacks_water(unmet) { expect could_draw_more(ample, plan, unmet.shortfall) }
+  }
+}
+
+// Whether a source has run out, and nothing is said to be wrong with the gates that it could feed.
+fn only_lacks_water(unmet: Unmet) -> Bool {
+  unmet.blockers.any(blocker => blocker is :source_used_up(_))
+    and unmet.blockers.all(
+      blocker => blocker is :source_used_up(_) | :uphill(_, _) | :held_above(_)
+    )
+}
+
+// Whether some way to a short field could draw more from its source and break no hold, or first
+// needs more water in a field that it passes through.
+fn could_draw_more(farm: Farm, plan: Plan, short: Shortfall) -> Bool {
+  shift = shift_of(farm, plan, short)
+  planned = plan.schedule.settings[short.hour - 1]
+  before = Trial.new(farm, shift, planned) catch _ { return false }
+  paths_to(farm, short.field, [], 1).filter(path => is_from_source(farm, path)).any(path => {
+    top = path[path.size - 1]
+    intake = top.gate else panic("a source has no spillway")
+    (is_usable(farm, path) and path.any(link => is_too_shallow(farm, link, before.volumes)))
+      or (opened(farm, shift, planned, path) is some(after)
+        and after.delivered(intake, top.to) > before.delivered(intake, top.to))
+  })
+}
+
+// Whether a field could be raised, and has to be before water will take this link out of it.
+fn is_too_shallow(farm: Farm, link: Link, volumes: [Size]) -> Bool {
+  :field(at) = link.from else return false
+  (high, low) = (farm.fields[at], farm.fields[link.to])
+  volumes[at] < high.brim()
+    and (not (link.gate is some(gate) and volumes[at] >= high.litres_at(farm.gates[gate].sill_mm))
+      or flow.scaled_head(high, volumes[at], low, volumes[link.to]) <= 0)
+}
+
 fn shift_of(farm: Farm, plan: Plan, short: Shortfall) -> Shift {
   from = short.hour - farm.shift_hours
   Shift { from, until: short.hour, opening: plan.forecast.volumes_after(from) }
 }
 
-// Opens a path's gates by a step. Returns none if one can't carry that, or it breaks a hold.
+// Opens a path's gates by a step, or as far as they go. Returns none if that breaks a hold.
 fn opened(farm: Farm, shift: Shift, take settings: List<Size>, path: Path) -> Trial? {
   for link in path {
     gate = link.gate else continue
-    settings[gate] += link.step
-    if settings[gate] > farm.gates[gate].capacity { return none }
+    settings[gate] = min(settings[gate] + link.step, farm.gates[gate].capacity)
   }
 
   Trial.new(farm, shift, settings) catch _ { none }

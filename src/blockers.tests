@@ -86,11 +86,14 @@ fn is_uphill(farm: Farm, link: Link) -> Bool {
   farm.fields[link.to].floor_mm > farm.height_mm(link.from)
 }
 
+pub fn is_from_source(farm: Farm, path: Path) -> Bool {
+  top = path[path.size - 1]
+  top.from is :source(_) and not is_uphill(farm, top)
+}
+
 // Whether a path starts at a source, and only overflows into fields that no gate leads down to.
 pub fn is_usable(farm: Farm, path: Path) -> Bool {
-  top = path[path.size - 1]
-  top.from is :source(_)
-    and not is_uphill(farm, top)
+  is_from_source(farm, path)
     and path.all(link => link.gate is not none or not has_gate_from_above(farm, link.to))
 }
 
