@@ -39,6 +39,8 @@
   plan names blockers, and the check of a schedule doesn't.
 - A blocker is always on a way to the field that's short. A way that leads back from that field, or
   from another that the water has to pass, doesn't count.
+- If a source has run out, a plan also names what would block the very next litre of more water. It
+  doesn't look further, such as past a field that would first have to fill.
 - A day's loss is rounded up to a whole litre, and spread evenly over its hours.
 - A schedule's row is refused if it's outside the period, is above the gate's capacity, or overlaps
   an earlier opening of that gate.

@@ -89,8 +89,9 @@ checked as the farm is made.
   farms and 1,000 careless schedules have to match a [plain simulator](src/model.tests), to the
   litre. That was written from the same rules, so it doesn't show that real water behaves so.
 - The blockers. On those farms, each has to stand on a way to the short field and agree with the
-  forecast, and each way that the planner could use has to have one. Where a gate would cause a
-  leak or deprive a neighbor, the test sees that the two are linked, but doesn't try opening it.
+  forecast, and each way that the planner could use has to have one. On 1,500, a source is only
+  blamed alone if more water would get somewhere. Where a gate would cause a leak or deprive a
+  neighbor, the test sees that the two are linked, but doesn't try opening it.
 - The reports. On 600 farms, a plan's printed openings are followed in the plain simulator, and each
   depth, shortfall, breach and balance of a plan or a check is compared with what that gives.
 - Waste. On 1,500 farms with no shared gates, no field goes short of water that's sent where nobody

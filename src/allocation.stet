@@ -44,6 +44,29 @@ pub fn Allocation.share_out(
   }
 }
 
+// A search ends at a source that's used up, before any gate is tried. But the others may only have
+// had that water because this field couldn't take it. So this adds what would block each such field
+// on the same farm with ample inflow.
+pub fn Allocation.add_hidden_blockers(
+  self,
+  ample: Farm,
+  targets: [Int],
+  edit blockers: List<List<Blocker>>,
+) {
+  // A gate that ran short could now carry enough to break a hold, and then there's nothing to try.
+  trial = Trial.new(ample, @shift, @trial.settings) catch _ { return }
+  supposed = Allocation { farm: ample, network: @network, shift: @shift, trial }
+  for field, edit known in blockers {
+    if not known.any(blocker => blocker is :source_used_up(_)) { continue }
+    if trial.volumes[field] >= targets[field] { continue }
+    request = Request { field, parts_per_mm: @most_parts() }
+    :blocked(hidden) = supposed.supply(request, targets) else continue
+    for blocker in hidden {
+      if blocker is not :unconnected { known.push_unique(blocker) }
+    }
+  }
+}
+
 fn Allocation.missing(self, aims: [Int]) -> List<Int> {
   List.filled_by(aims.size, at => max(aims[at] - @trial.volumes[at], 0))
 }

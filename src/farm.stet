@@ -143,6 +143,12 @@ pub fn Farm.start_volumes(self) -> List<Size> {
   @fields.map(field => Size(field.litres_at(field.start_mm)))
 }
 
+// The same farm, with sources that no gate can use up.
+pub fn Farm.with_ample_inflow(self) -> Farm {
+  ample = Size(@gates.sum(gate => gate.capacity) + 1)
+  Farm { ..self, sources: @sources.map(source => Source { ..source, litres_per_hour: [ample] }) }
+}
+
 // Whether a field has a hold for just the hours that a treatment asks for.
 spec fn holds_for(field: Field, treatment: Treatment, start: Time) -> Bool {
   from = treatment.applied.hours_since_1970 - start.hours_since_1970

@@ -40,6 +40,7 @@ fn draft(farm: Farm, foreseen: [Shortfall], may_drain: Bool) -> Plan {
   claim result.unmet.map(unmet => unmet.shortfall) == shortfalls.find(farm, result.forecast)
 
   network = Network.new(farm)
+  ample = farm.with_ample_inflow()
   targets = farm.fields.map(field => field.target())
   var schedule = Schedule.all_shut(farm), volumes = farm.start_volumes()
   var blockers = List<List<List<Blocker>>>()  // by shift, and then by field
@@ -47,7 +48,9 @@ fn draft(farm: Farm, foreseen: [Shortfall], may_drain: Bool) -> Plan {
     from = number * farm.shift_hours
     until = from + farm.shift_hours
     var allocation = Allocation.new(farm, network, Shift { from, until, opening: volumes })
-    blockers.push(allocation.share_out(targets, with_reserves(farm, foreseen, until), may_drain))
+    var blocked = allocation.share_out(targets, with_reserves(farm, foreseen, until), may_drain)
+    allocation.add_hidden_blockers(ample, targets, edit blocked)
+    blockers.push(blocked)
     volumes = allocation.trial.volumes
     for gate, litres_per_hour in allocation.trial.settings {
       schedule.add(farm, Opening { gate, from, until, litres_per_hour }) catch e {
