@@ -224,3 +224,18 @@ test "a field is told what stopped it, even if others then use up the canal" {
   given = hillside(fields, gates, [sprayed("held", 0, 48)], inflow: [5, 0], days: 2)
   expect plan(built(given)).unmet[0].blockers.has(cause)
 }
+
+test "a gate that can bring no water doesn't stop a field being fed by overflow" {
+  fields = [
+    paddy("a", 3, 50, "b"),
+    paddy("b", 2, 0),
+    survey.Field { ..paddy("x", 2, 0), target_mm: 0 },
+  ]
+  useless = each<List<survey.Gate>>(
+    [sluice("xb", "x", "b")],
+    [sluice("xb", "x", "b"), sluice("bx", "b", "x")],
+    [sluice("broken", "canal", "b", 0)],
+  )
+  expect ending(hillside(fields, useless + [sluice("in", "canal", "a")]))
+    == Ending { depths: [100, 50, 0] }
+}
