@@ -109,7 +109,7 @@ fn Case.is_blocked(self, path: Path) -> Bool {
 }
 
 fn Case.is_true(self, blocker: Blocker) -> Bool {
-  if blocker is :unconnected { return not @paths.any(path => is_usable(@farm, path)) }
+  if blocker is :unconnected { return not @paths.any(path => is_from_source(@farm, path)) }
   @paths.any(path => {
     top = path[path.size - 1]
     @stands_at(blocker, top) and @is_borne_out(blocker, min(top.step + 1, @most_slack))
