@@ -33,7 +33,8 @@
   field's gates shut for every shift that its hold touches.
 - The planner may fill a field above its target, up to overflowing if it isn't held, to serve another.
   If none of that water would arrive within the shift, it only uses what no short field can take.
-- The planner only feeds a field by overflow on purpose if no gate leads down to that field.
+- The planner only feeds a field by overflow on purpose if no gates lead down to it all the way from
+  a source. A gate of no capacity doesn't count, but one that's held, full or dry does.
 - The planner only drains surplus through gates that lead to nothing but the drain.
 - Shortfalls are measured at the end of each shift. Half a millimetre or less isn't reported. Only a
   plan names blockers, and the check of a schedule doesn't.

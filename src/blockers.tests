@@ -91,16 +91,16 @@ pub fn is_from_source(farm: Farm, path: Path) -> Bool {
   top.from is :source(_) and not is_uphill(farm, top)
 }
 
-// Whether a path starts at a source, and only overflows into fields that no gate leads down to.
+// Whether a path starts at a source, and only overflows into fields that no gates connect to one.
 pub fn is_usable(farm: Farm, path: Path) -> Bool {
   is_from_source(farm, path)
-    and path.all(link => link.gate is not none or not has_gate_from_above(farm, link.to))
+    and path.all(link => link.gate is not none or not is_fed_by_gates(farm, link.to))
 }
 
-fn has_gate_from_above(farm: Farm, field: Size) -> Bool {
-  farm.gates.any(gate => {
-    farm.height_mm(gate.from) >= farm.fields[field].floor_mm
-      and gate.outlets.any(outlet => outlet.to == :field(field))
+fn is_fed_by_gates(farm: Farm, field: Size) -> Bool {
+  paths_to(farm, field, [], 1).any(path => {
+    is_from_source(farm, path)
+      and path.all(link => link.gate is some(gate) and farm.gates[gate].capacity > 0)
   })
 }
 

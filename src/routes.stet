@@ -58,16 +58,31 @@ pub fn Network.new(farm: Farm) -> Network {
     }
   }
 
-  // Flooding one field to feed another is only worth it if no gate can do the job.
+  // Flooding one field to feed another is only worth it if no gates can do the job.
+  connected = connected_by_gates(farm)
   var spillers = List.filled(farm.fields.size, List<Size>())
   for at, field in farm.fields {
     :field(below) = field.spillway else continue
-    if inlets[below].all(inlet => farm.is_uphill(farm.gates[inlet.gate].from, field.spillway)) {
-      spillers[below].push(at)
-    }
+    if not connected.has(field.spillway) { spillers[below].push(at) }
   }
 
   Network { inlets, spillers, diversions: diversions(farm, inlets) }
+}
+
+// The places that a source's water can reach through gates alone.
+fn connected_by_gates(farm: Farm) -> Set<Place> {
+  var reached = Set.of(List<Place>.filled_by(farm.sources.size, at => :source(at)))
+  loop {
+    before = reached.size
+    for gate in farm.gates {
+      if gate.capacity == 0 or not reached.has(gate.from) { continue }
+      for outlet in gate.outlets {
+        if not farm.is_uphill(gate.from, outlet.to) { reached.add(outlet.to) }
+      }
+    }
+
+    if reached.size == before { return reached }
+  }
 }
 
 fn diversions(farm: Farm, inlets: [List<Inlet>]) -> Map<Place, List<Diversion>> {
