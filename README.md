@@ -43,6 +43,8 @@ fields takes under a second, for 300 a few seconds, and for 1,000 about 40. Long
 ground take longer.
 
 ## The library
+In your own project, run `stet add THIS_FOLDER/src coop/planner`. Then write `import coop/planner`,
+and `import coop/planner/farm` or the like for the other modules below.
 [examples/library.stet](examples/library.stet) is a whole program. Only src/main.stet reads or prints.
 
 | To | Call |

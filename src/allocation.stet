@@ -3,7 +3,8 @@
 // reaches its field, and takes nothing that another field needs.
 import ./farm { Farm, Place }
 import ./holds { Breach }
-import ./routes { Blocker, Leg, Network, Request, Route, Search }
+import ./routes { Leg, Network, Request, Route, Search }
+import ./shortfalls { Blocker }
 import ./trial { Shift, Trial }
 
 pub type Allocation {

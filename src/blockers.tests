@@ -4,7 +4,7 @@ import ./farm { Farm, Place }
 import ./ledger { Ledger }
 import ./model { is_treated }
 import ./planner { Plan, Unmet }
-import ./routes { Blocker }
+import ./shortfalls { Blocker }
 import ./survey { Survey }
 
 // A gate or a spillway that water would pass. `step` is the litres an hour that it has to carry for

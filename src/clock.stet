@@ -1,4 +1,7 @@
 // Times on the farm's own clock, to the hour. There are no time zones or clock changes.
+
+pub module
+
 import time
 
 pub const hours_per_day = 24

@@ -1,5 +1,8 @@
 // A checked farm, in the units that the simulator uses: litres, millimetres, and hours since the
 // start. A millimetre of water on a square metre is a litre, so all the arithmetic is exact.
+
+pub module
+
 import ./clock { Time, hours_per_day }
 import ./survey { Area, Depth, Share, ShiftHours, Survey, Treatment }
 
@@ -144,7 +147,7 @@ pub fn Farm.start_volumes(self) -> List<Size> {
 }
 
 // The same farm, with sources that no gate can use up.
-pub fn Farm.with_ample_inflow(self) -> Farm {
+internal fn Farm.with_ample_inflow(self) -> Farm {
   ample = Size(@gates.sum(gate => gate.capacity) + 1)
   Farm { ..self, sources: @sources.map(source => Source { ..source, litres_per_hour: [ample] }) }
 }
@@ -161,7 +164,7 @@ spec fn has_its_treatments(field: Field, given: Survey) -> Bool {
   }
 }
 
-pub fn Farm.new(given: Survey) -> Farm {
+pub fn Farm.new(given: Survey) -> Farm fails Invalid {
   // No treatment is dropped, or given to the wrong field or hours.
   claim if succeeds {
     every treatment in given.treatments {

@@ -1,4 +1,7 @@
 // Finds the ways in which an hour lets treated water out of a field.
+
+pub module
+
 import ./farm { Farm, Place }
 import ./flow
 import ./ledger { Ledger }

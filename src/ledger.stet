@@ -1,4 +1,7 @@
 // One hour's water accounts. Water can only be moved by writing it down here.
+
+pub module
+
 import ./farm { Place }
 
 pub type Way = gate(Size) | spillway

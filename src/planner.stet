@@ -1,10 +1,13 @@
 // Plans the gate openings for a farm's whole period, one shift after another.
+
+pub module
+
 import ./allocation { Allocation }
 import ./farm { Farm }
 import ./holds
-import ./routes { Blocker, Network }
+import ./routes { Network }
 import ./schedule { Opening, Schedule }
-import ./shortfalls { Shortfall }
+import ./shortfalls { Blocker, Shortfall }
 import ./simulation { Forecast }
 import ./trial { Shift }
 

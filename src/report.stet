@@ -1,13 +1,15 @@
 // Writes plans and forecasts out for people to read.
+
+pub module
+
 import unicode { Align }
 import ./clock { hours_per_day }
 import ./farm { Farm }
 import ./holds { Breach }
 import ./ledger { Ledger, Way }
 import ./planner { Plan }
-import ./routes { Blocker }
 import ./schedule { Schedule, cubic_metres }
-import ./shortfalls { Shortfall }
+import ./shortfalls { Blocker, Shortfall }
 import ./simulation { Forecast }
 import ./survey { CubicMetres }
 

@@ -2,19 +2,8 @@
 // the planner then tries in the simulator.
 import ./farm { Farm, Outlet, Place }
 import ./flow
+import ./shortfalls { Blocker }
 import ./trial { Shift, Trial }
-
-// Why a field can't have more water.
-pub type Blocker =
-  | source_used_up(source: Size)
-  | gate_full(gate: Size)
-  | held_above(field: Size)  // the water would have to leave this held field
-  | would_leak(gate: Size, field: Size)  // the gate would let water out of this held field
-  | uphill(gate: Size, field: Size)  // this outlet is above the gate's supply
-  | too_low(gate: Size)  // the water behind the gate doesn't stand high enough
-  | needed_by(field: Size)  // the water would be taken from this field, which has none to spare
-  | no_gain(gate: Size)  // the gate would only take water that already reaches the field
-  | unconnected
 
 // A change to one gate's setting, which should bring the field `to` this many more litres an hour.
 pub data Leg { gate: Size, change: Int, to: Size, rate: Int }

@@ -1,4 +1,7 @@
 // When each gate is open, and how far. It's written as CSV, with a row for each opening.
+
+pub module
+
 import csv
 import ./clock { Time }
 import ./farm { Farm, Invalid }
@@ -14,7 +17,7 @@ pub fn Schedule.all_shut(farm: Farm) -> Schedule {
   Schedule { settings: List.filled(farm.hours, List<Size>.filled(farm.gates.size, 0)) }
 }
 
-pub fn Schedule.add(edit self, farm: Farm, opening: Opening) {
+pub fn Schedule.add(edit self, farm: Farm, opening: Opening) fails Invalid {
   // The opening is made in full, or refused, and nothing else changes.
   claim if fails { self == old self }
   claim if succeeds { @is_opened(old self, opening, opening.until) }
@@ -117,7 +120,7 @@ data Row { gate: Text, open: Time, close: Time, flow_m3h: Flow? }
 
 Row is csv.Csv
 
-pub fn parse(text: Str, farm: Farm) -> Schedule {
+pub fn parse(text: Str, farm: Farm) -> Schedule fails Invalid | csv.ParseError | csv.RecordError {
   var schedule = Schedule.all_shut(farm), reader = csv.named_reader(text, ',')
   reader.rename_columns(name => name.trim())
 

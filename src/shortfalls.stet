@@ -1,11 +1,26 @@
 // Finds when a forecast leaves fields below their targets.
+
+pub module
+
 import ./farm { Farm }
 import ./simulation { Forecast }
 
 // A field is short by this many litres at the end of a shift, `hour` hours after the start.
 pub data Shortfall { field: Size, hour: Int, litres: Int }
 
-// Lists them by field, and then by time. Half a millimetre or less doesn't count.
+// Why a field can't have more water.
+pub type Blocker =
+  | source_used_up(source: Size)
+  | gate_full(gate: Size)
+  | held_above(field: Size)  // the water would have to leave this held field
+  | would_leak(gate: Size, field: Size)  // the gate would let water out of this held field
+  | uphill(gate: Size, field: Size)  // this outlet is above the gate's supply
+  | too_low(gate: Size)  // the water behind the gate doesn't stand high enough
+  | needed_by(field: Size)  // the water would be taken from this field, which has none to spare
+  | no_gain(gate: Size)  // the gate would only take water that already reaches the field
+  | unconnected
+
+// Lists the shortfalls by field, and then by time. Half a millimetre or less doesn't count.
 pub fn find(farm: Farm, forecast: Forecast) -> List<Shortfall> {
   claim every shortfall in result { is_real(farm, forecast, shortfall) }
   claim every at in 0..farm.fields.size {

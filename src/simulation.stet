@@ -1,4 +1,7 @@
 // Plays a schedule through, hour by hour, and checks it against the holding periods.
+
+pub module
+
 import ./farm { Farm }
 import ./flow
 import ./holds { Breach }

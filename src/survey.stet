@@ -1,5 +1,8 @@
 // A farm as its user describes it: by name, in everyday units. `Farm.new` checks that it makes
 // sense.
+
+pub module
+
 import json { Json }
 import ./clock { Time }
 
@@ -64,4 +67,4 @@ pub data Treatment { field: Name, chemical: Name, applied: Time, hold_hours: Hol
 pub Survey is Json
 
 // Unknown names are refused, so that a misspelled "treatments" can't drop the holds.
-pub fn parse(text: Str) -> Survey { json.decode_strict<Survey>(text) }
+pub fn parse(text: Str) -> Survey fails json.Error { json.decode_strict<Survey>(text) }
