@@ -23,6 +23,8 @@ pub type Blocker =
 // Lists the shortfalls by field, and then by time. Half a millimetre or less doesn't count.
 pub fn find(farm: Farm, forecast: Forecast) -> List<Shortfall> {
   claim every shortfall in result { is_real(farm, forecast, shortfall) }
+  claim every shortfall in result { shortfall.hour % farm.shift_hours == 0 }
+  claim every at in 1..result.size { comes_before(result[at - 1], result[at]) }
   claim every at in 0..farm.fields.size {
     every shift in 0..farm.hours / farm.shift_hours { is_listed(result, farm, forecast, at, shift) }
   }
@@ -37,6 +39,10 @@ pub fn find(farm: Farm, forecast: Forecast) -> List<Shortfall> {
   }
 
   found
+}
+
+spec fn comes_before(a: Shortfall, b: Shortfall) -> Bool {
+  a.field < b.field or (a.field == b.field and a.hour < b.hour)
 }
 
 // The litres that a field lacks of its target once this many hours have passed.
