@@ -136,8 +136,11 @@ fn Allocation.take_turn(
 ) -> List<Blocker> {
   volume = @trial.volumes[request.field]
   var blockers = List<Blocker>(), before_priming: (Allocation, Request)? = none
+  var streak = 0
   while @trial.volumes[request.field] <= volume and blockers.is_empty() {
-    match take @supply(copy request, aims) {
+    // Priming can take thousands of portions, so the longer it goes on, the more are tried at once.
+    stride = 1 + streak / 8
+    match take @supply(Request { ..copy request, stride }, aims) {
       :supplied(field, trial) => {
         if field != request.field {
           if before_priming is none { before_priming = (self, request) }
@@ -145,8 +148,11 @@ fn Allocation.take_turn(
         }
 
         @trial = trial
+        streak += 1
       }
-      :blocked(obstacles) => if request.parts_per_mm < @most_parts() {
+      :blocked(obstacles) => if stride > 1 {
+        streak = 0
+      } else if request.parts_per_mm < @most_parts() {
         request.parts_per_mm *= 4
       } else {
         blockers = obstacles

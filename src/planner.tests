@@ -239,3 +239,13 @@ test "a gate that can bring no water doesn't stop a field being fed by overflow"
   expect ending(hillside(fields, useless + [sluice("in", "canal", "a")]))
     == Ending { depths: [100, 50, 0] }
 }
+
+// One portion at a time, this would outlast the test's time limit.
+test "a wide field is soon raised to its sill, even for a gate that only carries a trickle" {
+  fields =
+    [paddy("a", 2, 50), paddy("b", 1, 0)].map(small => survey.Field { ..small, area_m2: 1_000_000 })
+  gates = [sluice("in", "canal", "a", 50_000), sluice("ab", "a", "b", 0.001, sill_mm: 90)]
+  farm = built(Survey { ..hillside(fields, gates, inflow: [50_000]), shift_hours: 1 })
+  volumes = plan(farm).forecast.volumes_after(24)
+  expect farm.fields[0].depth_mm(volumes[0]) == 90 and volumes[1] == 24
+}

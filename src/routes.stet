@@ -18,6 +18,7 @@ pub data Request {
   field: Size,
   parts_per_mm: Int,  // the request is for one such part of depth
   may_prime: Bool = true,
+  stride: Int = 1,  // how many such parts a field is primed by
   barred_donors: List<Size> = [],
   stalled: List<Size> = [],         // gates that need deeper water behind them
   barred: List<(Size, Size)> = [],  // each is a gate, and an outlet that it's not to be used for
@@ -263,7 +264,9 @@ fn Search.portion(self, field: Size, volume: Int, request: Request) -> Need {
 }
 
 fn Search.priming(self, feeder: Size, volume: Int, request: Request) -> Need {
-  Need { ..@portion(feeder, volume, request), approach: :priming }
+  one = @portion(feeder, volume, request)
+  most = (volume - @trial.volumes[feeder]).ceil_div(@shift.hours())
+  Need { ..one, rate: min(one.rate * request.stride, most), approach: :priming }
 }
 
 // Gates stay as they're set for a whole shift, so a hold in any part of it counts.
