@@ -1,6 +1,21 @@
 # Notes
 
 ## Open questions about the spec
+The first three can let real treated water out while the report says that none leaves.
+- Does "uphill" compare floors or water surfaces? We say that a gate carries nothing to a higher
+  floor. So a plan may open a shared gate from a field at 1.00 m, with 100 mm in it, although one
+  outlet is a full, held field at 1.02 m with a 50 mm brim, which would really overflow.
+- Are small, level fields used as ditches? We assume not. In an hour, a gate brings a field no more
+  than would raise it to the surface behind the gate. So a 10 m² ditch passes about 0.5 m3/h through
+  100 m3/h gates, and the check can pass a schedule that would really flood a held field through it.
+- May a gate into a held field stand open when there's no water behind it? We say yes, if the canal
+  or field behind it lies higher. But a shared gate could then join it to a lower outlet.
+- Is a target to be met at every hour? We only measure it at the end of each shift. So a field that's
+  dry for most of a shift, and is filled just in time, counts as meeting its target.
+- Should a field be flooded on purpose to feed the one below, when the lower one's own gate is held,
+  full or dry? We say no, and the lower one goes short.
+- Should scarce water go to filling a field up to its sill, if the field beyond only gains in a later
+  shift? We say no, so that field can wait for as long as others need all the water.
 - May a field in its holding period be topped up? We say yes, as long as it doesn't overflow.
 - Do daily losses count as draining? We say no. Evaporation and seepage go on during a hold, and
   that water reaches no other field.
@@ -18,14 +33,12 @@
 6. If I follow the printed schedule, I get the printed depths.
 
 ## Other rules
-- A gate carries nothing to a higher floor, even if the water behind it stands higher. Such a gate is
-  accepted, and reported as a blocker. A spillway that could run uphill is refused.
+- A gate to a higher floor is accepted, and reported as a blocker. A spillway that could run uphill
+  is refused.
 - When water is short, gates at the same height draw in the order of the farm's file.
 - A shared gate's outlets fill side by side, by their shares, and their order only decides the odd
   litres. What one can't take stays behind the gate, where the others can draw it, up to their own
   shares of the setting.
-- In an hour, a gate brings a field no more than would raise it to the surface behind the gate. So
-  the flow through small fields on nearly level ground is underestimated.
 - An open gate out of a held field is a breach, even if no flow is predicted.
 - An open gate into a held field is a breach if that field's water stands above the other side's
   as an hour begins or ends. That backflow isn't simulated, for held fields or others.
@@ -36,12 +49,13 @@
 - The planner only feeds a field by overflow on purpose if no gates lead down to it all the way from
   a source. A gate of no capacity doesn't count, but one that's held, full or dry does.
 - The planner only drains surplus through gates that lead to nothing but the drain.
-- Shortfalls are measured at the end of each shift. Half a millimetre or less isn't reported. Only a
-  plan names blockers, and the check of a schedule doesn't.
+- A shortfall of half a millimetre or less isn't reported. Only a plan names blockers, and the check
+  of a schedule doesn't.
 - A blocker is always on a way to the field that's short. A way that leads back from that field, or
   from another that the water has to pass, doesn't count.
 - If a source has run out, a plan also names what would block the very next litre of more water. It
-  doesn't look further, such as past a field that would first have to fill.
+  doesn't look further, such as past a field that would first have to fill, and it names nothing more
+  if the planned openings would break a hold with that water.
 - A day's loss is rounded up to a whole litre, and spread evenly over its hours.
 - A schedule's row is refused if it's outside the period, is above the gate's capacity, or overlaps
   an earlier opening of that gate.

@@ -39,8 +39,8 @@ each change only if the simulator shows that no hold is broken and no other fiel
 water stocks up the fields that would go short later, and any other surplus is drained.
 
 This is a heuristic, so a shortfall doesn't show that no better schedule exists. A week for 100
-fields takes under a second, for 300 a few seconds, and for 1,000 about 40. Long chains and level
-ground take longer.
+fields takes under a second, for 300 about 20 seconds, and for 1,000 a few minutes. Long chains, level
+ground and very wide fields behind narrow gates take longer.
 
 ## The library
 In your own project, run `stet add THIS_FOLDER/src coop/planner`. Then write `import coop/planner`,
@@ -73,12 +73,14 @@ And of the rest:
 - A farm has a hold for each treatment in its survey, on that field and for those hours.
 - A plan's forecast is the forecast of its schedule.
 - A plan lists each field that ends a shift more than half a millimetre short, with the litres that
-  it lacks, and no others.
+  it lacks. It lists each once for that shift, and nothing else.
 - An opening that's accepted sets its own gate and hours, and changes nothing else. A schedule's
   list of openings sets each gate just as the schedule does.
 
 The proofs start from a `Survey` and a `Schedule`, and stop before anything is printed. They're about
-calls that return, so they don't rule out a panic or show that planning ends.
+calls that return, so they don't rule out a panic or show that planning ends. Nor do they say that
+any water has to pass an open gate, or that a good survey or opening has to be accepted. Nothing ties
+a schedule to its farm, so a caller has to keep the two together.
 
 **Checked on every call:** a finished plan goes through the same check as a handwritten schedule, and
 the planner panics rather than return one with a breach. That a farm's spillways run downhill is
@@ -90,6 +92,7 @@ checked as the farm is made.
 - How much a gate carries, including its setting, capacity, sill and shares. Plans for 4,000 random
   farms and 1,000 careless schedules have to match a [plain simulator](src/model.tests), to the
   litre. That was written from the same rules, so it doesn't show that real water behaves so.
+  [NOTES.md](NOTES.md) begins with three ways in which it may not.
 - The blockers. On those farms, each has to stand on a way to the short field and agree with the
   forecast, and each way that the planner could use has to have one. On 1,500, a source is only
   blamed alone if more water would get somewhere. Where a gate would cause a leak or deprive a
