@@ -1,5 +1,8 @@
 // These tests run the real main on a simulated machine.
+import json
 import server/scenarios { CommandResult, run_command, start_command, write_file }
+import ./samples { hillside, paddy, sluice, sprayed }
+import ./survey { Depth, Metres, Survey }
 
 const terraces: [u8] = embed "../examples/terraces.json"
 const handwritten: [u8] = embed "../examples/handwritten.csv"
@@ -65,4 +68,150 @@ test "a reader that goes away ends the tool with 141" with scenarios {
     process.close_output()
     expect process.wait_for_exit(1m) == 141
   })
+}
+
+fn terrace(name: Str, elevation_m: Metres, depth_mm: Depth, overflow_mm: Depth) -> survey.Field {
+  survey.Field { ..paddy(name, elevation_m, depth_mm), overflow_mm }
+}
+
+// Plans a farm, or checks some rows of a schedule for it, with its canal at 120 m.
+fn expect_report(take given: Survey, rows: Str?, exit_code: u8, printed: Str) {
+  given.sources[0].elevation_m = 120
+  with_tool(() => {
+    write_file("farm", json.encode(given))
+    write_file("gates", "gate,open,close,flow_m3h\n{rows else ""}")
+    expect run_command(if rows is none { "plan farm" } else { "check farm gates" })
+      == CommandResult { exit_code, stdout: printed }
+  })
+}
+
+// The held field is full. Its floor is above the upper field's, but its water is lower.
+fn fork_to_higher_floor() -> Survey {
+  fields = [
+    terrace("upper", 100, 100, 150),
+    terrace("held", 100.02, 50, 50),
+    terrace("low", 99, 20, 120),
+  ]
+  gates = [sluice("intake", "canal", "upper", 40), sluice("fork", "upper", "held low", 40)]
+  hillside(fields, gates, [sprayed("held", 0, 96)], inflow: [20])
+}
+
+test "a plan doesn't open a gate that would flood a held field on a higher floor" with scenarios {
+  printed = """
+    Gate openings
+      Every gate stays shut.
+
+    Holding periods
+      No treated water leaves its field.
+
+    Depths in mm (* in a holding period)
+      field  target  start  day 1
+      held       50    *50    *50
+      upper      50    100    100
+      low        50     20     20
+
+    Shortfalls
+      low is up to 30 mm (30 m3) short from 2027-05-01 18:00 to 2027-05-02 06:00
+        - opening gate fork any more would let treated water out of held
+
+    Water balance in m3
+        in the fields at the start  170.000
+      + inflow                      480.000
+      - inflow not taken            480.000
+      - daily losses                  0.000
+      - sent to the drain             0.000
+      = in the fields at the end    170.000
+
+    """
+  expect_report(fork_to_higher_floor(), none, 0, printed)
+}
+
+test "a schedule that floods a held field on a higher floor fails the check" with scenarios {
+  printed = """
+    Holding periods
+      BROKEN: held (molinate) overflows 10 m3 into drain, from 2027-05-01 06:00 to 2027-05-01 10:00
+
+    Depths in mm (* in a holding period)
+      field  target  start  day 1
+      held       50    *50    *50
+      upper      50    100     80
+      low        50     20     30
+
+    Shortfalls
+      low is up to 20 mm (20 m3) short from 2027-05-01 18:00 to 2027-05-02 06:00
+
+    Water balance in m3
+        in the fields at the start  170.000
+      + inflow                      480.000
+      - inflow not taken            480.000
+      - daily losses                  0.000
+      - sent to the drain            10.000
+      = in the fields at the end    160.000
+
+    """
+  expect_report(fork_to_higher_floor(), "fork,2027-05-01 06:00,2027-05-01 10:00,5", 1, printed)
+}
+
+// The top level of a is 100.15 m.
+fn step_up_to(elevation_m: Metres) -> Survey {
+  fields = [terrace("a", 100, 120, 150), terrace("b", elevation_m, 10, 120)]
+  hillside(fields, [sluice("intake", "canal", "a", 40), sluice("ab", "a", "b", 40)], inflow: [20])
+}
+
+test "a gate carries water to a higher floor until the surfaces meet" with scenarios {
+  printed = """
+    Holding periods
+      No treated water leaves its field.
+
+    Depths in mm (* in a holding period)
+      field  target  start  day 1
+      b          50     10     55
+      a          50    120     75
+
+    Shortfalls
+      Every field meets its target.
+
+    Water balance in m3
+        in the fields at the start  130.000
+      + inflow                      480.000
+      - inflow not taken            480.000
+      - daily losses                  0.000
+      - sent to the drain             0.000
+      = in the fields at the end    130.000
+
+    """
+  expect_report(step_up_to(100.02), "ab,2027-05-01 06:00,2027-05-01 18:00,", 0, printed)
+}
+
+test "a plan feeds a field on a higher floor" {
+  expect planner.plan(samples.built(step_up_to(100.02))).unmet.is_empty()
+}
+
+test "a gate would have to run uphill to a floor above the top level behind it" with scenarios {
+  printed = """
+    Gate openings
+      Every gate stays shut.
+
+    Holding periods
+      No treated water leaves its field.
+
+    Depths in mm (* in a holding period)
+      field  target  start  day 1
+      b          50     10     10
+      a          50    120    120
+
+    Shortfalls
+      b is up to 40 mm (40 m3) short from 2027-05-01 18:00 to 2027-05-02 06:00
+        - gate ab would have to run uphill to b
+
+    Water balance in m3
+        in the fields at the start  130.000
+      + inflow                      480.000
+      - inflow not taken            480.000
+      - daily losses                  0.000
+      - sent to the drain             0.000
+      = in the fields at the end    130.000
+
+    """
+  expect_report(step_up_to(100.151), none, 0, printed)
 }
