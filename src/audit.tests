@@ -6,7 +6,7 @@ import ./drawn { Kind, careless_schedule, random_survey }
 import ./farm { Farm }
 import ./holds { Breach }
 import ./ledger { Way }
-import ./model { Leak, Transfer, floor_mm, is_treated, surveyed }
+import ./model { Leak, Transfer, floor_mm, is_treated, surveyed, top_level_mm }
 import ./planner
 import ./samples { built }
 import ./schedule { Schedule }
@@ -38,7 +38,13 @@ fn audit(given: Survey, farm: Farm, followed: Schedule, forecast: Forecast) -> I
       (from, to) = (farm.name(move.from), farm.name(move.to))
       water.get_or_insert(from, 0) -= move.litres
       water.get_or_insert(to, 0) += move.litres
-      expect water.get_or_insert(from, 0) >= 0 and floor_mm(given, to) <= floor_mm(given, from)
+      expect water.get_or_insert(from, 0) >= 0
+      expect if move.way is :spillway {
+        floor_mm(given, to) <= floor_mm(given, from)
+      } else {
+        floor_mm(given, to) < top_level_mm(given, from)
+      }
+
       expect is_built(given, from, to, way_name(farm, move.way))
       if move.way is :gate(gate) { carried[gate] += move.litres }
       if is_treated(given, from, at) {
@@ -144,6 +150,11 @@ test "so does a plan for a farm with uneven shares and brims" {
   audit_plan(seeds[each(0..seeds.size)], :uneven)
 }
 
+test "so does a plan for a farm whose floors are within a brim of each other" {
+  set_time_limit(120s)
+  audit_plan(each(0..1500), :stepped)
+}
+
 fn audit_careless(seed: Int, kind: Kind) {
   var rng = random.new(seed)
   given = random_survey(edit rng, kind)
@@ -158,7 +169,7 @@ test "a careless schedule is accounted for, and its leaks are reported" (seed: u
   audit_careless(seed, kind)
 }
 
-test "careless schedules on many uneven farms flow as the model says" {
+test "careless schedules on many uneven and stepped farms flow as the model says" {
   set_time_limit(120s)
-  audit_careless(each(0..1000), :uneven)
+  audit_careless(each(0..1000), each(:uneven, :stepped))
 }

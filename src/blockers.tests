@@ -82,8 +82,12 @@ pub fn paths_to(farm: Farm, field: Size, below: [Link], rate: Int) -> List<Path>
   paths
 }
 
+fn top_level_mm(farm: Farm, place: Place) -> Int {
+  farm.height_mm(place) + if place is :field(at) { farm.fields[at].brim_mm } else { 0 }
+}
+
 fn is_uphill(farm: Farm, link: Link) -> Bool {
-  farm.fields[link.to].floor_mm > farm.height_mm(link.from)
+  farm.fields[link.to].floor_mm > top_level_mm(farm, link.from)
 }
 
 pub fn is_from_source(farm: Farm, path: Path) -> Bool {
@@ -101,7 +105,19 @@ fn is_fed_by_gates(farm: Farm, field: Size) -> Bool {
   paths_to(farm, field, [], 1).any(path => {
     is_from_source(farm, path)
       and path.all(link => link.gate is some(gate) and farm.gates[gate].capacity > 0)
+      and can_be_climbed(farm, path)
   })
+}
+
+// Whether each step up is to a floor below the top level of every place that the water has passed.
+fn can_be_climbed(farm: Farm, path: Path) -> Bool {
+  for at, link in path {
+    floor_mm = farm.fields[link.to].floor_mm
+    if floor_mm <= farm.height_mm(link.from) { continue }
+    if path[at..].any(passed => top_level_mm(farm, passed.from) <= floor_mm) { return false }
+  }
+
+  true
 }
 
 fn Case.is_blocked(self, path: Path) -> Bool {
@@ -192,16 +208,14 @@ fn Case.over_shift(self, slack: Int) -> Int { min(slack * @given.shift_hours, @m
 // Whether the water behind a gate is down to its sill, or to the surface of one of its outlets.
 fn has_stalled(farm: Farm, at: Size, ledger: Ledger, slack: Int) -> Bool {
   gate = farm.gates[at]
-  depth = if gate.from is :field(feeder) { farm.fields[feeder].brim_mm } else { 0 }
-  brim = F64(farm.height_mm(gate.from) + depth)
-  behind = min(surface_mm(farm, gate.from, ledger, at, -slack), brim)
+  top_mm = top_level_mm(farm, gate.from)
+  behind = min(surface_mm(farm, gate.from, ledger, at, -slack), F64(top_mm))
   if gate.from is :field(_) and behind <= F64(farm.height_mm(gate.from) + gate.sill_mm) {
     return true
   }
 
   gate.outlets.any(outlet => {
-    not farm.is_uphill(gate.from, outlet.to)
-      and behind <= surface_mm(farm, outlet.to, ledger, at, slack)
+    farm.height_mm(outlet.to) <= top_mm and behind <= surface_mm(farm, outlet.to, ledger, at, slack)
   })
 }
 

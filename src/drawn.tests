@@ -6,12 +6,14 @@ import ./samples { hillside, paddy, sluice, sprayed }
 import ./schedule { Opening, Schedule }
 import ./survey { CubicMetres, DailyLoss, Share, Survey }
 
-// An even farm has equal shares, brims of 100 mm and whole millimetres of loss.
-pub type Kind = even | uneven
+// An even farm has equal shares, brims of 100 mm and whole millimetres of loss. A stepped one is
+// uneven, and its floors are so close that water often stands above a higher one.
+pub type Kind = even | uneven | stepped
 
 pub fn random_survey(edit rng: Rng, kind: Kind) -> Survey {
   var given = even_survey(edit rng)
-  if kind is :uneven { make_uneven(edit rng, edit given) }
+  if kind is :stepped { make_stepped(edit rng, edit given) }
+  if kind is not :even { make_uneven(edit rng, edit given) }
   given
 }
 
@@ -121,6 +123,14 @@ fn random_field(edit rng: Rng, name: Str, others: [survey.Field]) -> survey.Fiel
   }
 }
 
+// Some floors come out just at the spring's level or at a neighbor's brim, and some just above.
+fn make_stepped(edit rng: Rng, edit given: Survey) {
+  for edit field in given.fields {
+    field.elevation_m =
+      survey.Metres.units(1000 + pick(edit rng, [0, 0, 20, 40, 60, 100, 101, 140]))
+  }
+}
+
 fn make_uneven(edit rng: Rng, edit given: Survey) {
   given.shift_hours = pick(edit rng, [1, 2, 4, 6, 8, 12, 24])
   for at in 0..given.fields.size {
@@ -135,7 +145,10 @@ fn make_uneven(edit rng: Rng, edit given: Survey) {
   for at in 0..given.fields.size {
     below =
       given.fields.first_where(field => field.name == given.fields[at].overflows_to) else continue
-    if crest_mm(below) > crest_mm(given.fields[at]) { given.fields[at].overflows_to = "drain" }
+    if below.elevation_m >= given.fields[at].elevation_m
+        or crest_mm(below) > crest_mm(given.fields[at]) {
+      given.fields[at].overflows_to = "drain"
+    }
   }
 
   for edit gate in given.gates {

@@ -94,6 +94,17 @@ spec fn runs_downhill(farm: Farm, move: Move, behind: Int, ahead: Int) -> Bool {
   }
 }
 
+// Whether one more litre through a gate would stand higher than the water that it came from.
+spec fn would_climb(farm: Farm, ledger: Ledger, gate: Size, to: Place) -> Bool {
+  from = farm.gates.get(gate)?.from else return false
+  not runs_downhill(
+    farm,
+    Move { from, to, way: :gate(gate), litres: 1 },
+    ledger.litres_after(ledger.moves.size, from) - 1,
+    ledger.litres_after(ledger.moves.size, to) + 1,
+  )
+}
+
 // These two compare surfaces. The heights are multiplied by areas, to keep them whole.
 pub spec fn is_at_or_below(field: Field, litres: Int, level_mm: Int) -> Bool {
   field.floor_mm * field.area_m2 + litres <= level_mm * field.area_m2
@@ -182,6 +193,7 @@ fn pour(edit ledger: Ledger, farm: Farm, gate: Size, to: Place, offered: Int) ->
   proved require never_climbs(farm, ledger)
 
   claim never_climbs(farm, ledger)
+  claim if result < offered { would_climb(farm, ledger, gate, to) }
 
   from = farm.gates[gate].from
   litres = carried(ledger, farm, from, to, offered, 0)

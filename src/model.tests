@@ -58,6 +58,11 @@ pub fn floor_mm(given: Survey, name: Str) -> Int {
   (source?.elevation_m else surveyed(given, name)?.elevation_m else panic("it's surveyed")).units
 }
 
+// A source's elevation, or a field's floor plus its overflow depth.
+pub fn top_level_mm(given: Survey, name: Str) -> Int {
+  floor_mm(given, name) + (surveyed(given, name)?.overflow_mm else 0)
+}
+
 pub fn holds_back(given: Survey, spray: Treatment, name: Str, hour: Int) -> Bool {
   since = given.start.hours_since_1970 + hour - spray.applied.hours_since_1970
   spray.field == name and 0 <= since < spray.hold_hours
@@ -139,7 +144,6 @@ fn Hour.above_sill(self, given: Survey, gate: Gate) -> Int {
 // behind it.
 fn Hour.can_carry(self, given: Survey, gate: Gate, litres: [Int], outlet: Size) -> Bool {
   to = gate.to[outlet]
-  if floor_mm(given, to) > floor_mm(given, gate.from) { return false }
   if litres.sum() > @above_sill(given, gate) { return false }
   behind = litres_in(@water, gate.from) - litres.sum()
   upper = surface(given, gate.from, min(behind, brimful(given, gate.from) else behind))
