@@ -1,10 +1,7 @@
 # Notes
 
 ## Open questions about the spec
-The first three can let real treated water out while the report says that none leaves.
-- Does "uphill" compare floors or water surfaces? We say that a gate carries nothing to a higher
-  floor. So a plan may open a shared gate from a field at 1.00 m, with 100 mm in it, although one
-  outlet is a full, held field at 1.02 m with a 50 mm brim, which would really overflow.
+The first two can let real treated water out while the report says that none leaves.
 - Are small, level fields used as ditches? We assume not. In an hour, a gate brings a field no more
   than would raise it to the surface behind the gate. So a 10 m² ditch passes about 0.5 m3/h through
   100 m3/h gates, and the check can pass a schedule that would really flood a held field through it.
@@ -25,17 +22,20 @@ The first three can let real treated water out while the report says that none l
   fields at once can't be described.
 
 ## Rules that must always hold
-1. Water never flows uphill.
+1. Water never flows uphill: none moves to where it would stand higher than the water that it came
+   from.
 2. Every litre is accounted for, in each field and over the whole farm.
-3. A plan never lets water out of or through a field in its holding period, by a gate or by overflow.
+3. A plan never lets water out of or through a field in its holding period, by a gate or by overflow,
+   whatever the heights of the floors.
 4. If my handwritten schedule lets treated water out, the check tells me.
 5. If a plan leaves my field short, it says by how much, and what blocked the water.
 6. If I follow the printed schedule, I get the printed depths.
 
 ## Other rules
-- A gate to a higher floor is accepted, and reported as a blocker. A spillway that could run uphill
-  is refused.
-- When water is short, gates at the same height draw in the order of the farm's file.
+- A gate "would have to run uphill" only to a floor above the top level behind it. Such a gate is
+  accepted, and reported as a blocker. A spillway that could run uphill is refused.
+- Gates run in the order of the floors or sources that they draw from, so water that has climbed to a
+  higher floor goes on in the next hour. Those at the same height draw in the order of the farm's file.
 - A shared gate's outlets fill side by side, by their shares, and their order only decides the odd
   litres. What one can't take stays behind the gate, where the others can draw it, up to their own
   shares of the setting.
@@ -46,8 +46,9 @@ The first three can let real treated water out while the report says that none l
   field's gates shut for every shift that its hold touches.
 - The planner may fill a field above its target, up to overflowing if it isn't held, to serve another.
   If none of that water would arrive within the shift, it only uses what no short field can take.
-- The planner only feeds a field by overflow on purpose if no gates lead down to it all the way from
-  a source. A gate of no capacity doesn't count, but one that's held, full or dry does.
+- The planner only feeds a field by overflow on purpose if no gates lead to it all the way from a
+  source. A gate of no capacity doesn't count, and nor does one up to a floor that the source's water
+  could never rise above on that way. One that's held, full or dry does.
 - The planner only drains surplus through gates that lead to nothing but the drain.
 - A shortfall of half a millimetre or less isn't reported. Only a plan names blockers, and the check
   of a schedule doesn't.

@@ -31,7 +31,10 @@ fully open, and a gate is shut whenever no row opens it.
 
 ## How it works
 The simulator counts whole litres, an hour at a time. Fields take their losses, the open gates run
-from the top of the hill down, and then anything above a brim overflows.
+from the top of the hill down, and then anything above a brim overflows. A gate carries water while
+the surface behind it is higher than the one ahead, or than the floor ahead if that's dry, and only
+until they meet. So it can feed a higher floor, up to the *top level* behind it: a source's elevation,
+or a field's floor plus its overflow depth.
 
 The planner starts each shift with every gate shut. It gives a little water at a time to the field
 with the smallest fraction of its target, so scarcity is shared between top and bottom alike. It keeps
@@ -60,9 +63,11 @@ These hold for the forecast of any schedule, planned or handwritten:
 - Every litre is accounted for: in each field and source in each hour, and over the whole period.
   The books start from the farm's depths, and have its own inflow and losses for each hour. A day's
   hourly losses add up to its figure, except that a field can't lose water that it doesn't have.
-- Water never moves to higher ground. Each time that a gate brings a field water, it leaves that
-  field's surface no higher than the source or field that it came from. A spillway only runs to a
-  field whose brim is no higher, and no field ends an hour above its brim.
+- Water never climbs. Each time that a gate brings a field water, it leaves that field's surface no
+  higher than the surface of the source or field that it came from. A spillway only runs to a field
+  whose floor and brim are no higher, and no field ends an hour above its brim.
+- Of the water that a gate offers an outlet, it only holds back what would have to climb, whatever
+  the heights of the floors. How much it offers is only tested.
 - Water only moves through an open gate to one of that gate's outlets, or over a field's spillway to
   where that leads.
 - Whenever water leaves a field during one of its holds, the forecast has a breach for that field
@@ -79,7 +84,7 @@ And of the rest:
 
 The proofs start from a `Survey` and a `Schedule`, and stop before anything is printed. They're about
 calls that return, so they don't rule out a panic or show that planning ends. Nor do they say that
-any water has to pass an open gate, or that a good survey or opening has to be accepted. Nothing ties
+an open gate has to offer any water, or that a good survey or opening has to be accepted. Nothing ties
 a schedule to its farm, so a caller has to keep the two together.
 
 **Checked on every call:** a finished plan goes through the same check as a handwritten schedule, and
@@ -89,15 +94,15 @@ checked as the farm is made.
 **Only tested:**
 - Reading and writing the files, and turning the rest of a survey into a farm: its units, its names,
   and that it has no holds but its treatments'.
-- How much a gate carries, including its setting, capacity, sill and shares. Plans for 4,000 random
-  farms and 1,000 careless schedules have to match a [plain simulator](src/model.tests), to the
+- How much a gate carries, including its setting, capacity, sill and shares. Plans for 5,500 random
+  farms and 2,000 careless schedules have to match a [plain simulator](src/model.tests), to the
   litre. That was written from the same rules, so it doesn't show that real water behaves so.
-  [NOTES.md](NOTES.md) begins with three ways in which it may not.
+  [NOTES.md](NOTES.md) begins with two ways in which it may not.
 - The blockers. On those farms, each has to stand on a way to the short field and agree with the
-  forecast, and each way that the planner could use has to have one. On 1,500, a source is only
+  forecast, and each way that the planner could use has to have one. On 2,250, a source is only
   blamed alone if more water would get somewhere. Where a gate would cause a leak or deprive a
   neighbor, the test sees that the two are linked, but doesn't try opening it.
-- The reports. On 600 farms, a plan's printed openings are followed in the plain simulator, and each
+- The reports. On 900 farms, a plan's printed openings are followed in the plain simulator, and each
   depth, shortfall, breach and balance of a plan or a check is compared with what that gives.
 - Waste. On 1,500 farms with no shared gates, no field goes short of water that's sent where nobody
   needs it.

@@ -137,7 +137,13 @@ pub fn Farm.height_mm(self, place: Place) -> Int {
   }
 }
 
-pub fn Farm.is_uphill(self, from: Place, to: Place) -> Bool { @height_mm(to) > @height_mm(from) }
+// The highest that a place's water can stand.
+pub fn Farm.top_level_mm(self, place: Place) -> Int {
+  @height_mm(place) + if place is :field(at) { @fields[at].brim_mm } else { 0 }
+}
+
+// Whether a floor is above any water that could be behind a gate.
+pub fn Farm.is_uphill(self, from: Place, to: Place) -> Bool { @height_mm(to) > @top_level_mm(from) }
 
 pub fn Farm.start_volumes(self) -> List<Size> {
   claim result.size == @fields.size

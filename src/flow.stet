@@ -46,17 +46,19 @@ pub spec fn has_farms_figures(farm: Farm, hour: Int, ledger: Ledger) -> Bool {
     }
 }
 
-// Water never goes to higher ground. It leaves a place only through an open gate of its own, for
-// one of that gate's outlets, or over its spillway, for the place that the spillway leads to.
+// Water leaves a place only through an open gate of its own, for one of that gate's outlets, or
+// over its spillway, for the place that the spillway leads to, which is on no higher ground.
 pub spec fn is_lawful(farm: Farm, settings: [Size], move: Move) -> Bool {
-  height(farm, move.to) <= height(farm, move.from) and match move.way {
+  match move.way {
     :gate(at) => at < settings.size
       and at < farm.gates.size
       and settings[at] > 0
       and farm.gates[at].from == move.from
       and any outlet in farm.gates[at].outlets { outlet.to == move.to }
-    :spillway =>
-      move.from is :field(at) and at < farm.fields.size and farm.fields[at].spillway == move.to
+    :spillway => move.from is :field(at)
+      and at < farm.fields.size
+      and farm.fields[at].spillway == move.to
+      and height(farm, move.to) <= height(farm, move.from)
   }
 }
 
@@ -213,7 +215,6 @@ fn pour(edit ledger: Ledger, farm: Farm, gate: Size, to: Place, offered: Int) ->
 // How much of `offered` gravity would carry, once `drawn` litres have left by other outlets. It can
 // be negative, if the water ahead already stands higher.
 fn carried(ledger: Ledger, farm: Farm, from: Place, to: Place, offered: Int, drawn: Int) -> Int {
-  if farm.is_uphill(from, to) { return 0 }
   match (from, to) {
     (:source(source), :field(low)) =>
       min(offered, room_below(farm.sources[source].level_mm, farm.fields[low], ledger.volumes[low]))
@@ -245,6 +246,13 @@ fn until_level(offered: Int, high: Field, high_volume: Int, low: Field, low_volu
   claim is_at_or_below(low, low_volume + result, high.floor_mm + high.brim_mm)
   claim if result > 0 {
     is_no_higher(low, low_volume + result, high, high_volume - result)
+  }
+
+  // One more litre would put it higher.
+  spec more = max(result, 0) + 1
+  claim if more <= offered {
+    not is_at_or_below(low, low_volume + more, high.floor_mm + high.brim_mm)
+      or not is_no_higher(low, low_volume + more, high, high_volume - more)
   }
 
   // Water that's passing through can put a field over its brim for a moment, but gains no height by

@@ -74,6 +74,17 @@ test "a field is filled above its target to push water into a level neighbor" {
   expect ending(hillside([paddy("a", 1), deep], gates)) == Ending { depths: [70, 70] }
 }
 
+test "so is one whose neighbor has a higher floor, as far as its own brim allows" {
+  gates = [sluice("in", "canal", "a"), sluice("ab", "a", "b")]
+  (floor, expected) = each<(survey.Metres, Ending)>(
+    (1.03, Ending { depths: [50, 80] }),
+    (1.08, Ending { depths: [20, 100], blockers: [:too_low(1)] }),
+    (1.1, Ending { depths: [0, 50], blockers: [:too_low(1)] }),
+    (1.101, Ending { depths: [0, 50], blockers: [:uphill(1, 0)] }),
+  )
+  expect ending(hillside([paddy("a", 1), paddy("b", floor, 0)], gates)) == expected
+}
+
 test "a narrow gate, high ground and a low canal are each named" {
   expect ending(hillside([paddy("a", 1, 0)], [sluice("in", "canal", "a", 1)]))
     == Ending { depths: [24], blockers: [:gate_full(0)] }
@@ -175,6 +186,12 @@ test "a short field isn't told about gates that only lead back from itself" {
   expect ending(hillside(fields_on_steps, gates)).blockers == [:unconnected]
 }
 
+test "nor about its own spillway, when a gate leads back up from the field below" {
+  fields = [paddy("b", 1.02, 20, "a"), paddy("a", 1)]
+  expect ending(hillside(fields, [sluice("ab", "a", "b")], [sprayed("b", 0, 24)])).blockers
+    == [:unconnected]
+}
+
 test "the gate that's blamed for a leak is one that sends water toward the held field" {
   // Since c is too full to take its share, half of what comes in overflows from a.
   fields = [paddy("a", 3, 100, "held"), paddy("c", 3, 100), paddy("b", 2, 0), paddy("held", 1, 100)]
@@ -238,6 +255,20 @@ test "a gate that can bring no water doesn't stop a field being fed by overflow"
   )
   expect ending(hillside(fields, useless + [sluice("in", "canal", "a")]))
     == Ending { depths: [100, 50, 0] }
+}
+
+test "nor does a gate up to a floor that the canal's water can't rise above" {
+  // The canal can fill x to 2 m, and so y as well, although y's own brim is higher.
+  x = survey.Field { ..paddy("x", 1.9, 0), target_mm: 0 }
+  y = survey.Field { ..paddy("y", 1.95, 0), target_mm: 0 }
+  gates = [
+    sluice("in", "canal", "a"),
+    sluice("cx", "canal", "x"),
+    sluice("xy", "x", "y"),
+    sluice("up", each("x", "y"), "b"),
+  ]
+  expect plan(built(hillside([paddy("a", 3, 50, "b"), paddy("b", 2, 0), x, y], gates))).unmet
+    .is_empty()
 }
 
 // One portion at a time, this would outlast the test's time limit.

@@ -59,19 +59,26 @@ pub fn Network.new(farm: Farm) -> Network {
   Network { inlets, spillers, diversions: diversions(farm, inlets) }
 }
 
-// The places that a source's water can reach through gates alone.
-fn connected_by_gates(farm: Farm) -> Set<Place> {
-  var reached = Set.of(List<Place>.filled_by(farm.sources.size, at => :source(at)))
+// The places that a source's water can reach through gates alone, and how high it can stand in
+// each. It gets onto a higher floor only if it can stand above that floor.
+fn connected_by_gates(farm: Farm) -> Map<Place, Int> {
+  var reached = Map<Place, Int>()
+  for at, source in farm.sources { reached[:source(at)] = source.level_mm }
   loop {
-    before = reached.size
+    before = copy reached
     for gate in farm.gates {
-      if gate.capacity == 0 or not reached.has(gate.from) { continue }
+      if gate.capacity == 0 { continue }
+      behind_mm = reached.get(gate.from) else continue
       for outlet in gate.outlets {
-        if not farm.is_uphill(gate.from, outlet.to) { reached.add(outlet.to) }
+        floor_mm = farm.height_mm(outlet.to)
+        if floor_mm > farm.height_mm(gate.from) and floor_mm >= behind_mm { continue }
+        level_mm = min(behind_mm, farm.top_level_mm(outlet.to))
+        edit highest_mm = reached.get_or_insert(outlet.to, level_mm)
+        highest_mm = max(highest_mm, level_mm)
       }
     }
 
-    if reached.size == before { return reached }
+    if reached == before { return reached }
   }
 }
 
@@ -188,6 +195,7 @@ fn Search.ways_to_meet(
       }
 
       for spiller in @network.spillers[field] {
+        if trail.passed(:field(spiller), need.place) { continue }
         ways.push(@over_spillway(need, spiller, request)) catch blocker { obstacles.push(blocker) }
       }
     }
