@@ -215,3 +215,68 @@ test "a gate would have to run uphill to a floor above the top level behind it" 
     """
   expect_report(step_up_to(100.151), none, 0, printed)
 }
+
+test "a gate left open on a dry canal lets a held field drain back" with scenarios {
+  fields = [terrace("held", 110, 80, 120), terrace("low", 109, 50, 120)]
+  gates = [sluice("fork", "canal", "held low", 40)]
+  given = hillside(fields, gates, [sprayed("held", 0, 96)], inflow: [4, 0], days: 2)
+  printed = """
+    Holding periods
+      BROKEN: held (molinate) can drain backward through gate fork, from 2027-05-02 06:00 to 2027-05-02 18:00
+
+    Depths in mm (* in a holding period)
+      field  target  start  day 1  day 2
+      held       50    *80    *92    *92
+      low        50     50     62     62
+
+    Shortfalls
+      Every field meets its target.
+
+    Water balance in m3
+        in the fields at the start  130.000
+      + inflow                       96.000
+      - inflow not taken             72.000
+      - daily losses                  0.000
+      - sent to the drain             0.000
+      = in the fields at the end    154.000
+
+    """
+  expect_report(given, "fork,2027-05-01 06:00,2027-05-02 18:00,1", 1, printed)
+}
+
+test "a gate may stand open from a dry field above, or into a held field that's dry"
+    with scenarios {
+  fields = [
+    survey.Field { ..terrace("bare", 111, 0, 120), target_mm: 0 },
+    terrace("held", 110, 80, 120),
+    terrace("low", 109, 50, 120),
+    survey.Field { ..terrace("drained", 108, 0, 120), target_mm: 0 },
+  ]
+  gates = [sluice("fork", "bare", "held low", 40), sluice("inlet", "canal", "drained", 40)]
+  given = hillside(fields, gates, [sprayed("held", 0, 96), sprayed("drained", 0, 96)], inflow: [0])
+  rows = "fork,2027-05-01 06:00,2027-05-01 18:00,\ninlet,2027-05-01 06:00,2027-05-01 18:00,"
+  printed = """
+    Holding periods
+      No treated water leaves its field.
+
+    Depths in mm (* in a holding period)
+      field    target  start  day 1
+      bare          0      0      0
+      held         50    *80    *80
+      low          50     50     50
+      drained       0     *0     *0
+
+    Shortfalls
+      Every field meets its target.
+
+    Water balance in m3
+        in the fields at the start  130.000
+      + inflow                        0.000
+      - inflow not taken              0.000
+      - daily losses                  0.000
+      - sent to the drain             0.000
+      = in the fields at the end    130.000
+
+    """
+  expect_report(given, rows, 0, printed)
+}

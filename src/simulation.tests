@@ -55,6 +55,18 @@ test "a gate that would let held water run backward is a breach" {
   expect opened(given, 1, 1000).hours[0].breaches == [Breach { field: 0, cause: :backflow(0) }]
 }
 
+test "a dry canal is a breach for as long as the held field has water, and a trickle is none" {
+  // The field loses 10 mm an hour, so it begins hour 2 with water and ends it with none.
+  (inflow, expected) = each<(survey.Flow, List<Int>)>((0, [0, 1, 2]), (0.001, []))
+  given = hillside(
+    [paddy("held", 1, 25, loss: 240)],
+    [sluice("g", "canal", "held")],
+    [sprayed("held", 0, 24)],
+    inflow: [inflow],
+  )
+  expect opened(given, 6, 1000).bad_hours() == expected
+}
+
 test "a held field gets its share of what a full neighbor can't take, wherever it's listed" {
   // The canal brings 108 m3, so b and held get 54 each, and held has room for 40.
   fields = [paddy("full", 19.95), paddy("held", 2, 60), paddy("b", 1, 0)]
