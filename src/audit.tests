@@ -173,3 +173,36 @@ test "careless schedules on many uneven and stepped farms flow as the model says
   set_time_limit(120s)
   audit_careless(each(0..1000), each(:uneven, :stepped))
 }
+
+// Each hour's leaks, by name.
+fn leaks_of(given: Survey, settings: model.Settings) -> List<Set<Leak>> {
+  farm = built(given)
+  var followed = Schedule.all_shut(farm)
+  for at, gate in farm.gates {
+    for hour in 0..farm.hours {
+      litres_per_hour = settings.get((gate.name, hour)) else continue
+      followed.add(farm, schedule.Opening {
+        gate: at,
+        from: hour,
+        until: hour + 1,
+        litres_per_hour,
+      })
+    }
+  }
+
+  simulation.forecast(farm, followed).hours
+    .map(hour => Set.of(hour.breaches.map(breach => as_leak(farm, breach))))
+}
+
+test "a source with no water protects a held field no better than one far below it" {
+  set_time_limit(120s)
+  var rng = random.new(each(0..300))
+  var given = random_survey(edit rng, each(Kind.all))
+  dry = rng.below(given.sources.size)
+  given.sources[dry].inflow_m3h = [0]
+  settings = drawn.by_name(built(given), careless_schedule(edit rng, built(given)))
+  leaks = leaks_of(given, settings)
+
+  given.sources[dry].elevation_m = -100
+  expect leaks_of(given, settings) == leaks
+}

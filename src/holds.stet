@@ -51,8 +51,8 @@ spec fn has_happened(breach: Breach, farm: Farm, settings: [Size], ledger: Ledge
     :open_gate(at) => is_open(farm, settings, at) and farm.gates[at].from == here
     :backflow(at) => is_open(farm, settings, at)
       and farm.gates[at].outlets.any(outlet => outlet.to == here)
-      and (would_run_back(farm, breach.field, farm.gates[at].from, ledger.opening)
-        or would_run_back(farm, breach.field, farm.gates[at].from, ledger.volumes))
+      and (would_run_back(farm, breach.field, farm.gates[at].from, ledger.inflow, ledger.opening)
+        or would_run_back(farm, breach.field, farm.gates[at].from, ledger.inflow, ledger.volumes))
   }
 }
 
@@ -60,12 +60,14 @@ spec fn is_open(farm: Farm, settings: [Size], gate: Size) -> Bool {
   gate < farm.gates.size and gate < settings.size and settings[gate] > 0
 }
 
-spec fn would_run_back(farm: Farm, at: Size, supply: Place, volumes: [Size]) -> Bool {
+spec fn would_run_back(farm: Farm, at: Size, supply: Place, inflow: [Size], volumes: [Size]) -> Bool {
   opaque
   field = farm.fields.get(at) else return false
   litres = volumes.get(at) else return false
   litres > 0 and match supply {
-    :source(_) => not flow.is_at_or_below(field, litres, flow.height(farm, supply))
+    :source(source) => not (inflow.get(source) is some(arriving)
+      and arriving > 0
+      and flow.is_at_or_below(field, litres, flow.height(farm, supply)))
     :field(other) => farm.fields.get(other) is some(feeder)
       and not flow.is_no_higher(field, litres, feeder, volumes.get(other) else 0)
     :drain => true
@@ -154,8 +156,8 @@ fn backflows(farm: Farm, hour: Int, settings: [Size], ledger: Ledger) -> List<Br
     if settings[at] == 0 { continue }
     for outlet in gate.outlets {
       field = held_field(farm, outlet.to, hour) else continue
-      if stands_above(farm, field, gate.from, ledger.opening)
-          or stands_above(farm, field, gate.from, ledger.volumes) {
+      if stands_above(farm, field, gate.from, ledger.inflow, ledger.opening)
+          or stands_above(farm, field, gate.from, ledger.inflow, ledger.volumes) {
         found.push(Breach { field, cause: :backflow(at) })
       }
     }
@@ -165,8 +167,8 @@ fn backflows(farm: Farm, hour: Int, settings: [Size], ledger: Ledger) -> List<Br
 }
 
 // Whether a field has water whose surface is higher than the other place's.
-fn stands_above(farm: Farm, at: Size, other: Place, volumes: [Size]) -> Bool {
-  claim result == would_run_back(farm, at, other, volumes)
+fn stands_above(farm: Farm, at: Size, other: Place, inflow: [Size], volumes: [Size]) -> Bool {
+  claim result == would_run_back(farm, at, other, inflow, volumes)
 
   field = farm.fields[at]
   volumes[at] > 0 and match other {

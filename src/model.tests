@@ -189,7 +189,7 @@ fn leaks(given: Survey, at: Int, open: [Gate], before: Map<Text, Int>, hour: Hou
   for gate in open { found.push(Leak { field: gate.from, through: gate.name }) }
   for gate in open {
     for to in gate.to {
-      if runs_back(given, gate, to, before) or runs_back(given, gate, to, hour.water) {
+      if runs_back(given, at, gate, to, before) or runs_back(given, at, gate, to, hour.water) {
         found.push(Leak { field: to, through: gate.name, is_backward: true })
       }
     }
@@ -198,7 +198,8 @@ fn leaks(given: Survey, at: Int, open: [Gate], before: Map<Text, Int>, hour: Hou
   found.filter(leak => is_treated(given, leak.field, at))
 }
 
-fn runs_back(given: Survey, gate: Gate, to: Str, water: Map<Text, Int>) -> Bool {
+fn runs_back(given: Survey, at: Int, gate: Gate, to: Str, water: Map<Text, Int>) -> Bool {
+  is_turned_off = given.sources.any(source => source.name == gate.from and source.inflow_m3h[at / 24 % source.inflow_m3h.size] == 0)
   behind = surface(given, gate.from, litres_in(water, gate.from))
-  litres_in(water, to) > 0 and surface(given, to, litres_in(water, to)).is_above(behind)
+  litres_in(water, to) > 0 and (is_turned_off or surface(given, to, litres_in(water, to)).is_above(behind))
 }
