@@ -1,12 +1,10 @@
 # Notes
 
 ## Open questions about the spec
-The first two can let real treated water out while the report says that none leaves.
+The first can let real treated water out while the report says that none leaves.
 - Are small, level fields used as ditches? We assume not. In an hour, a gate brings a field no more
   than would raise it to the surface behind the gate. So a 10 m² ditch passes about 0.5 m3/h through
   100 m3/h gates, and the check can pass a schedule that would really flood a held field through it.
-- May a gate into a held field stand open when there's no water behind it? We say yes, if the canal
-  or field behind it lies higher. But a shared gate could then join it to a lower outlet.
 - Is a target to be met at every hour? We only measure it at the end of each shift. So a field that's
   dry for most of a shift, and is filled just in time, counts as meeting its target.
 - Should a field be flooded on purpose to feed the one below, when the lower one's own gate is held,
@@ -41,7 +39,9 @@ The first two can let real treated water out while the report says that none lea
   shares of the setting.
 - An open gate out of a held field is a breach, even if no flow is predicted.
 - An open gate into a held field is a breach if that field's water stands above the other side's
-  as an hour begins or ends. That backflow isn't simulated, for held fields or others.
+  as an hour begins or ends. A dry field counts as standing at its floor. On a day when a source's
+  inflow is 0 it holds nothing back, so any water in the held field makes a breach. Backflow isn't
+  simulated, for held fields or others.
 - A hold includes the hour that it's applied, and not the hour at which it ends. The planner keeps a
   field's gates shut for every shift that its hold touches.
 - The planner may fill a field above its target, up to overflowing if it isn't held, to serve another.

@@ -71,8 +71,9 @@ These hold for the forecast of any schedule, planned or handwritten:
 - Water only moves through an open gate to one of that gate's outlets, or over a field's spillway to
   where that leads.
 - Whenever water leaves a field during one of its holds, the forecast has a breach for that field
-  and hour. Its breaches are exactly these: a held field overflows, has a gate open, or stands above
-  the other side of an open gate into it as the hour begins or ends.
+  and hour. Its breaches are exactly these: a held field overflows, has a gate open, or could drain
+  back through an open gate into it. That's when, as the hour begins or ends, it has water that stands
+  above the other side's, or has any water and the gate is from a source with no inflow that day.
 
 And of the rest:
 - A farm has a hold for each treatment in its survey, on that field and for those hours.
@@ -97,7 +98,7 @@ checked as the farm is made.
 - How much a gate carries, including its setting, capacity, sill and shares. Plans for 5,500 random
   farms and 2,000 careless schedules have to match a [plain simulator](src/model.tests), to the
   litre. That was written from the same rules, so it doesn't show that real water behaves so.
-  [NOTES.md](NOTES.md) begins with two ways in which it may not.
+  [NOTES.md](NOTES.md) begins with a way in which it may not.
 - The blockers. On those farms, each has to stand on a way to the short field and agree with the
   forecast, and each way that the planner could use has to have one. On 2,250, a source is only
   blamed alone if more water would get somewhere. Where a gate would cause a leak or deprive a

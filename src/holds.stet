@@ -9,7 +9,7 @@ import ./ledger { Ledger }
 // An open gate counts even if no flow is predicted, since a little more water would be enough.
 pub type Cause =
   | open_gate(Size)  // a gate out of the field is open
-  | backflow(Size)   // a gate into the field is open, with lower water on its other side
+  | backflow(Size)   // a gate into the field is open, with lower water or a dry source behind it
   | overflow
 
 pub data Breach { field: Size, cause: Cause }
@@ -60,7 +60,13 @@ spec fn is_open(farm: Farm, settings: [Size], gate: Size) -> Bool {
   gate < farm.gates.size and gate < settings.size and settings[gate] > 0
 }
 
-spec fn would_run_back(farm: Farm, at: Size, supply: Place, inflow: [Size], volumes: [Size]) -> Bool {
+spec fn would_run_back(
+  farm: Farm,
+  at: Size,
+  supply: Place,
+  inflow: [Size],
+  volumes: [Size],
+) -> Bool {
   opaque
   field = farm.fields.get(at) else return false
   litres = volumes.get(at) else return false
@@ -166,13 +172,15 @@ fn backflows(farm: Farm, hour: Int, settings: [Size], ledger: Ledger) -> List<Br
   found
 }
 
-// Whether a field has water whose surface is higher than the other place's.
+// Whether a field has water whose surface is higher than the other place's. A source with no inflow
+// has no surface, whereas a dry field still has its floor, where the gate lies.
 fn stands_above(farm: Farm, at: Size, other: Place, inflow: [Size], volumes: [Size]) -> Bool {
   claim result == would_run_back(farm, at, other, inflow, volumes)
 
   field = farm.fields[at]
   volumes[at] > 0 and match other {
-    :source(source) => volumes[at] > field.litres_at(farm.sources[source].level_mm - field.floor_mm)
+    :source(source) => inflow[source] == 0
+      or volumes[at] > field.litres_at(farm.sources[source].level_mm - field.floor_mm)
     :field(feeder) => flow.scaled_head(field, volumes[at], farm.fields[feeder], volumes[feeder]) > 0
     :drain => true
   }

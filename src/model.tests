@@ -199,7 +199,10 @@ fn leaks(given: Survey, at: Int, open: [Gate], before: Map<Text, Int>, hour: Hou
 }
 
 fn runs_back(given: Survey, at: Int, gate: Gate, to: Str, water: Map<Text, Int>) -> Bool {
-  is_turned_off = given.sources.any(source => source.name == gate.from and source.inflow_m3h[at / 24 % source.inflow_m3h.size] == 0)
+  is_turned_off = given.sources.any(
+    source => source.name == gate.from and source.inflow_m3h[at / 24 % source.inflow_m3h.size] == 0
+  )
   behind = surface(given, gate.from, litres_in(water, gate.from))
-  litres_in(water, to) > 0 and (is_turned_off or surface(given, to, litres_in(water, to)).is_above(behind))
+  litres_in(water, to) > 0
+    and (is_turned_off or surface(given, to, litres_in(water, to)).is_above(behind))
 }
