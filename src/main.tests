@@ -280,3 +280,90 @@ test "a gate may stand open from a dry field above, or into a held field that's 
     """
   expect_report(given, rows, 0, printed)
 }
+
+test "a check warns of a ditch that could hide a flood" with scenarios {
+  fields = [
+    survey.Field { ..terrace("deep", 100, 150, 150), area_m2: 3000 },
+    survey.Field { ..terrace("ditch", 100, 90, 150), area_m2: 10, target_mm: 0 },
+    terrace("held", 100, 90, 100),
+  ]
+  gates = [sluice("in", "deep", "ditch"), sluice("on", "ditch", "held")]
+  rows = "in,2027-05-01 06:00,2027-05-01 18:00,\non,2027-05-01 06:00,2027-05-01 18:00,"
+  printed = """
+    Holding periods
+      No treated water leaves its field.
+
+    Cautions
+      ditch is too small for its gates, so more water may pass through it than is shown
+
+    Depths in mm (* in a holding period)
+      field  target  start  day 1
+      deep       50    150    148
+      ditch       0     90     97
+      held       50    *90    *97
+
+    Shortfalls
+      Every field meets its target.
+
+    Water balance in m3
+        in the fields at the start  540.900
+      + inflow                        0.000
+      - inflow not taken              0.000
+      - daily losses                  0.000
+      - sent to the drain             0.000
+      = in the fields at the end    540.900
+
+    """
+  expect_report(hillside(fields, gates, [sprayed("held", 0, 96)], inflow: [0]), rows, 0, printed)
+}
+
+test "a plan warns of each field that's too small, even if its gates stay shut" with scenarios {
+  // Up to the top level behind their gates, south holds 6 m3, north 3 m3 and even 10 m3.
+  fields = [
+    terrace("top", 101, 50, 100),
+    survey.Field { ..terrace("south", 100.5, 50, 120), area_m2: 10 },
+    survey.Field { ..terrace("north", 100.8, 50, 120), area_m2: 10 },
+    survey.Field { ..terrace("even", 100.1, 50, 120), area_m2: 10 },
+    terrace("bottom", 99, 50, 120),
+  ]
+  gates = [
+    sluice("s_in", "top", "south", 20),
+    sluice("s_out", "south", "bottom", 6.001),
+    sluice("n_in", "top", "north", 20),
+    sluice("n_out", "north", "bottom", 20),
+    sluice("e_in", "top", "even", 20),
+    sluice("e_out", "even", "bottom", 10),
+  ]
+  printed = """
+    Gate openings
+      Every gate stays shut.
+
+    Holding periods
+      No treated water leaves its field.
+
+    Cautions
+      north is too small for its gates, so more water may pass through it than is shown
+      south is too small for its gates, so more water may pass through it than is shown
+
+    Depths in mm (* in a holding period)
+      field   target  start  day 1
+      top         50     50     50
+      north       50     50     50
+      south       50     50     50
+      even        50     50     50
+      bottom      50     50     50
+
+    Shortfalls
+      Every field meets its target.
+
+    Water balance in m3
+        in the fields at the start  101.500
+      + inflow                      480.000
+      - inflow not taken            480.000
+      - daily losses                  0.000
+      - sent to the drain             0.000
+      = in the fields at the end    101.500
+
+    """
+  expect_report(hillside(fields, gates, inflow: [20]), none, 0, printed)
+}
