@@ -63,6 +63,14 @@ pub fn top_level_mm(given: Survey, name: Str) -> Int {
   floor_mm(given, name) + (surveyed(given, name)?.overflow_mm else 0)
 }
 
+pub fn is_too_small(given: Survey, field: Field) -> Bool {
+  given.gates.filter(gate => gate.to.has(field.name)).any(inlet => {
+    litres = field.area_m2 * (top_level_mm(given, inlet.from) - field.elevation_m.units)
+    0 < litres < inlet.capacity_m3h.units
+      and given.gates.any(out => out.from == field.name and litres < out.capacity_m3h.units)
+  })
+}
+
 pub fn holds_back(given: Survey, spray: Treatment, name: Str, hour: Int) -> Bool {
   since = given.start.hours_since_1970 + hour - spray.applied.hours_since_1970
   spray.field == name and 0 <= since < spray.hold_hours

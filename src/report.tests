@@ -47,6 +47,19 @@ fn Reading.check_depths(self) {
   })
 }
 
+fn Reading.check_cautions(self) {
+  expected = model.top_down(@given)
+    .filter(field => model.is_too_small(@given, field))
+    .map(
+      field => "{field.name} is too small for its gates, so more water may pass through it than is shown"
+    )
+  if expected.is_empty() {
+    expect not @printed.contains("Cautions")
+  } else {
+    expect lines_under(@printed, "Cautions") == expected
+  }
+}
+
 fn Reading.check_balance(self) {
   expected: List<Int> = [
     @given.fields.sum(field => @litres(field, 0)),
@@ -141,6 +154,7 @@ fn check_report(
   hours = model.simulate_plainly(given, settings)
   reading = Reading { given, printed, hours }
   reading.check_breaches()
+  reading.check_cautions()
   reading.check_depths()
   reading.check_shortfalls(reasons)
   reading.check_balance()
@@ -195,6 +209,31 @@ test "a check prints the hours and litres of each breach, and what else comes of
   var rng = random.new(each(0..300))
   given = random_survey(edit rng, each(Kind.all))
   check_careless(edit rng, given)
+}
+
+test "a report has a caution just when the hourly step throttles a ditch" {
+  // The dry ditch holds 0, 1 or 2 m3 below the canal. Real water would pass at the narrower gate's
+  // rate.
+  ditch = Field { ..paddy("ditch", each(20.1, 20, 19.9, 19.8), 0), area_m2: 10, overflow_mm: 200 }
+  gates = [
+    sluice("in", "canal", "ditch", each(0, 1, 1.001, 2, 50)),
+    sluice("out", "ditch", "drain", each(0, 1, 1.001, 2, 50)),
+  ]
+  farm = built(hillside([ditch], gates))
+  var wide_open = Schedule.all_shut(farm)
+  for at, gate in farm.gates {
+    wide_open.add(farm, schedule.Opening {
+      gate: at,
+      from: 0,
+      until: 1,
+      litres_per_hour: gate.capacity,
+    })
+  }
+
+  forecast = simulation.forecast(farm, wide_open)
+  is_throttled =
+    0 < forecast.balance().drained < min(farm.gates[0].capacity, farm.gates[1].capacity)
+  expect of_check(farm, forecast).contains("ditch is too small") == is_throttled
 }
 
 test "each blocker is explained, with the right names" {
