@@ -1,10 +1,6 @@
 # Notes
 
 ## Open questions about the spec
-The first can let real treated water out while the report says that none leaves.
-- Are small, level fields used as ditches? We assume not. In an hour, a gate brings a field no more
-  than would raise it to the surface behind the gate. So a 10 m² ditch passes about 0.5 m3/h through
-  100 m3/h gates, and the check can pass a schedule that would really flood a held field through it.
 - Is a target to be met at every hour? We only measure it at the end of each shift. So a field that's
   dry for most of a shift, and is filled just in time, counts as meeting its target.
 - Should a field be flooded on purpose to feed the one below, when the lower one's own gate is held,
@@ -57,6 +53,8 @@ The first can let real treated water out while the report says that none leaves.
 - If a source has run out, a plan also names what would block the very next litre of more water. It
   doesn't look further, such as past a field that would first have to fill, and it names nothing more
   if the planned openings would break a hold with that water.
+- A field that's too small for its gates gets a caution whatever the schedule. A shared gate counts at
+  its whole capacity. A caution changes no figure and no exit code, and `--csv` leaves it out.
 - A day's loss is rounded up to a whole litre, and spread evenly over its hours.
 - A schedule's row is refused if it's outside the period, is above the gate's capacity, or overlaps
   an earlier opening of that gate.

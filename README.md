@@ -45,6 +45,18 @@ This is a heuristic, so a shortfall doesn't show that no better schedule exists.
 fields takes under a second, for 300 about 20 seconds, and for 1,000 a few minutes. Long chains, level
 ground and very wide fields behind narrow gates take longer.
 
+### Ditches and other small fields
+In an hour, a gate brings a field no more than would raise it to the water behind the gate. So far
+more can pass through a very small field than is shown, and **the check can miss a flood in a held
+field beyond it.** Describe a ditch as gates instead, from where its water comes straight to where it
+goes.
+
+A report lists each field that's *too small* under "Cautions". For each gate into a field, take the
+field's area times the height from its floor to the top level behind that gate. The field is too small
+if that volume is above 0, and is less than an hour's capacity of both that gate and some gate out of
+the field. A field with no caution can still be underestimated while the water behind it is only a
+little higher than its own.
+
 ## The library
 In your own project, run `stet add THIS_FOLDER/src coop/planner`. Then write `import coop/planner`,
 and `import coop/planner/farm` or the like for the other modules below.
@@ -56,6 +68,7 @@ and `import coop/planner/farm` or the like for the other modules below.
 | Plan | `planner.plan(farm)`, which has a `schedule`, a `forecast` and the `unmet` targets |
 | Write a schedule | `schedule.parse(csv, farm)`, or `Schedule.all_shut(farm)` and `add` |
 | Simulate and check it | `simulation.forecast(farm, schedule)`, then `keeps_holds()`, `volumes_after(hours)` and `balance()` |
+| Find the fields that are too small | `farm.too_small_fields()` |
 | Print either | `report.of_plan` and `report.of_check` |
 
 ## What's proved
@@ -98,13 +111,13 @@ checked as the farm is made.
 - How much a gate carries, including its setting, capacity, sill and shares. Plans for 5,500 random
   farms and 2,000 careless schedules have to match a [plain simulator](src/model.tests), to the
   litre. That was written from the same rules, so it doesn't show that real water behaves so.
-  [NOTES.md](NOTES.md) begins with a way in which it may not.
+  In a [small field](#ditches-and-other-small-fields), it doesn't.
 - The blockers. On those farms, each has to stand on a way to the short field and agree with the
   forecast, and each way that the planner could use has to have one. On 2,250, a source is only
   blamed alone if more water would get somewhere. Where a gate would cause a leak or deprive a
   neighbor, the test sees that the two are linked, but doesn't try opening it.
 - The reports. On 900 farms, a plan's printed openings are followed in the plain simulator, and each
-  depth, shortfall, breach and balance of a plan or a check is compared with what that gives.
+  depth, shortfall, breach, caution and balance of a plan or a check is compared with what that gives.
 - Waste. On 1,500 farms with no shared gates, no field goes short of water that's sent where nobody
   needs it.
 - The exit codes, and that the planner finds water and shares it fairly. These only have examples.

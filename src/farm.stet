@@ -145,6 +145,26 @@ pub fn Farm.top_level_mm(self, place: Place) -> Int {
 // Whether a floor is above any water that could be behind a gate.
 pub fn Farm.is_uphill(self, from: Place, to: Place) -> Bool { @height_mm(to) > @top_level_mm(from) }
 
+// Lists the fields that an hour's step may throttle, from the top down. A gate can only fill a
+// field to the top level behind it once an hour, however much it and a gate out of the field could
+// carry.
+pub fn Farm.too_small_fields(self) -> List<Size> {
+  var widest_out = List.filled(@fields.size, 0), found = Set<Size>()
+  for gate in @gates {
+    if gate.from is :field(at) { widest_out[at] = max(widest_out[at], gate.capacity) }
+  }
+
+  for gate in @gates {
+    for outlet in gate.outlets {
+      :field(at) = outlet.to else continue
+      litres = @fields[at].litres_at(@top_level_mm(gate.from) - @fields[at].floor_mm)
+      if 0 < litres < min(gate.capacity, widest_out[at]) { found.add(at) }
+    }
+  }
+
+  found.keys().sorted()
+}
+
 pub fn Farm.start_volumes(self) -> List<Size> {
   claim result.size == @fields.size
   claim every at, field in @fields { result[at] == field.start_mm * field.area_m2 }

@@ -56,12 +56,15 @@ fn forecast_sections(
   forecast: Forecast,
   short: [(Shortfall, List<Text>)],
 ) -> List<Text> {
-  [
+  var sections: List<Text> = [
     section("Holding periods", breach_lines(farm, forecast), "No treated water leaves its field."),
     section("Depths in mm (* in a holding period)", depth_lines(farm, forecast)),
     section("Shortfalls", shortfall_lines(farm, short), "Every field meets its target."),
     section("Water balance in m3", balance_lines(forecast)),
   ]
+  cautions = caution_lines(farm)
+  if not cautions.is_empty() { sections.insert(1, section("Cautions", cautions)) }
+  sections
 }
 
 fn section(title: Str, lines: [Text], if_empty: Str = "") -> Text {
@@ -126,6 +129,12 @@ fn breach_lines(farm: Farm, forecast: Forecast) -> List<Text> {
     chemicals = holds.map(hold => hold.chemical).join(", ")
     "BROKEN: {field.name} ({chemicals}) {what}, {period(farm, incident.from, incident.until)}"
   })
+}
+
+fn caution_lines(farm: Farm) -> List<Text> {
+  farm.too_small_fields().map(
+    at => "{farm.fields[at].name} is too small for its gates, so more water may pass through it than is shown"
+  )
 }
 
 fn period(farm: Farm, from: Int, until: Int) -> Text {
