@@ -1,19 +1,11 @@
 # Notes
 
 ## Open questions about the spec
-- Is a target to be met at every hour? We only measure it at the end of each shift. So a field that's
-  dry for most of a shift, and is filled just in time, counts as meeting its target.
-- Should a field be flooded on purpose to feed the one below, when the lower one's own gate is held,
-  full or dry? We say no, and the lower one goes short.
-- Should scarce water go to filling a field up to its sill, if the field beyond only gains in a later
-  shift? We say no, so that field can wait for as long as others need all the water.
-- May a field in its holding period be topped up? We say yes, as long as it doesn't overflow.
-- Do daily losses count as draining? We say no. Evaporation and seepage go on during a hold, and
-  that water reaches no other field.
-- The spec doesn't list rain, so there is none, and inflow can always be turned away at the intake.
-  A plan leaves no room for a storm in a held field, unless the user gives it a lower overflow depth.
-- A shared gate is taken to have one upper side and several outlets. One gate that drains several
-  fields at once can't be described.
+- Should water that has climbed to a higher floor go on within the same hour? We say no, since the
+  order of gates is to stay. So a flood in a held field beyond that floor shows an hour late, and the
+  check misses it if the gates are shut by then.
+- Should a field be fed by overflow when its own gate can only fill it partway, as one from a lower
+  floor often can? We say no, as for a gate that's held, full or dry, and the field goes short.
 
 ## Rules that must always hold
 1. Water never flows uphill: none moves to where it would stand higher than the water that it came
@@ -21,11 +13,16 @@
 2. Every litre is accounted for, in each field and over the whole farm.
 3. A plan never lets water out of or through a field in its holding period, by a gate or by overflow,
    whatever the heights of the floors.
-4. If my handwritten schedule lets treated water out, the check tells me.
+4. If my handwritten schedule lets treated water out, the check tells me. Through a field that's too
+   small for its gates, it may only give a caution.
 5. If a plan leaves my field short, it says by how much, and what blocked the water.
 6. If I follow the printed schedule, I get the printed depths.
 
 ## Other rules
+- There is no rain, and inflow can always be turned away at the intake. A plan leaves no room for a
+  storm in a held field, unless the user gives it a lower overflow depth.
+- A shared gate has one upper side and several outlets. One gate that drains several fields at once
+  can't be described.
 - A gate "would have to run uphill" only to a floor above the top level behind it. Such a gate is
   accepted, and reported as a blocker. A spillway that could run uphill is refused.
 - Gates run in the order of the floors or sources that they draw from, so water that has climbed to a
@@ -33,6 +30,8 @@
 - A shared gate's outlets fill side by side, by their shares, and their order only decides the odd
   litres. What one can't take stays behind the gate, where the others can draw it, up to their own
   shares of the setting.
+- A held field may be topped up, as long as it doesn't overflow.
+- Daily losses don't count as draining. They go on during a hold, and reach no other field.
 - An open gate out of a held field is a breach, even if no flow is predicted.
 - An open gate into a held field is a breach if that field's water stands above the other side's
   as an hour begins or ends. A dry field counts as standing at its floor. On a day when a source's
@@ -42,10 +41,12 @@
   field's gates shut for every shift that its hold touches.
 - The planner may fill a field above its target, up to overflowing if it isn't held, to serve another.
   If none of that water would arrive within the shift, it only uses what no short field can take.
+  So a field behind a high sill can wait for as long as others need all the water.
 - The planner only feeds a field by overflow on purpose if no gates lead to it all the way from a
   source. A gate of no capacity doesn't count, and nor does one up to a floor that the source's water
-  could never rise above on that way. One that's held, full or dry does.
+  could never rise above on that way. One that's held, full or dry does, and the field goes short.
 - The planner only drains surplus through gates that lead to nothing but the drain.
+- A target is only measured at the end of each shift, so a field that's filled just in time meets it.
 - A shortfall of half a millimetre or less isn't reported. Only a plan names blockers, and the check
   of a schedule doesn't.
 - A blocker is always on a way to the field that's short. A way that leads back from that field, or

@@ -41,9 +41,10 @@ with the smallest fraction of its target, so scarcity is shared between top and 
 each change only if the simulator shows that no hold is broken and no other field is deprived. Spare
 water stocks up the fields that would go short later, and any other surplus is drained.
 
-This is a heuristic, so a shortfall doesn't show that no better schedule exists. A week for 100
-fields takes under a second, for 300 about 20 seconds, and for 1,000 a few minutes. Long chains, level
-ground and very wide fields behind narrow gates take longer.
+This is a heuristic, so a shortfall doesn't show that no better schedule exists. Along a row of three
+or more level or rising fields, it often overfills the first and leaves a later one short for a shift.
+A week for 100 fields takes under a second, for 300 about 20 seconds, and for 1,000 a few minutes. Long
+chains, level ground and very wide fields behind narrow gates take longer.
 
 ### Ditches and other small fields
 In an hour, a gate brings a field no more than would raise it to the water behind the gate. So far
