@@ -112,7 +112,8 @@ checked as the farm is made.
 - How much a gate carries, including its setting, capacity, sill and shares. Plans for 5,500 random
   farms and 2,000 careless schedules have to match a [plain simulator](src/model.tests), to the
   litre. That was written from the same rules, so it doesn't show that real water behaves so.
-  In a [small field](#ditches-and-other-small-fields), it doesn't.
+  In a [small field](#ditches-and-other-small-fields) it doesn't, and [NOTES.md](NOTES.md) begins with
+  a flood that can show an hour late.
 - The blockers. On those farms, each has to stand on a way to the short field and agree with the
   forecast, and each way that the planner could use has to have one. On 2,250, a source is only
   blamed alone if more water would get somewhere. Where a gate would cause a leak or deprive a

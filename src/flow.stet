@@ -195,6 +195,12 @@ fn pour(edit ledger: Ledger, farm: Farm, gate: Size, to: Place, offered: Int) ->
   proved require never_climbs(farm, ledger)
 
   claim never_climbs(farm, ledger)
+  claim if result > 0 {
+    ledger.moves
+      == old ledger.moves
+        + [Move { from: farm.gates[gate].from, to, way: :gate(gate), litres: result }]
+  }
+
   claim if result < offered { would_climb(farm, ledger, gate, to) }
 
   from = farm.gates[gate].from
