@@ -1,32 +1,33 @@
 # Notes
 
 ## Open questions about the spec
-- Should water that has climbed to a higher floor go on within the same hour? We say no, since the
-  order of gates is to stay. So a flood in a held field beyond that floor shows an hour late, and the
-  check misses it if the gates are shut by then.
-- Should a field be fed by overflow when its own gate can only fill it partway, as one from a lower
-  floor often can? We say no, as for a gate that's held, full or dry, and the field goes short.
+- When two held fields can't both keep their freeboard, which comes first? We never take one further
+  above its safe depth for another's freeboard, but do if that keeps a hold.
 
 ## Rules that must always hold
 1. Water never flows uphill: none moves to where it would stand higher than the water that it came
    from.
-2. Every litre is accounted for, in each field and over the whole farm.
+2. Every litre is accounted for, rain included, in each field and over the whole farm.
 3. A plan never lets water out of or through a field in its holding period, by a gate or by overflow,
-   whatever the heights of the floors.
+   whatever the heights of the floors, and in the forecast rain too.
 4. If my handwritten schedule lets treated water out, the check tells me. Through a field that's too
    small for its gates, it may only give a caution.
 5. If a plan leaves my field short, it says by how much, and what blocked the water.
 6. If I follow the printed schedule, I get the printed depths.
+7. Whenever the fallback keeps every hold, I get a plan. In it, no field ends a held hour above both its
+   safe depth and its depth under the fallback.
 
 ## Other rules
-- There is no rain, and inflow can always be turned away at the intake. A plan leaves no room for a
-  storm in a held field, unless the user gives it a lower overflow depth.
+- Inflow can always be turned away at the intake, and rain can't.
+- A plan puts holds first, then safe depths during holds, then targets. It keeps no room for held hours
+  after the period's end.
 - A shared gate has one upper side and several outlets. One gate that drains several fields at once
   can't be described.
 - A gate "would have to run uphill" only to a floor above the top level behind it. Such a gate is
   accepted, and reported as a blocker. A spillway that could run uphill is refused.
 - Gates run in the order of the floors or sources that they draw from, so water that has climbed to a
   higher floor goes on in the next hour. Those at the same height draw in the order of the farm's file.
+  So a flood beyond that floor shows an hour late, and the check misses it if the gates are shut by then.
 - A shared gate's outlets fill side by side, by their shares, and their order only decides the odd
   litres. What one can't take stays behind the gate, where the others can draw it, up to their own
   shares of the setting.
@@ -34,9 +35,9 @@
 - Daily losses don't count as draining. They go on during a hold, and reach no other field.
 - An open gate out of a held field is a breach, even if no flow is predicted.
 - An open gate into a held field is a breach if that field's water stands above the other side's
-  as an hour begins or ends. A dry field counts as standing at its floor. On a day when a source's
-  inflow is 0 it holds nothing back, so any water in the held field makes a breach. Backflow isn't
-  simulated, for held fields or others.
+  as an hour begins, before its rain, or as it ends. A dry field counts as standing at its floor. On a
+  day when a source's inflow is 0 it holds nothing back, so any water in the held field makes a breach.
+  Backflow isn't simulated, for held fields or others.
 - A hold includes the hour that it's applied, and not the hour at which it ends. The planner keeps a
   field's gates shut for every shift that its hold touches.
 - The planner may fill a field above its target, up to overflowing if it isn't held, to serve another.
@@ -44,8 +45,10 @@
   So a field behind a high sill can wait for as long as others need all the water.
 - The planner only feeds a field by overflow on purpose if no gates lead to it all the way from a
   source. A gate of no capacity doesn't count, and nor does one up to a floor that the source's water
-  could never rise above on that way. One that's held, full or dry does, and the field goes short.
-- The planner only drains surplus through gates that lead to nothing but the drain.
+  could never rise above on that way. One that's held, full or dry does, as does one that can only fill
+  the field partway, and the field goes short.
+- The planner only drains surplus through gates that lead to nothing but the drain, unless it's making
+  room for rain.
 - A target is only measured at the end of each shift, so a field that's filled just in time meets it.
 - A shortfall of half a millimetre or less isn't reported. Only a plan names blockers, and the check
   of a schedule doesn't.
@@ -56,7 +59,7 @@
   if the planned openings would break a hold with that water.
 - A field that's too small for its gates gets a caution whatever the schedule. A shared gate counts at
   its whole capacity. A caution changes no figure and no exit code, and `--csv` leaves it out.
-- A day's loss is rounded up to a whole litre, and spread evenly over its hours.
+- A field's loss or rain for a day is rounded up to a whole litre, and spread evenly over its hours.
 - A schedule's row is refused if it's outside the period, is above the gate's capacity, or overlaps
   an earlier opening of that gate.
 - A farm's unknown keys are refused. Its numbers have generous limits, which are in src/survey.stet.
