@@ -2,7 +2,7 @@
 // so it also covers the conversion to a Farm, which the claims take for granted.
 import random
 import ./blockers { audit_shortfalls }
-import ./drawn { Kind, careless_schedule, random_survey }
+import ./drawn { Kind, careless_schedule, random_survey, wet_survey }
 import ./farm { Farm }
 import ./holds { Breach }
 import ./ledger { Way }
@@ -29,7 +29,10 @@ fn audit(given: Survey, farm: Farm, followed: Schedule, forecast: Forecast) -> I
     for field in given.fields {
       loss = field.loss_mm_per_day[at / 24 % field.loss_mm_per_day.size]
       daily = (loss.units * field.area_m2 + 99) / 100
+      rain = given.rain_mm_per_day[at / 24 % given.rain_mm_per_day.size]
+      fallen = (rain.units * field.area_m2 + 99) / 100
       edit held = water.get_or_insert(field.name, 0)
+      held += fallen * (at % 24 + 1) / 24 - fallen * (at % 24) / 24
       held = max(held - (daily * (at % 24 + 1) / 24 - daily * (at % 24) / 24), 0)
     }
 
@@ -155,9 +158,9 @@ test "so does a plan for a farm whose floors are within a brim of each other" {
   audit_plan(each(0..1500), :stepped)
 }
 
-fn audit_careless(seed: Int, kind: Kind) {
+fn audit_careless(seed: Int, kind: Kind, is_wet: Bool = false) {
   var rng = random.new(seed)
-  given = random_survey(edit rng, kind)
+  given = if is_wet { wet_survey(edit rng, kind) } else { random_survey(edit rng, kind) }
   farm = built(given)
   careless = careless_schedule(edit rng, farm)
   forecast = simulation.forecast(farm, careless)
@@ -172,6 +175,11 @@ test "a careless schedule is accounted for, and its leaks are reported" (seed: u
 test "careless schedules on many uneven and stepped farms flow as the model says" {
   set_time_limit(120s)
   audit_careless(each(0..1000), each(:uneven, :stepped))
+}
+
+test "so do careless schedules in the rain" {
+  set_time_limit(120s)
+  audit_careless(each(0..300), each(Kind.all), is_wet: true)
 }
 
 // Each hour's leaks, by name.

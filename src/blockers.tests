@@ -223,7 +223,7 @@ fn has_stalled(farm: Farm, at: Size, ledger: Ledger, slack: Int) -> Bool {
 fn surface_mm(farm: Farm, place: Place, ledger: Ledger, gate: Size, extra_litres: Int) -> F64 {
   height = F64(farm.height_mm(place))
   :field(at) = place else return height
-  var litres = ledger.opening[at] - ledger.lost[at] + extra_litres
+  var litres = ledger.opening[at] + ledger.rain[at] - ledger.lost[at] + extra_litres
   for move in ledger.moves {
     if not (move.way is :gate(earlier) and earlier <= gate) { continue }
     if move.to == place { litres += move.litres }

@@ -4,7 +4,7 @@ import ./farm { Farm }
 import ./model { Settings }
 import ./samples { hillside, paddy, sluice, sprayed }
 import ./schedule { Opening, Schedule }
-import ./survey { CubicMetres, DailyLoss, Share, Survey }
+import ./survey { CubicMetres, DailyLoss, DailyRain, Share, Survey }
 
 // An even farm has equal shares, brims of 100 mm and whole millimetres of loss. A stepped one is
 // uneven, and its floors are so close that water often stands above a higher one.
@@ -14,6 +14,21 @@ pub fn random_survey(edit rng: Rng, kind: Kind) -> Survey {
   var given = even_survey(edit rng)
   if kind is :stepped { make_stepped(edit rng, edit given) }
   if kind is not :even { make_uneven(edit rng, edit given) }
+  given
+}
+
+// A farm with rain. It has more holds, and many begin late enough to make room.
+pub fn wet_survey(edit rng: Rng, kind: Kind) -> Survey {
+  var given = random_survey(edit rng, kind)
+  given.rain_mm_per_day = [DailyRain.units(rng.below(2500))]
+  if rng.chance(0.7) { given.rain_mm_per_day.push(DailyRain.units(rng.below(7000))) }
+  for field in given.fields {
+    from = rng.below(44)
+    if rng.chance(0.3) {
+      given.treatments.push(sprayed(field.name, from, from + rng.below(60)))
+    }
+  }
+
   given
 }
 

@@ -20,6 +20,7 @@ pub data Field {
   brim_mm: Depth,  // water that's deeper than this goes over the spillway
   spillway: Place,
   litres_lost_per_day: List<Size>,
+  litres_of_rain_per_day: List<Size>,
   holds: List<Hold>,
 } where start_mm <= brim_mm and target_mm <= brim_mm
 
@@ -73,37 +74,51 @@ pub fn Source.inflow(self, hour: Int) -> Size {
   figure_at(@litres_per_hour, hour)
 }
 
-// Spreads a day's loss over its hours, so that they add up to it exactly.
 pub fn Field.loss(self, hour: Int) -> Size {
-  claim result == @loss_due(hour)
+  claim result == part_due(@litres_lost_per_day, hour)
 
-  daily = figure_at(@litres_lost_per_day, hour)
+  spread(@litres_lost_per_day, hour)
+}
+
+pub fn Field.rain(self, hour: Int) -> Size {
+  claim result == part_due(@litres_of_rain_per_day, hour)
+
+  spread(@litres_of_rain_per_day, hour)
+}
+
+// Spreads a day's litres over its hours, so that they add up to it exactly.
+fn spread(litres_per_day: [Size], hour: Int) -> Size {
+  claim result == part_due(litres_per_day, hour)
+
+  daily = figure_at(litres_per_day, hour)
   passed = hour % hours_per_day
   daily * (passed + 1) / hours_per_day - daily * passed / hours_per_day
 }
 
-pub spec fn Field.loss_due(self, hour: Int) -> Int {
-  daily = figure_on(@litres_lost_per_day, hour / 24)
+pub spec fn part_due(litres_per_day: [Size], hour: Int) -> Int {
+  daily = figure_on(litres_per_day, hour / 24)
   daily * (hour % 24 + 1) / 24 - daily * (hour % 24) / 24
 }
 
-// The hours of a day add up to its loss, and each is within a litre of an even part.
-pub proof fn spreads_loss_evenly(field: Field, day: Size) {
-  spec daily = figure_on(field.litres_lost_per_day, day)
+// The hours of a day add up to its loss or its rain, and each is within a litre of an even part.
+pub proof fn spreads_evenly(litres_per_day: [Size], day: Size) {
+  spec daily = figure_on(litres_per_day, day)
 
-  claim range_list(0, 24).sum(passed => field.loss_due(24 * day + passed)) == daily
-  claim every passed in 0..24 { -24 < 24 * field.loss_due(24 * day + passed) - daily < 24 }
+  claim range_list(0, 24).sum(passed => part_due(litres_per_day, 24 * day + passed)) == daily
+  claim every passed in 0..24 {
+    -24 < 24 * part_due(litres_per_day, 24 * day + passed) - daily < 24
+  }
 
-  loses_so_far(field, day, 24)
+  spread_so_far(litres_per_day, day, 24)
 }
 
-proof fn loses_so_far(field: Field, day: Size, hours: Int) {
+proof fn spread_so_far(litres_per_day: [Size], day: Size, hours: Int) {
   require 0 <= hours <= 24
 
-  claim range_list(0, hours).sum(passed => field.loss_due(24 * day + passed))
-    == figure_on(field.litres_lost_per_day, day) * hours / 24
+  claim range_list(0, hours).sum(passed => part_due(litres_per_day, 24 * day + passed))
+    == figure_on(litres_per_day, day) * hours / 24
 
-  if hours > 0 { loses_so_far(field, day, hours - 1) }
+  if hours > 0 { spread_so_far(litres_per_day, day, hours - 1) }
 }
 
 pub fn Field.litres_at(self, depth_mm: Int) -> Int { depth_mm * @area_m2 }
@@ -207,6 +222,7 @@ pub fn Farm.new(given: Survey) -> Farm fails Invalid {
     fail Invalid { message: "the plan runs past the year 9999" }
   }
 
+  check_daily(given.rain_mm_per_day.size, given.days, "the farm", "rain_mm_per_day")
   fields = given.fields.sorted_by(field => -field.elevation_m.units)
   var sites = Sites { by_name: Map() }
   sites.add("drain", Site { place: :drain, floor_mm: Int.min_value(), crest_mm: Int.min_value() })
@@ -299,14 +315,17 @@ fn checked_field(field: survey.Field, whole: Survey, sites: Sites) -> Field {
     target_mm: field.target_mm,
     brim_mm: field.overflow_mm,
     spillway: below.place,
-    litres_lost_per_day: field.loss_mm_per_day.map(
-      loss => Size((loss.units * field.area_m2).ceil_div(100))
-    ),
+    litres_lost_per_day: whole_litres(field.loss_mm_per_day, field.area_m2),
+    litres_of_rain_per_day: whole_litres(whole.rain_mm_per_day, field.area_m2),
     holds: treatments.map(treatment => {
       from = treatment.applied.hours_after(whole.start)
       Hold { chemical: treatment.chemical, from, until: from + treatment.hold_hours }
     }),
   }
+}
+
+fn whole_litres(mm_per_day: [survey.DailyLoss], area_m2: Area) -> List<Size> {
+  mm_per_day.map(depth => Size((depth.units * area_m2).ceil_div(100)))
 }
 
 fn checked_gates(gates: [survey.Gate], sites: Sites) -> List<Gate> {

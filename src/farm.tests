@@ -31,6 +31,16 @@ test "the hours' losses add up to each day's" {
   expect losses[..24].sum() == 2331 and losses[24..].sum() == 167
 }
 
+test "rain is checked, rounded and spread just as a loss is" {
+  field = survey.Field { ..paddy("a", 1), area_m2: 333, loss_mm_per_day: [7, 0.5] }
+  var given = Survey { ..hillside([field], [], days: 2), rain_mm_per_day: [7, 0.5] }
+  wet = built(given).fields[0]
+  for hour in 0..48 { expect wet.rain(hour) == wet.loss(hour) }
+
+  given.rain_mm_per_day = List<survey.DailyRain>.filled(each(0, 3), 1)
+  expect complaint(given) == "the farm: rain_mm_per_day needs one figure, or one for each day"
+}
+
 test "a gate that makes no sense is refused" {
   (gate, problem) = each(
     (sluice("g", "a", "c"), "there is no place called c"),

@@ -1,6 +1,6 @@
-// How water moves in one hour. Fields lose water, then the open gates run from the top of the hill
-// down, and then whatever is above a field's brim goes over its spillway.
-import ./farm { Farm, Field, Gate, Outlet, Place, figure_on }
+// How water moves in one hour. Fields gain rain and lose water, then the open gates run from the
+// top of the hill down, and then whatever is above a field's brim goes over its spillway.
+import ./farm { Farm, Field, Gate, Outlet, Place, figure_on, part_due }
 import ./ledger { Ledger, Move }
 
 // `settings` has the litres per hour that each gate is opened for, and 0 for one that's shut.
@@ -13,8 +13,9 @@ pub fn run_hour(farm: Farm, hour: Int, volumes: [Size], settings: [Size]) -> Led
   claim never_climbs(farm, result)
   claim is_within_brims(farm, result.volumes)
 
+  rain = farm.fields.map(field => field.rain(hour))
   losses = farm.fields.map(field => field.loss(hour))
-  var ledger = Ledger.new(volumes, losses, farm.sources.map(source => source.inflow(hour)))
+  var ledger = Ledger.new(volumes, rain, losses, farm.sources.map(source => source.inflow(hour)))
   for gate, setting in settings {
     if setting > 0 { run_gate(edit ledger, farm, settings, gate) }
   }
@@ -34,7 +35,8 @@ pub fn run_hour(farm: Farm, hour: Int, volumes: [Size], settings: [Size]) -> Led
   ledger
 }
 
-// The books have each source's inflow for that hour, and each field's loss, unless it ran dry.
+// The books have each source's inflow for that hour, each field's rain, and its loss unless it ran
+// dry.
 pub spec fn has_farms_figures(farm: Farm, hour: Int, ledger: Ledger) -> Bool {
   ledger.inflow.size == farm.sources.size
     and ledger.opening.size == farm.fields.size
@@ -42,7 +44,9 @@ pub spec fn has_farms_figures(farm: Farm, hour: Int, ledger: Ledger) -> Bool {
       ledger.inflow[at] == figure_on(source.litres_per_hour, hour / 24)
     }
     and every at, field in farm.fields {
-      ledger.lost[at] == min(field.loss_due(hour), ledger.opening[at])
+      ledger.rain[at] == part_due(field.litres_of_rain_per_day, hour)
+        and ledger.lost[at]
+          == min(part_due(field.litres_lost_per_day, hour), ledger.opening[at] + ledger.rain[at])
     }
 }
 
@@ -129,7 +133,7 @@ fn run_gate(edit ledger: Ledger, farm: Farm, settings: [Size], at: Size) {
   proved require never_climbs(farm, ledger)
 
   claim never_climbs(farm, ledger)
-  claim ledger.opening == old ledger.opening
+  claim ledger.opening == old ledger.opening and ledger.rain == old ledger.rain
   claim ledger.lost == old ledger.lost and ledger.inflow == old ledger.inflow
   claim every move in ledger.moves { is_lawful(farm, settings, move) }
 

@@ -10,6 +10,7 @@ pub data Move { from: Place, to: Place, way: Way, litres: Int }
 // All of these are in litres, with one figure for each field or each source.
 pub type Ledger {
   pub readonly opening: List<Size>,  // in each field when the hour began
+  pub readonly rain: List<Size>,     // fallen on each field
   pub readonly lost: List<Size>,     // evaporated or seeped from each field
   pub readonly volumes: List<Size>,  // in each field now
   pub readonly inflow: List<Size>,   // offered by each source
@@ -17,15 +18,15 @@ pub type Ledger {
   pub readonly moves: List<Move>,
 }
   claim @lost.size == @opening.size and @volumes.size == @opening.size
-  claim @unused.size == @inflow.size
+  claim @rain.size == @opening.size and @unused.size == @inflow.size
   claim every move in @moves { move.litres > 0 and move.from is not :drain }
 
   // Each field's and each source's account balances, and so does the whole farm's.
   claim every at in 0..@opening.size {
-    @volumes[at] == @opening[at] - @lost[at] + gain(@moves, :field(at))
+    @volumes[at] == @opening[at] + @rain[at] - @lost[at] + gain(@moves, :field(at))
   }
   claim every at in 0..@inflow.size { @unused[at] == @inflow[at] + gain(@moves, :source(at)) }
-  claim @opening.sum() + @inflow.sum()
+  claim @opening.sum() + @inflow.sum() + @rain.sum()
     == @volumes.sum() + @lost.sum() + @unused.sum() + gain(@moves, :drain)
 
 // What the moves bring to a place, less what they take from it.
@@ -39,27 +40,34 @@ pub spec fn gain(moves: [Move], place: Place) -> Int {
 // The litres in a field once the hour's first `count` moves were made, or 0 for any other place.
 pub spec fn Ledger.litres_after(self, count: Int, place: Place) -> Int {
   if place is :field(at) and at < @opening.size and 0 <= count <= @moves.size {
-    @opening[at] - @lost[at] + gain(@moves[..count], place)
+    @opening[at] + @rain[at] - @lost[at] + gain(@moves[..count], place)
   } else {
     0
   }
 }
 
-// Begins an hour by taking its losses. A field can't lose more than it has.
-pub fn Ledger.new(opening: [Size], losses: [Size], inflow: [Size]) -> Ledger {
-  require losses.size == opening.size
+// Begins an hour by adding its rain and then taking its losses. A field can't lose more than it
+// has.
+pub fn Ledger.new(
+  opening: [Size],
+  take rain: List<Size>,
+  losses: [Size],
+  inflow: [Size],
+) -> Ledger {
+  require rain.size == opening.size and losses.size == opening.size
 
   claim result.opening == opening and result.inflow == inflow and result.moves.is_empty()
-  claim every at in 0..opening.size { result.lost[at] == min(losses[at], opening[at]) }
+  claim result.rain == rain
+  claim every at in 0..opening.size { result.lost[at] == min(losses[at], opening[at] + rain[at]) }
 
   var lost = List<Size>(), volumes = List<Size>()
   for at, volume in opening {
-    loss = min(losses[at], volume)
+    loss = min(losses[at], volume + rain[at])
     lost.push(loss)
-    volumes.push(volume - loss)
+    volumes.push(volume + rain[at] - loss)
   }
 
-  Ledger { opening, lost, volumes, inflow, unused: inflow, moves: [] }
+  Ledger { opening, rain, lost, volumes, inflow, unused: inflow, moves: [] }
 }
 
 pub fn Ledger.record(edit self, move: Move) {
@@ -67,6 +75,7 @@ pub fn Ledger.record(edit self, move: Move) {
 
   claim @moves == old @moves + [move]
   claim @opening == old @opening and @lost == old @lost and @inflow == old @inflow
+  claim @rain == old @rain
   claim every at, litres in @volumes { @litres_after(@moves.size, :field(at)) == litres }
   claim every count in 0..@moves.size {
     every place: Place {

@@ -367,3 +367,43 @@ test "a plan warns of each field that's too small, even if its gates stay shut" 
     """
   expect_report(hillside(fields, gates, inflow: [20]), none, 0, printed)
 }
+
+test "a held field that overflows from rain fails the check" with scenarios {
+  fields = [
+    survey.Field { ..paddy("top", 103, 100, "east", loss: 6), area_m2: 2000, overflow_mm: 120 },
+    paddy("east", 102, 60, loss: 6),
+    survey.Field {
+      ..paddy("fallow", 101, 0, loss: 8),
+      area_m2: 733,
+      target_mm: 0,
+      overflow_mm: 120,
+    },
+  ]
+  gates = [sluice("intake", "canal", "top", 40), sluice("step", "top", "east", 40)]
+  var given = hillside(fields, gates, [sprayed("east", 0, 96)], inflow: [20], days: 2)
+  given.rain_mm_per_day = [3.33, 42]
+  printed = """
+    Holding periods
+      BROKEN: east (molinate) overflows 39.99 m3 into drain, from 2027-05-02 21:00 to 2027-05-03 06:00
+
+    Depths in mm (* in a holding period)
+      field   target  start  day 1  day 2
+      top         50    100    107    120
+      east        50    *60    *57   *100
+      fallow       0      0      0     34
+
+    Shortfalls
+      Every field meets its target.
+
+    Water balance in m3
+        in the fields at the start  260.000
+      + inflow                      960.000
+      + rain                        169.217
+      - inflow not taken            940.000
+      - daily losses                 44.305
+      - sent to the drain            39.990
+      = in the fields at the end    364.922
+
+    """
+  expect_report(given, "intake,2027-05-01 06:00,2027-05-01 10:00,5", 1, printed)
+}

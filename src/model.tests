@@ -13,6 +13,7 @@ pub data Leak { field: Text, through: Text, is_backward: Bool = false }
 pub data Hour {
   water: Map<Text, Int>,
   inflow: Int = 0,
+  rain: Int = 0,
   lost: Int = 0,
   transfers: List<Transfer> = [],
   leaks: List<Leak> = [],
@@ -90,13 +91,20 @@ fn Hour.gain_and_lose(edit self, given: Survey, at: Int) {
   }
 
   for field in given.fields {
-    hundredths_mm = field.loss_mm_per_day[at / 24 % field.loss_mm_per_day.size].units
-    daily = (hundredths_mm * field.area_m2 + 99) / 100
-    due = daily * (at % 24 + 1) / 24 - daily * (at % 24) / 24
-    litres = min(due, litres_in(@water, field.name))
+    fallen = hourly_litres(given.rain_mm_per_day, field, at)
+    @water.get_or_insert(field.name, 0) += fallen
+    @rain += fallen
+
+    litres = min(hourly_litres(field.loss_mm_per_day, field, at), litres_in(@water, field.name))
     @water.get_or_insert(field.name, 0) -= litres
     @lost += litres
   }
+}
+
+fn hourly_litres(mm_per_day: [survey.DailyLoss], field: Field, at: Int) -> Int {
+  hundredths_mm = mm_per_day[at / 24 % mm_per_day.size].units
+  daily = (hundredths_mm * field.area_m2 + 99) / 100
+  daily * (at % 24 + 1) / 24 - daily * (at % 24) / 24
 }
 
 // Goes through the setting a litre at a time, and gives each outlet its share until it refuses one.

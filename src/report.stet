@@ -189,14 +189,16 @@ fn shortfall_lines(farm: Farm, short: [(Shortfall, List<Text>)]) -> List<Text> {
 
 fn balance_lines(forecast: Forecast) -> List<Text> {
   balance = forecast.balance()
-  table_lines([
+  var rows: List<List<Text>> = [
     balance_row("  in the fields at the start", balance.at_start),
     balance_row("+ inflow", balance.inflow),
     balance_row("- inflow not taken", balance.unused),
     balance_row("- daily losses", balance.lost),
     balance_row("- sent to the drain", balance.drained),
     balance_row("= in the fields at the end", balance.at_end),
-  ])
+  ]
+  if balance.rain > 0 { rows.insert(2, balance_row("+ rain", balance.rain)) }
+  table_lines(rows)
 }
 
 fn balance_row(label: Str, litres: Int) -> List<Text> { [label, CubicMetres.units(litres).text()] }

@@ -1,6 +1,6 @@
 // Reads the printed reports as a grower would, and checks every figure against the plain simulator.
 import random
-import ./drawn { Kind, careless_schedule, random_survey }
+import ./drawn { Kind, careless_schedule, random_survey, wet_survey }
 import ./model { Hour, Leak, Settings, litres_in }
 import ./samples { built, hillside, paddy, sluice, sprayed }
 import ./survey { Field, Survey }
@@ -61,7 +61,7 @@ fn Reading.check_cautions(self) {
 }
 
 fn Reading.check_balance(self) {
-  expected: List<Int> = [
+  var expected: List<Int> = [
     @given.fields.sum(field => @litres(field, 0)),
     @hours.sum(hour => hour.inflow),
     @hours.sum(hour => @given.sources.sum(source => litres_in(hour.water, source.name))),
@@ -69,6 +69,8 @@ fn Reading.check_balance(self) {
     @hours.sum(hour => hour.transfers.filter(each => each.to == "drain").sum(each => each.litres)),
     @given.fields.sum(field => @litres(field, @hours.size)),
   ]
+  rain = @hours.sum(hour => hour.rain)
+  if rain > 0 { expected.insert(2, rain) }
   figures = lines_under(@printed, "Water balance").map(line => "{line.cut_last(' ').1 else ""}")
   expect figures == expected.map(litres => padded_m3(litres))
 }
@@ -208,6 +210,13 @@ test "a check prints the hours and litres of each breach, and what else comes of
   set_time_limit(120s)
   var rng = random.new(each(0..300))
   given = random_survey(edit rng, each(Kind.all))
+  check_careless(edit rng, given)
+}
+
+test "so does a check in the rain" {
+  set_time_limit(120s)
+  var rng = random.new(each(0..150))
+  given = wet_survey(edit rng, each(Kind.all))
   check_careless(edit rng, given)
 }
 

@@ -67,20 +67,30 @@ pub fn Forecast.volumes_after(self, hours: Int) -> [Size] {
   if hours == 0 { @hours[0].ledger.opening } else { @hours[hours - 1].ledger.volumes }
 }
 
-// The whole period's account, in litres. The first two figures add up to the other four.
-pub data Balance { at_start: Int, inflow: Int, unused: Int, lost: Int, drained: Int, at_end: Int }
+// The whole period's account, in litres. The first three figures add up to the other four.
+pub data Balance {
+  at_start: Int,
+  inflow: Int,
+  rain: Int = 0,
+  unused: Int,
+  lost: Int,
+  drained: Int,
+  at_end: Int,
+}
 
 pub fn Forecast.balance(self) -> Balance {
   require not @hours.is_empty()
 
   claim result.at_start == @hours[0].ledger.opening.sum()
   claim result.inflow == @hours.sum(hour => hour.ledger.inflow.sum())
+  claim result.rain == @hours.sum(hour => hour.ledger.rain.sum())
   claim result.unused == @hours.sum(hour => hour.ledger.unused.sum())
   claim result.lost == @hours.sum(hour => hour.ledger.lost.sum())
   claim result.drained == @hours.sum(hour => gain(hour.ledger.moves, :drain))
   claim result.at_end == @hours[@hours.size - 1].ledger.volumes.sum()
   claim if is_unbroken(@hours) {
-    result.at_start + result.inflow == result.unused + result.lost + result.drained + result.at_end
+    result.at_start + result.inflow + result.rain
+      == result.unused + result.lost + result.drained + result.at_end
   }
 
   at_start = @hours[0].ledger.opening.sum()
@@ -89,6 +99,7 @@ pub fn Forecast.balance(self) -> Balance {
     invariant sums.at_end == if at == 0 { at_start } else { @hours[at - 1].ledger.volumes.sum() }
 
     sums.inflow += hour.ledger.inflow.sum()
+    sums.rain += hour.ledger.rain.sum()
     sums.unused += hour.ledger.unused.sum()
     sums.lost += hour.ledger.lost.sum()
     sums.drained += hour.ledger.drained()

@@ -12,6 +12,7 @@ pub type Metres = Decimal(3) where -10_000 <= it <= 10_000
 pub type Area = Int where 1 <= it <= 100_000_000
 pub type Depth = Int where 0 <= it <= 10_000
 pub type DailyLoss = Decimal(2) where 0 <= it <= 10_000
+pub type DailyRain = DailyLoss
 pub type Share = Int where 1 <= it <= 1000
 pub type HoldHours = Int where 0 <= it <= 1_000_000
 
@@ -38,6 +39,7 @@ pub data Survey {
   fields: List<Field>,
   gates: List<Gate>,
   treatments: List<Treatment> = [],
+  rain_mm_per_day: List<DailyRain> = [0],
 }
 
 pub data Source { name: Name, elevation_m: Metres, inflow_m3h: List<Flow> }

@@ -21,6 +21,7 @@ test "a misspelled name or a bad value is refused, and named" {
     (`"area_m2": 2000`, `"area_m2": 0`, "fields[0].area_m2"),
     (`[12, 12, 8]`, `[12, -1, 8]`, "inflow_m3h[1]"),
     (`"days": 3`, `"days": 3, "shift_hours": 5`, "shift_hours"),
+    (`"days": 3`, `"days": 3, "rain_mm_per_day": [0, -1, 0]`, "rain_mm_per_day[1]"),
     (`"fork"`, `"fo\nrk"`, "gates[1].name"),
     (`04-29 06:00`, `04-29 06:30`, "treatments[0].applied"),
   )
