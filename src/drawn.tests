@@ -17,11 +17,15 @@ pub fn random_survey(edit rng: Rng, kind: Kind) -> Survey {
   given
 }
 
-// A farm with rain. It has more holds, and many begin late enough to make room.
+// A farm with rain, a freeboard or both. It has more holds, and many of them begin late.
 pub fn wet_survey(edit rng: Rng, kind: Kind) -> Survey {
   var given = random_survey(edit rng, kind)
-  given.rain_mm_per_day = [DailyRain.units(rng.below(2500))]
-  if rng.chance(0.7) { given.rain_mm_per_day.push(DailyRain.units(rng.below(7000))) }
+  given.freeboard_mm = pick(edit rng, [0, 0, 10, 30, 60, 300])
+  if given.freeboard_mm == 0 or rng.chance(0.8) {
+    given.rain_mm_per_day = [DailyRain.units(rng.below(2500))]
+    if rng.chance(0.7) { given.rain_mm_per_day.push(DailyRain.units(rng.below(7000))) }
+  }
+
   for field in given.fields {
     from = rng.below(44)
     if rng.chance(0.3) {

@@ -18,6 +18,7 @@ pub data Field {
   start_mm: Depth,
   target_mm: Depth,
   brim_mm: Depth,  // water that's deeper than this goes over the spillway
+  safe_mm: Depth,  // the deepest that it should be while it's held
   spillway: Place,
   litres_lost_per_day: List<Size>,
   litres_of_rain_per_day: List<Size>,
@@ -124,6 +125,7 @@ proof fn spread_so_far(litres_per_day: [Size], day: Size, hours: Int) {
 pub fn Field.litres_at(self, depth_mm: Int) -> Int { depth_mm * @area_m2 }
 pub fn Field.target(self) -> Int { @litres_at(@target_mm) }
 pub fn Field.brim(self) -> Int { @litres_at(@brim_mm) }
+pub fn Field.safe(self) -> Int { @litres_at(@safe_mm) }
 
 // Rounds to the nearest millimetre.
 pub fn Field.depth_mm(self, litres: Int) -> Int { (litres + @area_m2 / 2) / @area_m2 }
@@ -314,6 +316,7 @@ fn checked_field(field: survey.Field, whole: Survey, sites: Sites) -> Field {
     start_mm: field.depth_mm,
     target_mm: field.target_mm,
     brim_mm: field.overflow_mm,
+    safe_mm: max(field.overflow_mm - whole.freeboard_mm, 0),
     spillway: below.place,
     litres_lost_per_day: whole_litres(field.loss_mm_per_day, field.area_m2),
     litres_of_rain_per_day: whole_litres(whole.rain_mm_per_day, field.area_m2),

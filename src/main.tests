@@ -407,3 +407,53 @@ test "a held field that overflows from rain fails the check" with scenarios {
     """
   expect_report(given, "intake,2027-05-01 06:00,2027-05-01 10:00,5", 1, printed)
 }
+
+test "each held field that's above its safe depth gets one caution" with scenarios {
+  fields = [
+    survey.Field { ..paddy("west", 101, 110, loss: 12), overflow_mm: 120 },
+    paddy("east", 102, 60, loss: 6),
+    survey.Field { ..paddy("plain", 100.5, 100, loss: 6), overflow_mm: 120 },
+    survey.Field { ..terrace("ditch", 100, 0, 120), area_m2: 10, target_mm: 0 },
+    terrace("level", 99, 83, 120),
+  ]
+  gates = [
+    sluice("intake", "canal", "east", 40),
+    sluice("cut", "plain", "ditch", 40),
+    sluice("tail", "ditch", "drain", 40),
+  ]
+  treatments = [sprayed("east", 0, 96), sprayed("west", 0, 96), sprayed("level", 0, 96)]
+  var given = hillside(fields, gates, treatments, inflow: [20], days: 2)
+  given.rain_mm_per_day = [12, 0]
+  given.freeboard_mm = 25
+  printed = """
+    Holding periods
+      No treated water leaves its field.
+
+    Cautions
+      ditch is too small for its gates, so more water may pass through it than is shown
+      east has only 4 mm of room for rain at 2027-05-02 06:00
+      west has only 10 mm of room for rain at 2027-05-01 07:00
+
+    Depths in mm (* in a holding period)
+      field  target  start  day 1  day 2
+      east       50    *60    *95    *89
+      west       50   *110   *110    *98
+      plain      50    100    106    100
+      ditch       0      0     12     12
+      level      50    *83    *95    *95
+
+    Shortfalls
+      Every field meets its target.
+
+    Water balance in m3
+        in the fields at the start  353.000
+      + inflow                      960.000
+      + rain                         48.120
+      - inflow not taken            930.800
+      - daily losses                 48.000
+      - sent to the drain             0.000
+      = in the fields at the end    382.320
+
+    """
+  expect_report(given, "intake,2027-05-01 06:00,2027-05-01 16:00,2.92", 0, printed)
+}

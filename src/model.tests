@@ -81,6 +81,11 @@ pub fn is_treated(given: Survey, name: Str, hour: Int) -> Bool {
   given.treatments.any(spray => holds_back(given, spray, name, hour))
 }
 
+pub fn safe_litres(given: Survey, field: Field) -> Int {
+  if given.freeboard_mm > field.overflow_mm { return 0 }
+  (field.overflow_mm - given.freeboard_mm) * field.area_m2
+}
+
 pub fn litres_in(water: Map<Text, Int>, name: Str) -> Int { water.get(name) else 0 }
 
 fn Hour.gain_and_lose(edit self, given: Survey, at: Int) {

@@ -5,6 +5,7 @@ pub module
 import unicode { Align }
 import ./clock { hours_per_day }
 import ./farm { Farm }
+import ./freeboard
 import ./holds { Breach }
 import ./ledger { Ledger, Way }
 import ./planner { Plan }
@@ -62,7 +63,7 @@ fn forecast_sections(
     section("Shortfalls", shortfall_lines(farm, short), "Every field meets its target."),
     section("Water balance in m3", balance_lines(forecast)),
   ]
-  cautions = caution_lines(farm)
+  cautions = caution_lines(farm, forecast)
   if not cautions.is_empty() { sections.insert(1, section("Cautions", cautions)) }
   sections
 }
@@ -131,10 +132,14 @@ fn breach_lines(farm: Farm, forecast: Forecast) -> List<Text> {
   })
 }
 
-fn caution_lines(farm: Farm) -> List<Text> {
-  farm.too_small_fields().map(
+fn caution_lines(farm: Farm, forecast: Forecast) -> List<Text> {
+  too_small = farm.too_small_fields().map(
     at => "{farm.fields[at].name} is too small for its gates, so more water may pass through it than is shown"
   )
+  too_deep = freeboard.peaks(farm, forecast).map(
+    peak => "{farm.fields[peak.field].name} has only {peak.room_mm} mm of room for rain at {farm.start.plus(peak.hour)}"
+  )
+  too_small + too_deep
 }
 
 fn period(farm: Farm, from: Int, until: Int) -> Text {

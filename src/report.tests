@@ -48,16 +48,27 @@ fn Reading.check_depths(self) {
 }
 
 fn Reading.check_cautions(self) {
-  expected = model.top_down(@given)
+  var expected = model.top_down(@given)
     .filter(field => model.is_too_small(@given, field))
     .map(
       field => "{field.name} is too small for its gates, so more water may pass through it than is shown"
     )
+  expected.append(model.top_down(@given).filter_map(field => @room_line(field)))
   if expected.is_empty() {
     expect not @printed.contains("Cautions")
   } else {
     expect lines_under(@printed, "Cautions") == expected
   }
+}
+
+fn Reading.room_line(self, field: Field) -> Text? {
+  ends = List
+    .filled_by(@hours.size, hour => hour + 1)
+    .filter(end => model.is_treated(@given, field.name, end - 1))
+  deepest = try ends.min_by(end => (-@litres(field, end), end))
+  if @litres(field, deepest) <= model.safe_litres(@given, field) { return none }
+  room_mm = field.overflow_mm - @litres(field, deepest).ceil_div(field.area_m2)
+  "{field.name} has only {room_mm} mm of room for rain at {time_at(@given, deepest)}"
 }
 
 fn Reading.check_balance(self) {

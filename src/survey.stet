@@ -40,6 +40,7 @@ pub data Survey {
   gates: List<Gate>,
   treatments: List<Treatment> = [],
   rain_mm_per_day: List<DailyRain> = [0],
+  freeboard_mm: Depth = 0,  // the room to keep in a held field, in case the forecast is wrong
 }
 
 pub data Source { name: Name, elevation_m: Metres, inflow_m3h: List<Flow> }
