@@ -3,6 +3,7 @@
 import random
 import ./blockers { audit_shortfalls }
 import ./drawn { Kind, careless_schedule, random_survey, wet_survey }
+import ./fallback
 import ./farm { Farm }
 import ./holds { Breach }
 import ./ledger { Way }
@@ -180,6 +181,14 @@ test "careless schedules on many uneven and stepped farms flow as the model says
 test "so do careless schedules in the rain" {
   set_time_limit(120s)
   audit_careless(each(0..300), each(Kind.all), is_wet: true)
+}
+
+test "the fallback opens just the outfalls, in the shifts that no hold on their fields touches" {
+  var rng = random.new(each(0..300))
+  given = wet_survey(edit rng, :uneven)
+  farm = built(given)
+  expect drawn.by_name(farm, Schedule.of_course(farm, fallback.course(farm)))
+    == model.only_outfalls(given)
 }
 
 // Each hour's leaks, by name.

@@ -134,6 +134,10 @@ pub fn Hold.covers(self, hour: Int) -> Bool { @from <= hour < @until }
 pub fn Hold.overlaps(self, from: Int, until: Int) -> Bool { max(@from, from) < min(@until, until) }
 pub fn Field.is_held(self, hour: Int) -> Bool { @holds.any(hold => hold.covers(hour)) }
 
+pub fn Field.is_held_during(self, from: Int, until: Int) -> Bool {
+  @holds.any(hold => hold.overlaps(from, until))
+}
+
 pub fn Gate.only_drains(self) -> Bool { @outlets.all(outlet => outlet.to is :drain) }
 pub fn Gate.total_shares(self) -> Int { @outlets.sum(outlet => outlet.share) }
 
@@ -187,6 +191,13 @@ pub fn Farm.start_volumes(self) -> List<Size> {
   claim every at, field in @fields { result[at] == field.start_mm * field.area_m2 }
 
   @fields.map(field => Size(field.litres_at(field.start_mm)))
+}
+
+// Without rain or a freeboard, shutting every gate keeps any field safe.
+pub fn Farm.needs_room(self) -> Bool {
+  @fields.any(
+    field => field.safe_mm < field.brim_mm or field.litres_of_rain_per_day.any(litres => litres > 0)
+  )
 }
 
 // The same farm, with sources that no gate can use up.

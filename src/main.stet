@@ -21,7 +21,7 @@ data PlanOptions {
 Command is cli.Cli
 
 type BadInput { message: Text }
-type Answer { output: Text, exit_code: u8 = 0 }
+type Answer { output: Text, exit_code: u8 = 0, complaint: Text? = none }
 
 fn read_text(file: cli.File) -> Text {
   io.read_text(file.path()) catch e { fail BadInput { message: e.unquoted() } }
@@ -41,7 +41,14 @@ fn run(command: Command) -> Answer {
   match command {
     :plan(farm_file, options) => {
       farm = read_farm(farm_file)
-      plan = planner.plan(farm)
+      plan = planner.plan(farm) catch failure {
+        if options.csv {
+          return Answer { output: "", exit_code: 1, complaint: "{failure}" }
+        }
+
+        return Answer { output: report.of_no_safe_plan(farm, failure), exit_code: 1 }
+      }
+
       Answer {
         output: if options.csv { plan.schedule.to_csv(farm) } else { report.of_plan(farm, plan) },
       }
@@ -59,6 +66,10 @@ fn main() -> u8 {
   command = cli.read<Command>("paddy") catch e { return cli.report(e) }
   answer = run(command) catch e {
     return io.report(2, "paddy: {system.unquoted_line(e.message)}")
+  }
+
+  if answer.complaint is some(line) {
+    return io.report(answer.exit_code, "{system.unquoted_line(line)}")
   }
 
   io.with_stdout(add => add(answer.output)) catch e {

@@ -457,3 +457,54 @@ test "each held field that's above its safe depth gets one caution" with scenari
     """
   expect_report(given, "intake,2027-05-01 06:00,2027-05-01 16:00,2.92", 0, printed)
 }
+
+// The hold touches the second shift, and one shift is too short to make room in east.
+fn flooded_by_rain() -> Survey {
+  fields = [
+    survey.Field { ..paddy("east", 102, 90, "bottom", loss: 6), target_mm: 60 },
+    survey.Field { ..paddy("bottom", 100, loss: 8), area_m2: 1500, overflow_mm: 120 },
+  ]
+  gates = [
+    sluice("fork", "canal", "east bottom", 40),
+    sluice("outfall", "east", "drain", 1),
+    sluice("tail", "bottom", "drain", 8, sill_mm: 40),
+  ]
+  given = hillside(fields, gates, [sprayed("east", 15, 111)], inflow: [20], days: 2)
+  Survey { ..given, rain_mm_per_day: [0, 54] }
+}
+
+test "with no safe plan, the fallback is reported" with scenarios {
+  printed = """
+    No safe plan was found. With only the outfalls open:
+
+    Holding periods
+      BROKEN: east (molinate) overflows 20 m3 into bottom, from 2027-05-02 20:00 to 2027-05-03 06:00
+
+    Depths in mm (* in a holding period)
+      field   target  start  day 1  day 2
+      east        60     90    *72   *100
+      bottom      50     50     33     41
+
+    Shortfalls
+      bottom is up to 17 mm (26 m3) short from 2027-05-01 18:00 to 2027-05-03 06:00
+
+    Water balance in m3
+        in the fields at the start  165.000
+      + inflow                      960.000
+      + rain                        135.000
+      - inflow not taken            960.000
+      - daily losses                 36.000
+      - sent to the drain           102.000
+      = in the fields at the end    162.000
+
+    """
+  expect_report(flooded_by_rain(), none, 1, printed)
+}
+
+test "with no safe plan, no schedule is printed" with scenarios {
+  with_tool(() => {
+    write_file("farm", json.encode(flooded_by_rain()))
+    expect run_command("plan farm --csv")
+      == CommandResult { exit_code: 1, stderr: "No safe plan was found.\n" }
+  })
+}

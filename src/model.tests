@@ -40,6 +40,23 @@ pub fn simulate_plainly(given: Survey, settings: Settings) -> List<Hour> {
   hours
 }
 
+// Each outfall is fully open, except in the shifts that its field's holds touch.
+pub fn only_outfalls(given: Survey) -> Settings {
+  var settings: Settings = Map()
+  for gate in given.gates {
+    if surveyed(given, gate.from) is none or gate.to != ["drain"] or gate.capacity_m3h == 0 {
+      continue
+    }
+
+    for hours in List.filled_by(given.days * 24, hour => Int(hour)).chunks(given.shift_hours) {
+      if hours.any(hour => is_treated(given, gate.from, hour)) { continue }
+      for hour in hours { settings[(gate.name, hour)] = gate.capacity_m3h.units }
+    }
+  }
+
+  settings
+}
+
 fn at_start(given: Survey) -> Map<Text, Int> {
   Map.of(given.fields, field => ("{field.name}", field.depth_mm * field.area_m2))
 }

@@ -3,6 +3,7 @@
 pub module
 
 import ./allocation { Allocation }
+import ./fallback
 import ./farm { Farm }
 import ./holds
 import ./routes { Network }
@@ -14,7 +15,36 @@ import ./trial { Shift }
 pub data Plan { schedule: Schedule, forecast: Forecast, unmet: List<Unmet> }
 pub data Unmet { shortfall: Shortfall, blockers: List<Blocker> }
 
-pub fn plan(farm: Farm) -> Plan {
+// No schedule was found that keeps every hold. `fallback` is what comes of opening only the
+// outfalls.
+pub data NoSafePlan { fallback: Forecast }
+
+pub NoSafePlan is Shown {
+  fn text(self) -> LogLine { "No safe plan was found." }
+}
+
+pub fn plan(farm: Farm) -> Plan fails NoSafePlan {
+  claim if succeeds {
+    result.forecast == simulation.forecast(farm, result.schedule)
+  }
+
+  claim if succeeds {
+    result.forecast.keeps_holds() and nothing_leaves_a_hold(farm, result.forecast)
+  }
+
+  claim if succeeds {
+    result.unmet.map(unmet => unmet.shortfall) == shortfalls.find(farm, result.forecast)
+  }
+
+  claim if fallback.forecast(farm).keeps_holds() { succeeds }
+
+  if not farm.needs_room() { return best_draft(farm) }
+  least = fallback.forecast(farm)
+  if not least.keeps_holds() { fail NoSafePlan { fallback: least } }
+  best_draft(farm)
+}
+
+fn best_draft(farm: Farm) -> Plan {
   claim result.forecast == simulation.forecast(farm, result.schedule)
   claim result.forecast.keeps_holds() and nothing_leaves_a_hold(farm, result.forecast)
   claim result.unmet.map(unmet => unmet.shortfall) == shortfalls.find(farm, result.forecast)

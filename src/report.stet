@@ -8,7 +8,7 @@ import ./farm { Farm }
 import ./freeboard
 import ./holds { Breach }
 import ./ledger { Ledger, Way }
-import ./planner { Plan }
+import ./planner { NoSafePlan, Plan }
 import ./schedule { Schedule, cubic_metres }
 import ./shortfalls { Blocker, Shortfall }
 import ./simulation { Forecast }
@@ -25,6 +25,10 @@ pub fn of_plan(farm: Farm, plan: Plan) -> Text {
     unmet => (unmet.shortfall, unmet.blockers.map(blocker => explain(farm, blocker)))
   )
   "{openings}\n{forecast_sections(farm, plan.forecast, short).join("\n")}"
+}
+
+pub fn of_no_safe_plan(farm: Farm, failure: NoSafePlan) -> Text {
+  "{failure} With only the outfalls open:\n\n{of_check(farm, failure.fallback)}"
 }
 
 pub fn explain(farm: Farm, blocker: Blocker) -> Text {

@@ -279,5 +279,5 @@ fn Search.priming(self, feeder: Size, volume: Int, request: Request) -> Need {
 
 // Gates stay as they're set for a whole shift, so a hold in any part of it counts.
 fn Search.is_held(self, field: Size) -> Bool {
-  @farm.fields[field].holds.any(hold => hold.overlaps(@shift.from, @shift.until))
+  @farm.fields[field].is_held_during(@shift.from, @shift.until)
 }

@@ -17,6 +17,13 @@ pub fn Schedule.all_shut(farm: Farm) -> Schedule {
   Schedule { settings: List.filled(farm.hours, List<Size>.filled(farm.gates.size, 0)) }
 }
 
+// The gates' settings for each shift.
+internal type Course = List<List<Size>>
+
+internal fn Schedule.of_course(farm: Farm, course: Course) -> Schedule {
+  Schedule { settings: List.filled_by(farm.hours, hour => course[hour / farm.shift_hours]) }
+}
+
 pub fn Schedule.add(edit self, farm: Farm, opening: Opening) fails Invalid {
   // The opening is made in full, or refused, and nothing else changes.
   claim if fails { self == old self }
