@@ -1,8 +1,11 @@
-// Chooses the gate settings for one shift. It starts with every gate shut, and hands out water a
-// small portion at a time. A portion is kept only if the simulator shows that it breaks no hold,
-// reaches its field, and takes nothing that another field needs.
+// Chooses the gate settings for one shift. It starts with every gate shut but those that make room
+// for rain, and hands out water a small portion at a time. A portion is kept only if the simulator
+// shows that it breaks no hold, leaves that room, reaches its field, and takes nothing that another
+// field needs.
 import ./farm { Farm, Place }
 import ./holds { Breach }
+import ./lowering
+import ./outlook { Outlook, Refusal }
 import ./routes { Leg, Network, Request, Route, Search }
 import ./shortfalls { Blocker }
 import ./trial { Shift, Trial }
@@ -10,17 +13,17 @@ import ./trial { Shift, Trial }
 pub type Allocation {
   farm: read Farm,
   network: read Network,
+  outlook: read Outlook,
   shift: Shift,
   pub readonly trial: Trial,
+  relief: List<Size> = [],    // the gates that were opened to make room for rain
   primed: Set<Size> = Set(),  // the fields that were raised to pass water to another
 }
 
-pub fn Allocation.new(farm: Farm, network: Network, take shift: Shift) -> Allocation {
-  trial = Trial.new(farm, shift, List<Size>.filled(farm.gates.size, 0)) catch _ {
-    panic("no water moves while every gate is shut")
-  }
-
-  Allocation { farm, network, shift, trial }
+pub fn Allocation.new(outlook: Outlook, network: Network, take shift: Shift) -> Allocation {
+  trial = lowering.least(outlook, shift)
+  relief = List.filled_by(trial.settings.size, at => Size(at)).filter(at => trial.settings[at] > 0)
+  Allocation { farm: outlook.farm, network, outlook, shift, trial, relief }
 }
 
 // Serves every field's target before anyone's reserve. Returns what kept each field from its
@@ -50,13 +53,20 @@ pub fn Allocation.share_out(
 // on the same farm with ample inflow.
 pub fn Allocation.add_hidden_blockers(
   self,
-  ample: Farm,
+  ample: Outlook,
   targets: [Int],
   edit blockers: List<List<Blocker>>,
 ) {
   // A gate that ran short could now carry enough to break a hold, and then there's nothing to try.
-  trial = Trial.new(ample, @shift, @trial.settings) catch _ { return }
-  supposed = Allocation { farm: ample, network: @network, shift: @shift, trial }
+  trial = ample.attempt(@shift, @trial.settings) catch _ { return }
+  supposed = Allocation {
+    farm: ample.farm,
+    network: @network,
+    outlook: ample,
+    shift: @shift,
+    trial,
+  }
+
   for field, edit known in blockers {
     if not known.any(blocker => blocker is :source_used_up(_)) { continue }
     if trial.volumes[field] >= targets[field] { continue }
@@ -66,6 +76,43 @@ pub fn Allocation.add_hidden_blockers(
       if blocker is not :unconnected { known.push_unique(blocker) }
     }
   }
+}
+
+// A field that's lowered for rain is short for that reason, even if no water could reach it anyway.
+// So this names the held field in the shift that lowers it, and then while the room is still
+// needed. `earlier` has the blockers of the shift before.
+pub fn Allocation.add_room_blockers(
+  self,
+  targets: [Int],
+  earlier: [List<Blocker>],
+  edit blockers: List<List<Blocker>>,
+) {
+  if @shift.from >= @outlook.ceilings.until() { return }
+  for field, edit known in blockers {
+    if @trial.volumes[field] >= targets[field] or names_room(known) { continue }
+    var held = @lowered_for(field)
+    if held is none and earlier.get(field) is some(before) and names_room(before) {
+      var refilled = copy @trial.volumes
+      refilled[field] = targets[field]
+      held = @outlook.lacks_room(@shift.until, refilled)
+    }
+
+    if held is some(at) { known.push(:room_kept(at)) }
+  }
+}
+
+pub fn names_room(blockers: [Blocker]) -> Bool { blockers.any(blocker => blocker is :room_kept(_)) }
+
+// Finds a held field that needs this field's gates to be open.
+fn Allocation.lowered_for(self, field: Size) -> Size? {
+  var settings = @trial.settings
+  for at in @relief {
+    if @farm.gates[at].from == :field(field) { settings[at] = 0 }
+  }
+
+  if settings == @trial.settings { return none }
+  _ = @outlook.attempt(@shift, settings) catch refusal { return refusal.field() }
+  none
 }
 
 fn Allocation.missing(self, aims: [Int]) -> List<Int> {
@@ -90,7 +137,7 @@ fn Allocation.drain_surplus(edit self, aims: [Int]) {
 fn Allocation.open_further(edit self, gate: Size, rate: Int, aims: [Int]) -> Bool {
   var settings = @trial.settings
   settings[gate] += rate
-  trial = Trial.new(@farm, @shift, settings) catch _ { return false }
+  trial = @outlook.attempt(@shift, settings) catch _ { return false }
   if @deprived_by(trial, aims) is not none { return false }
   @trial = trial
   true
@@ -222,7 +269,8 @@ type Rejection { leg: Leg, blocker: Blocker }
 // Changes a request so that the next search finds another route. Returns whether the blocker is
 // worth reporting.
 fn avoid(edit request: Request, route: Route, rejection: Rejection) -> Bool {
-  if route.donors.last() is some(donor) and rejection.blocker is not :would_leak(_, _) {
+  if route.donors.last() is some(donor)
+      and rejection.blocker is not :would_leak(_, _) | :room_kept(_) {
     // The surplus may lie too low, or be feeding someone, so try fresh water from above.
     request.barred_donors.push(donor)
     return rejection.blocker is :needed_by(_)
@@ -243,10 +291,7 @@ fn Allocation.try_route(self, route: Route, short: Size, aims: [Int]) -> Trial {
     settings[leg.gate] = min(settings[leg.gate] + leg.change, @farm.gates[leg.gate].capacity)
   }
 
-  trial = Trial.new(@farm, @shift, settings) catch breach {
-    leg = leaking_leg(@farm, route, breach)
-    fail Rejection { leg, blocker: :would_leak(leg.gate, breach.field) }
-  }
+  trial = @outlook.attempt(@shift, settings) catch refusal { fail refused(@farm, route, refusal) }
 
   deprived = @deprived_by(trial, aims)
   if deprived is none and @is_progress(route, trial) { return trial }
@@ -297,6 +342,19 @@ fn Allocation.deprived_by(self, trial: Trial, aims: [Int]) -> Size? {
   }
 
   none
+}
+
+fn refused(farm: Farm, route: Route, refusal: Refusal) -> Rejection {
+  match refusal {
+    :leak(breach) => {
+      leg = leaking_leg(farm, route, breach)
+      Rejection { leg, blocker: :would_leak(leg.gate, breach.field) }
+    }
+    :no_room(field) => {
+      leg = leaking_leg(farm, route, Breach { field, cause: :overflow })
+      Rejection { leg, blocker: :room_kept(field) }
+    }
+  }
 }
 
 // Picks the gate to blame for a breach: the one that's breached, or a shared one that floods a

@@ -134,7 +134,10 @@ fn audit_plan(seed: Int, kind: Kind) {
   var rng = random.new(seed)
   given = random_survey(edit rng, kind)
   farm = built(given)
-  plan = planner.plan(farm)
+  audit_planned(given, farm, planner.plan(farm), kind)
+}
+
+fn audit_planned(given: Survey, farm: Farm, plan: planner.Plan, kind: Kind) {
   expect audit(given, farm, plan.schedule, plan.forecast) == 0
   compare_with_model(given, farm, plan.schedule, plan.forecast)
   audit_shortfalls(given, farm, plan, most_slack: if kind is :even { 50 } else { Int.max_value() })
@@ -157,6 +160,39 @@ test "so does a plan for a farm with uneven shares and brims" {
 test "so does a plan for a farm whose floors are within a brim of each other" {
   set_time_limit(120s)
   audit_plan(each(0..1500), :stepped)
+}
+
+fn audit_wet_plan(seed: Int, kind: Kind) {
+  var rng = random.new(seed)
+  given = wet_survey(edit rng, kind)
+  farm = built(given)
+  least = model.simulate_plainly(given, model.only_outfalls(given))
+  is_owed = least.all(hour => hour.leaks.is_empty())
+  plan = planner.plan(farm) catch failure {
+    expect not is_owed
+    compare_with_model(
+      given,
+      farm,
+      Schedule.of_course(farm, fallback.course(farm)),
+      failure.fallback,
+    )
+    return
+  }
+
+  audit_planned(given, farm, plan, kind)
+  if not is_owed { return }
+  for at, hour in plan.forecast.hours {
+    for number, field in model.top_down(given) {
+      if not is_treated(given, field.name, at) { continue }
+      expect hour.ledger.volumes[number]
+        <= max(model.safe_litres(given, field), model.litres_in(least[at].water, field.name))
+    }
+  }
+}
+
+test "a wet farm gets a plan that's as safe as the fallback, whenever that keeps every hold" {
+  set_time_limit(120s)
+  audit_wet_plan(each(0..500), each(Kind.all))
 }
 
 fn audit_careless(seed: Int, kind: Kind, is_wet: Bool = false) {

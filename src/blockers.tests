@@ -125,6 +125,7 @@ fn Case.is_blocked(self, path: Path) -> Bool {
 }
 
 fn Case.is_true(self, blocker: Blocker) -> Bool {
+  if blocker is :room_kept(field) { return @may_need_room(field) }
   if blocker is :unconnected { return not @paths.any(path => is_from_source(@farm, path)) }
   @paths.any(path => {
     top = path[path.size - 1]
@@ -144,10 +145,40 @@ fn Case.stands_at(self, blocker: Blocker, link: Link) -> Bool {
     :held_above(field) => link.from == :field(field)
     :would_leak(gate, field) =>
       link.gate == gate and @disturbed_by(gate).any(place => @reaches(place, field))
+    :room_kept(field) => link.gate is some(gate) and @is_joined(gate, field)
     :no_gain(gate) => link.gate == gate
     :needed_by(field) => field != @unmet.shortfall.field and @reaches(link.from, field)
     :uphill(_, _) | :unconnected => false
   }
+}
+
+// Whether a field is held in this shift or a later one, with rain still to come or a freeboard.
+fn Case.may_need_room(self, field: Size) -> Bool {
+  from = @unmet.shortfall.hour - @given.shift_hours
+  hours = List.filled_by(@farm.hours - from, passed => from + passed)
+  hours.any(hour => is_treated(@given, @farm.fields[field].name, hour))
+    and (@given.freeboard_mm > 0
+      or hours.any(hour => @plan.forecast.hours[hour].ledger.rain.sum() > 0))
+}
+
+// Whether a gate's outlets are joined to a field by spillways and gates between fields. These count
+// in both directions, since a fuller neighbor takes less of the water that has to be let out.
+fn Case.is_joined(self, gate: Size, field: Size) -> Bool {
+  var joins = List<(Place, Place)>()
+  for at, above in @farm.fields { joins.push((:field(at), above.spillway)) }
+  for other in @farm.gates {
+    for outlet in other.outlets { joins.push((other.from, outlet.to)) }
+  }
+
+  var reached: List<Place> = [:field(field)]
+  for _ in @farm.fields {
+    for (a, b) in joins {
+      if a is :field(_) and reached.has(b) { reached.push_unique(a) }
+      if b is :field(_) and reached.has(a) { reached.push_unique(b) }
+    }
+  }
+
+  @farm.gates[gate].outlets.any(outlet => reached.has(outlet.to))
 }
 
 // A gate raises its outlets and lowers its supply, and water backs up in the fields that feed those
@@ -194,6 +225,7 @@ fn Case.is_borne_out(self, blocker: Blocker, slack: Int) -> Bool {
       hours.any(hour => has_stalled(@farm, gate, forecast.hours[hour].ledger, @over_shift(slack)))
     :needed_by(field) =>
       forecast.volumes_after(end)[field] < @farm.fields[field].target() + @over_shift(slack)
+    :room_kept(field) => @may_need_room(field)
     :no_gain(_) => hours.any(
       hour => forecast.hours[hour].ledger.moves.any(
         move => move.to == :field(@unmet.shortfall.field)

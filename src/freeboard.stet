@@ -3,6 +3,7 @@
 pub module
 
 import ./farm { Farm }
+import ./holds
 import ./simulation { Forecast }
 
 // A held field is at its deepest `hour` hours after the start. `room_mm` is rounded down.
@@ -26,4 +27,34 @@ pub fn peaks(farm: Farm, forecast: Forecast) -> List<Peak> {
   }
 
   found
+}
+
+// No field ends a held hour above both its safe depth and its depth in the other forecast.
+pub spec fn keeps_as_well(farm: Farm, forecast: Forecast, other: Forecast) -> Bool {
+  every hour in 0..farm.hours {
+    every at, field in farm.fields {
+      if holds.is_in_hold(farm, at, hour) {
+        litres_after(forecast, hour, at)
+          <= max(field.safe_mm * field.area_m2, litres_after(other, hour, at))
+      }
+    }
+  }
+}
+
+spec fn litres_after(forecast: Forecast, number: Int, field: Int) -> Int {
+  hour = forecast.hours.get(number) else return 0
+  hour.ledger.volumes.get(field) else 0
+}
+
+internal fn is_no_worse(farm: Farm, forecast: Forecast, other: Forecast) -> Bool {
+  claim if result { keeps_as_well(farm, forecast, other) }
+
+  for hour in 0..farm.hours {
+    for at, field in farm.fields {
+      most = max(field.safe(), other.hours[hour].ledger.volumes[at])
+      if forecast.hours[hour].ledger.volumes[at] > most and field.is_held(hour) { return false }
+    }
+  }
+
+  true
 }

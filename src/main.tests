@@ -508,3 +508,116 @@ test "with no safe plan, no schedule is printed" with scenarios {
       == CommandResult { exit_code: 1, stderr: "No safe plan was found.\n" }
   })
 }
+
+test "a plan withholds water that would leave too little room later" with scenarios {
+  fields = [paddy("east", 102, 76), terrace("west", 101, 10, 120)]
+  gates = [sluice("fork", "canal", "east west", 40)]
+  given = hillside(fields, gates, [sprayed("east", 0, 96)], inflow: [20], days: 2)
+  printed = """
+    Gate openings
+      Every gate stays shut.
+
+    Holding periods
+      No treated water leaves its field.
+
+    Depths in mm (* in a holding period)
+      field  target  start  day 1  day 2
+      east       50    *76    *76   *100
+      west       50     10     10     34
+
+    Shortfalls
+      west is 40 mm (40 m3) short at 2027-05-02 06:00
+        - room is kept for rain in east
+      west is 16 mm (16 m3) short at 2027-05-03 06:00
+        - opening gate fork any more would let treated water out of east
+
+    Water balance in m3
+        in the fields at the start   86.000
+      + inflow                      960.000
+      + rain                         48.000
+      - inflow not taken            960.000
+      - daily losses                  0.000
+      - sent to the drain             0.000
+      = in the fields at the end    134.000
+
+    """
+  expect_report(Survey { ..given, shift_hours: 24, rain_mm_per_day: [0, 24] }, none, 0, printed)
+}
+
+test "a plan lowers a field before its hold, and still serves the others" with scenarios {
+  fields = [
+    survey.Field { ..paddy("east", 102, 80), target_mm: 80 },
+    survey.Field { ..terrace("west", 101, 50, 120), loss_mm_per_day: [24, 44] },
+  ]
+  gates = [
+    sluice("intake", "canal", "east", 40),
+    sluice("sluice", "canal", "west", 1),
+    sluice("outfall", "east", "drain", 1),
+    sluice("tail", "west", "drain", 40),
+  ]
+  given = hillside(fields, gates, [sprayed("east", 24, 120)], inflow: [20], days: 2)
+  printed = """
+    Gate openings
+      gate     open              close             m3/h
+      sluice   2027-05-01 06:00  2027-05-02 06:00     1
+      outfall  2027-05-01 06:00  2027-05-02 06:00     1
+
+    Holding periods
+      No treated water leaves its field.
+
+    Depths in mm (* in a holding period)
+      field  target  start  day 1  day 2
+      east       80     80    *56   *100
+      west       50     50     50     50
+
+    Shortfalls
+      east is 24 mm (24 m3) short at 2027-05-02 06:00
+        - room is kept for rain in east
+
+    Water balance in m3
+        in the fields at the start  130.000
+      + inflow                      960.000
+      + rain                         88.000
+      - inflow not taken            936.000
+      - daily losses                 68.000
+      - sent to the drain            24.000
+      = in the fields at the end    150.000
+
+    """
+  expect_report(Survey { ..given, shift_hours: 24, rain_mm_per_day: [0, 44] }, none, 0, printed)
+}
+
+test "a freeboard comes before the targets, even with no rain forecast" with scenarios {
+  fields = [survey.Field { ..paddy("east", 102, 94), target_mm: 80 }, terrace("west", 101, 30, 120)]
+  gates = [sluice("fork", "canal", "east west", 40), sluice("outfall", "east", "drain", 2)]
+  given = hillside(fields, gates, [sprayed("east", 12, 108)], inflow: [20])
+  printed = """
+    Gate openings
+      gate     open              close             m3/h
+      outfall  2027-05-01 06:00  2027-05-01 18:00     2
+
+    Holding periods
+      No treated water leaves its field.
+
+    Depths in mm (* in a holding period)
+      field  target  start  day 1
+      east       80     94    *70
+      west       50     30     30
+
+    Shortfalls
+      east is up to 10 mm (10 m3) short from 2027-05-01 18:00 to 2027-05-02 06:00
+        - room is kept for rain in east
+      west is up to 20 mm (20 m3) short from 2027-05-01 18:00 to 2027-05-02 06:00
+        - room is kept for rain in east
+
+    Water balance in m3
+        in the fields at the start  124.000
+      + inflow                      480.000
+      - inflow not taken            480.000
+      - daily losses                  0.000
+      - sent to the drain            24.000
+      = in the fields at the end    100.000
+
+    """
+  expect_report(Survey { ..given, freeboard_mm: 30 }, none, 0, printed)
+}

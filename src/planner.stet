@@ -3,9 +3,12 @@
 pub module
 
 import ./allocation { Allocation }
+import ./ceilings { Ceilings }
 import ./fallback
 import ./farm { Farm }
+import ./freeboard
 import ./holds
+import ./outlook { Outlook }
 import ./routes { Network }
 import ./schedule { Opening, Schedule }
 import ./shortfalls { Blocker, Shortfall }
@@ -36,28 +39,41 @@ pub fn plan(farm: Farm) -> Plan fails NoSafePlan {
     result.unmet.map(unmet => unmet.shortfall) == shortfalls.find(farm, result.forecast)
   }
 
-  claim if fallback.forecast(farm).keeps_holds() { succeeds }
+  claim if fallback.forecast(farm).keeps_holds() {
+    succeeds and freeboard.keeps_as_well(farm, result.forecast, fallback.forecast(farm))
+  }
 
-  if not farm.needs_room() { return best_draft(farm) }
+  if not farm.needs_room() { return best_draft(farm, Outlook.dry(farm)) }
   least = fallback.forecast(farm)
   if not least.keeps_holds() { fail NoSafePlan { fallback: least } }
-  best_draft(farm)
+  outlook = Outlook {
+    farm,
+    ceilings: Ceilings.matching(farm, least),
+    course: fallback.course(farm),
+  }
+
+  best = best_draft(farm, outlook)
+  if not freeboard.is_no_worse(farm, best.forecast, least) {
+    panic("each shift kept to the ceilings")
+  }
+
+  best
 }
 
-fn best_draft(farm: Farm) -> Plan {
+fn best_draft(farm: Farm, outlook: Outlook) -> Plan {
   claim result.forecast == simulation.forecast(farm, result.schedule)
   claim result.forecast.keeps_holds() and nothing_leaves_a_hold(farm, result.forecast)
   claim result.unmet.map(unmet => unmet.shortfall) == shortfalls.find(farm, result.forecast)
 
   // The first draft looks no further than each shift. Its shortfalls show who should stock up.
-  var best = draft(farm, [], may_drain: true)
+  var best = draft(farm, outlook, [], may_drain: true)
   foreseen = best.unmet.map(unmet => unmet.shortfall)
 
   // Stocking up can leave a held field no room for a shared gate's water, and draining can throw
   // away what a neighbor could have had later. So try both ways, and keep whichever is best.
   for may_drain in [true, false] {
     if best.unmet.is_empty() { break }
-    other = draft(farm, foreseen, may_drain)
+    other = draft(farm, outlook, foreseen, may_drain)
     if other.total_shortfall() < best.total_shortfall() { best = other }
     if not farm.gates.any(gate => gate.only_drains()) { break }
   }
@@ -67,22 +83,24 @@ fn best_draft(farm: Farm) -> Plan {
 
 fn Plan.total_shortfall(self) -> i128 { @unmet.sum(unmet => i128(unmet.shortfall.litres)) }
 
-fn draft(farm: Farm, foreseen: [Shortfall], may_drain: Bool) -> Plan {
+fn draft(farm: Farm, outlook: Outlook, foreseen: [Shortfall], may_drain: Bool) -> Plan {
   claim result.forecast == simulation.forecast(farm, result.schedule)
   claim result.forecast.keeps_holds() and nothing_leaves_a_hold(farm, result.forecast)
   claim result.unmet.map(unmet => unmet.shortfall) == shortfalls.find(farm, result.forecast)
 
   network = Network.new(farm)
-  ample = farm.with_ample_inflow()
+  ample_farm = farm.with_ample_inflow()
+  ample = Outlook { ..outlook, farm: ample_farm }
   targets = farm.fields.map(field => field.target())
   var schedule = Schedule.all_shut(farm), volumes = farm.start_volumes()
   var blockers = List<List<List<Blocker>>>()  // by shift, and then by field
   for number in 0..farm.hours / farm.shift_hours {
     from = number * farm.shift_hours
     until = from + farm.shift_hours
-    var allocation = Allocation.new(farm, network, Shift { from, until, opening: volumes })
+    var allocation = Allocation.new(outlook, network, Shift { from, until, opening: volumes })
     var blocked = allocation.share_out(targets, with_reserves(farm, foreseen, until), may_drain)
     allocation.add_hidden_blockers(ample, targets, edit blocked)
+    allocation.add_room_blockers(targets, blockers.last() else [], edit blocked)
     blockers.push(blocked)
     volumes = allocation.trial.volumes
     for gate, litres_per_hour in allocation.trial.settings {

@@ -38,6 +38,7 @@ pub fn explain(farm: Farm, blocker: Blocker) -> Text {
     :held_above(field) =>
       "the water would have to come from {farm.fields[field].name}, which is in a holding period"
     :would_leak(gate, field) => "opening gate {farm.gates[gate].name} any more would let treated water out of {farm.fields[field].name}"
+    :room_kept(field) => "room is kept for rain in {farm.fields[field].name}"
     :uphill(gate, field) =>
       "gate {farm.gates[gate].name} would have to run uphill to {farm.fields[field].name}"
     :too_low(gate) => "the water behind gate {farm.gates[gate].name} doesn't stand high enough"

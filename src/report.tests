@@ -264,6 +264,7 @@ test "each blocker is explained, with the right names" {
     (:gate_full(1), "gate ab can't carry any more"),
     (:held_above(1), "the water would have to come from b, which is in a holding period"),
     (:would_leak(0, 1), "opening gate in any more would let treated water out of b"),
+    (:room_kept(1), "room is kept for rain in b"),
     (:uphill(1, 0), "gate ab would have to run uphill to a"),
     (:too_low(1), "the water behind gate ab doesn't stand high enough"),
     (:needed_by(1), "the water would be taken from b, which needs it"),

@@ -14,6 +14,7 @@ pub type Blocker =
   | gate_full(gate: Size)
   | held_above(field: Size)  // the water would have to leave this held field
   | would_leak(gate: Size, field: Size)  // the gate would let water out of this held field
+  | room_kept(field: Size)  // more water would leave this held field too little room for rain
   | uphill(gate: Size, field: Size)  // this outlet's floor is above the top level behind the gate
   | too_low(gate: Size)  // the water behind the gate doesn't stand high enough
   | needed_by(field: Size)  // the water would be taken from this field, which has none to spare

@@ -1,5 +1,6 @@
 // Tries one set of gate settings for a whole shift. The planner learns what water does only from
 // here, so it has no physics of its own that could disagree with the simulator's.
+import ./ceilings { Ceilings }
 import ./farm { Farm }
 import ./ledger { Move }
 import ./simulation
@@ -12,16 +13,22 @@ pub fn Shift.hours(self) -> Int { @until - @from }
 // Settings that keep every hold, and what comes of them, in litres.
 pub type Trial {
   pub readonly settings: List<Size>,
-  pub readonly volumes: List<Size>,   // in each field at the end
-  pub readonly spilled: List<Int>,    // by each field
-  pub readonly unused: List<Int>,     // at each source
-  pub readonly ran_out: List<Bool>,   // whether each source did, in any hour
-  pub readonly last_flow: List<Int>,  // through each gate in the last hour
+  pub readonly volumes: List<Size>,     // in each field at the end
+  pub readonly spilled: List<Int>,      // by each field
+  pub readonly unused: List<Int>,       // at each source
+  pub readonly ran_out: List<Bool>,     // whether each source did, in any hour
+  pub readonly last_flow: List<Int>,    // through each gate in the last hour
+  pub readonly too_deep: Size? = none,  // the first held field to pass its ceiling
   moves: List<Move> = [],
 }
 
 // Fails with the first Breach, if there is one.
-pub fn Trial.new(farm: Farm, shift: Shift, take settings: List<Size>) -> Trial {
+pub fn Trial.new(
+  farm: Farm,
+  shift: Shift,
+  take settings: List<Size>,
+  ceilings: Ceilings = Ceilings.empty(),
+) -> Trial {
   var trial = Trial {
     settings,
     volumes: shift.opening,
@@ -34,6 +41,7 @@ pub fn Trial.new(farm: Farm, shift: Shift, take settings: List<Size>) -> Trial {
   for at in shift.from..shift.until {
     hour = simulation.next_hour(farm, at, trial.volumes, trial.settings)
     if hour.breaches.first() is some(breach) { fail breach }
+    trial.too_deep = trial.too_deep else ceilings.too_deep(at, hour.ledger.volumes)
 
     for source, litres in hour.ledger.unused {
       trial.unused[source] += litres

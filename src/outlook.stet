@@ -1,0 +1,50 @@
+// Looks ahead over the rest of the period. The planner always has a course in hand that would keep
+// every hold and every ceiling to the end, and only accepts a shift that leaves this true. So it
+// can't be cornered by later rain.
+import ./ceilings { Ceilings }
+import ./farm { Farm }
+import ./holds { Breach }
+import ./schedule { Course }
+import ./simulation
+import ./trial { Shift, Trial }
+
+pub data Outlook { farm: read Farm, ceilings: Ceilings, course: Course }
+
+// For a farm that needs no room, where nothing that one shift does can endanger another.
+pub fn Outlook.dry(farm: Farm) -> Outlook {
+  Outlook { farm, ceilings: Ceilings.empty(), course: [] }
+}
+
+pub type Refusal =
+  | leak(Breach)          // a hold would be broken within the shift
+  | no_room(field: Size)  // this held field would be too deep, or would leak in a later shift
+
+pub fn Refusal.field(self) -> Size {
+  match self {
+    :leak(breach) => breach.field
+    :no_room(field) => field
+  }
+}
+
+pub fn Outlook.attempt(self, shift: Shift, take settings: List<Size>) -> Trial fails Refusal {
+  trial = Trial.new(@farm, shift, settings, @ceilings) catch breach { fail :leak(breach) }
+  if (trial.too_deep else @lacks_room(shift.until, trial.volumes)) is some(field) {
+    fail :no_room(field)
+  }
+
+  trial
+}
+
+// Follows the course from an hour on, and finds the first held field to leak or pass its ceiling.
+pub fn Outlook.lacks_room(self, from: Int, opening: [Size]) -> Size? {
+  if from >= @ceilings.until() { return none }
+  var volumes = copy opening
+  for at in from..@ceilings.until() {
+    hour = simulation.next_hour(@farm, at, volumes, @course[at / @farm.shift_hours])
+    if hour.breaches.first() is some(breach) { return breach.field }
+    volumes = hour.ledger.volumes
+    if @ceilings.too_deep(at, volumes) is some(field) { return field }
+  }
+
+  none
+}
