@@ -363,7 +363,7 @@ fn leaking_leg(farm: Farm, route: Route, breach: Breach) -> Leg {
   obvious = route.legs.first_where(leg => match breach.cause {
     :open_gate(gate) | :backflow(gate) => leg.gate == gate
     :overflow => farm.gates[leg.gate].outlets.any(
-      outlet => outlet.to != :field(leg.to) and spills_to(farm, outlet.to, breach.field)
+      outlet => outlet.to != :field(leg.to) and farm.spills_to(outlet.to, breach.field)
     )
   })
 
@@ -373,19 +373,8 @@ fn leaking_leg(farm: Farm, route: Route, breach: Breach) -> Leg {
 // Whether a gate sends water toward the held field, or lowers the water that it would run back to.
 fn may_cause(farm: Farm, at: Size, breach: Breach) -> Bool {
   gate = farm.gates[at]
-  gate.outlets.any(outlet => spills_to(farm, outlet.to, breach.field))
+  gate.outlets.any(outlet => farm.spills_to(outlet.to, breach.field))
     or (breach.cause is :backflow(open)
       and gate.from is :field(_)
       and gate.from == farm.gates[open].from)
-}
-
-// Whether a flood in a place would reach a field.
-fn spills_to(farm: Farm, from: Place, field: Size) -> Bool {
-  var place = from
-  while place is :field(at) {
-    if at == field { return true }
-    place = farm.fields[at].spillway
-  }
-
-  false
 }

@@ -166,6 +166,26 @@ pub fn Farm.top_level_mm(self, place: Place) -> Int {
 // Whether a floor is above any water that could be behind a gate.
 pub fn Farm.is_uphill(self, from: Place, to: Place) -> Bool { @height_mm(to) > @top_level_mm(from) }
 
+// Whether a flood in a place would reach a field.
+internal fn Farm.spills_to(self, from: Place, field: Size) -> Bool {
+  @floods(from, at => at == field)
+}
+
+// Whether it would reach one that's held at some time from this hour on.
+internal fn Farm.spills_to_hold(self, from: Place, hour: Int) -> Bool {
+  @floods(from, at => @fields[at].is_held_during(hour, @hours))
+}
+
+fn Farm.floods(self, from: Place, matters: fn(Size) -> Bool) -> Bool {
+  var place = from
+  while place is :field(at) {
+    if matters(at) { return true }
+    place = @fields[at].spillway
+  }
+
+  false
+}
+
 // Lists the fields that an hour's step may throttle, from the top down. A gate can only fill a
 // field to the top level behind it once an hour, however much it and a gate out of the field could
 // carry.

@@ -621,3 +621,49 @@ test "a freeboard comes before the targets, even with no rain forecast" with sce
     """
   expect_report(Survey { ..given, freeboard_mm: 30 }, none, 0, printed)
 }
+
+test "a plan lowers a held field, and one that would spill into it, through neighbors"
+    with scenarios {
+  fields = [
+    paddy("top", 103, 100, "east"),
+    paddy("east", 102, 76),
+    survey.Field { ..terrace("west", 101, 50, 120), area_m2: 4000 },
+    survey.Field { ..terrace("bottom", 100, 50, 120), area_m2: 2000 },
+  ]
+  gates = [
+    sluice("intake", "canal", "top", 40),
+    sluice("side", "top", "west", 1),
+    sluice("step", "east", "bottom", 1),
+  ]
+  given = hillside(fields, gates, [sprayed("east", 24, 120)], inflow: [20], days: 2)
+  printed = """
+    Gate openings
+      gate  open              close             m3/h
+      side  2027-05-01 06:00  2027-05-03 06:00     1
+      step  2027-05-01 06:00  2027-05-02 06:00     1
+
+    Holding periods
+      No treated water leaves its field.
+
+    Depths in mm (* in a holding period)
+      field   target  start  day 1  day 2
+      top         50    100     76    100
+      east        50     76    *52   *100
+      west        50     50     56    110
+      bottom      50     50     62    110
+
+    Shortfalls
+      Every field meets its target.
+
+    Water balance in m3
+        in the fields at the start  476.000
+      + inflow                      960.000
+      + rain                        384.000
+      - inflow not taken            960.000
+      - daily losses                  0.000
+      - sent to the drain             0.000
+      = in the fields at the end    860.000
+
+    """
+  expect_report(Survey { ..given, shift_hours: 24, rain_mm_per_day: [0, 48] }, none, 0, printed)
+}

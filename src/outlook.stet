@@ -4,7 +4,7 @@
 import ./ceilings { Ceilings }
 import ./farm { Farm }
 import ./holds { Breach }
-import ./schedule { Course }
+import ./schedule { Course, Schedule }
 import ./simulation
 import ./trial { Shift, Trial }
 
@@ -13,6 +13,12 @@ pub data Outlook { farm: read Farm, ceilings: Ceilings, course: Course }
 // For a farm that needs no room, where nothing that one shift does can endanger another.
 pub fn Outlook.dry(farm: Farm) -> Outlook {
   Outlook { farm, ceilings: Ceilings.empty(), course: [] }
+}
+
+// Holds a plan to the freeboard of a course that keeps every hold.
+pub fn Outlook.matching(farm: Farm, take course: Course) -> Outlook {
+  forecast = simulation.forecast(farm, Schedule.of_course(farm, course))
+  Outlook { farm, ceilings: Ceilings.matching(farm, forecast), course }
 }
 
 pub type Refusal =
@@ -37,10 +43,18 @@ pub fn Outlook.attempt(self, shift: Shift, take settings: List<Size>) -> Trial f
 
 // Follows the course from an hour on, and finds the first held field to leak or pass its ceiling.
 pub fn Outlook.lacks_room(self, from: Int, opening: [Size]) -> Size? {
+  @endangered(@course, from, opening)
+}
+
+pub fn Outlook.allows(self, course: Course, from: Int, opening: [Size]) -> Bool {
+  @endangered(course, from, opening) is none
+}
+
+fn Outlook.endangered(self, course: Course, from: Int, opening: [Size]) -> Size? {
   if from >= @ceilings.until() { return none }
   var volumes = copy opening
   for at in from..@ceilings.until() {
-    hour = simulation.next_hour(@farm, at, volumes, @course[at / @farm.shift_hours])
+    hour = simulation.next_hour(@farm, at, volumes, course[at / @farm.shift_hours])
     if hour.breaches.first() is some(breach) { return breach.field }
     volumes = hour.ledger.volumes
     if @ceilings.too_deep(at, volumes) is some(field) { return field }

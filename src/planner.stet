@@ -9,8 +9,9 @@ import ./farm { Farm }
 import ./freeboard
 import ./holds
 import ./outlook { Outlook }
+import ./relief
 import ./routes { Network }
-import ./schedule { Opening, Schedule }
+import ./schedule { Course, Opening, Schedule }
 import ./shortfalls { Blocker, Shortfall }
 import ./simulation { Forecast }
 import ./trial { Shift }
@@ -45,19 +46,40 @@ pub fn plan(farm: Farm) -> Plan fails NoSafePlan {
 
   if not farm.needs_room() { return best_draft(farm, Outlook.dry(farm)) }
   least = fallback.forecast(farm)
-  if not least.keeps_holds() { fail NoSafePlan { fallback: least } }
-  outlook = Outlook {
-    farm,
-    ceilings: Ceilings.matching(farm, least),
-    course: fallback.course(farm),
-  }
-
+  outlook = safest_outlook(farm, least) else fail NoSafePlan { fallback: least }
   best = best_draft(farm, outlook)
-  if not freeboard.is_no_worse(farm, best.forecast, least) {
+  if least.keeps_holds() and not freeboard.is_no_worse(farm, best.forecast, least) {
     panic("each shift kept to the ceilings")
   }
 
   best
+}
+
+// Finds a course that keeps the holds, given the fallback's forecast, and then as much freeboard as
+// it can.
+fn safest_outlook(farm: Farm, least: Forecast) -> Outlook? {
+  claim if least.keeps_holds() { result is not none }
+
+  if least.keeps_holds() { return with_most_freeboard(farm, fallback.course(farm)) }
+  brims = Outlook {
+    farm,
+    ceilings: Ceilings.new(farm, (at, _) => farm.fields[at].brim()),
+    course: fallback.course(farm),
+  }
+
+  course = relief.improved(brims, 0, farm.start_volumes(), _ => true)
+  if brims.allows(course, 0, farm.start_volumes()) {
+    with_most_freeboard(farm, course)
+  } else {
+    none
+  }
+}
+
+fn with_most_freeboard(farm: Farm, course: Course) -> Outlook {
+  start = farm.start_volumes()
+  known = Outlook.matching(farm, course)
+  ideal = Outlook { farm, ceilings: Ceilings.new(farm, (at, _) => farm.fields[at].safe()), course }
+  Outlook.matching(farm, relief.improved(ideal, 0, start, other => known.allows(other, 0, start)))
 }
 
 fn best_draft(farm: Farm, outlook: Outlook) -> Plan {

@@ -280,3 +280,30 @@ test "a wide field is soon raised to its sill, even for a gate that only carries
   volumes = plan(farm).forecast.volumes_after(24)
   expect farm.fields[0].depth_mm(volumes[0]) == 90 and volumes[1] == 24
 }
+
+// The depths after each day but the last, on which 60 mm of rain falls.
+fn before_storm(take given: Survey) -> List<List<Int>> {
+  given.rain_mm_per_day = List<survey.DailyRain>.filled(given.days, 0)
+  given.rain_mm_per_day[given.days - 1] = 60
+  farm = built(given)
+  made = plan(farm)
+  List.filled_by(given.days - 1, day => {
+    volumes = made.forecast.volumes_after(24 * (day + 1))
+    List.filled_by(volumes.size, at => farm.fields[at].depth_mm(volumes[at]))
+  })
+}
+
+test "water is let out through a neighbor that has no room to spare either" {
+  fields = [paddy("a", 3), paddy("b", 2, 40), paddy("c", 1)]
+  gates = [sluice("ab", "a", "b"), sluice("bc", "b", "c")]
+  given = hillside(fields, gates, [sprayed("a", 24, 48), sprayed("b", 24, 48)], days: 2)
+  expect before_storm(given) == [[40, 40, 60]]
+  expect before_storm(Survey { ..given, freeboard_mm: 10 }) == [[30, 30, 80]]
+}
+
+test "two fields share the room in a held neighbor" {
+  fields = [paddy("a", 3, 52), paddy("b", 2, 52), paddy("c", 1, 16)]
+  gates = [sluice("ac", "a", "c"), sluice("bc", "b", "c")]
+  treatments = [sprayed("a", 24, 48), sprayed("b", 24, 48), sprayed("c", 0, 48)]
+  expect before_storm(hillside(fields, gates, treatments, days: 2)) == [[40, 40, 40]]
+}
