@@ -31,6 +31,10 @@ pub fn Ceilings.matching(farm: Farm, forecast: Forecast) -> Ceilings {
   )
 }
 
+pub fn Ceilings.before(self, hour: Size) -> Ceilings {
+  Ceilings { by_hour: @by_hour.first_items(hour) }
+}
+
 // No hour from this one on has a ceiling.
 pub fn Ceilings.until(self) -> Int { @by_hour.size }
 

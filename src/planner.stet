@@ -112,14 +112,20 @@ fn draft(farm: Farm, outlook: Outlook, foreseen: [Shortfall], may_drain: Bool) -
 
   network = Network.new(farm)
   ample_farm = farm.with_ample_inflow()
-  ample = Outlook { ..outlook, farm: ample_farm }
+  var ahead = copy outlook
   targets = farm.fields.map(field => field.target())
   var schedule = Schedule.all_shut(farm), volumes = farm.start_volumes()
   var blockers = List<List<List<Blocker>>>()  // by shift, and then by field
   for number in 0..farm.hours / farm.shift_hours {
     from = number * farm.shift_hours
     until = from + farm.shift_hours
-    var allocation = Allocation.new(outlook, network, Shift { from, until, opening: volumes })
+    shift = Shift { from, until, opening: volumes }
+    if until < ahead.ceilings.until() and (from % 12 < farm.shift_hours) {
+      ahead.course = revised(ahead, network, shift, targets)
+    }
+
+    ample = Outlook { ..copy ahead, farm: ample_farm }
+    var allocation = Allocation.new(ahead, network, shift)
     var blocked = allocation.share_out(targets, with_reserves(farm, foreseen, until), may_drain)
     allocation.add_hidden_blockers(ample, targets, edit blocked)
     allocation.add_room_blockers(targets, blockers.last() else [], edit blocked)
@@ -139,6 +145,22 @@ fn draft(farm: Farm, outlook: Outlook, foreseen: [Shortfall], may_drain: Bool) -
   })
 
   Plan { schedule, forecast, unmet }
+}
+
+// The course only opens the gates that it has needed so far. So before water is withheld, this
+// looks for gates that could let it out again in time. That's slow, and is done at most twice a
+// day.
+fn revised(outlook: Outlook, network: Network, shift: Shift, targets: [Int]) -> Course {
+  near = Outlook { ..outlook, ceilings: outlook.ceilings.before(shift.until) }
+  var wish = Allocation.new(near, network, shift)
+  _ = wish.share_out(targets, targets, may_drain: true)
+  next = shift.until / outlook.farm.shift_hours
+  relief.improved(
+    outlook,
+    next,
+    wish.trial.volumes,
+    course => outlook.allows(course, shift.from, shift.opening),
+  )
 }
 
 // Each field's target, plus as much as it can store of its worst shortfall after this hour.

@@ -307,3 +307,9 @@ test "two fields share the room in a held neighbor" {
   treatments = [sprayed("a", 24, 48), sprayed("b", 24, 48), sprayed("c", 0, 48)]
   expect before_storm(hillside(fields, gates, treatments, days: 2)) == [[40, 40, 40]]
 }
+
+test "a field keeps its target until it has to be lowered, by an outfall or through a neighbor" {
+  gates = [sluice("in", "canal", "a"), sluice("out", "a", each("drain", "b"))]
+  given = hillside([paddy("a", 2, 20), paddy("b", 1)], gates, [sprayed("a", 48, 72)], days: 3)
+  expect before_storm(given).map(depths => depths[0]) == [50, 40]
+}

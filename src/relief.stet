@@ -192,7 +192,8 @@ fn Search.sparing(
   if is_allowed(narrow.course) { narrow } else { wide }
 }
 
-fn Search.opened(self, take course: Course, window: Window, rate: Int) -> Judged {
+fn Search.opened(self, before: Course, window: Window, rate: Int) -> Judged {
+  var course = copy before
   open_by(edit course, @outlook.farm, window, rate)
   judged(@outlook, @first, @opening, course)
 }

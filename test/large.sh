@@ -1,12 +1,17 @@
 #!/bin/sh
 # Plans a week for a large cooperative, with shared gates, holds and a dry spell, and checks the
-# schedule. Set FIELDS or DAYS to try another size.
+# schedule, first without rain and then with it. Set FIELDS or DAYS to try another size.
 set -eu
 
-awk -v count="${FIELDS:-100}" -v days="${DAYS:-7}" '
+# Its arguments are the rain on each of the last three days of a week, and the freeboard.
+describe_farm() {
+awk -v count="${FIELDS:-100}" -v days="${DAYS:-7}" -v rain="$1" -v freeboard="$2" '
 function comma(is_first) { return is_first ? "" : "," }
 BEGIN {
   printf "{\"start\": \"2027-05-01 06:00\", \"days\": %d,\n", days
+  printf "\"freeboard_mm\": %d, \"rain_mm_per_day\": [", freeboard
+  for (day = 0; day < days; day++) printf "%s%d", comma(day == 0), day % 7 < 4 ? 0 : rain
+  print "],"
   printf "\"sources\": [{\"name\": \"canal\", \"elevation_m\": 900, \"inflow_m3h\": ["
   for (day = 0; day < days; day++) printf "%s%d", comma(day == 0), count * (day % 7 < 4 ? 2 : 0.3)
 
@@ -34,9 +39,17 @@ BEGIN {
     printf " \"applied\": \"2027-05-0%d 09:00\", \"hold_hours\": 72}\n", 1 + at % 6
   }
   print "]}"
-}' > farm.json
+}'
+}
 
-"$PROGRAM" plan farm.json --csv > gates.csv
-"$PROGRAM" check farm.json gates.csv > report
-grep -q 'No treated water leaves its field' report
-grep -q '^g0,' gates.csv
+plan_and_check() {
+  describe_farm "$@" > farm.json
+  "$PROGRAM" plan farm.json --csv > gates.csv
+  "$PROGRAM" check farm.json gates.csv > report
+  grep -q 'No treated water leaves its field' report
+  grep -q '^g0,' gates.csv
+}
+
+plan_and_check 0 0
+plan_and_check 30 20
+grep -q '+ rain' report
