@@ -111,7 +111,7 @@ fn Allocation.lowered_for(self, field: Size) -> Size? {
   }
 
   if settings == @trial.settings { return none }
-  _ = @outlook.attempt(@shift, settings) catch refusal { return refusal.field() }
+  _ = @outlook.attempt(@shift, settings, @trial.volumes) catch refusal { return refusal.field() }
   none
 }
 
@@ -137,7 +137,7 @@ fn Allocation.drain_surplus(edit self, aims: [Int]) {
 fn Allocation.open_further(edit self, gate: Size, rate: Int, aims: [Int]) -> Bool {
   var settings = @trial.settings
   settings[gate] += rate
-  trial = @outlook.attempt(@shift, settings) catch _ { return false }
+  trial = @outlook.attempt(@shift, settings, @trial.volumes) catch _ { return false }
   if @deprived_by(trial, aims) is not none { return false }
   @trial = trial
   true
@@ -291,7 +291,9 @@ fn Allocation.try_route(self, route: Route, short: Size, aims: [Int]) -> Trial {
     settings[leg.gate] = min(settings[leg.gate] + leg.change, @farm.gates[leg.gate].capacity)
   }
 
-  trial = @outlook.attempt(@shift, settings) catch refusal { fail refused(@farm, route, refusal) }
+  trial = @outlook.attempt(@shift, settings, @trial.volumes) catch refusal {
+    fail refused(@farm, route, refusal)
+  }
 
   deprived = @deprived_by(trial, aims)
   if deprived is none and @is_progress(route, trial) { return trial }

@@ -17,10 +17,10 @@ pub fn least(outlook: Outlook, shift: Shift) -> Trial {
   for at, gate in farm.gates {
     :field(field) = gate.from else continue
     most = max(farm.fields[field].target(), trial.volumes[field])
-    turn_down(edit trial, at, (settings, rate) => {
-      var reduced = copy settings
+    turn_down(edit trial, at, (before, rate) => {
+      var reduced = copy before.settings
       reduced[at] -= rate
-      other = try accepted(outlook, shift, reduced)
+      other = try accepted(outlook, shift, reduced, before.volumes)
       if other.volumes[field] <= most { other } else { none }
     })
   }
@@ -29,26 +29,36 @@ pub fn least(outlook: Outlook, shift: Shift) -> Trial {
     turn_down(
       edit trial,
       at,
-      (settings, rate) => accepted(outlook, shift, held_back(farm, settings, at, rate)),
+      (before, rate) => accepted(
+        outlook,
+        shift,
+        held_back(farm, before.settings, at, rate),
+        before.volumes,
+      ),
     )
   }
 
   trial
 }
 
-fn accepted(outlook: Outlook, shift: Shift, take settings: List<Size>) -> Trial? {
-  outlook.attempt(shift, settings) catch _ { none }
+fn accepted(
+  outlook: Outlook,
+  shift: Shift,
+  take settings: List<Size>,
+  before: [Size] = [],
+) -> Trial? {
+  outlook.attempt(shift, settings, before) catch _ { none }
 }
 
 // Finds the greatest rate that `without` can take off a gate's setting, and keeps that trial.
-fn turn_down(edit trial: Trial, gate: Size, without: fn([Size], Int) -> Trial?) {
+fn turn_down(edit trial: Trial, gate: Size, without: fn(Trial, Int) -> Trial?) {
   setting = trial.settings[gate]
   if setting == 0 { return }
-  if without(trial.settings, setting) is some(shut) {
+  if without(trial, setting) is some(shut) {
     trial = shut
-  } else if without(trial.settings, 1) is not none {
-    rate = setting.partition_point(taken => without(trial.settings, taken + 1) is not none)
-    trial = without(trial.settings, rate) else panic("that rate was just tried")
+  } else if without(trial, 1) is not none {
+    rate = setting.partition_point(taken => without(trial, taken + 1) is not none)
+    trial = without(trial, rate) else panic("that rate was just tried")
   }
 }
 

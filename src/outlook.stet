@@ -8,7 +8,9 @@ import ./schedule { Course, Schedule }
 import ./simulation
 import ./trial { Shift, Trial }
 
-pub data Outlook { farm: read Farm, ceilings: Ceilings, course: Course }
+// `leeway` is a shortcut: a field may rise to that many litres without a look ahead. It's only an
+// estimate, so a shift that's planned with one has to be checked when it's finished.
+pub data Outlook { farm: read Farm, ceilings: Ceilings, course: Course, leeway: List<Size> = [] }
 
 // For a farm that needs no room, where nothing that one shift does can endanger another.
 pub fn Outlook.dry(farm: Farm) -> Outlook {
@@ -32,13 +34,23 @@ pub fn Refusal.field(self) -> Size {
   }
 }
 
-pub fn Outlook.attempt(self, shift: Shift, take settings: List<Size>) -> Trial fails Refusal {
+// `before` has the volumes at the end of a trial that was accepted, if there is one.
+pub fn Outlook.attempt(self, shift: Shift, take settings: List<Size>, before: [Size] = []) -> Trial
+    fails Refusal {
   trial = Trial.new(@farm, shift, settings, @ceilings) catch breach { fail :leak(breach) }
-  if (trial.too_deep else @lacks_room(shift.until, trial.volumes)) is some(field) {
-    fail :no_room(field)
+  if trial.too_deep is some(field) { fail :no_room(field) }
+  if @is_within_leeway(before, trial.volumes) { return trial }
+  if @lacks_room(shift.until, trial.volumes) is some(field) { fail :no_room(field) }
+  trial
+}
+
+fn Outlook.is_within_leeway(self, before: [Size], after: [Size]) -> Bool {
+  if @leeway.is_empty() or before.is_empty() { return false }
+  for at, litres in after {
+    if litres > max(before[at], @leeway[at]) { return false }
   }
 
-  trial
+  true
 }
 
 // Follows the course from an hour on, and finds the first held field to leak or pass its ceiling.

@@ -125,8 +125,15 @@ fn draft(farm: Farm, outlook: Outlook, foreseen: [Shortfall], may_drain: Bool) -
     }
 
     ample = Outlook { ..copy ahead, farm: ample_farm }
-    var allocation = Allocation.new(ahead, network, shift)
-    var blocked = allocation.share_out(targets, with_reserves(farm, foreseen, until), may_drain)
+    aims = with_reserves(farm, foreseen, until)
+    quick = with_leeway(ahead, shift, aims)
+    var allocation = Allocation.new(quick, network, shift)
+    var blocked = allocation.share_out(targets, aims, may_drain)
+    if ahead.lacks_room(until, allocation.trial.volumes) is not none {
+      allocation = Allocation.new(ahead, network, shift)
+      blocked = allocation.share_out(targets, aims, may_drain)
+    }
+
     allocation.add_hidden_blockers(ample, targets, edit blocked)
     allocation.add_room_blockers(targets, blockers.last() else [], edit blocked)
     blockers.push(blocked)
@@ -161,6 +168,18 @@ fn revised(outlook: Outlook, network: Network, shift: Shift, targets: [Int]) -> 
     wish.trial.volumes,
     course => outlook.allows(course, shift.from, shift.opening),
   )
+}
+
+fn with_leeway(outlook: Outlook, shift: Shift, aims: [Int]) -> Outlook {
+  if shift.until >= outlook.ceilings.until() { return outlook }
+
+  // A field may end the shift with all of its rain, and a portion may overshoot by a millimetre.
+  wanted = List.filled_by(aims.size, at => {
+    field = outlook.farm.fields[at]
+    max(aims[at], shift.opening[at] + field.rain(shift.from) * shift.hours()) + field.litres_at(1)
+  })
+
+  Outlook { ..outlook, leeway: relief.leeway(outlook, shift.until / shift.hours(), wanted) }
 }
 
 // Each field's target, plus as much as it can store of its worst shortfall after this hour.

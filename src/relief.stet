@@ -41,6 +41,23 @@ pub fn improved(
   search.best.course
 }
 
+// Estimates how full each field could be when the shift `first` begins, and trouble no held field.
+// That's its brim, or else the litres that are `wanted`, or else 0.
+pub fn leeway(outlook: Outlook, first: Int, wanted: [Int]) -> List<Size> {
+  var volumes: List<Size> = outlook.farm.fields.map(field => Size(field.brim()))
+  loop {
+    before = copy volumes
+    spillers = judged(outlook, first, before, copy outlook.course).spillers
+    for at, edit litres in volumes {
+      if spillers[at] {
+        litres = if litres > wanted[at] { wanted[at] } else { 0 }
+      }
+    }
+
+    if volumes == before { return volumes }
+  }
+}
+
 // One gate, in the shifts `from..until`.
 type Window { gate: Size, from: Int, until: Int }
 
