@@ -94,7 +94,8 @@ pub fn Allocation.add_room_blockers(
     if held is none and earlier.get(field) is some(before) and names_room(before) {
       var refilled = copy @trial.volumes
       refilled[field] = targets[field]
-      held = @outlook.lacks_room(@shift.until, refilled)
+      held = @outlook.ceilings.too_deep(@shift.until - 1, refilled)
+        else @outlook.lacks_room(@shift.until, refilled)
     }
 
     if held is some(at) { known.push(:room_kept(at)) }
@@ -249,7 +250,15 @@ type Outcome = supplied(field: Size, Trial) | blocked(List<Blocker>)
 fn Allocation.supply(self, take request: Request, aims: [Int]) -> Outcome {
   var blockers = List<Blocker>()
   loop {
-    search = Search { farm: @farm, network: @network, shift: @shift, trial: @trial, aims }
+    search = Search {
+      farm: @farm,
+      network: @network,
+      shift: @shift,
+      trial: @trial,
+      aims,
+      relief: @relief,
+    }
+
     route = search.find(request, edit blockers) else break
     trial = @try_route(route, request.field, aims) catch rejection {
       is_worth_reporting = avoid(edit request, route, rejection)
@@ -270,7 +279,8 @@ type Rejection { leg: Leg, blocker: Blocker }
 // worth reporting.
 fn avoid(edit request: Request, route: Route, rejection: Rejection) -> Bool {
   if route.donors.last() is some(donor)
-      and rejection.blocker is not :would_leak(_, _) | :room_kept(_) {
+      and (rejection.blocker is not :would_leak(_, _) | :room_kept(_)
+        or not route.eased.is_empty()) {
     // The surplus may lie too low, or be feeding someone, so try fresh water from above.
     request.barred_donors.push(donor)
     return rejection.blocker is :needed_by(_)
@@ -291,7 +301,13 @@ fn Allocation.try_route(self, route: Route, short: Size, aims: [Int]) -> Trial {
     settings[leg.gate] = min(settings[leg.gate] + leg.change, @farm.gates[leg.gate].capacity)
   }
 
+  for (gate, rate) in route.eased { settings[gate] -= min(rate, settings[gate]) }
+
   trial = @outlook.attempt(@shift, settings, @trial.volumes) catch refusal {
+    if refusal is :no_room(_) and @passed_through(settings, route.field, aims) is some(other) {
+      return other
+    }
+
     fail refused(@farm, route, refusal)
   }
 
@@ -300,13 +316,44 @@ fn Allocation.try_route(self, route: Route, short: Size, aims: [Int]) -> Trial {
   fail @rejection(route, short, trial, deprived)
 }
 
+// A shared gate can still feed the field that's `served`, if the others let their part out again.
+fn Allocation.passed_through(self, settings: [Size], served: Size, aims: [Int]) -> Trial? {
+  unaided = Trial.new(@farm, @shift, settings) catch _ { return none }
+  var wider = copy settings
+  for field, litres in unaided.volumes {
+    var rate = (litres + unaided.spilled[field] - @trial.volumes[field] - @trial.spilled[field])
+      / @shift.hours()
+    if rate <= 0 or field == served or not @farm.spills_to_hold(:field(field), @shift.from) {
+      continue
+    }
+
+    if @farm.fields[field].is_held_during(@shift.from, @shift.until) { continue }
+    for at, gate in @farm.gates {
+      if gate.from != :field(field) or not (gate.only_drains() or @relief.has(at)) { continue }
+      more = min(rate, gate.capacity - wider[at])
+      wider[at] += more
+      rate -= more
+    }
+  }
+
+  if wider == settings { return none }
+  trial = @outlook.attempt(@shift, wider, @trial.volumes) catch _ { return none }
+  if trial.volumes[served] > @trial.volumes[served] and @deprived_by(trial, aims) is none {
+    trial
+  } else {
+    none
+  }
+}
+
 fn Allocation.is_progress(self, route: Route, trial: Trial) -> Bool {
   if trial.volumes[route.field] > @trial.volumes[route.field] { return true }
 
   // A field that's level with a neighbor may not rise at first, as the new water only takes the
   // place of the neighbor's. This can't go on forever, as long as gates are only being opened.
   leg = route.legs[0]
-  not route.diverts() and @extra_delivered(leg, trial) >= leg.rate * @shift.hours()
+  not route.diverts()
+    and route.eased.is_empty()
+    and @extra_delivered(leg, trial) >= leg.rate * @shift.hours()
 }
 
 fn Allocation.extra_delivered(self, leg: Leg, trial: Trial) -> Int {

@@ -313,3 +313,21 @@ test "a field keeps its target until it has to be lowered, by an outfall or thro
   given = hillside([paddy("a", 2, 20), paddy("b", 1)], gates, [sprayed("a", 48, 72)], days: 3)
   expect before_storm(given).map(depths => depths[0]) == [50, 40]
 }
+
+test "water that has to be let out goes to a short neighbor before the drain" {
+  gates = [sluice("out", "a", "drain"), sluice("ab", "a", "b")]
+  given = hillside([paddy("a", 2), paddy("b", 1, 20)], gates, [sprayed("a", 24, 48)], days: 2)
+  expect before_storm(given) == [[40, 30]]
+}
+
+test "a shared gate serves a neighbor while the field that needs room can still drain" {
+  gates = [sluice("fork", "canal", "a b"), sluice("out", "a", "drain")]
+  given = hillside([paddy("a", 2), paddy("b", 1, 20)], gates, [sprayed("a", 24, 48)], days: 2)
+  expect before_storm(Survey { ..given, shift_hours: 24 }) == [[40, 50]]
+}
+
+test "a field that was lowered is told why, even if no gate could refill it" {
+  given = hillside([paddy("a", 2)], [sluice("out", "a", "drain")], [sprayed("a", 12, 48)])
+  expect ending(Survey { ..given, freeboard_mm: 60 })
+    == Ending { depths: [40], blockers: [:unconnected, :room_kept(0)] }
+}

@@ -9,8 +9,13 @@ import ./trial { Shift, Trial }
 pub data Leg { gate: Size, change: Int, to: Size, rate: Int }
 
 // The legs are in order from `field` up to its supply. `donors` are the fields whose surplus it
-// uses.
-pub data Route { field: Size, legs: List<Leg> = [], donors: List<Size> = [] }
+// uses. `eased` has the gates that were lowering those fields, and the rate to take off each.
+pub data Route {
+  field: Size,
+  legs: List<Leg> = [],
+  donors: List<Size> = [],
+  eased: List<(Size, Int)> = [],
+}
 
 pub fn Route.diverts(self) -> Bool { @legs.any(leg => leg.change < 0) }
 
@@ -137,6 +142,7 @@ pub data Search {
   shift: read Shift,
   trial: read Trial,
   aims: [Int],
+  relief: [Size] = [],  // the gates that were opened to make room for rain
 }
 
 // Adds each obstacle that it meets to `blockers`.
@@ -242,9 +248,19 @@ fn Search.through_gate(self, need: Need, field: Size, inlet: Inlet, request: Req
     return @priming(feeder, @farm.fields[feeder].brim(), request)
   }
 
+  // Water that has to be let out anyway might as well go to a field that needs it.
+  for other in @relief {
+    if other == inlet.gate or @farm.gates[other].from != gate.from { continue }
+    taken = min(above.rate, @trial.settings[other])
+    if taken == 0 or need.approach is not :direct or request.barred_donors.has(feeder) { continue }
+    above.rate -= taken
+    above.route.eased.push((other, taken))
+    above.route.donors.push(feeder)
+  }
+
   surplus = @trial.volumes[feeder] + @trial.spilled[feeder] - max(@aims[feeder], sill)
   if surplus >= @shift.hours() and not request.barred_donors.has(feeder) {
-    above.rate -= min(rate, surplus / @shift.hours())
+    above.rate -= min(above.rate, surplus / @shift.hours())
     above.route.donors.push(feeder)
   }
 
