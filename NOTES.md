@@ -52,7 +52,9 @@
 - A target is only measured at the end of each shift, so a field that's filled just in time meets it.
 - A shortfall of half a millimetre or less isn't reported. Only a plan names blockers, and the check
   of a schedule doesn't.
-- A blocker is always on a way to the field that's short. A way that leads back from that field, or
+- A field that was lowered for rain is told that room is kept, beside any other blocker and even if no
+  way leads to it, for as long as its target would leave too little room.
+- Any other blocker is on a way to the field that's short. A way that leads back from that field, or
   from another that the water has to pass, doesn't count.
 - If a source has run out, a plan also names what would block the very next litre of more water. It
   doesn't look further, such as past a field that would first have to fill, and it names nothing more

@@ -10,8 +10,8 @@ says who goes short and why. It also simulates and checks a handwritten schedule
     tmp/main check examples/terraces.json examples/handwritten.csv
 
 The first prints [this plan](examples/plan.txt), the second just its schedule, and the third
-[this report](examples/check.txt). The exit code is 1 if a schedule breaks a holding period, 2 for
-bad input and 3 if output was lost. A shortfall isn't an error.
+[this report](examples/check.txt). The exit code is 1 if a schedule breaks a holding period or no
+safe plan is found, 2 for bad input and 3 if output was lost. A shortfall or a caution isn't an error.
 
 ## The farm
 A farm is a JSON file like [examples/terraces.json](examples/terraces.json). Times are whole hours,
@@ -21,6 +21,8 @@ as in `2027-05-01 06:00`. A *daily* list has a figure for each day, or one for a
 |-|-|
 | `start`, `days` | The period to plan. Each day is 24 hours, counted from `start`. |
 | `shift_hours` | How often the gates are reset. It has to divide 24, and is 12 if left out. |
+| `rain_mm_per_day` | A daily list of the rain on every field, which is 0 if left out. It adds nothing to a source. |
+| `freeboard_mm` | The room to keep in a held field, which is 0 if left out. A field's *safe depth* is its overflow depth less this, but at least 0. One that ends a held hour above that gets a caution. |
 | `sources` | Each has a `name`, the `elevation_m` of its water, and a daily `inflow_m3h`. What no gate takes flows past. |
 | `fields` | Each has a `name`, its floor's `elevation_m`, `area_m2`, its `depth_mm` now, `target_mm`, and a daily `loss_mm_per_day`. Water above `overflow_mm` goes to `overflows_to`, a lower field or `drain`. |
 | `gates` | Each has a `name`, a source or field that it draws `from`, a list `to` of fields or `drain`, and `capacity_m3h`. It feeds all of `to` at once, evenly or by `shares` such as `[2, 1]`. It draws nothing from below `sill_mm`, which is 0 if left out. |
@@ -30,8 +32,8 @@ A schedule is a CSV file like [examples/handwritten.csv](examples/handwritten.cs
 fully open, and a gate is shut whenever no row opens it.
 
 ## How it works
-The simulator counts whole litres, an hour at a time. Fields take their losses, the open gates run
-from the top of the hill down, and then anything above a brim overflows. A gate carries water while
+The simulator counts whole litres, an hour at a time. Rain falls, fields take their losses, the open
+gates run from the top of the hill down, and then anything above a brim overflows. A gate carries water while
 the surface behind it is higher than the one ahead, or than the floor ahead if that's dry, and only
 until they meet. So it can feed a higher floor, up to the *top level* behind it: a source's elevation,
 or a field's floor plus its overflow depth.
@@ -45,6 +47,25 @@ This is a heuristic, so a shortfall doesn't show that no better schedule exists.
 or more level or rising fields, it often overfills the first and leaves a later one short for a shift.
 A week for 100 fields takes under a second, for 300 about 20 seconds, and for 1,000 a few minutes. Long
 chains, level ground and very wide fields behind narrow gates take longer.
+
+### Rain
+A plan looks ahead over the whole period. Holds come first, then safe depths during holds, then
+targets. It withholds water that would leave too little room, and lowers a field before its hold, or
+one that would spill into a held field, as late and as little as it finds safe. A field that's short
+for this is told that "room is kept for rain in" the held field. This is a heuristic too, so it can give
+up more than it has to. A wet week for 100 fields takes 3 to 10 seconds.
+
+An *outfall* is a gate from a field to nothing but the drain. The *fallback* has each outfall fully open,
+except in the shifts that its field's holds touch, and every other gate shut. If that keeps every hold,
+there's a plan, in which no field ends a held hour above both its safe depth and its depth under the
+fallback. If it doesn't, the planner tries lowering fields through their neighbors, and **it may miss a
+safe schedule.** With no safe plan, it prints the check's report of the fallback and no schedule, or
+with `--csv` just one sentence on standard error.
+
+### A flood can show late
+Water that has climbed to a higher floor only goes on in the next hour. So a flood in a held field
+beyond that floor shows an hour late, and **the check misses it if the gates are shut by then.** The
+same goes for level fields whose gates are listed bottom first.
 
 ### Ditches and other small fields
 In an hour, a gate brings a field no more than would raise it to the water behind the gate. So far
@@ -66,17 +87,18 @@ and `import coop/planner/farm` or the like for the other modules below.
 | To | Call |
 |-|-|
 | Describe a farm | `survey.parse(json)`, or build a `Survey`, and then `Farm.new(survey)` |
-| Plan | `planner.plan(farm)`, which has a `schedule`, a `forecast` and the `unmet` targets |
+| Plan | `planner.plan(farm)`, which has a `schedule`, a `forecast` and the `unmet` targets. It can fail with `NoSafePlan`, whose `fallback` is the fallback's forecast |
 | Write a schedule | `schedule.parse(csv, farm)`, or `Schedule.all_shut(farm)` and `add` |
 | Simulate and check it | `simulation.forecast(farm, schedule)`, then `keeps_holds()`, `volumes_after(hours)` and `balance()` |
 | Find the fields that are too small | `farm.too_small_fields()` |
-| Print either | `report.of_plan` and `report.of_check` |
+| Find those above their safe depth | `freeboard.peaks(farm, forecast)` |
+| Print a report | `report.of_plan`, `report.of_check` and `report.of_no_safe_plan` |
 
 ## What's proved
 These hold for the forecast of any schedule, planned or handwritten:
 - Every litre is accounted for: in each field and source in each hour, and over the whole period.
-  The books start from the farm's depths, and have its own inflow and losses for each hour. A day's
-  hourly losses add up to its figure, except that a field can't lose water that it doesn't have.
+  The books start from the farm's depths, and have its own inflow, rain and losses for each hour. A day's
+  hourly rain and losses add up to its figures, except that a field can't lose water that it doesn't have.
 - Water never climbs. Each time that a gate brings a field water, it leaves that field's surface no
   higher than the surface of the source or field that it came from. A spillway only runs to a field
   whose floor and brim are no higher, and no field ends an hour above its brim.
@@ -91,6 +113,7 @@ These hold for the forecast of any schedule, planned or handwritten:
 
 And of the rest:
 - A farm has a hold for each treatment in its survey, on that field and for those hours.
+- Planning only fails with `NoSafePlan` if the fallback breaks a hold.
 - A plan's forecast is the forecast of its schedule.
 - A plan lists each field that ends a shift more than half a millimetre short, with the litres that
   it lacks. It lists each once for that shift, and nothing else.
@@ -103,22 +126,26 @@ an open gate has to offer any water, or that a good survey or opening has to be 
 a schedule to its farm, so a caller has to keep the two together.
 
 **Checked on every call:** a finished plan goes through the same check as a handwritten schedule, and
-the planner panics rather than return one with a breach. That a farm's spillways run downhill is
-checked as the farm is made.
+the planner panics rather than return one with a breach, or one that keeps a freeboard less well than
+a fallback that keeps every hold. That a farm's spillways run downhill is checked as the farm is made.
 
 **Only tested:**
 - Reading and writing the files, and turning the rest of a survey into a farm: its units, its names,
   and that it has no holds but its treatments'.
 - How much a gate carries, including its setting, capacity, sill and shares. Plans for 5,500 random
-  farms and 2,000 careless schedules have to match a [plain simulator](src/model.tests), to the
+  farms and 2,900 careless schedules have to match a [plain simulator](src/model.tests), to the
   litre. That was written from the same rules, so it doesn't show that real water behaves so.
-  In a [small field](#ditches-and-other-small-fields) it doesn't, and [NOTES.md](NOTES.md) begins with
-  a flood that can show an hour late.
+  In a [small field](#ditches-and-other-small-fields) it doesn't, and a flood can
+  [show late](#a-flood-can-show-late).
+- Planning for rain. On 1,500 more farms with rain or a freeboard, a plan has to come back whenever the
+  plain simulator's own fallback keeps every hold, and has to pass the same audits. Which gates the
+  fallback opens is only tested. "Room is kept" has to name a field whose hold isn't over. That the room
+  is really needed, that no more is given up, and lowering through neighbors only have examples.
 - The blockers. On those farms, each has to stand on a way to the short field and agree with the
   forecast, and each way that the planner could use has to have one. On 2,250, a source is only
   blamed alone if more water would get somewhere. Where a gate would cause a leak or deprive a
   neighbor, the test sees that the two are linked, but doesn't try opening it.
-- The reports. On 900 farms, a plan's printed openings are followed in the plain simulator, and each
+- The reports. On 900 dry farms and some wet ones, a plan's printed openings are followed in the plain simulator, and each
   depth, shortfall, breach, caution and balance of a plan or a check is compared with what that gives.
 - Waste. On 1,500 farms with no shared gates, no field goes short of water that's sent where nobody
   needs it.

@@ -217,6 +217,19 @@ test "following a plan's printed openings gives its printed depths, shortfalls a
   check_plan(random_survey(edit rng, each(Kind.all)))
 }
 
+test "so does following a plan for rain, or the fallback if there's none" {
+  set_time_limit(120s)
+  var rng = random.new(each(0..100))
+  given = wet_survey(edit rng, each(Kind.all))
+  farm = built(given)
+  _ = planner.plan(farm) catch failure {
+    check_report(given, model.only_outfalls(given), of_no_safe_plan(farm, failure), Map())
+    return
+  }
+
+  check_plan(given)
+}
+
 test "a check prints the hours and litres of each breach, and what else comes of a schedule" {
   set_time_limit(120s)
   var rng = random.new(each(0..300))
