@@ -83,6 +83,7 @@ fn with_most_freeboard(farm: Farm, course: Course) -> Outlook {
 }
 
 fn best_draft(farm: Farm, outlook: Outlook) -> Plan {
+  claim result.schedule.settings.size == farm.hours
   claim result.forecast == simulation.forecast(farm, result.schedule)
   claim result.forecast.keeps_holds() and nothing_leaves_a_hold(farm, result.forecast)
   claim result.unmet.map(unmet => unmet.shortfall) == shortfalls.find(farm, result.forecast)
