@@ -1,8 +1,11 @@
 # Notes
 
 ## Open questions about the spec
-- When two held fields can't both keep their freeboard, which comes first? We never take one further
-  above its safe depth for another's freeboard, but do if that keeps a hold.
+- The nearest notches can flood a held field or use up its freeboard, against rules 3 and 7. We keep
+  those rules, and move some gates off their nearest settings, even one without notches if need be. A field
+  that's left short is still told of the "nearest notches". Should the report say that gates were moved?
+- If the fallback breaks a hold, and we find safe flows but none on the notches, we say that no safe plan
+  was found. Would you rather see those flows, though the gates can't be set to them?
 
 ## Rules that must always hold
 1. Water never flows uphill: none moves to where it would stand higher than the water that it came
@@ -16,11 +19,25 @@
 6. If I follow the printed schedule, I get the printed depths.
 7. Whenever the fallback keeps every hold, I get a plan. In it, no field ends a held hour above both its
    safe depth and its depth under the fallback.
+8. The depths and shortfalls that a plan prints are those that its rounded flows give.
+9. A farm with no notches is planned with no rounding, and takes no longer for it.
 
 ## Other rules
 - Inflow can always be turned away at the intake, and rain can't.
 - A plan puts holds first, then safe depths during holds, then targets. It keeps no room for held hours
   after the period's end.
+- When two held fields can't both keep their freeboard, the planner never takes one further above its
+  safe depth for the other's freeboard, but does if that keeps a hold.
+- A gate with `notch_m3h` has these settings: shut, each whole number of notches up to its capacity,
+  and fully open. A plan only gives it those, but the check of a schedule takes any flow.
+- A plan is made as if there were no notches, and then rounded, shift by shift from the first. A gate
+  gets the setting that brings the total of its settings nearest to the total of its planned flows, and
+  the higher one in a tie. A gate without notches keeps its planned flows.
+- That rounding only gives way if it would break rule 3 or 7. So it can use up freeboard that those
+  don't promise, which gets a caution. A notched gate that gave way makes up the difference in later
+  shifts, but not in one for which it was planned shut.
+- A short field keeps the blockers that it had for that shift before rounding. If it had no shortfall
+  then, or now stands over half a millimetre lower, it's told of the notches after those.
 - A shared gate has one upper side and several outlets. One gate that drains several fields at once
   can't be described.
 - A gate "would have to run uphill" only to a floor above the top level behind it. Such a gate is
