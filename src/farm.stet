@@ -29,7 +29,15 @@ pub data Field {
 pub data Hold { chemical: Text, from: Int, until: Int }
 
 // `capacity` is in litres per hour, for all the outlets together. They can't be opened separately.
-pub data Gate { name: Text, from: Place, outlets: List<Outlet>, capacity: Size, sill_mm: Depth }
+pub data Gate {
+  name: Text,
+  from: Place,
+  outlets: List<Outlet>,
+  capacity: Size,
+  sill_mm: Depth,
+  notch: Size = 1,  // flows are in whole litres, so a step of 1 is the same as having no notches
+} where notch > 0
+
 pub data Outlet { to: Place, share: Share }
 
 // Fields and gates are in order from the top of the hill down, and ties keep the survey's order.
@@ -140,6 +148,37 @@ pub fn Field.is_held_during(self, from: Int, until: Int) -> Bool {
 
 pub fn Gate.only_drains(self) -> Bool { @outlets.all(outlet => outlet.to is :drain) }
 pub fn Gate.total_shares(self) -> Int { @outlets.sum(outlet => outlet.share) }
+pub fn Gate.has_notches(self) -> Bool { @notch > 1 }
+
+// A gate can be shut, at a whole number of notches up to its capacity, or fully open.
+pub spec fn Gate.can_be_set_to(self, litres: Int) -> Bool {
+  0 <= litres <= @capacity and (litres % @notch == 0 or litres == @capacity)
+}
+
+// A gate's positions number its settings, from 0 for shut up to this one for fully open.
+internal fn Gate.last_position(self) -> Size { @capacity.ceil_div(@notch) }
+
+internal fn Gate.setting_at(self, position: Size) -> Size {
+  claim @can_be_set_to(result)
+
+  min(position * @notch, @capacity)
+}
+
+internal fn Gate.position_nearest(self, litres: Int) -> Size {
+  // No setting is nearer, and a tie goes to the higher one.
+  spec chosen = @setting_at(result)
+  claim every other: Int {
+    if @can_be_set_to(other) {
+      (chosen - litres).abs() < (other - litres).abs()
+        or ((chosen - litres).abs() == (other - litres).abs() and chosen >= other)
+    }
+  }
+
+  if litres <= 0 { return 0 }
+  if litres >= @capacity { return @last_position() }
+  below = litres / @notch
+  if 2 * litres < @setting_at(below) + @setting_at(below + 1) { below } else { below + 1 }
+}
 
 pub fn Farm.name(self, place: Place) -> Str {
   match place {
@@ -380,8 +419,15 @@ fn checked_gates(gates: [survey.Gate], sites: Sites) -> List<Gate> {
     }
 
     outlets = checked_outlets(gate, sites, subject)
-    capacity = gate.capacity_m3h.units
-    checked = Gate { name: gate.name, from: from.place, outlets, capacity, sill_mm: gate.sill_mm }
+    checked = Gate {
+      name: gate.name,
+      from: from.place,
+      outlets,
+      capacity: gate.capacity_m3h.units,
+      sill_mm: gate.sill_mm,
+      notch: gate.notch_m3h?.units else 1,
+    }
+
     with_heights.push((from.floor_mm, checked))
   }
 

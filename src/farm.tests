@@ -1,4 +1,4 @@
-import ./samples { built, hillside, paddy, sluice, sprayed }
+import ./samples { built, hillside, notched, paddy, sluice, sprayed }
 
 fn complaint(given: Survey) -> Text {
   _ = Farm.new(given) catch e { return e.message }
@@ -39,6 +39,13 @@ test "rain is checked, rounded and spread just as a loss is" {
 
   given.rain_mm_per_day = List<survey.DailyRain>.filled(each(0, 3), 1)
   expect complaint(given) == "the farm: rain_mm_per_day needs one figure, or one for each day"
+}
+
+test "the nearest setting is shut, whole notches or fully open, and the higher one in a tie" {
+  gate = built(hillside([paddy("a", 1)], [notched(sluice("in", "canal", "a", 2.3), 1)])).gates[0]
+  wishes = [-400, 499, 500, 1499, 2149, 2150, 2300, 9000]
+  expect wishes.map(litres => gate.setting_at(gate.position_nearest(litres)))
+    == [0, 0, 1000, 1000, 2000, 2300, 2300, 2300]
 }
 
 test "a gate that makes no sense is refused" {

@@ -1,7 +1,7 @@
 // These tests run the real main on a simulated machine.
 import json
 import server/scenarios { CommandResult, run_command, start_command, write_file }
-import ./samples { hillside, paddy, sluice, sprayed }
+import ./samples { hillside, notched, paddy, sluice, sprayed }
 import ./survey { Depth, Metres, Survey }
 
 const terraces: [u8] = embed "../examples/terraces.json"
@@ -666,4 +666,47 @@ test "a plan lowers a held field, and one that would spill into it, through neig
 
     """
   expect_report(Survey { ..given, shift_hours: 24, rain_mm_per_day: [0, 48] }, none, 0, printed)
+}
+
+// One field that loses 8 m3 a day, behind a gate with notches.
+fn notched_intake(notch_m3h: survey.Notch, days: Int) -> Survey {
+  top = survey.Field { ..terrace("top", 110, 50, 120), loss_mm_per_day: [8] }
+  intake = notched(sluice("intake", "canal", "top", 40), notch_m3h)
+  hillside([top], [intake], inflow: [20], days: days)
+}
+
+test "the check takes a flow that's between two notches" with scenarios {
+  printed = """
+    Holding periods
+      No treated water leaves its field.
+
+    Depths in mm (* in a holding period)
+      field  target  start  day 1
+      top        50     50     51
+
+    Shortfalls
+      Every field meets its target.
+
+    Water balance in m3
+        in the fields at the start   50.000
+      + inflow                      480.000
+      - inflow not taken            471.120
+      - daily losses                  8.000
+      - sent to the drain             0.000
+      = in the fields at the end     50.880
+
+    """
+  rows = "intake,2027-05-01 06:00,2027-05-02 06:00,0.37\n"
+  expect_report(notched_intake(0.5, days: 1), rows, 0, printed)
+}
+
+test "a notch of 0 is refused" with scenarios {
+  with_tool(() => {
+    write_file(
+      "farm",
+      json.encode(notched_intake(7, days: 1)).replace(`"notch_m3h":7`, `"notch_m3h":0`),
+    )
+    stderr = "paddy: farm: \"gates[0].notch_m3h\": must be above 0\n"
+    expect run_command("plan farm") == CommandResult { exit_code: 2, stderr }
+  })
 }

@@ -32,6 +32,8 @@ pub fn sluice(name: Str, from: Str, to: Str, capacity_m3h: Flow = 100, sill_mm: 
   Gate { name, from, to: names, capacity_m3h, sill_mm }
 }
 
+pub fn notched(gate: Gate, notch_m3h: survey.Notch) -> Gate { Gate { ..gate, notch_m3h } }
+
 pub fn sprayed(field: Str, from: Int, until: Int) -> Treatment {
   Treatment { field, chemical: "molinate", applied: start.plus(from), hold_hours: until - from }
 }

@@ -19,6 +19,7 @@ pub type HoldHours = Int where 0 <= it <= 1_000_000
 // With three places, the units of a number of cubic metres are litres.
 pub type CubicMetres = Decimal(3)
 pub type Flow = CubicMetres where 0 <= it <= 1_000_000
+pub type Notch = Flow where it > 0, "must be above 0"
 
 pub type ShiftHours = Int where it is 1 | 2 | 3 | 4 | 6 | 8 | 12 | 24, "must divide a day evenly"
 
@@ -63,6 +64,7 @@ pub data Gate {
   capacity_m3h: Flow,
   shares: List<Share>? = none,  // how the flow divides among `to`, if not evenly
   sill_mm: Depth = 0,           // the depth that the gate leaves behind in its field
+  notch_m3h: Notch? = none,     // the step between its settings, if it can't be set to any flow
 }
 
 pub data Treatment { field: Name, chemical: Name, applied: Time, hold_hours: HoldHours }

@@ -22,6 +22,9 @@ test "a misspelled name or a bad value is refused, and named" {
     (`[12, 12, 8]`, `[12, -1, 8]`, "inflow_m3h[1]"),
     (`"days": 3`, `"days": 3, "shift_hours": 5`, "shift_hours"),
     (`"days": 3`, `"days": 3, "rain_mm_per_day": [0, -1, 0]`, "rain_mm_per_day[1]"),
+    (`"fork"`, `"fork", "notch_m3h": 0`, "gates[1].notch_m3h"),
+    (`"fork"`, `"fork", "notch_m3h": -0.1`, "gates[1].notch_m3h"),
+    (`"fork"`, `"fork", "notch_m3h": 0.0004`, "gates[1].notch_m3h"),
     (`"fork"`, `"fo\nrk"`, "gates[1].name"),
     (`04-29 06:00`, `04-29 06:30`, "treatments[0].applied"),
   )
