@@ -148,7 +148,7 @@ fn Case.stands_at(self, blocker: Blocker, link: Link) -> Bool {
     :room_kept(field) => link.gate is some(gate) and @is_joined(gate, field)
     :no_gain(gate) => link.gate == gate
     :needed_by(field) => field != @unmet.shortfall.field and @reaches(link.from, field)
-    :uphill(_, _) | :unconnected => false
+    :uphill(_, _) | :unconnected | :notches => false
   }
 }
 
@@ -232,6 +232,7 @@ fn Case.is_borne_out(self, blocker: Blocker, slack: Int) -> Bool {
       )
     )
     :uphill(_, _) | :unconnected => true  // These only depend on the lie of the land.
+    :notches => false                     // These farms have none.
   }
 }
 

@@ -148,7 +148,6 @@ pub fn Field.is_held_during(self, from: Int, until: Int) -> Bool {
 
 pub fn Gate.only_drains(self) -> Bool { @outlets.all(outlet => outlet.to is :drain) }
 pub fn Gate.total_shares(self) -> Int { @outlets.sum(outlet => outlet.share) }
-pub fn Gate.has_notches(self) -> Bool { @notch > 1 }
 
 // A gate can be shut, at a whole number of notches up to its capacity, or fully open.
 pub spec fn Gate.can_be_set_to(self, litres: Int) -> Bool {
@@ -258,6 +257,8 @@ pub fn Farm.needs_room(self) -> Bool {
     field => field.safe_mm < field.brim_mm or field.litres_of_rain_per_day.any(litres => litres > 0)
   )
 }
+
+pub fn Farm.has_notches(self) -> Bool { @gates.any(gate => gate.notch > 1) }
 
 // The same farm, with sources that no gate can use up.
 internal fn Farm.with_ample_inflow(self) -> Farm {

@@ -10,6 +10,7 @@ import ./freeboard
 import ./holds
 import ./outlook { Outlook }
 import ./relief
+import ./rounding
 import ./routes { Network }
 import ./schedule { Course, Opening, Schedule }
 import ./shortfalls { Blocker, Shortfall }
@@ -44,6 +45,40 @@ pub fn plan(farm: Farm) -> Plan fails NoSafePlan {
     succeeds and freeboard.keeps_as_well(farm, result.forecast, fallback.forecast(farm))
   }
 
+  exact = unrounded(farm)
+  if farm.has_notches() { rounded(farm, exact) } else { exact }
+}
+
+// Sets a plan's gates to their notches. The holds and the fallback's freeboard still come first.
+fn rounded(farm: Farm, exact: Plan) -> Plan fails NoSafePlan {
+  least = fallback.forecast(farm)
+  var schedule = Schedule.of_course(farm, rounding.nearest(farm, exact.schedule))
+  var forecast = simulation.forecast(farm, schedule)
+  is_safe = forecast.keeps_holds()
+    and (not least.keeps_holds() or freeboard.is_no_worse(farm, forecast, least))
+  if not is_safe {
+    if not least.keeps_holds() { fail NoSafePlan { fallback: least } }
+    schedule = Schedule.of_course(farm, fallback.course(farm))
+    forecast = least
+  }
+
+  before = Map.of(exact.unmet, unmet => ((unmet.shortfall.field, unmet.shortfall.hour), unmet))
+  unmet = shortfalls.find(farm, forecast).map(shortfall => Unmet {
+    shortfall,
+    blockers: rounded_blockers(farm, shortfall, before.get((shortfall.field, shortfall.hour))),
+  })
+
+  Plan { schedule, forecast, unmet }
+}
+
+// `before` is what the field lacked at that hour before the flows were rounded.
+fn rounded_blockers(farm: Farm, shortfall: Shortfall, before: Unmet?) -> List<Blocker> {
+  known = before else return [:notches]
+  is_lower = 2 * (shortfall.litres - known.shortfall.litres) > farm.fields[shortfall.field].area_m2
+  if is_lower { known.blockers + [:notches] } else { known.blockers }
+}
+
+fn unrounded(farm: Farm) -> Plan fails NoSafePlan {
   if not farm.needs_room() { return best_draft(farm, Outlook.dry(farm)) }
   least = fallback.forecast(farm)
   outlook = safest_outlook(farm, least) else fail NoSafePlan { fallback: least }

@@ -46,6 +46,7 @@ pub fn explain(farm: Farm, blocker: Blocker) -> Text {
     :no_gain(gate) =>
       "opening gate {farm.gates[gate].name} any more would only take water that already reaches it"
     :unconnected => "no gates connect it to a source"
+    :notches => "the gates are set to their nearest notches"
   }
 }
 

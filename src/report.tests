@@ -283,6 +283,7 @@ test "each blocker is explained, with the right names" {
     (:needed_by(1), "the water would be taken from b, which needs it"),
     (:no_gain(1), "opening gate ab any more would only take water that already reaches it"),
     (:unconnected, "no gates connect it to a source"),
+    (:notches, "the gates are set to their nearest notches"),
   ]
   for (blocker, words) in cases { expect explain(farm, blocker) == words }
 }

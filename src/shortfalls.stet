@@ -20,6 +20,7 @@ pub type Blocker =
   | needed_by(field: Size)  // the water would be taken from this field, which has none to spare
   | no_gain(gate: Size)  // the gate would only take water that already reaches the field
   | unconnected
+  | notches  // rounding the flows to the gates' settings left it lower
 
 // Lists the shortfalls by field, and then by time. Half a millimetre or less doesn't count.
 pub fn find(farm: Farm, forecast: Forecast) -> List<Shortfall> {
