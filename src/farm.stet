@@ -148,6 +148,7 @@ pub fn Field.is_held_during(self, from: Int, until: Int) -> Bool {
 
 pub fn Gate.only_drains(self) -> Bool { @outlets.all(outlet => outlet.to is :drain) }
 pub fn Gate.total_shares(self) -> Int { @outlets.sum(outlet => outlet.share) }
+pub fn Gate.has_notches(self) -> Bool { @notch > 1 }
 
 // A gate can be shut, at a whole number of notches up to its capacity, or fully open.
 pub spec fn Gate.can_be_set_to(self, litres: Int) -> Bool {
@@ -258,7 +259,11 @@ pub fn Farm.needs_room(self) -> Bool {
   )
 }
 
-pub fn Farm.has_notches(self) -> Bool { @gates.any(gate => gate.notch > 1) }
+pub fn Farm.has_notches(self) -> Bool { @gates.any(gate => gate.has_notches()) }
+
+internal fn Farm.settings_at(self, positions: [Size]) -> List<Size> {
+  List.filled_by(@gates.size, at => @gates[at].setting_at(positions[at]))
+}
 
 // The same farm, with sources that no gate can use up.
 internal fn Farm.with_ample_inflow(self) -> Farm {

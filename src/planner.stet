@@ -52,16 +52,15 @@ pub fn plan(farm: Farm) -> Plan fails NoSafePlan {
 // Sets a plan's gates to their notches. The holds and the fallback's freeboard still come first.
 fn rounded(farm: Farm, exact: Plan) -> Plan fails NoSafePlan {
   least = fallback.forecast(farm)
-  var schedule = Schedule.of_course(farm, rounding.nearest(farm, exact.schedule))
-  var forecast = simulation.forecast(farm, schedule)
-  is_safe = forecast.keeps_holds()
-    and (not least.keeps_holds() or freeboard.is_no_worse(farm, forecast, least))
-  if not is_safe {
-    if not least.keeps_holds() { fail NoSafePlan { fallback: least } }
-    schedule = Schedule.of_course(farm, fallback.course(farm))
-    forecast = least
-  }
+  course = rounding.on_notches(promised(farm, least), exact.schedule)
+    else if least.keeps_holds() {
+      fallback.course(farm)
+    } else {
+      fail NoSafePlan { fallback: least }
+    }
 
+  schedule = Schedule.of_course(farm, course)
+  forecast = checked_forecast(farm, schedule)
   before = Map.of(exact.unmet, unmet => ((unmet.shortfall.field, unmet.shortfall.hour), unmet))
   unmet = shortfalls.find(farm, forecast).map(shortfall => Unmet {
     shortfall,
@@ -69,6 +68,15 @@ fn rounded(farm: Farm, exact: Plan) -> Plan fails NoSafePlan {
   })
 
   Plan { schedule, forecast, unmet }
+}
+
+// What every plan has to keep to, given the fallback's forecast.
+fn promised(farm: Farm, least: Forecast) -> Outlook {
+  if least.keeps_holds() {
+    Outlook.matching(farm, fallback.course(farm))
+  } else {
+    within_brims(farm)
+  }
 }
 
 // `before` is what the field lacked at that hour before the flows were rounded.
@@ -96,18 +104,23 @@ fn safest_outlook(farm: Farm, least: Forecast) -> Outlook? {
   claim if least.keeps_holds() { result is not none }
 
   if least.keeps_holds() { return with_most_freeboard(farm, fallback.course(farm)) }
+  brims = within_brims(farm)
+  if brims.allows(brims.course, 0, farm.start_volumes()) {
+    with_most_freeboard(farm, brims.course)
+  } else {
+    none
+  }
+}
+
+// Only asks that the holds are kept. Its course comes as close to that as can be found.
+fn within_brims(farm: Farm) -> Outlook {
   brims = Outlook {
     farm,
     ceilings: Ceilings.new(farm, (at, _) => farm.fields[at].brim()),
     course: fallback.course(farm),
   }
 
-  course = relief.improved(brims, 0, farm.start_volumes(), _ => true)
-  if brims.allows(course, 0, farm.start_volumes()) {
-    with_most_freeboard(farm, course)
-  } else {
-    none
-  }
+  Outlook { ..brims, course: relief.improved(brims, 0, farm.start_volumes(), _ => true) }
 }
 
 fn with_most_freeboard(farm: Farm, course: Course) -> Outlook {

@@ -1,0 +1,35 @@
+import ./planner
+import ./samples { built, hillside, notched, paddy, sluice, sprayed }
+import ./survey { Survey }
+
+// The litres an hour that each gate is set to, shift by shift.
+fn planned_settings(given: Survey) -> Course {
+  planner.plan(built(given)).schedule.settings.chunks(given.shift_hours).map(hours => hours[0])
+}
+
+// A field that's to be kept full, and loses 8 m3 a day.
+fn brimful(name: Str, elevation_m: survey.Metres) -> survey.Field {
+  survey.Field { ..paddy(name, elevation_m, 100, loss: 8), target_mm: 100 }
+}
+
+test "a gate is rounded down where it would flood a held field, and makes that up later" {
+  gates = [notched(sluice("a", "canal", "held"), 0.1), notched(sluice("b", "canal", "free"), 0.1)]
+  given =
+    hillside([brimful("held", 2), brimful("free", 1)], gates, [sprayed("held", 0, 48)], days: 2)
+  expect planned_settings(given) == [[300, 300], [300, 400], [400, 300], [300, 300]]
+}
+
+test "so is one that would use up freeboard that the fallback keeps" {
+  gates = [notched(sluice("in", "canal", "a"), 0.1)]
+  given = hillside([paddy("a", 1, loss: 8)], gates, [sprayed("a", 0, 48)], days: 2)
+  expect planned_settings(Survey { ..given, freeboard_mm: 50 }) == [[300], [300], [400], [300]]
+  expect planned_settings(Survey { ..given, freeboard_mm: 49 }) == [[300], [400], [300], [300]]
+}
+
+test "a gate that makes room for rain is rounded up, though the flood would come shifts later" {
+  // The field has to lose 10 m3 in the second shift, which is 0.834 m3/h.
+  gates = [notched(sluice("out", "a", each("drain", "b")), 0.4)]
+  given = hillside([paddy("a", 2), paddy("b", 1)], gates, [sprayed("a", 24, 72)], days: 3)
+  expect planned_settings(Survey { ..given, rain_mm_per_day: [0, 0, 60] })
+    == [[0], [1200], [0], [0], [0], [0]]
+}
