@@ -265,6 +265,10 @@ internal fn Farm.settings_at(self, positions: [Size]) -> List<Size> {
   List.filled_by(@gates.size, at => @gates[at].setting_at(positions[at]))
 }
 
+internal fn Farm.without_notches(self) -> Farm {
+  Farm { ..self, gates: @gates.map(gate => Gate { ..gate, notch: 1 }) }
+}
+
 // The same farm, with sources that no gate can use up.
 internal fn Farm.with_ample_inflow(self) -> Farm {
   ample = Size(@gates.sum(gate => gate.capacity) + 1)

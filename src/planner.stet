@@ -45,20 +45,18 @@ pub fn plan(farm: Farm) -> Plan fails NoSafePlan {
     succeeds and freeboard.keeps_as_well(farm, result.forecast, fallback.forecast(farm))
   }
 
-  exact = unrounded(farm)
-  if farm.has_notches() { rounded(farm, exact) } else { exact }
+  if farm.has_notches() {
+    rounded(farm, unrounded(farm.without_notches()))
+  } else {
+    unrounded(farm)
+  }
 }
 
 // Sets a plan's gates to their notches. The holds and the fallback's freeboard still come first.
 fn rounded(farm: Farm, exact: Plan) -> Plan fails NoSafePlan {
   least = fallback.forecast(farm)
   course = rounding.on_notches(promised(farm, least), exact.schedule)
-    else if least.keeps_holds() {
-      fallback.course(farm)
-    } else {
-      fail NoSafePlan { fallback: least }
-    }
-
+    else fail NoSafePlan { fallback: least }
   schedule = Schedule.of_course(farm, course)
   forecast = checked_forecast(farm, schedule)
   before = Map.of(exact.unmet, unmet => ((unmet.shortfall.field, unmet.shortfall.hour), unmet))

@@ -215,14 +215,16 @@ fn Search.opened(self, before: Course, window: Window, rate: Int) -> Judged {
   judged(@outlook, @first, @opening, course)
 }
 
-// The gate stays shut in the shifts that its own field's holds touch.
+// The gate goes on to its next notch, and stays shut in the shifts that its own field's holds
+// touch.
 fn open_by(edit course: Course, farm: Farm, window: Window, rate: Int) {
   gate = farm.gates[window.gate]
   :field(field) = gate.from else panic("only a field is lowered")
   for shift in window.from..window.until {
     from = shift * farm.shift_hours
     if farm.fields[field].is_held_during(from, from + farm.shift_hours) { continue }
-    course[shift][window.gate] = min(course[shift][window.gate] + rate, gate.capacity)
+    edit setting = course[shift][window.gate]
+    setting = gate.setting_at((setting + rate).ceil_div(gate.notch))
   }
 }
 

@@ -5,7 +5,11 @@ import ./outlook { Outlook }
 import ./schedule { Course, Schedule }
 import ./simulation
 
-// Returns none if it finds no settings that keep the holds and the outlook's ceilings.
+// Setting one gate back can clear the way for another, but later passes gain less and less.
+const most_passes = 8
+
+// Returns none if it finds no settings that keep the holds and the outlook's ceilings. It always
+// finds some if the outlook's own course keeps them, and is on the notches.
 pub fn on_notches(outlook: Outlook, planned: Schedule) -> Course? {
   farm = outlook.farm
   start = Step { volumes: farm.start_volumes(), owed: List.filled(farm.gates.size, 0) }
@@ -13,6 +17,7 @@ pub fn on_notches(outlook: Outlook, planned: Schedule) -> Course? {
   for _ in 0..farm.hours / farm.shift_hours {
     rounding.add_nearest()
     rounding.round_other_way()
+    if not rounding.is_safe() { rounding.fall_back() }
     if not rounding.is_safe() { return none }
   }
 
@@ -30,6 +35,9 @@ type Step {
   owed: List<Int>,
   trouble: Trouble = (0, 0),
 }
+
+// Another position for one gate in one shift.
+type Turn { shift: Size, gate: Size, position: Size }
 
 // There's a step for each shift that has been rounded.
 type Rounding { outlook: read Outlook, planned: read Schedule, start: Step, steps: List<Step> = [] }
@@ -67,15 +75,12 @@ fn Rounding.round_other_way(edit self) {
     var tried = Set<(Size, Bool)>()
     for shift in reverse 0..@steps.size {
       for at, gate in @outlook.farm.gates {
-        excess = gate.setting_at(@steps[shift].positions[at]) - @planned_flow(shift, at)
+        flow = @planned_flow(shift, at)
+        excess = gate.setting_at(@steps[shift].positions[at]) - flow
         if excess == 0 or not gate.has_notches() or tried.has((at, excess > 0)) { continue }
         tried.add((at, excess > 0))
-        flow = @planned_flow(shift, at)
-        @turn_while_it_helps(
-          shift,
-          at,
-          if excess > 0 { flow / gate.notch } else { flow.ceil_div(gate.notch) },
-        )
+        position = if excess > 0 { flow / gate.notch } else { flow.ceil_div(gate.notch) }
+        @turn_while_it_helps(Turn { shift, gate: at, position })
         if @is_safe() { return }
       }
     }
@@ -85,21 +90,77 @@ fn Rounding.round_other_way(edit self) {
 }
 
 // A gate that isn't carrying all of its setting may need several notches to make any difference.
-fn Rounding.turn_while_it_helps(edit self, shift: Size, gate: Size, furthest: Size) {
+fn Rounding.turn_while_it_helps(edit self, furthest: Turn) {
   var notches = 1
   while not @is_safe() {
-    now = @steps[shift].positions[gate]
-    position = Int(furthest).clamp(now - notches, now + notches)
-    steps = @turned(shift, gate, position)
-    if trouble_of(steps) < trouble_of(@steps) {
-      @adopt(steps)
-      notches = 1
-    } else {
-      notches *= 2
+    turn = @part_of(furthest, notches)
+    steps = @turned(turn)
+    helps = trouble_of(steps) < trouble_of(@steps)
+    if helps { @adopt(steps) }
+    if turn == furthest { return }
+    notches = if helps { 1 } else { 2 * notches }
+  }
+}
+
+// No one gate will do. So this follows the outlook's course for enough of the latest shifts to be
+// safe, and then sets back what it can.
+fn Rounding.fall_back(edit self) {
+  gates = @outlook.farm.gates
+  var count = 0
+  while count < @steps.size {
+    count = min(2 * count + 1, @steps.size)
+    first = @steps.size - count
+    positions = @outlook.course[first..@steps.size].map(
+      settings => List.filled_by(gates.size, at => gates[at].position_nearest(settings[at]))
+    )
+    steps = @replayed(first, positions)
+    if trouble_of(steps) != (0, 0) { continue }
+
+    var turns = List<Turn>()
+    for shift in first..@steps.size {
+      for gate, position in @steps[shift].positions { turns.push(Turn { shift, gate, position }) }
     }
 
-    if position == furthest { return }
+    @adopt(steps)
+    @turn_where_safe(turns)
+    return
   }
+}
+
+fn Rounding.turn_where_safe(edit self, take turns: List<Turn>) {
+  // Gates close before others open, so that water is withheld rather than let in and drained.
+  turns.sort_by(turn => @notches_to(turn) > 0)
+  for _ in 0..most_passes {
+    before = copy @steps
+    for turn in turns { @turn_if_safe(turn) }
+    if @steps != before { continue }
+
+    for turn in turns {
+      notches = @notches_to(turn)
+        .abs()
+        .partition_point(passed => trouble_of(@turned(@part_of(turn, passed + 1))) == (0, 0))
+      @turn_if_safe(@part_of(turn, notches))
+    }
+
+    if @steps == before { return }
+  }
+}
+
+fn Rounding.turn_if_safe(edit self, turn: Turn) {
+  if @notches_to(turn) == 0 { return }
+  steps = @turned(turn)
+  if trouble_of(steps) == (0, 0) { @adopt(steps) }
+}
+
+// It's negative for a turn that closes the gate.
+fn Rounding.notches_to(self, turn: Turn) -> Int {
+  turn.position - @steps[turn.shift].positions[turn.gate]
+}
+
+// The same turn, but by at most this many notches.
+fn Rounding.part_of(self, turn: Turn, notches: Int) -> Turn {
+  now = @steps[turn.shift].positions[turn.gate]
+  Turn { ..turn, position: Int(turn.position).clamp(now - notches, now + notches) }
 }
 
 // Replaces as many of the latest steps.
@@ -108,11 +169,11 @@ fn Rounding.adopt(edit self, take steps: List<Step>) {
   @steps.append(steps)
 }
 
-// The steps from a shift on, if one gate had another position in that shift.
-fn Rounding.turned(self, shift: Size, gate: Size, position: Size) -> List<Step> {
-  var positions = @steps[shift..].map(step => step.positions)
-  positions[0][gate] = position
-  @replayed(shift, positions)
+// The steps that would come of a turn, from its shift on.
+fn Rounding.turned(self, turn: Turn) -> List<Step> {
+  var positions = @steps[turn.shift..].map(step => step.positions)
+  positions[0][turn.gate] = turn.position
+  @replayed(turn.shift, positions)
 }
 
 fn Rounding.replayed(self, first: Size, positions: [List<Size>]) -> List<Step> {

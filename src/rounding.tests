@@ -33,3 +33,28 @@ test "a gate that makes room for rain is rounded up, though the flood would come
   expect planned_settings(Survey { ..given, rain_mm_per_day: [0, 0, 60] })
     == [[0], [1200], [0], [0], [0], [0]]
 }
+
+test "a gate without notches gives way where no notch of another is safe, and the rest don't" {
+  // With the step shut, a overflows into one held field, and a single notch floods the other.
+  a = survey.Field { ..paddy("a", 3, 100, "below", loss: 12), target_mm: 100 }
+  fields = [a, paddy("below", 2, 100), brimful("held", 2), brimful("free", 1)]
+  gates = [
+    sluice("in", "canal", "a"),
+    notched(sluice("own", "canal", "free"), 0.1),
+    notched(sluice("step", "a", "held"), 5),
+  ]
+  given = hillside(fields, gates, [sprayed("below", 0, 24), sprayed("held", 0, 24)])
+  expect planned_settings(given) == [[500, 300, 0], [500, 400, 0]]
+}
+
+test "there's no safe plan if the only safe flows lie between two notches" {
+  // Before the rain, a has to lose 10 m3, and b only has room for 14.
+  fields = [paddy("a", 2), paddy("b", 1, 26)]
+  gates = [notched(sluice("ab", "a", "b"), 0.55)]
+  var given = hillside(fields, gates, [sprayed("a", 24, 48), sprayed("b", 0, 48)], days: 2)
+  given.rain_mm_per_day = [0, 60]
+  expect planned_settings(given) == [[0], [1100], [0], [0]]
+
+  given.gates[0].notch_m3h = 0.7
+  expect planned_settings(given) fails planner.NoSafePlan { .. }
+}
