@@ -2,7 +2,7 @@
 // so it also covers the conversion to a Farm, which the claims take for granted.
 import random
 import ./blockers { audit_shortfalls }
-import ./drawn { Kind, careless_schedule, random_survey, wet_survey }
+import ./drawn { Kind, careless_schedule, notched_survey, random_survey, wet_survey }
 import ./fallback
 import ./farm { Farm }
 import ./holds { Breach }
@@ -193,6 +193,93 @@ fn audit_wet_plan(seed: Int, kind: Kind) {
 test "a wet farm gets a plan that's as safe as the fallback, whenever that keeps every hold" {
   set_time_limit(120s)
   audit_wet_plan(each(0..500), each(Kind.all))
+}
+
+// Whether the plain simulator finds that some settings keep every hold, and any freeboard that the
+// fallback promises.
+fn is_safe(given: Survey, settings: model.Settings) -> Bool {
+  hours = model.simulate_plainly(given, settings)
+  if hours.any(hour => not hour.leaks.is_empty()) { return false }
+  least = model.simulate_plainly(given, model.only_outfalls(given))
+  if least.any(hour => not hour.leaks.is_empty()) { return true }
+  for at, hour in hours {
+    for field in given.fields {
+      most = max(model.safe_litres(given, field), model.litres_in(least[at].water, field.name))
+      if is_treated(given, field.name, at) and model.litres_in(hour.water, field.name) > most {
+        return false
+      }
+    }
+  }
+
+  true
+}
+
+fn audit_notched_plan(seed: Int, kind: Kind) {
+  var rng = random.new(seed)
+  given = notched_survey(edit rng, kind)
+  farm = built(given)
+  smooth = Survey {
+    ..given,
+    gates: given.gates.map(gate => survey.Gate { ..gate, notch_m3h: none }),
+  }
+
+  exact = planner.plan(built(smooth)) catch _ {
+    expect planner.plan(farm) fails planner.NoSafePlan { .. }
+    return
+  }
+
+  plan = planner.plan(farm)
+  settings = drawn.by_name(farm, plan.schedule)
+  nearest = model.nearest_notches(given, drawn.by_name(farm, exact.schedule))
+  expect is_safe(given, settings)
+  expect settings == nearest or not is_safe(given, nearest)
+  for gate in given.gates {
+    notch = gate.notch_m3h?.units else continue
+    for hour in 0..farm.hours {
+      litres = settings.get((gate.name, hour)) else continue
+      expect litres % notch == 0 or litres == gate.capacity_m3h.units
+    }
+  }
+
+  expect audit(given, farm, plan.schedule, plan.forecast) == 0
+  expect schedule.parse(plan.schedule.to_csv(farm), farm) == plan.schedule
+  audit_rounded_blockers(farm, plan, exact)
+}
+
+fn audit_rounded_blockers(farm: Farm, plan: planner.Plan, exact: planner.Plan) {
+  for unmet in plan.unmet {
+    (field, hour) = (unmet.shortfall.field, unmet.shortfall.hour)
+    before =
+      exact.unmet.filter(other => (other.shortfall.field, other.shortfall.hour) == (field, hour))
+    fall = exact.forecast.volumes_after(hour)[field] - plan.forecast.volumes_after(hour)[field]
+    var expected = before.flat_map(other => other.blockers)
+    if before.is_empty() or F64(fall) / F64(farm.fields[field].area_m2) > 0.5 {
+      expected.push(:notches)
+    }
+
+    expect unmet.blockers == expected and not expected.is_empty()
+  }
+}
+
+test "a plan has the nearest notches whenever those are safe, and other notches if they aren't" {
+  set_time_limit(120s)
+  audit_notched_plan(each(0..600), each(Kind.all))
+}
+
+// A longer search found these farms.
+test "so does a plan that can't be made safe by rounding gates the other way" {
+  (seed, kind) = each<(Int, Kind)>(
+    (3556, :even),
+    (3626, :even),
+    (811, :uneven),
+    (2798, :uneven),
+    (191, :stepped),
+    (1347, :stepped),
+    (2555, :stepped),
+    (3382, :stepped),
+    (3868, :stepped),
+  )
+  audit_notched_plan(seed, kind)
 }
 
 fn audit_careless(seed: Int, kind: Kind, is_wet: Bool = false) {

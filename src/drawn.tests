@@ -36,6 +36,23 @@ pub fn wet_survey(edit rng: Rng, kind: Kind) -> Survey {
   given
 }
 
+// A dry or a wet farm, on which most gates have notches. Some are wider than the gate itself.
+pub fn notched_survey(edit rng: Rng, kind: Kind) -> Survey {
+  var given = if rng.chance(0.6) {
+    wet_survey(edit rng, kind)
+  } else {
+    random_survey(edit rng, kind)
+  }
+
+  for edit gate in given.gates {
+    if rng.chance(0.7) {
+      gate.notch_m3h = thousandths(pick(edit rng, [1, 2, 100, 250, 700, 5000]))
+    }
+  }
+
+  given
+}
+
 // Fields that compete for a scarce canal, with one way in to each. Many can only be fed by raising
 // the one above: to a high sill, to its brim, or over their own level.
 pub fn branching_survey(edit rng: Rng) -> Survey {

@@ -57,6 +57,32 @@ pub fn only_outfalls(given: Survey) -> Settings {
   settings
 }
 
+// Shift by shift, a gate with notches gets the setting that brings the total of its settings
+// nearest to the total of its planned flows, and the higher one in a tie.
+pub fn nearest_notches(given: Survey, planned: Settings) -> Settings {
+  var settings = copy planned
+  for gate in given.gates {
+    notch = gate.notch_m3h?.units else continue
+    var planned_total = 0, set_total = 0
+    for from in 0..given.days * 24 by given.shift_hours {
+      planned_total += planned.get((gate.name, from)) else 0
+
+      // To save time, this leaves out the notches that are far from the mark.
+      choices = List
+          .filled_by(5, at => ((planned_total - set_total) / notch + at - 2) * notch)
+          .filter(litres => 0 < litres <= gate.capacity_m3h.units)
+        + [0, gate.capacity_m3h.units]
+      best = choices.min_by(litres => ((set_total + litres - planned_total).abs(), -litres))
+        else panic("a gate can be shut")
+      set_total += best
+      for hour in from..from + given.shift_hours { settings[(gate.name, hour)] = best }
+    }
+  }
+
+  settings.retain((_, litres) => litres > 0)
+  settings
+}
+
 fn at_start(given: Survey) -> Map<Text, Int> {
   Map.of(given.fields, field => ("{field.name}", field.depth_mm * field.area_m2))
 }

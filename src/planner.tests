@@ -1,4 +1,4 @@
-import ./samples { built, hillside, paddy, sluice, sprayed }
+import ./samples { built, hillside, notched, paddy, sluice, sprayed }
 import ./survey { Survey }
 
 // Each field's depth when the plan ends, and what blocks the short ones then, from the top down.
@@ -330,4 +330,14 @@ test "a field that was lowered is told why, even if no gate could refill it" {
   given = hillside([paddy("a", 2)], [sluice("out", "a", "drain")], [sprayed("a", 12, 48)])
   expect ending(Survey { ..given, freeboard_mm: 60 })
     == Ending { depths: [40], blockers: [:unconnected, :room_kept(0)] }
+}
+
+test "a field that was short anyway is only told of notches that cost it over half a millimetre" {
+  // In the first hour, all of the canal's flow is rounded down to 2 m3.
+  (inflow, blockers) = each<(survey.Flow, List<Blocker>)>(
+    (2.5, [:source_used_up(0)]),
+    (2.501, [:source_used_up(0), :notches]),
+  )
+  given = hillside([paddy("a", 1, 0)], [notched(sluice("in", "canal", "a"), 2)], inflow: [inflow])
+  expect plan(built(Survey { ..given, shift_hours: 1 })).unmet[0].blockers == blockers
 }

@@ -1,6 +1,6 @@
 // Reads the printed reports as a grower would, and checks every figure against the plain simulator.
 import random
-import ./drawn { Kind, careless_schedule, random_survey, wet_survey }
+import ./drawn { Kind, careless_schedule, notched_survey, random_survey, wet_survey }
 import ./model { Hour, Leak, Settings, litres_in }
 import ./samples { built, hillside, paddy, sluice, sprayed }
 import ./survey { Field, Survey }
@@ -217,10 +217,7 @@ test "following a plan's printed openings gives its printed depths, shortfalls a
   check_plan(random_survey(edit rng, each(Kind.all)))
 }
 
-test "so does following a plan for rain, or the fallback if there's none" {
-  set_time_limit(120s)
-  var rng = random.new(each(0..100))
-  given = wet_survey(edit rng, each(Kind.all))
+fn check_plan_or_fallback(given: Survey) {
   farm = built(given)
   _ = planner.plan(farm) catch failure {
     check_report(given, model.only_outfalls(given), of_no_safe_plan(farm, failure), Map())
@@ -228,6 +225,18 @@ test "so does following a plan for rain, or the fallback if there's none" {
   }
 
   check_plan(given)
+}
+
+test "so does following a plan for rain, or the fallback if there's none" {
+  set_time_limit(120s)
+  var rng = random.new(each(0..100))
+  check_plan_or_fallback(wet_survey(edit rng, each(Kind.all)))
+}
+
+test "so does following a plan for gates with notches" {
+  set_time_limit(120s)
+  var rng = random.new(each(0..200))
+  check_plan_or_fallback(notched_survey(edit rng, each(Kind.all)))
 }
 
 test "a check prints the hours and litres of each breach, and what else comes of a schedule" {
@@ -319,4 +328,11 @@ test "the largest and smallest numbers that a survey allows are worked out exact
   check_plan(given)
   var rng = random.new(each(0..5))
   check_careless(edit rng, given)
+}
+
+test "so are the finest and the widest notches" {
+  var given = extreme_survey(each(1, 100_000_000))
+  notch = each<survey.Notch>(0.001, 0.002, 999_999.999, 1_000_000)
+  for edit gate in given.gates { gate.notch_m3h = notch }
+  check_plan(given)
 }
