@@ -1,11 +1,12 @@
 #!/bin/sh
 # Plans a week for a large cooperative, with shared gates, holds and a dry spell, and checks the
-# schedule, first without rain and then with it. Set FIELDS or DAYS to try another size.
+# schedule, first without rain, then with it, and then with notches too. Set FIELDS or DAYS to try
+# another size.
 set -eu
 
-# Its arguments are the rain on each of the last three days of a week, and the freeboard.
+# Its arguments are the rain on each of the last three days of a week, the freeboard, and any notch.
 describe_farm() {
-awk -v count="${FIELDS:-100}" -v days="${DAYS:-7}" -v rain="$1" -v freeboard="$2" '
+awk -v count="${FIELDS:-100}" -v days="${DAYS:-7}" -v rain="$1" -v freeboard="$2" -v notch="${3:-}" '
 function comma(is_first) { return is_first ? "" : "," }
 BEGIN {
   printf "{\"start\": \"2027-05-01 06:00\", \"days\": %d,\n", days
@@ -30,6 +31,7 @@ BEGIN {
     from = at < 10 ? "canal" : "f" (at - 10)
     printf "%s{\"name\": \"g%d\", \"from\": \"%s\",", comma(at == 0), at, from
     printf " \"to\": [\"f%d\", \"f%d\"],", at, at + 1
+    if (notch) printf " \"notch_m3h\": %s,", notch
     printf " \"shares\": [%d, 1], \"capacity_m3h\": 400}\n", 1 + 2 * int((count - 1 - at) / 10)
   }
 
@@ -53,3 +55,6 @@ plan_and_check() {
 plan_and_check 0 0
 plan_and_check 30 20
 grep -q '+ rain' report
+
+plan_and_check 30 20 2
+awk -F, 'NR > 1 && $4 % 2 != 0 { print "not on a notch: " $0; exit 1 }' gates.csv
