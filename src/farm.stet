@@ -156,7 +156,7 @@ pub spec fn Gate.can_be_set_to(self, litres: Int) -> Bool {
 }
 
 // A gate's positions number its settings, from 0 for shut up to this one for fully open.
-internal fn Gate.last_position(self) -> Size { @capacity.ceil_div(@notch) }
+fn Gate.last_position(self) -> Size { @capacity.ceil_div(@notch) }
 
 internal fn Gate.setting_at(self, position: Size) -> Size {
   claim @can_be_set_to(result)
@@ -261,7 +261,13 @@ pub fn Farm.needs_room(self) -> Bool {
 
 pub fn Farm.has_notches(self) -> Bool { @gates.any(gate => gate.has_notches()) }
 
+pub spec fn Farm.can_be_set_to(self, settings: [Size]) -> Bool {
+  settings.size == @gates.size and every at, gate in @gates { gate.can_be_set_to(settings[at]) }
+}
+
 internal fn Farm.settings_at(self, positions: [Size]) -> List<Size> {
+  claim @can_be_set_to(result)
+
   List.filled_by(@gates.size, at => @gates[at].setting_at(positions[at]))
 }
 

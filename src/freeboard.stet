@@ -3,6 +3,7 @@
 pub module
 
 import ./farm { Farm }
+import ./flow
 import ./holds
 import ./simulation { Forecast }
 
@@ -39,6 +40,14 @@ pub spec fn keeps_as_well(farm: Farm, forecast: Forecast, other: Forecast) -> Bo
       }
     }
   }
+}
+
+// With no freeboard, a field that's within its brim is at a safe depth.
+internal proof fn is_kept_by_brims(farm: Farm, forecast: Forecast) {
+  require every field in farm.fields { field.safe_mm >= field.brim_mm }
+  require every hour in forecast.hours { flow.is_within_brims(farm, hour.ledger.volumes) }
+
+  claim every other: Forecast { keeps_as_well(farm, forecast, other) }
 }
 
 spec fn litres_after(forecast: Forecast, number: Int, field: Int) -> Int {

@@ -45,20 +45,37 @@ pub fn plan(farm: Farm) -> Plan fails NoSafePlan {
     succeeds and freeboard.keeps_as_well(farm, result.forecast, fallback.forecast(farm))
   }
 
-  if farm.has_notches() {
-    rounded(farm, unrounded(farm.without_notches()))
-  } else {
-    unrounded(farm)
-  }
+  claim if succeeds and farm.has_notches() { result.schedule.is_on_notches(farm) }
+  claim if not farm.has_notches() { rounded never called }
+
+  if farm.has_notches() { rounded(farm) } else { unrounded(farm) }
 }
 
-// Sets a plan's gates to their notches. The holds and the fallback's freeboard still come first.
-fn rounded(farm: Farm, exact: Plan) -> Plan fails NoSafePlan {
+// Plans as if there were no notches, and then sets the gates to theirs. The holds and the
+// fallback's freeboard still come first.
+fn rounded(farm: Farm) -> Plan fails NoSafePlan {
+  claim if succeeds {
+    result.schedule.settings.size == farm.hours and result.schedule.is_on_notches(farm)
+  }
+
+  claim if succeeds {
+    result.forecast == simulation.forecast(farm, result.schedule)
+      and result.forecast.keeps_holds()
+      and nothing_leaves_a_hold(farm, result.forecast)
+      and result.unmet.map(unmet => unmet.shortfall) == shortfalls.find(farm, result.forecast)
+  }
+
+  claim if fallback.forecast(farm).keeps_holds() {
+    succeeds and freeboard.keeps_as_well(farm, result.forecast, fallback.forecast(farm))
+  }
+
   least = fallback.forecast(farm)
-  course = rounding.on_notches(promised(farm, least), exact.schedule)
-    else fail NoSafePlan { fallback: least }
+  exact = unrounded(farm.without_notches()) catch _ { fail no_safe_plan(least) }
+  course = rounding.on_notches(promised(farm, least), exact.schedule) else fail no_safe_plan(least)
   schedule = Schedule.of_course(farm, course)
   forecast = checked_forecast(farm, schedule)
+  check_freeboard(farm, forecast, least)
+
   before = Map.of(exact.unmet, unmet => ((unmet.shortfall.field, unmet.shortfall.hour), unmet))
   unmet = shortfalls.find(farm, forecast).map(shortfall => Unmet {
     shortfall,
@@ -66,6 +83,11 @@ fn rounded(farm: Farm, exact: Plan) -> Plan fails NoSafePlan {
   })
 
   Plan { schedule, forecast, unmet }
+}
+
+fn no_safe_plan(least: Forecast) -> NoSafePlan {
+  if least.keeps_holds() { panic("any gate can be set as the fallback has it") }
+  NoSafePlan { fallback: least }
 }
 
 // What every plan has to keep to, given the fallback's forecast.
@@ -85,15 +107,38 @@ fn rounded_blockers(farm: Farm, shortfall: Shortfall, before: Unmet?) -> List<Bl
 }
 
 fn unrounded(farm: Farm) -> Plan fails NoSafePlan {
-  if not farm.needs_room() { return best_draft(farm, Outlook.dry(farm)) }
+  claim if succeeds {
+    result.forecast == simulation.forecast(farm, result.schedule)
+      and result.forecast.keeps_holds()
+      and nothing_leaves_a_hold(farm, result.forecast)
+      and result.unmet.map(unmet => unmet.shortfall) == shortfalls.find(farm, result.forecast)
+  }
+
+  claim if fallback.forecast(farm).keeps_holds() {
+    succeeds and freeboard.keeps_as_well(farm, result.forecast, fallback.forecast(farm))
+  }
+
+  if not farm.needs_room() {
+    dry = best_draft(farm, Outlook.dry(farm))
+    prove every at, hour in dry.forecast.hours {
+      simulation.is_sound(farm, at, dry.schedule.settings[at], hour)
+    }
+
+    proof freeboard.is_kept_by_brims(farm, dry.forecast)
+    return dry
+  }
+
   least = fallback.forecast(farm)
   outlook = safest_outlook(farm, least) else fail NoSafePlan { fallback: least }
   best = best_draft(farm, outlook)
-  if least.keeps_holds() and not freeboard.is_no_worse(farm, best.forecast, least) {
+  check_freeboard(farm, best.forecast, least)
+  best
+}
+
+fn check_freeboard(farm: Farm, forecast: Forecast, least: Forecast) {
+  if least.keeps_holds() and not freeboard.is_no_worse(farm, forecast, least) {
     panic("each shift kept to the ceilings")
   }
-
-  best
 }
 
 // Finds a course that keeps the holds, given the fallback's forecast, and then as much freeboard as

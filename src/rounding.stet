@@ -11,6 +11,10 @@ const most_passes = 8
 // Returns none if it finds no settings that keep the holds and the outlook's ceilings. It always
 // finds some if the outlook's own course keeps them, and is on the notches.
 pub fn on_notches(outlook: Outlook, planned: Schedule) -> Course? {
+  claim if result is some(course) {
+    every settings in course { outlook.farm.can_be_set_to(settings) }
+  }
+
   farm = outlook.farm
   start = Step { volumes: farm.start_volumes(), owed: List.filled(farm.gates.size, 0) }
   var rounding = Rounding { outlook, planned, start }

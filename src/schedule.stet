@@ -24,6 +24,10 @@ internal fn Schedule.of_course(farm: Farm, course: Course) -> Schedule {
   Schedule { settings: List.filled_by(farm.hours, hour => course[hour / farm.shift_hours]) }
 }
 
+pub spec fn Schedule.is_on_notches(self, farm: Farm) -> Bool {
+  every settings in @settings { farm.can_be_set_to(settings) }
+}
+
 pub fn Schedule.add(edit self, farm: Farm, opening: Opening) fails Invalid {
   // The opening is made in full, or refused, and nothing else changes.
   claim if fails { self == old self }
