@@ -84,7 +84,7 @@ fn Rounding.round_other_way(edit self) {
         if excess == 0 or not gate.has_notches() or tried.has((at, excess > 0)) { continue }
         tried.add((at, excess > 0))
         position = if excess > 0 { flow / gate.notch } else { flow.ceil_div(gate.notch) }
-        @turn_while_it_helps(Turn { shift, gate: at, position })
+        @turn_if_it_helps(Turn { shift, gate: at, position })
         if @is_safe() { return }
       }
     }
@@ -93,17 +93,14 @@ fn Rounding.round_other_way(edit self) {
   }
 }
 
-// A gate that isn't carrying all of its setting may need several notches to make any difference.
-fn Rounding.turn_while_it_helps(edit self, furthest: Turn) {
-  var notches = 1
-  while not @is_safe() {
-    turn = @part_of(furthest, notches)
-    steps = @turned(turn)
-    helps = trouble_of(steps) < trouble_of(@steps)
-    if helps { @adopt(steps) }
-    if turn == furthest { return }
-    notches = if helps { 1 } else { 2 * notches }
-  }
+// Turns a gate by the fewest notches that help as much as the whole turn would.
+fn Rounding.turn_if_it_helps(edit self, furthest: Turn) {
+  least = trouble_of(@turned(furthest))
+  if least >= trouble_of(@steps) { return }
+  notches = @notches_to(furthest)
+    .abs()
+    .partition_point(fewer => trouble_of(@turned(@part_of(furthest, fewer))) > least)
+  @adopt(@turned(@part_of(furthest, notches)))
 }
 
 // No one gate will do. So this follows the outlook's course for enough of the latest shifts to be

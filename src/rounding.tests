@@ -47,6 +47,23 @@ test "a gate without notches gives way where no notch of another is safe, and th
   expect planned_settings(given) == [[500, 300, 0], [500, 400, 0]]
 }
 
+test "a gate with millions of notches to make up is turned back without trying each one" {
+  // As above, the intake has to give way, and then it can't make that up without a flood.
+  a = survey.Field { ..paddy("a", 3, 100, "below", loss: 12), target_mm: 100 }
+  fields = [a, paddy("below", 2, 100), brimful("held", 2)].map(field => survey.Field {
+    ..field,
+    area_m2: 100_000_000,
+  })
+
+  gates = [
+    notched(sluice("in", "canal", "a", 500_000), 0.002),
+    notched(sluice("step", "a", "held", 500_000), 500_000),
+  ]
+  holds = [sprayed("below", 0, 24), sprayed("held", 0, 24)]
+  expect planned_settings(hillside(fields, gates, holds, inflow: [500_000]))
+    == [[50_000_000, 0], [50_000_000, 0]]
+}
+
 test "there's no safe plan if the only safe flows lie between two notches" {
   // Before the rain, a has to lose 10 m3, and b only has room for 14.
   fields = [paddy("a", 2), paddy("b", 1, 26)]
