@@ -123,18 +123,19 @@ fn Rounding.fall_back(edit self) {
     }
 
     @adopt(steps)
-    @turn_where_safe(turns)
+    @turn_where_safe(first, turns)
     return
   }
 }
 
-fn Rounding.turn_where_safe(edit self, take turns: List<Turn>) {
+// None of the turns is before the shift `first`.
+fn Rounding.turn_where_safe(edit self, first: Size, take turns: List<Turn>) {
   // Gates close before others open, so that water is withheld rather than let in and drained.
   turns.sort_by(turn => @notches_to(turn) > 0)
   for _ in 0..most_passes {
-    before = copy @steps
+    before = copy @steps[first..]
     for turn in turns { @turn_if_safe(turn) }
-    if @steps != before { continue }
+    if @steps[first..] != before { continue }
 
     for turn in turns {
       notches = @notches_to(turn)
@@ -143,7 +144,7 @@ fn Rounding.turn_where_safe(edit self, take turns: List<Turn>) {
       @turn_if_safe(@part_of(turn, notches))
     }
 
-    if @steps == before { return }
+    if @steps[first..] == before { return }
   }
 }
 
