@@ -25,7 +25,7 @@ as in `2027-05-01 06:00`. A *daily* list has a figure for each day, or one for a
 | `freeboard_mm` | The room to keep in a held field, which is 0 if left out. A field's *safe depth* is its overflow depth less this, but at least 0. One that ends a held hour above that gets a caution. |
 | `sources` | Each has a `name`, the `elevation_m` of its water, and a daily `inflow_m3h`. What no gate takes flows past. |
 | `fields` | Each has a `name`, its floor's `elevation_m`, `area_m2`, its `depth_mm` now, `target_mm`, and a daily `loss_mm_per_day`. Water above `overflow_mm` goes to `overflows_to`, a lower field or `drain`. |
-| `gates` | Each has a `name`, a source or field that it draws `from`, a list `to` of fields or `drain`, and `capacity_m3h`. It feeds all of `to` at once, evenly or by `shares` such as `[2, 1]`. It draws nothing from below `sill_mm`, which is 0 if left out. |
+| `gates` | Each has a `name`, a source or field that it draws `from`, a list `to` of fields or `drain`, and `capacity_m3h`. It feeds all of `to` at once, evenly or by `shares` such as `[2, 1]`. It draws nothing from below `sill_mm`, which is 0 if left out. It may have a `notch_m3h` above 0, the step between its [settings](#notches). |
 | `treatments` | Each has a `field`, a `chemical`, the time that it's `applied`, which may be before `start`, and `hold_hours`. |
 
 A schedule is a CSV file like [examples/handwritten.csv](examples/handwritten.csv). A blank flow means
@@ -61,6 +61,20 @@ there's a plan, in which no field ends a held hour above both its safe depth and
 fallback. If it doesn't, the planner tries lowering fields through their neighbors, and **it may miss a
 safe schedule.** With no safe plan, it prints the check's report of the fallback and no schedule, or
 with `--csv` just one sentence on standard error.
+
+### Notches
+A gate with notches can be shut, at a whole number of notches up to its capacity, or fully open. A plan
+is made as if there were none, and then rounded, shift by shift. Each such gate gets the setting that
+brings the total of its settings nearest to the total of its planned flows, and the higher one in a tie.
+So with notches of 0.1, flows of 0.334, 0.333 and 0.333 become 0.3, 0.4 and 0.3. The whole report is for
+the rounded flows. A field that they leave short, or over half a millimetre shorter, is told that "the
+gates are set to their nearest notches". The check of a schedule takes any flow, on a notch or not.
+
+**Holds come before the nearest notch,** and so does the freeboard that the fallback promises. If the
+nearest settings would break either, some gates get others, and even a gate without notches may leave
+its planned flow. The report doesn't say which were moved. Finding them is a heuristic: it can move more
+than it has to, and where the fallback breaks a hold, it may find no safe plan though there's one without
+notches. It took a week for 300 fields from 25 seconds to about 40, and is slow over years of hourly shifts.
 
 ### A flood can show late
 Water that has climbed to a higher floor only goes on in the next hour. So a flood in a held field
@@ -113,8 +127,13 @@ These hold for the forecast of any schedule, planned or handwritten:
 
 And of the rest:
 - A farm has a hold for each treatment in its survey, on that field and for those hours.
-- Planning only fails with `NoSafePlan` if the fallback breaks a hold.
-- A plan's forecast is the forecast of its schedule.
+- Planning only fails with `NoSafePlan` if the fallback breaks a hold. For the rounding, that's checked on
+  every call.
+- On a farm with notches, each flow in a plan is one of its gate's settings. On any other, the plan isn't
+  rounded.
+- The setting that's found as nearest to a flow is the nearest, and the higher one in a tie. That it's
+  asked for the right flow, to keep up with the planned total, is only tested.
+- A plan's forecast is the forecast of its schedule, which has the rounded flows.
 - A plan lists each field that ends a shift more than half a millimetre short, with the litres that
   it lacks. It lists each once for that shift, and nothing else.
 - An opening that's accepted sets its own gate and hours, and changes nothing else. A schedule's
@@ -127,7 +146,8 @@ a schedule to its farm, so a caller has to keep the two together.
 
 **Checked on every call:** a finished plan goes through the same check as a handwritten schedule, and
 the planner panics rather than return one with a breach, or one that keeps a freeboard less well than
-a fallback that keeps every hold. That a farm's spillways run downhill is checked as the farm is made.
+a fallback that keeps every hold. That's after any rounding, and it also panics if it can't round a plan
+though the fallback keeps every hold. That a farm's spillways run downhill is checked as the farm is made.
 
 **Only tested:**
 - Reading and writing the files, and turning the rest of a survey into a farm: its units, its names,
@@ -145,8 +165,12 @@ a fallback that keeps every hold. That a farm's spillways run downhill is checke
   forecast, and each way that the planner could use has to have one. On 2,250, a source is only
   blamed alone if more water would get somewhere. Where a gate would cause a leak or deprive a
   neighbor, the test sees that the two are linked, but doesn't try opening it.
-- The reports. On 900 dry farms and some wet ones, a plan's printed openings are followed in the plain simulator, and each
-  depth, shortfall, breach, caution and balance of a plan or a check is compared with what that gives.
+- Rounding. On 1,800 farms with notches, a plan has to have the settings of a plain rounding whenever the
+  plain simulator finds those safe, and safe ones otherwise. Its blockers have to be those from before
+  the rounding, with the notches where they're due. Which gates give way, and how far, only has examples.
+- The reports. On 900 dry farms, 600 with notches and some wet ones, a plan's printed openings are followed
+  in the plain simulator, and each depth, shortfall, breach, caution and balance of a plan or a check is
+  compared with what that gives.
 - Waste. On 1,500 farms with no shared gates, no field goes short of water that's sent where nobody
   needs it.
 - The exit codes, and that the planner finds water and shares it fairly. These only have examples.
