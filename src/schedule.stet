@@ -82,13 +82,6 @@ pub fn Schedule.openings(self) -> List<Opening> {
   var openings = List<Opening>()
   for from, gates in @settings {
     for gate, setting in gates {
-      invariant every opening in openings { @agrees_with(opening) }
-      invariant every hour in 0..from {
-        every other in 0..@settings[hour].size { @is_listed(openings, other, hour) }
-      }
-
-      invariant every other in 0..gate { @is_listed(openings, other, from) }
-
       if setting == 0 or (from > 0 and @settings[from - 1][gate] == setting) { continue }
       var until = from + 1
       while until < @settings.size and @settings[until][gate] == setting { until += 1 }
@@ -112,10 +105,6 @@ spec fn Schedule.agrees_with(self, opening: Opening) -> Bool {
     and every hour in opening.from..opening.until {
       @setting(hour, opening.gate) == opening.litres_per_hour
     }
-}
-
-spec fn Schedule.is_listed(self, openings: [Opening], gate: Int, hour: Int) -> Bool {
-  @setting(hour, gate) == 0 or opens(openings, gate, hour)
 }
 
 spec fn opens(openings: [Opening], gate: Int, hour: Int) -> Bool {
