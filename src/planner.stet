@@ -120,6 +120,9 @@ fn unrounded(farm: Farm) -> Plan fails NoSafePlan {
 
   if not farm.needs_room() {
     dry = best_draft(farm, Outlook.dry(farm))
+
+    // Each hour has its settings, and is sound, so it ends within the brims.
+    prove dry.forecast.hours.size == dry.schedule.settings.size
     prove every at, hour in dry.forecast.hours {
       simulation.is_sound(farm, at, dry.schedule.settings[at], hour)
     }
