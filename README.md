@@ -79,13 +79,14 @@ notches. It took a week for 300 fields from 25 seconds to about 40, and is slow 
 ### A flood can show late
 Water that has climbed to a higher floor only goes on in the next hour. So a flood in a held field
 beyond that floor shows an hour late, and **the check misses it if the gates are shut by then.** The
-same goes for level fields whose gates are listed bottom first.
+same goes for level fields whose gates are listed bottom first. **A plan can make such a flood,** with
+no caution.
 
 ### Ditches and other small fields
 In an hour, a gate brings a field no more than would raise it to the water behind the gate. So far
 more can pass through a very small field than is shown, and **the check can miss a flood in a held
-field beyond it.** Describe a ditch as gates instead, from where its water comes straight to where it
-goes.
+field beyond it.** A plan that's rounded to notches can make one. Describe a ditch as gates instead,
+from where its water comes straight to where it goes.
 
 A report lists each field that's *too small* under "Cautions". For each gate into a field, take the
 field's area times the height from its floor to the top level behind that gate. The field is too small
@@ -109,45 +110,53 @@ and `import coop/planner/farm` or the like for the other modules below.
 | Print a report | `report.of_plan`, `report.of_check` and `report.of_no_safe_plan` |
 
 ## What's proved
-These hold for the forecast of any schedule, planned or handwritten:
-- Every litre is accounted for: in each field and source in each hour, and over the whole period.
-  The books start from the farm's depths, and have its own inflow, rain and losses for each hour. A day's
-  hourly rain and losses add up to its figures, except that a field can't lose water that it doesn't have.
-- Water never climbs. Each time that a gate brings a field water, it leaves that field's surface no
-  higher than the surface of the source or field that it came from. A spillway only runs to a field
-  whose floor and brim are no higher, and no field ends an hour above its brim.
-- Of the water that a gate offers an outlet, it only holds back what would have to climb, whatever
-  the heights of the floors. How much it offers is only tested.
+The proofs are about the *forecast*, which is what the simulator predicts. It can miss a real flood that
+[shows late](#a-flood-can-show-late) or passes through a [small field](#ditches-and-other-small-fields).
+So **even a plan can overflow a held field** in those two cases. [REVIEWS.md](REVIEWS.md) has examples.
+
+In the forecast of any schedule, planned or handwritten:
+- Every litre is accounted for, in each field and source in each hour, and over the whole period. The
+  account uses the farm's own starting depths, inflow, rain and losses. A field can't lose water that it
+  doesn't have.
+- Water never climbs. A gate never raises a field's water above the water that it came from. A spillway
+  only runs to a field whose floor and brim are no higher, and no field ends an hour above its brim.
 - Water only moves through an open gate to one of that gate's outlets, or over a field's spillway to
   where that leads.
-- Whenever water leaves a field during one of its holds, the forecast has a breach for that field
-  and hour. Its breaches are exactly these: a held field overflows, has a gate open, or could drain
-  back through an open gate into it. That's when, as the hour begins or ends, it has water that stands
-  above the other side's, or has any water and the gate is from a source with no inflow that day.
+- A higher floor alone doesn't stop water. Whatever a gate sends toward a field arrives, unless it would
+  have to climb. How much the gate sends is only tested.
+- Whenever water leaves a held field by a gate or a spillway, that's a *breach* for that field and hour.
+  Daily losses, such as seepage, don't count.
+- A held field has a breach in these three cases, and no others:
+  - It overflows.
+  - A gate out of it is open.
+  - A gate into it is open, and its water could run back as the hour begins or ends. That's when it stands
+    above the water on the other side, or the other side is a source with no inflow that day.
 
-And of the rest:
-- A farm has a hold for each treatment in its survey, on that field and for those hours.
-- Planning only fails with `NoSafePlan` if the fallback breaks a hold. For the rounding, that's checked on
-  every call.
-- On a farm with notches, each flow in a plan is one of its gate's settings. On any other, the plan isn't
-  rounded.
-- The setting that's found as nearest to a flow is the nearest, and the higher one in a tie. That it's
-  asked for the right flow, to keep up with the planned total, is only tested.
-- A plan's forecast is the forecast of its schedule, which has the rounded flows.
-- A plan lists each field that ends a shift more than half a millimetre short, with the litres that
-  it lacks. It lists each once for that shift, and nothing else.
-- An opening that's accepted sets its own gate and hours, and changes nothing else. A schedule's
-  list of openings sets each gate just as the schedule does.
+For a plan:
+- Its forecast is the forecast of its own schedule, after any rounding.
+- It lists each field that ends a shift more than half a millimetre short, with the litres that it
+  lacks, and no others. The reasons that it gives are only tested.
+- Each flow is one that its gate can be set to. A farm with no notches isn't rounded.
+- A gate gets its nearest setting [unless a hold or a freeboard comes first](#notches). Of this, it's only
+  proved that the setting nearest to a given flow is found, and the higher one in a tie. That the plan
+  uses it, and keeps up with the planned total, is only tested.
 
-The proofs start from a `Survey` and a `Schedule`, and stop before anything is printed. They're about
-calls that return, so they don't rule out a panic or show that planning ends. Nor do they say that
-an open gate has to offer any water, or that a good survey or opening has to be accepted. Nothing ties
-a schedule to its farm, so a caller has to keep the two together.
+For the input:
+- Each treatment becomes a hold on its own field, for its own hours.
+- Adding an opening to a schedule sets that gate for those hours, and changes nothing else. The list of
+  a schedule's openings sets each gate just as the schedule does.
 
-**Checked on every call:** a finished plan goes through the same check as a handwritten schedule, and
-the planner panics rather than return one with a breach, or one that keeps a freeboard less well than
-a fallback that keeps every hold. That's after any rounding, and it also panics if it can't round a plan
-though the fallback keeps every hold. That a farm's spillways run downhill is checked as the farm is made.
+The proofs begin after the files are read, and stop before anything is printed. They don't rule out a
+panic, or show that planning ends. They don't say that an open gate carries any water, that a plan uses
+the water that it could, or that good input is accepted. Nothing ties a schedule to its farm, so a caller
+of the library has to keep the two together.
+
+**Checked on every call,** so that the program panics rather than give an answer that breaks these:
+- A plan's forecast has no breach. It goes through the same check as a handwritten schedule, after any
+  rounding.
+- If the [fallback](#rain) keeps every hold, you're never told that no safe plan was found.
+- In that case, no field ends a held hour above both its safe depth and its depth under the fallback.
+- A farm's spillways run downhill. One that doesn't is refused as bad input.
 
 **Only tested:**
 - Reading and writing the files, and turning the rest of a survey into a farm: its units, its names,
@@ -174,3 +183,4 @@ though the fallback keeps every hold. That a farm's spillways run downhill is ch
 - Waste. On 1,500 farms with no shared gates, no field goes short of water that's sent where nobody
   needs it.
 - The exit codes, and that the planner finds water and shares it fairly. These only have examples.
+  With large `shares`, such as `[900, 600]`, it can miss water and give a false blocker. Write `[3, 2]`.
