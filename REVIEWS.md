@@ -91,3 +91,81 @@ README.md or NOTES.md names each of these. Each could hurt someone, and the wors
    grower who reads that and tries one notch for a shift spills 5 m3. This is the first open question.
 9. **In the library, a schedule opens the wrong gates on an edited farm.** I parsed a schedule, swapped two gates
    in the farm's file, and forecast it on the new farm. The water went to the other field, with no error.
+
+## 2027-01-07, a second review, of commit 8dc5517
+The code is the same as in the review above, and its three bugs are still open.
+
+### What I tried
+- Small fields that the caution doesn't cover, dry spells, and water that runs backward through a gate.
+- 4,500 random farms of ordinary sizes. Where a plan left a field short, I compared it with shutting every
+  gate, with removing a gate, and with longer shifts.
+- 8,000 farms with extreme areas, flows and notches. None panicked, or took over 8 seconds.
+- On those of 8,000 more that had a hold and no caution, I checked the plan again with time stretched tenfold,
+  for a finer step. Eleven then broke a hold, but none overflowed by more than 0.24 m3.
+- Seasons of 120 days, chains of up to 100 fields, and 200 grids of fields that feed each other sideways.
+- Repeated keys and columns, decimal commas, stray quotes, UTF-16 and a farm with no fields. Each was read
+  correctly or refused. An opening typed on the header's own line is ignored, as extra column names.
+
+The defaults are as above, and a hold lasts throughout. The numbers go on from the review above.
+
+### Bug 4: a small field hides a flood in a held one, and there's no caution at all
+```json
+{"start": "2027-05-01 06:00", "days": 1,
+ "sources": [{"name": "canal", "elevation_m": 100.3, "inflow_m3h": [50]}],
+ "fields": [
+  {"name": "box", "elevation_m": 100, "area_m2": 20, "depth_mm": 100, "target_mm": 100,
+   "overflow_mm": 100, "overflows_to": "held", "loss_mm_per_day": [0]},
+  {"name": "held", "elevation_m": 99, "area_m2": 1000, "depth_mm": 0, "target_mm": 90,
+   "overflow_mm": 100, "overflows_to": "drain", "loss_mm_per_day": [0]}],
+ "gates": [{"name": "in", "from": "canal", "to": ["box"], "capacity_m3h": 50}],
+ "treatments": [{"field": "held", "chemical": "x", "applied": "2027-05-01 06:00", "hold_hours": 240}]}
+```
+Check the schedule `in,2027-05-01 06:00,2027-05-01 18:00,` on it.
+
+**Right:** BROKEN, or at least the caution, by rule 4 of NOTES.md. The canal always stands 200 mm above the
+brim of `box`, so 600 m3 spill on into room for 100. With the gate led straight to `held`, `check` says that it
+"overflows 500 m3".
+
+**It did:** it passes 4 m3/h of the 50, and predicts 48 mm. It says "No treated water leaves its field",
+has no "Cautions", and exits 0. That follows README.md's definition of *too small*, but README.md only warns
+of a field with no caution "while the water behind it is only a little higher". With the canal at 102 m, two
+hours of that gate get no caution either. Bug 2 and gap 2 above at least had one.
+
+Two more ways to the same silence:
+- **A plan does it.** Give `in` notches of 10. `plan` sets it to 10 for the second shift, which is 120 m3 into room
+  for 100, and again says that no treated water leaves, with no caution. Rule 3 allows no exception.
+- **Two gates in place of one.** Make `box` dry, with a target of 0, overflowing to the drain at 300 mm. Join it
+  to `held` by two gates of 6 m3/h. Open those fully, and `in` at 12, for 12 hours. That's 144 m3, but it
+  predicts 72 mm, with no caution. One gate of 12 gets the caution. Two gates of 6 *into* `box` hide it too.
+
+### Bug 5: a field dries out in a forecast dry spell, while the water that would save it flows past
+The farm has 7 days, and `canal` at 101 m with `"inflow_m3h": [10, 0, 0, 0, 0, 0, 0]`. Its one field is at 100 m
+and at its target of 30 mm, overflows at 150, and loses 12 mm a day. One gate of 10 m3/h feeds it. Nothing is held.
+
+**Right:** every target is met. README.md says that "spare water stocks up the fields that would go short
+later", and no other field wants any. `check` of 3.5 m3/h for the first day peaks at 102 mm, and has no shortfall.
+
+**It did:** it fills the field to just 60 mm, and lets 198 of the canal's 240 m3 go by. The field is short from
+the end of day 4, and bone dry on days 6 and 7. The only blocker is "canal has no more water", which tells the
+grower that nothing could be done. README.md does call the planner a heuristic, but this is one field and one gate.
+
+### For the owner to decide
+README.md or NOTES.md names each of these, and the worst are first.
+
+10. **Water that runs back through a gate can flood a held field, and the check passes it.** `a` and `b` are
+    level. `a` is full at 50 mm, and spills to a held field at 90 mm, a metre lower. `b` is full at 150 mm. Open a gate
+    of 20 m3/h from `a` to `b` for 12 hours. Nothing moves, there's no caution, and it exits 0. Write the same gate
+    as from `b` to `a`, and the held field "overflows 89.921 m3". NOTES.md says that backflow isn't simulated,
+    but rule 4 makes no exception for it, and README.md doesn't list it among the floods that are missed.
+11. **"Only a little higher" covers an ordinary paddy.** `canal` is at 100.15 m, with 50 m3/h. A field of 400 m2 at
+    100 m holds 120 mm, and overflows at 150. Its gate out has a sill of 120, and leads to a held field at 99 m with
+    40 mm. Open both gates, of 50 m3/h, for 4 hours. That's 200 m3 into room for 60, but the check
+    passes 48, with no caution.
+12. **Stocking up begins on the first day, however far off the need is.** In bug 5's farm, take 30 days, with the
+    canal dry for the last 8, a target and depth of 70, and a loss of 10. The field stands at 140 mm for all
+    of the first 22 days, though one day would fill it. That could drown young rice, and the report doesn't say why.
+13. **A few dozen fields on level ground can take minutes.** Take 8 rows of 4 fields at 100 m, at their targets of
+    50 mm, which overflow at 150 and lose 8 mm a day. Their areas are 300, 1,000, 3,000 and 10,000 m2, moved along
+    by one in each row. A canal at 100.5 m, with 30 m3/h, feeds the first row. Gates of 200 m3/h lead to each
+    next row, and both ways within a row. With 24-hour shifts, a week takes 24 seconds, and 30 days take 79. With
+    each row 5 cm lower, 30 days take about 1. A random grid of that size took over 3 minutes for 14 dry days.
