@@ -77,6 +77,11 @@ fn terrace(name: Str, elevation_m: Metres, depth_mm: Depth, overflow_mm: Depth) 
 // Plans a farm, or checks some rows of a schedule for it, with its canal at 120 m.
 fn expect_report(take given: Survey, rows: Str?, exit_code: u8, printed: Str) {
   given.sources[0].elevation_m = 120
+  expect_printed(given, rows, exit_code, printed)
+}
+
+// The same, with the canal where the survey has it.
+fn expect_printed(given: Survey, rows: Str?, exit_code: u8, printed: Str) {
   with_tool(() => {
     write_file("farm", json.encode(given))
     write_file("gates", "gate,open,close,flow_m3h\n{rows else ""}")
@@ -923,4 +928,82 @@ test "each gate on the way to a held field is rounded by itself" with scenarios 
 
     """
   expect_report(given, none, 0, printed)
+}
+
+fn with_canal_at(elevation_m: Metres, take given: Survey) -> Survey {
+  given.sources[0].elevation_m = elevation_m
+  given
+}
+
+// The held field c can take 55 m3 in the first shift. The gates are listed bottom first.
+fn level_pair() -> Survey {
+  fields = [
+    survey.Field { ..paddy("a", 100, 80), target_mm: 80 },
+    paddy("b", 100),
+    survey.Field { ..paddy("c", 99, loss: 10), target_mm: 80 },
+  ]
+  gates = [
+    sluice("bc", "b", "c", 20, sill_mm: 50),
+    sluice("ab", "a", "b", 20),
+    sluice("in", "canal", "a", 20),
+  ]
+  with_canal_at(101, hillside(fields, gates, [sprayed("c", 0, 240)], inflow: [20, 0, 0], days: 3))
+}
+
+test "a flood that the figures show too late fails the check" with scenarios {
+  rows = """
+    in,2027-05-01 06:00,2027-05-01 18:00,4.985
+    bc,2027-05-01 06:00,2027-05-01 18:00,8.849
+    ab,2027-05-01 06:00,2027-05-01 18:00,4.985
+    in,2027-05-01 18:00,2027-05-02 06:00,0.002
+    bc,2027-05-01 18:00,2027-05-02 06:00,0.417
+    ab,2027-05-01 18:00,2027-05-02 06:00,0.002
+    """
+  printed = """
+    Holding periods
+      BROKEN: c would overflow, since more water can reach it than is shown
+
+    Depths in mm (* in a holding period)
+      field  target  start  day 1  day 2  day 3
+      a          80     80     80     80     80
+      b          50     50     50     50     50
+      c          80    *50   *100    *90    *80
+
+    Shortfalls
+      Every field meets its target.
+
+    Water balance in m3
+        in the fields at the start  180.000
+      + inflow                      480.000
+      - inflow not taken            420.156
+      - daily losses                 30.000
+      - sent to the drain             0.000
+      = in the fields at the end    209.844
+
+    """
+  expect_printed(level_pair(), rows, 1, printed)
+}
+
+test "a plan passes on no more than a held field can take, however late that would show"
+    with scenarios {
+  // In the twin, the same water gets to c within the hour.
+  var given = level_pair(), twin = level_pair()
+  twin.gates.reverse()
+  match each(0..3) {
+    0 => {}
+    1 => given.fields[1].elevation_m = 100.01
+    else => {
+      given.fields[0] = survey.Field { ..paddy("a", 100.5, 100, "b"), target_mm: 100 }
+      given.gates.retain(gate => gate.name != "ab")
+      twin.gates = [sluice("in", "canal", "b", 20), given.gates[0]]
+    }
+  }
+
+  with_tool(() => {
+    write_file("farm", json.encode(given))
+    write_file("twin", json.encode(twin))
+    write_file("gates", run_command("plan farm --csv").stdout)
+    checked = run_command("check twin gates")
+    expect checked.exit_code == 0 and checked.stdout.contains("Every field meets its target.")
+  })
 }
