@@ -286,7 +286,7 @@ test "a gate may stand open from a dry field above, or into a held field that's 
   expect_report(given, rows, 0, printed)
 }
 
-test "a check warns of a ditch that could hide a flood" with scenarios {
+test "a flood through a level ditch fails the check, which warns of the ditch too" with scenarios {
   fields = [
     survey.Field { ..terrace("deep", 100, 150, 150), area_m2: 3000 },
     survey.Field { ..terrace("ditch", 100, 90, 150), area_m2: 10, target_mm: 0 },
@@ -296,7 +296,7 @@ test "a check warns of a ditch that could hide a flood" with scenarios {
   rows = "in,2027-05-01 06:00,2027-05-01 18:00,\non,2027-05-01 06:00,2027-05-01 18:00,"
   printed = """
     Holding periods
-      No treated water leaves its field.
+      BROKEN: held would overflow, since more water can reach it than is shown
 
     Cautions
       ditch is too small for its gates, so more water may pass through it than is shown
@@ -319,7 +319,7 @@ test "a check warns of a ditch that could hide a flood" with scenarios {
       = in the fields at the end    540.900
 
     """
-  expect_report(hillside(fields, gates, [sprayed("held", 0, 96)], inflow: [0]), rows, 0, printed)
+  expect_report(hillside(fields, gates, [sprayed("held", 0, 96)], inflow: [0]), rows, 1, printed)
 }
 
 test "a plan warns of each field that's too small, even if its gates stay shut" with scenarios {
@@ -1006,4 +1006,95 @@ test "a plan passes on no more than a held field can take, however late that wou
     checked = run_command("check twin gates")
     expect checked.exit_code == 0 and checked.stdout.contains("Every field meets its target.")
   })
+}
+
+// The canal stands 300 mm above the small field's floor. The held field has room for 100 m3.
+fn beyond(small: survey.Field, gates: [survey.Gate]) -> Survey {
+  held = survey.Field { ..paddy("held", 99, 0), target_mm: 90 }
+  with_canal_at(100.3, hillside([small, held], gates, [sprayed("held", 0, 240)], inflow: [50]))
+}
+
+fn beyond_box() -> Survey {
+  box = survey.Field { ..paddy("box", 100, 100, "held"), area_m2: 20, target_mm: 100 }
+  beyond(box, [sluice("in", "canal", "box", 50)])
+}
+
+fn beyond_ditch() -> Survey {
+  ditch = survey.Field { ..terrace("ditch", 100, 0, 300), area_m2: 10, target_mm: 0 }
+  beyond(ditch, [sluice("in", "canal", "ditch", 50), sluice("out", "ditch", "held", 50)])
+}
+
+test "a flood over a small field's spillway fails the check" with scenarios {
+  printed = """
+    Holding periods
+      BROKEN: held would overflow, since more water can reach it than is shown
+
+    Depths in mm (* in a holding period)
+      field  target  start  day 1
+      box       100    100    100
+      held       90     *0    *48
+
+    Shortfalls
+      held is up to 42 mm (42 m3) short from 2027-05-01 18:00 to 2027-05-02 06:00
+
+    Water balance in m3
+        in the fields at the start     2.000
+      + inflow                      1200.000
+      - inflow not taken            1152.000
+      - daily losses                   0.000
+      - sent to the drain              0.000
+      = in the fields at the end      50.000
+
+    """
+  expect_printed(beyond_box(), "in,2027-05-01 06:00,2027-05-01 18:00,", 1, printed)
+}
+
+test "a flow through a ditch passes the check if the held field has room for it" with scenarios {
+  rows = "in,2027-05-01 06:00,2027-05-02 06:00,4\nout,2027-05-01 06:00,2027-05-02 06:00,4"
+  printed = """
+    Holding periods
+      No treated water leaves its field.
+
+    Cautions
+      ditch is too small for its gates, so more water may pass through it than is shown
+
+    Depths in mm (* in a holding period)
+      field  target  start  day 1
+      ditch       0      0      0
+      held       90     *0    *72
+
+    Shortfalls
+      held is up to 54 mm (54 m3) short from 2027-05-01 18:00 to 2027-05-02 06:00
+
+    Water balance in m3
+        in the fields at the start     0.000
+      + inflow                      1200.000
+      - inflow not taken            1128.000
+      - daily losses                   0.000
+      - sent to the drain              0.000
+      = in the fields at the end      72.000
+
+    """
+  expect_printed(beyond_ditch(), rows, 0, printed)
+}
+
+fn expect_csv(given: Survey, rows: Str) {
+  with_tool(() => {
+    write_file("farm", json.encode(given))
+    expect run_command("plan farm --csv")
+      == CommandResult { stdout: "gate,open,close,flow_m3h\n{rows}" }
+  })
+}
+
+test "a notch isn't used if it would flood a held field beyond a box" with scenarios {
+  var given = beyond_box()
+  given.gates[0].notch_m3h = 10
+  expect_csv(given, "")
+}
+
+test "nor are two that would flood one beyond a ditch" {
+  var given = beyond_ditch()
+  for edit gate in given.gates { gate.notch_m3h = 10 }
+  settings = planner.plan(samples.built(given)).schedule.settings
+  expect settings.all(gates => gates[0] == 0 or gates[1] == 0)
 }
