@@ -13,6 +13,7 @@ import ./samples { built }
 import ./schedule { Schedule }
 import ./simulation { Forecast }
 import ./survey { Survey }
+import ./unhindered
 
 fn brim_mm(given: Survey, name: Str) -> Int {
   surveyed(given, name)?.overflow_mm else panic("it's a field")
@@ -139,6 +140,7 @@ fn audit_plan(seed: Int, kind: Kind) {
 
 fn audit_planned(given: Survey, farm: Farm, plan: planner.Plan, kind: Kind) {
   expect audit(given, farm, plan.schedule, plan.forecast) == 0
+  expect unhindered.flooded(given, drawn.by_name(farm, plan.schedule)).is_empty()
   compare_with_model(given, farm, plan.schedule, plan.forecast)
   audit_shortfalls(given, farm, plan, most_slack: if kind is :even { 50 } else { Int.max_value() })
   expect simulation.forecast(farm, schedule.parse(plan.schedule.to_csv(farm), farm))
@@ -200,6 +202,7 @@ test "a wet farm gets a plan that's as safe as the fallback, whenever that keeps
 fn is_safe(given: Survey, settings: model.Settings) -> Bool {
   hours = model.simulate_plainly(given, settings)
   if hours.any(hour => not hour.leaks.is_empty()) { return false }
+  if not unhindered.flooded(given, settings).is_empty() { return false }
   least = model.simulate_plainly(given, model.only_outfalls(given))
   if least.any(hour => not hour.leaks.is_empty()) { return true }
   for at, hour in hours {

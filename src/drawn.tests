@@ -109,8 +109,8 @@ pub fn by_name(farm: Farm, followed: Schedule) -> Settings {
   settings
 }
 
-fn pick(edit rng: Rng, choices: [Int]) -> Int { choices[rng.below(choices.size)] }
-fn thousandths(count: Int) -> CubicMetres { CubicMetres.units(count) }
+pub fn pick(edit rng: Rng, choices: [Int]) -> Int { choices[rng.below(choices.size)] }
+pub fn thousandths(count: Int) -> CubicMetres { CubicMetres.units(count) }
 
 // Level neighbors, loops, uphill outlets, dry days and overlapping holds are all common.
 fn even_survey(edit rng: Rng) -> Survey {

@@ -149,7 +149,7 @@ fn Hour.gain_and_lose(edit self, given: Survey, at: Int) {
   }
 }
 
-fn hourly_litres(mm_per_day: [survey.DailyLoss], field: Field, at: Int) -> Int {
+pub fn hourly_litres(mm_per_day: [survey.DailyLoss], field: Field, at: Int) -> Int {
   hundredths_mm = mm_per_day[at / 24 % mm_per_day.size].units
   daily = (hundredths_mm * field.area_m2 + 99) / 100
   daily * (at % 24 + 1) / 24 - daily * (at % 24) / 24

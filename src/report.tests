@@ -4,6 +4,7 @@ import ./drawn { Kind, careless_schedule, notched_survey, random_survey, wet_sur
 import ./model { Hour, Leak, Settings, litres_in }
 import ./samples { built, hillside, paddy, sluice, sprayed }
 import ./survey { Field, Survey }
+import ./unhindered
 
 // A report, and the hours that the model expects it to describe.
 data Reading { given: read Survey, printed: Str, hours: [Hour] }
@@ -86,8 +87,9 @@ fn Reading.check_balance(self) {
   expect figures == expected.map(litres => padded_m3(litres))
 }
 
-// Each unbroken run of hours with the same leak has one line.
-fn Reading.check_breaches(self) {
+// Each unbroken run of hours with the same leak has one line. Then so has each of the fields that
+// are `flooded` if water doesn't wait, unless it's already said to overflow.
+fn Reading.check_breaches(self, flooded: [Text]) {
   var expected = List<Text>()
   for from, hour in @hours {
     for leak in hour.leaks {
@@ -96,6 +98,11 @@ fn Reading.check_breaches(self) {
       while until < @hours.size and @hours[until].leaks.has(leak) { until += 1 }
       expected.push(@breach_line(leak, from, until))
     }
+  }
+
+  for field in flooded {
+    if @hours.any(hour => hour.leaks.has(Leak { field, through: "spillway" })) { continue }
+    expected.push("BROKEN: {field} would overflow, since more water can reach it than is shown")
   }
 
   if expected.is_empty() { expected.push("No treated water leaves its field.") }
@@ -166,7 +173,7 @@ fn check_report(
 ) {
   hours = model.simulate_plainly(given, settings)
   reading = Reading { given, printed, hours }
-  reading.check_breaches()
+  reading.check_breaches(unhindered.flooded(given, settings))
   reading.check_cautions()
   reading.check_depths()
   reading.check_shortfalls(reasons)
