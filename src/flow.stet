@@ -240,7 +240,7 @@ fn carried(ledger: Ledger, farm: Farm, from: Place, to: Place, offered: Int, dra
 }
 
 // The litres that would bring a field's surface to a level. It's negative if it's already higher.
-fn room_below(level_mm: Int, field: Field, volume: Int) -> Int {
+pub fn room_below(level_mm: Int, field: Field, volume: Int) -> Int {
   field.litres_at(level_mm - field.floor_mm) - volume
 }
 
@@ -250,7 +250,7 @@ pub fn scaled_head(high: Field, high_volume: Int, low: Field, low_volume: Int) -
 }
 
 // How much of `offered` runs from one field to another before their surfaces meet.
-fn until_level(offered: Int, high: Field, high_volume: Int, low: Field, low_volume: Int) -> Int {
+pub fn until_level(offered: Int, high: Field, high_volume: Int, low: Field, low_volume: Int) -> Int {
   // Afterward, the lower surface is no higher than the upper one.
   claim result <= offered
   claim is_at_or_below(low, low_volume + result, high.floor_mm + high.brim_mm)

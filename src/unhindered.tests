@@ -139,7 +139,9 @@ fn Hillside.run(edit self, at: Size, running: [Bool]) {
 fn Open.parts(self, running: [Bool], litres: Int) -> List<Int> {
   shares = @branches.sum(branch => branch.share)
   List.filled_by(running.size, at => if running[at] {
-    min(litres * @branches[at].share / shares, @branches[at].left)
+    later =
+      @setting * @branches[at].share / shares - min(litres, @setting) * @branches[at].share / shares
+    max(@branches[at].left - later, 0)
   } else {
     0
   })
