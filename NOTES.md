@@ -1,20 +1,21 @@
 # Notes
 
 ## Open questions about the spec
-- The nearest notches can flood a held field or use up its freeboard, against rules 3 and 7. We keep
-  those rules, and move some gates off their nearest settings, even one without notches if need be. A field
-  that's left short is still told of the "nearest notches". Should the report say that gates were moved?
-- If the fallback breaks a hold, and we find safe flows but none on the notches, we say that no safe plan
-  was found. Would you rather see those flows, though the gates can't be set to them?
+- When gates from one place compete for too little water, the one that's first in the file draws first,
+  in the check as in a plan. So a plan is safe for its own file's order, and a reordered file can send
+  scarce water another way. Should such gates share it side by side? That would change the check's figures.
+- Where water is still moving after 100,000 rounds of an hour, we suppose the worst. That can fail a
+  flow that fits, and we took that to be better than missing a flood.
 
 ## Rules that must always hold
 1. Water never flows uphill: none moves to where it would stand higher than the water that it came
    from.
 2. Every litre is accounted for, rain included, in each field and over the whole farm.
 3. A plan never lets water out of or through a field in its holding period, by a gate or by overflow,
-   whatever the heights of the floors, and in the forecast rain too.
-4. If my handwritten schedule lets treated water out, the check tells me. Through a field that's too
-   small for its gates, it may only give a caution.
+   whatever the heights of the floors, and in the forecast rain too. That holds however small the fields
+   that feed it are, and however the file orders the gates.
+4. If my handwritten schedule lets treated water out, the check tells me, even of a flood that its
+   figures don't show. Backflow into a field that isn't held is the exception.
 5. If a plan leaves my field short, it says by how much, and what blocked the water.
 6. If I follow the printed schedule, I get the printed depths.
 7. Whenever the fallback keeps every hold, I get a plan. In it, no field ends a held hour above both its
@@ -42,9 +43,18 @@
   can't be described.
 - A gate "would have to run uphill" only to a floor above the top level behind it. Such a gate is
   accepted, and reported as a blocker. A spillway that could run uphill is refused.
-- Gates run in the order of the floors or sources that they draw from, so water that has climbed to a
-  higher floor goes on in the next hour. Those at the same height draw in the order of the farm's file.
-  So a flood beyond that floor shows an hour late, and the check misses it if the gates are shut by then.
+- Gates run in the order of the floors or sources that they draw from, so in the figures, water that has
+  climbed to a higher floor goes on in the next hour. Those at the same height draw in the order of the
+  farm's file.
+- Where water doesn't wait for the next hour, the gates go round in that same order. An outlet that's
+  level with the water behind it holds up its gate, and the later gates from the same place, until
+  nothing else moves. After that, it takes what it can and holds up nothing for the rest of the hour.
+- There, a field only spills once no gate can carry more, and what spills into a field is offered to
+  that field's gates first. A field whose brim is below the water behind a gate takes all that's sent.
+- That water only decides whether a held field overflows. Freeboard and backflow go by the figures.
+- If rounding would flood a held field, or use up freeboard that rule 7 promises, gates are moved off
+  their nearest settings, and the report doesn't say which. If the only safe flows that are found lie
+  between notches, there's no plan.
 - A shared gate's outlets fill side by side, by their shares, and their order only decides the odd
   litres. What one can't take stays behind the gate, where the others can draw it, up to their own
   shares of the setting.

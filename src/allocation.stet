@@ -8,6 +8,7 @@ import ./lowering
 import ./outlook { Outlook, Refusal }
 import ./routes { Leg, Network, Request, Route, Search }
 import ./shortfalls { Blocker }
+import ./simulation
 import ./trial { Shift, Trial }
 
 pub type Allocation {
@@ -95,7 +96,7 @@ pub fn Allocation.add_room_blockers(
       var refilled = copy @trial.volumes
       refilled[field] = targets[field]
       held = @outlook.ceilings.too_deep(@shift.until - 1, refilled)
-        else @outlook.lacks_room(@shift.until, refilled)
+        else @outlook.lacks_room(@shift.until, simulation.Water { shown: refilled, onward: none })
     }
 
     if held is some(at) { known.push(:room_kept(at)) }

@@ -7,6 +7,7 @@ import ./flow
 import ./planner { Plan, Unmet }
 import ./samples { built }
 import ./shortfalls { Shortfall }
+import ./simulation { Water }
 import ./trial { Shift, Trial }
 
 test "no field goes short of water that's sent where nobody needs it" {
@@ -87,7 +88,8 @@ fn is_too_shallow(farm: Farm, link: Link, volumes: [Size]) -> Bool {
 
 fn shift_of(farm: Farm, plan: Plan, short: Shortfall) -> Shift {
   from = short.hour - farm.shift_hours
-  Shift { from, until: short.hour, opening: plan.forecast.volumes_after(from) }
+  opening = if from == 0 { Water.at_start(farm) } else { plan.forecast.hours[from - 1].water() }
+  Shift { from, until: short.hour, opening }
 }
 
 // Opens a path's gates by a step, or as far as they go. Returns none if that breaks a hold.

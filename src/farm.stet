@@ -259,6 +259,10 @@ pub fn Farm.needs_room(self) -> Bool {
   )
 }
 
+pub fn Farm.has_holds_from(self, hour: Int) -> Bool {
+  @fields.any(field => field.is_held_during(hour, @hours))
+}
+
 pub fn Farm.has_notches(self) -> Bool { @gates.any(gate => gate.has_notches()) }
 
 pub spec fn Farm.can_be_set_to(self, settings: [Size]) -> Bool {

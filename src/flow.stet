@@ -250,7 +250,13 @@ pub fn scaled_head(high: Field, high_volume: Int, low: Field, low_volume: Int) -
 }
 
 // How much of `offered` runs from one field to another before their surfaces meet.
-pub fn until_level(offered: Int, high: Field, high_volume: Int, low: Field, low_volume: Int) -> Int {
+pub fn until_level(
+  offered: Int,
+  high: Field,
+  high_volume: Int,
+  low: Field,
+  low_volume: Int,
+) -> Int {
   // Afterward, the lower surface is no higher than the upper one.
   claim result <= offered
   claim is_at_or_below(low, low_volume + result, high.floor_mm + high.brim_mm)

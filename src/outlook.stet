@@ -5,7 +5,7 @@ import ./ceilings { Ceilings }
 import ./farm { Farm }
 import ./holds { Breach }
 import ./schedule { Course, Schedule }
-import ./simulation
+import ./simulation { Water }
 import ./trial { Shift, Trial }
 
 // `leeway` is a shortcut: a field may rise to that many litres without a look ahead. It's only an
@@ -40,7 +40,7 @@ pub fn Outlook.attempt(self, shift: Shift, take settings: List<Size>, before: [S
   trial = Trial.new(@farm, shift, settings, @ceilings) catch breach { fail :leak(breach) }
   if trial.too_deep is some(field) { fail :no_room(field) }
   if @is_within_leeway(before, trial.volumes) { return trial }
-  if @lacks_room(shift.until, trial.volumes) is some(field) { fail :no_room(field) }
+  if @lacks_room(shift.until, trial.water()) is some(field) { fail :no_room(field) }
   trial
 }
 
@@ -54,22 +54,22 @@ fn Outlook.is_within_leeway(self, before: [Size], after: [Size]) -> Bool {
 }
 
 // Follows the course from an hour on, and finds the first held field to leak or pass its ceiling.
-pub fn Outlook.lacks_room(self, from: Int, opening: [Size]) -> Size? {
+pub fn Outlook.lacks_room(self, from: Int, opening: Water) -> Size? {
   @endangered(@course, from, opening)
 }
 
-pub fn Outlook.allows(self, course: Course, from: Int, opening: [Size]) -> Bool {
+pub fn Outlook.allows(self, course: Course, from: Int, opening: Water) -> Bool {
   @endangered(course, from, opening) is none
 }
 
-fn Outlook.endangered(self, course: Course, from: Int, opening: [Size]) -> Size? {
+fn Outlook.endangered(self, course: Course, from: Int, opening: Water) -> Size? {
   if from >= @ceilings.until() { return none }
-  var volumes = copy opening
+  var water = copy opening
   for at in from..@ceilings.until() {
-    hour = simulation.next_hour(@farm, at, volumes, course[at / @farm.shift_hours])
-    if hour.breaches.first() is some(breach) { return breach.field }
-    volumes = hour.ledger.volumes
-    if @ceilings.too_deep(at, volumes) is some(field) { return field }
+    hour = simulation.next_hour(@farm, at, water, course[at / @farm.shift_hours])
+    if hour.leak() is some(breach) { return breach.field }
+    water = hour.water()
+    if @ceilings.too_deep(at, water.shown) is some(field) { return field }
   }
 
   none

@@ -14,7 +14,7 @@ import ./rounding
 import ./routes { Network }
 import ./schedule { Course, Opening, Schedule }
 import ./shortfalls { Blocker, Shortfall }
-import ./simulation { Forecast }
+import ./simulation { Forecast, Water }
 import ./trial { Shift }
 
 pub data Plan { schedule: Schedule, forecast: Forecast, unmet: List<Unmet> }
@@ -151,7 +151,7 @@ fn safest_outlook(farm: Farm, least: Forecast) -> Outlook? {
 
   if least.keeps_holds() { return with_most_freeboard(farm, fallback.course(farm)) }
   brims = within_brims(farm)
-  if brims.allows(brims.course, 0, farm.start_volumes()) {
+  if brims.allows(brims.course, 0, Water.at_start(farm)) {
     with_most_freeboard(farm, brims.course)
   } else {
     none
@@ -166,11 +166,11 @@ fn within_brims(farm: Farm) -> Outlook {
     course: fallback.course(farm),
   }
 
-  Outlook { ..brims, course: relief.improved(brims, 0, farm.start_volumes(), _ => true) }
+  Outlook { ..brims, course: relief.improved(brims, 0, Water.at_start(farm), _ => true) }
 }
 
 fn with_most_freeboard(farm: Farm, course: Course) -> Outlook {
-  start = farm.start_volumes()
+  start = Water.at_start(farm)
   known = Outlook.matching(farm, course)
   ideal = Outlook { farm, ceilings: Ceilings.new(farm, (at, _) => farm.fields[at].safe()), course }
   Outlook.matching(farm, relief.improved(ideal, 0, start, other => known.allows(other, 0, start)))
@@ -209,12 +209,12 @@ fn draft(farm: Farm, outlook: Outlook, foreseen: [Shortfall], may_drain: Bool) -
   ample_farm = farm.with_ample_inflow()
   var ahead = copy outlook
   targets = farm.fields.map(field => field.target())
-  var schedule = Schedule.all_shut(farm), volumes = farm.start_volumes()
+  var schedule = Schedule.all_shut(farm), water = Water.at_start(farm)
   var blockers = List<List<List<Blocker>>>()  // by shift, and then by field
   for number in 0..farm.hours / farm.shift_hours {
     from = number * farm.shift_hours
     until = from + farm.shift_hours
-    shift = Shift { from, until, opening: volumes }
+    shift = Shift { from, until, opening: water }
     if until < ahead.ceilings.until() and (from % 12 < farm.shift_hours) {
       ahead.course = revised(ahead, network, shift, targets)
     }
@@ -224,7 +224,7 @@ fn draft(farm: Farm, outlook: Outlook, foreseen: [Shortfall], may_drain: Bool) -
     quick = with_leeway(ahead, shift, aims)
     var allocation = Allocation.new(quick, network, shift)
     var blocked = allocation.share_out(targets, aims, may_drain)
-    if ahead.lacks_room(until, allocation.trial.volumes) is not none {
+    if ahead.lacks_room(until, allocation.trial.water()) is not none {
       allocation = Allocation.new(ahead, network, shift)
       blocked = allocation.share_out(targets, aims, may_drain)
     }
@@ -232,7 +232,7 @@ fn draft(farm: Farm, outlook: Outlook, foreseen: [Shortfall], may_drain: Bool) -
     allocation.add_hidden_blockers(ample, targets, edit blocked)
     allocation.add_room_blockers(targets, blockers.last() else [], edit blocked)
     blockers.push(blocked)
-    volumes = allocation.trial.volumes
+    water = allocation.trial.water()
     for gate, litres_per_hour in allocation.trial.settings {
       schedule.add(farm, Opening { gate, from, until, litres_per_hour }) catch e {
         panic("a planned opening is valid: {e}")
@@ -260,7 +260,7 @@ fn revised(outlook: Outlook, network: Network, shift: Shift, targets: [Int]) -> 
   relief.improved(
     outlook,
     next,
-    wish.trial.volumes,
+    wish.trial.water(),
     course => outlook.allows(course, shift.from, shift.opening),
   )
 }
@@ -271,7 +271,8 @@ fn with_leeway(outlook: Outlook, shift: Shift, aims: [Int]) -> Outlook {
   // A field may end the shift with all of its rain, and a portion may overshoot by a millimetre.
   wanted = List.filled_by(aims.size, at => {
     field = outlook.farm.fields[at]
-    max(aims[at], shift.opening[at] + field.rain(shift.from) * shift.hours()) + field.litres_at(1)
+    max(aims[at], shift.opening.shown[at] + field.rain(shift.from) * shift.hours())
+      + field.litres_at(1)
   })
 
   Outlook { ..outlook, leeway: relief.leeway(outlook, shift.until / shift.hours(), wanted) }

@@ -4,7 +4,7 @@ import ./ceilings { Ceilings }
 import ./farm { Farm, Place }
 import ./outlook { Outlook }
 import ./schedule { Course }
-import ./simulation
+import ./simulation { Water }
 
 // One move can clear the way for another, but later passes gain less and less.
 const most_passes = 8
@@ -14,7 +14,7 @@ const most_passes = 8
 pub fn improved(
   outlook: Outlook,
   first: Int,
-  opening: [Size],
+  opening: Water,
   is_allowed: fn(Course) -> Bool,
 ) -> Course {
   var search = Search {
@@ -47,7 +47,8 @@ pub fn leeway(outlook: Outlook, first: Int, wanted: [Int]) -> List<Size> {
   var volumes: List<Size> = outlook.farm.fields.map(field => Size(field.brim()))
   loop {
     before = copy volumes
-    spillers = judged(outlook, first, before, copy outlook.course).spillers
+    spillers =
+      judged(outlook, first, Water { shown: before, onward: none }, copy outlook.course).spillers
     for at, edit litres in volumes {
       if spillers[at] {
         litres = if litres > wanted[at] { wanted[at] } else { 0 }
@@ -80,13 +81,14 @@ type Trouble = (Int, Int)
 // `spillers` are the fields whose water adds to some trouble.
 type Judged { course: Course, troubles: List<Trouble>, spillers: List<Bool> }
 
-fn judged(outlook: Outlook, first: Int, opening: [Size], take course: Course) -> Judged {
+fn judged(outlook: Outlook, first: Int, opening: Water, take course: Course) -> Judged {
   farm = outlook.farm
-  var troubles = List<Trouble>.filled(opening.size, (0, 0)), volumes = copy opening
-  var spillers = List.filled(opening.size, false)
+  var troubles = List<Trouble>.filled(farm.fields.size, (0, 0)), water = copy opening
+  var spillers = List.filled(farm.fields.size, false)
   for at in first * farm.shift_hours..outlook.ceilings.until() {
-    hour = simulation.next_hour(farm, at, volumes, course[at / farm.shift_hours])
-    volumes = hour.ledger.volumes
+    hour = simulation.next_hour(farm, at, water, course[at / farm.shift_hours])
+    water = hour.water()
+    for flood in hour.floods { troubles[flood.field].1 += flood.litres }
     for breach in hour.breaches {
       if breach.cause is not :overflow { troubles[breach.field].0 += 1 }
     }
@@ -99,7 +101,7 @@ fn judged(outlook: Outlook, first: Int, opening: [Size], take course: Course) ->
     }
 
     for ceiling in outlook.ceilings.after(at) {
-      troubles[ceiling.field].1 += max(volumes[ceiling.field] - ceiling.litres, 0)
+      troubles[ceiling.field].1 += max(water.shown[ceiling.field] - ceiling.litres, 0)
     }
   }
 
@@ -120,7 +122,7 @@ fn Judged.worse_than(self, other: Judged) -> Size? {
   none
 }
 
-type Search { outlook: read Outlook, first: Int, opening: [Size], best: Judged }
+type Search { outlook: read Outlook, first: Int, opening: read Water, best: Judged }
 
 fn Search.could_help(self, at: Size) -> Bool {
   gate = @outlook.farm.gates[at]

@@ -123,7 +123,7 @@ fn escaped(breach: Breach, ledger: Ledger) -> Int {
 }
 
 fn breach_lines(farm: Farm, forecast: Forecast) -> List<Text> {
-  incidents(forecast).map(incident => {
+  shown = incidents(forecast).map(incident => {
     field = farm.fields[incident.breach.field]
     amount = "{cubic_metres(incident.litres)} m3"
     what = match incident.breach.cause {
@@ -136,6 +136,11 @@ fn breach_lines(farm: Farm, forecast: Forecast) -> List<Text> {
     chemicals = holds.map(hold => hold.chemical).join(", ")
     "BROKEN: {field.name} ({chemicals}) {what}, {period(farm, incident.from, incident.until)}"
   })
+
+  hidden = forecast.hidden_floods().map(
+    at => "BROKEN: {farm.fields[at].name} would overflow, since more water can reach it than is shown"
+  )
+  shown + hidden
 }
 
 fn caution_lines(farm: Farm, forecast: Forecast) -> List<Text> {

@@ -3,7 +3,7 @@
 // field would otherwise leak or pass its ceiling.
 import ./outlook { Outlook }
 import ./schedule { Course, Schedule }
-import ./simulation
+import ./simulation { Water }
 
 // Setting one gate back can clear the way for another, but later passes gain less and less.
 const most_passes = 8
@@ -16,7 +16,7 @@ pub fn on_notches(outlook: Outlook, planned: Schedule) -> Course? {
   }
 
   farm = outlook.farm
-  start = Step { volumes: farm.start_volumes(), owed: List.filled(farm.gates.size, 0) }
+  start = Step { water: Water.at_start(farm), owed: List.filled(farm.gates.size, 0) }
   var rounding = Rounding { outlook, planned, start }
   for _ in 0..farm.hours / farm.shift_hours {
     rounding.add_nearest()
@@ -33,12 +33,7 @@ type Trouble = (Int, i128)
 
 // The gates' positions in one shift, and how things stand once it's over. `owed` has each gate's
 // planned flows so far, less its settings. `trouble` includes that of the shifts before.
-type Step {
-  positions: List<Size> = [],
-  volumes: List<Size>,
-  owed: List<Int>,
-  trouble: Trouble = (0, 0),
-}
+type Step { positions: List<Size> = [], water: Water, owed: List<Int>, trouble: Trouble = (0, 0) }
 
 // Another position for one gate in one shift.
 type Turn { shift: Size, gate: Size, position: Size }
@@ -194,9 +189,10 @@ fn Rounding.followed(self, before: Step, shift: Int, take positions: List<Size>)
   for gate, setting in settings { step.owed[gate] += @planned_flow(shift, gate) - setting }
 
   for at in shift * farm.shift_hours..(shift + 1) * farm.shift_hours {
-    hour = simulation.next_hour(farm, at, step.volumes, settings)
-    step.volumes = hour.ledger.volumes
+    hour = simulation.next_hour(farm, at, step.water, settings)
+    step.water = hour.water()
     step.trouble.0 += hour.breaches.count(breach => breach.cause is not :overflow)
+    step.trouble.1 += hour.floods.sum(flood => flood.litres)
     for move in hour.ledger.moves {
       if move.way is :spillway and move.from is :field(field) and farm.fields[field].is_held(at) {
         step.trouble.1 += move.litres
@@ -204,7 +200,7 @@ fn Rounding.followed(self, before: Step, shift: Int, take positions: List<Size>)
     }
 
     for ceiling in @outlook.ceilings.after(at) {
-      step.trouble.1 += max(step.volumes[ceiling.field] - ceiling.litres, 0)
+      step.trouble.1 += max(step.water.shown[ceiling.field] - ceiling.litres, 0)
     }
   }
 

@@ -1,4 +1,5 @@
 import ./samples { built, hillside, paddy, sluice, sprayed }
+import ./simulation { Water }
 import ./survey { Survey }
 
 // With every gate shut, looks for 1,000 litres an hour for the lowest field. Returns the changes to
@@ -6,7 +7,7 @@ import ./survey { Survey }
 fn search_lowest(given: Survey) -> (Text, List<Blocker>) {
   farm = built(given)
   network = Network.new(farm)
-  shift = Shift { from: 0, until: 1, opening: farm.start_volumes() }
+  shift = Shift { from: 0, until: 1, opening: Water.at_start(farm) }
   trial = Trial.new(farm, shift, List<Size>.filled(farm.gates.size, 0))
   var aims = farm.fields.map(field => field.target())
   aims[aims.size - 1] += 1000

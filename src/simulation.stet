@@ -6,9 +6,30 @@ import ./farm { Farm }
 import ./flow
 import ./holds { Breach }
 import ./ledger { Ledger, gain }
+import ./onward { Flood, Onward }
 import ./schedule { Schedule }
 
-pub data Hour { ledger: Ledger, breaches: List<Breach> }
+// The litres in each field, as they're `shown` in the figures, and as they'd be if water always
+// went `onward` within the hour. The second only serves to find floods, so it's none where those
+// aren't looked for, as after the last hold.
+pub data Water { shown: List<Size>, onward: List<Size>? }
+
+pub fn Water.at_start(farm: Farm) -> Water {
+  Water { shown: farm.start_volumes(), onward: farm.start_volumes() }
+}
+
+// The ledger and the breaches are about the water that's shown, and the rest about water that goes
+// onward.
+pub data Hour { ledger: Ledger, breaches: List<Breach>, floods: List<Flood>, onward: List<Size>? }
+
+pub fn Hour.water(self) -> Water { Water { shown: @ledger.volumes, onward: @onward } }
+
+// The first breach or flood.
+pub fn Hour.leak(self) -> Breach? {
+  if @breaches.first() is some(breach) { return breach }
+  Breach { field: (try @floods.first()).field, cause: :overflow }
+}
+
 pub data Forecast { hours: List<Hour> }
 
 // A schedule that breaks a hold is followed all the same, to show what it would do.
@@ -20,25 +41,30 @@ pub fn forecast(farm: Farm, schedule: Schedule) -> Forecast {
   claim if farm.hours > 0 { result.hours[0].ledger.opening == farm.start_volumes() }
   claim every at, hour in result.hours { is_sound(farm, at, schedule.settings[at], hour) }
 
-  var hours = List<Hour>(), volumes = farm.start_volumes()
+  var hours = List<Hour>(), water = Water.at_start(farm)
   for at, settings in schedule.settings {
-    invariant at == 0 or volumes == hours[at - 1].ledger.volumes
-    invariant farm.start_volumes() == if at == 0 { volumes } else { hours[0].ledger.opening }
+    invariant at == 0 or water.shown == hours[at - 1].ledger.volumes
+    invariant farm.start_volumes() == if at == 0 { water.shown } else { hours[0].ledger.opening }
 
-    hour = next_hour(farm, at, volumes, settings)
-    volumes = hour.ledger.volumes
+    hour = next_hour(farm, at, water, settings)
+    water = hour.water()
     hours.push(hour)
   }
 
   Forecast { hours }
 }
 
-pub fn next_hour(farm: Farm, hour: Int, volumes: [Size], settings: [Size]) -> Hour {
-  claim result.ledger.opening == volumes and is_sound(farm, hour, settings, result)
+pub fn next_hour(farm: Farm, hour: Int, water: Water, settings: [Size]) -> Hour {
+  claim result.ledger.opening == water.shown and is_sound(farm, hour, settings, result)
 
-  ledger = flow.run_hour(farm, hour, volumes, settings)
+  ledger = flow.run_hour(farm, hour, water.shown, settings)
   breaches = holds.breaches(farm, hour, settings, ledger)
-  Hour { ledger, breaches }
+  if water.onward is some(opening) and farm.has_holds_from(hour) {
+    Onward { volumes, floods } = take onward.run_hour(farm, hour, opening, settings)
+    return Hour { ledger, breaches, floods, onward: volumes }
+  }
+
+  Hour { ledger, breaches, floods: [], onward: none }
 }
 
 // Each hour begins with the water that the one before it ended with.
@@ -57,9 +83,22 @@ pub spec fn is_sound(farm: Farm, at: Int, settings: [Size], hour: Hour) -> Bool 
 }
 
 pub fn Forecast.keeps_holds(self) -> Bool {
-  claim result == every hour in @hours { hour.breaches.size == 0 }
+  claim result == every hour in @hours { hour.breaches.size == 0 and hour.floods.size == 0 }
 
-  @hours.all(hour => hour.breaches.is_empty())
+  @hours.all(hour => hour.breaches.is_empty() and hour.floods.is_empty())
+}
+
+// Lists the held fields that would overflow, though the figures never show it, from the top down.
+pub fn Forecast.hidden_floods(self) -> List<Size> {
+  var hidden = Set<Size>(), shown = Set<Size>()
+  for hour in @hours {
+    for flood in hour.floods { hidden.add(flood.field) }
+    for breach in hour.breaches {
+      if breach.cause is :overflow { shown.add(breach.field) }
+    }
+  }
+
+  hidden.difference(shown).keys().sorted()
 }
 
 // The litres in each field once this many hours have passed.

@@ -3,10 +3,10 @@
 import ./ceilings { Ceilings }
 import ./farm { Farm }
 import ./ledger { Move }
-import ./simulation
+import ./simulation { Water }
 
-// The hours `from..until`, and the litres in each field when they begin.
-pub data Shift { from: Int, until: Int, opening: List<Size> }
+// The hours `from..until`, and the water in the fields when they begin.
+pub data Shift { from: Int, until: Int, opening: Water }
 
 pub fn Shift.hours(self) -> Int { @until - @from }
 
@@ -19,10 +19,11 @@ pub type Trial {
   pub readonly ran_out: List<Bool>,     // whether each source did, in any hour
   pub readonly last_flow: List<Int>,    // through each gate in the last hour
   pub readonly too_deep: Size? = none,  // the first held field to pass its ceiling
+  onward: List<Size>? = none,
   moves: List<Move> = [],
 }
 
-// Fails with the first Breach, if there is one.
+// Fails with the first Breach, if there is one. A flood that isn't shown counts as an overflow.
 pub fn Trial.new(
   farm: Farm,
   shift: Shift,
@@ -31,16 +32,17 @@ pub fn Trial.new(
 ) -> Trial {
   var trial = Trial {
     settings,
-    volumes: shift.opening,
+    volumes: [],
     spilled: List.filled(farm.fields.size, 0),
     unused: List.filled(farm.sources.size, 0),
     ran_out: List.filled(farm.sources.size, false),
     last_flow: List.filled(farm.gates.size, 0),
   }
 
+  var water = copy shift.opening
   for at in shift.from..shift.until {
-    hour = simulation.next_hour(farm, at, trial.volumes, trial.settings)
-    if hour.breaches.first() is some(breach) { fail breach }
+    hour = simulation.next_hour(farm, at, water, trial.settings)
+    if hour.leak() is some(breach) { fail breach }
     trial.too_deep = trial.too_deep else ceilings.too_deep(at, hour.ledger.volumes)
 
     for source, litres in hour.ledger.unused {
@@ -56,11 +58,14 @@ pub fn Trial.new(
     }
 
     trial.moves.extend(hour.ledger.moves)
-    trial.volumes = hour.ledger.volumes
+    water = hour.water()
   }
 
-  trial
+  Trial { ..trial, volumes: water.shown, onward: water.onward }
 }
+
+// What the next shift would begin with.
+pub fn Trial.water(self) -> Water { Water { shown: @volumes, onward: @onward } }
 
 // The litres that a gate brought to one of its outlets.
 pub fn Trial.delivered(self, gate: Size, field: Size) -> Int {
