@@ -15,7 +15,7 @@ import ./routes { Network }
 import ./schedule { Course, Opening, Schedule }
 import ./shortfalls { Blocker, Shortfall }
 import ./simulation { Forecast, Water }
-import ./trial { Shift }
+import ./trial { Shift, Trial }
 
 pub data Plan { schedule: Schedule, forecast: Forecast, unmet: List<Unmet> }
 pub data Unmet { shortfall: Shortfall, blockers: List<Blocker> }
@@ -166,14 +166,23 @@ fn within_brims(farm: Farm) -> Outlook {
     course: fallback.course(farm),
   }
 
-  Outlook { ..brims, course: relief.improved(brims, 0, Water.at_start(farm), _ => true) }
+  start = Water.at_start(farm)
+  var course = relief.improved(brims, 0, start.only_shown(), _ => true)
+  if brims.allows(course, 0, start.only_shown()) and not brims.allows(course, 0, start) {
+    course = relief.improved(brims, 0, start, _ => true)
+  }
+
+  Outlook { ..brims, course }
 }
 
 fn with_most_freeboard(farm: Farm, course: Course) -> Outlook {
   start = Water.at_start(farm)
   known = Outlook.matching(farm, course)
   ideal = Outlook { farm, ceilings: Ceilings.new(farm, (at, _) => farm.fields[at].safe()), course }
-  Outlook.matching(farm, relief.improved(ideal, 0, start, other => known.allows(other, 0, start)))
+  Outlook.matching(
+    farm,
+    relief.improved(ideal, 0, start.only_shown(), other => known.allows(other, 0, start)),
+  )
 }
 
 fn best_draft(farm: Farm, outlook: Outlook) -> Plan {
@@ -219,21 +228,19 @@ fn draft(farm: Farm, outlook: Outlook, foreseen: [Shortfall], may_drain: Bool) -
       ahead.course = revised(ahead, network, shift, targets)
     }
 
-    ample = Outlook { ..copy ahead, farm: ample_farm }
+    // Few shifts hide a flood, so each is first planned by the figures alone.
     aims = with_reserves(farm, foreseen, until)
-    quick = with_leeway(ahead, shift, aims)
-    var allocation = Allocation.new(quick, network, shift)
-    var blocked = allocation.share_out(targets, aims, may_drain)
-    if ahead.lacks_room(until, allocation.trial.water()) is not none {
-      allocation = Allocation.new(ahead, network, shift)
-      blocked = allocation.share_out(targets, aims, may_drain)
+    task = Task { outlook: ahead, network, ample_farm, targets, aims, may_drain }
+    earlier = blockers.last() else []
+    var choice = task.choose(shift.only_shown(), earlier)
+    trial = ahead.attempt(shift, choice.trial.settings) catch _ {
+      choice = task.choose(shift, earlier)
+      choice.trial
     }
 
-    allocation.add_hidden_blockers(ample, targets, edit blocked)
-    allocation.add_room_blockers(targets, blockers.last() else [], edit blocked)
-    blockers.push(blocked)
-    water = allocation.trial.water()
-    for gate, litres_per_hour in allocation.trial.settings {
+    blockers.push(choice.blockers)
+    water = trial.water()
+    for gate, litres_per_hour in trial.settings {
       schedule.add(farm, Opening { gate, from, until, litres_per_hour }) catch e {
         panic("a planned opening is valid: {e}")
       }
@@ -249,12 +256,40 @@ fn draft(farm: Farm, outlook: Outlook, foreseen: [Shortfall], may_drain: Bool) -
   Plan { schedule, forecast, unmet }
 }
 
+// What one shift's settings have to serve, and keep to.
+type Task {
+  outlook: read Outlook,
+  network: read Network,
+  ample_farm: read Farm,
+  targets: [Int],
+  aims: [Int],
+  may_drain: Bool,
+}
+
+type Choice { trial: Trial, blockers: List<List<Blocker>> }
+
+// `earlier` has the blockers of the shift before.
+fn Task.choose(self, shift: Shift, earlier: [List<Blocker>]) -> Choice {
+  quick = with_leeway(@outlook, shift, @aims)
+  var allocation = Allocation.new(quick, @network, shift)
+  var blockers = allocation.share_out(@targets, @aims, @may_drain)
+  if @outlook.lacks_room(shift.until, allocation.trial.water()) is not none {
+    allocation = Allocation.new(@outlook, @network, shift)
+    blockers = allocation.share_out(@targets, @aims, @may_drain)
+  }
+
+  ample = Outlook { ..copy @outlook, farm: @ample_farm }
+  allocation.add_hidden_blockers(ample, @targets, edit blockers)
+  allocation.add_room_blockers(@targets, earlier, edit blockers)
+  Choice { trial: allocation.trial, blockers }
+}
+
 // The course only opens the gates that it has needed so far. So before water is withheld, this
 // looks for gates that could let it out again in time. That's slow, and is done at most twice a
 // day.
 fn revised(outlook: Outlook, network: Network, shift: Shift, targets: [Int]) -> Course {
   near = Outlook { ..outlook, ceilings: outlook.ceilings.before(shift.until) }
-  var wish = Allocation.new(near, network, shift)
+  var wish = Allocation.new(near, network, shift.only_shown())
   _ = wish.share_out(targets, targets, may_drain: true)
   next = shift.until / outlook.farm.shift_hours
   relief.improved(

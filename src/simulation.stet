@@ -18,6 +18,9 @@ pub fn Water.at_start(farm: Farm) -> Water {
   Water { shown: farm.start_volumes(), onward: farm.start_volumes() }
 }
 
+// It's several times quicker to simulate, so a search can use it if its answer is then checked.
+pub fn Water.only_shown(self) -> Water { Water { shown: @shown, onward: none } }
+
 // The ledger and the breaches are about the water that's shown, and the rest about water that goes
 // onward.
 pub data Hour { ledger: Ledger, breaches: List<Breach>, floods: List<Flood>, onward: List<Size>? }

@@ -10,6 +10,10 @@ pub data Shift { from: Int, until: Int, opening: Water }
 
 pub fn Shift.hours(self) -> Int { @until - @from }
 
+pub fn Shift.only_shown(self) -> Shift {
+  Shift { from: @from, until: @until, opening: @opening.only_shown() }
+}
+
 // Settings that keep every hold, and what comes of them, in litres.
 pub type Trial {
   pub readonly settings: List<Size>,
