@@ -1098,3 +1098,15 @@ test "nor are two that would flood one beyond a ditch" {
   settings = planner.plan(samples.built(given)).schedule.settings
   expect settings.all(gates => gates[0] == 0 or gates[1] == 0)
 }
+
+test "there's a plan if opening every gate on the day before the rain is safe" with scenarios {
+  fields = [paddy("a", 100, 90, "b"), survey.Field { ..paddy("b", 99, 30), area_m2: 500 }]
+  gates = [sluice("ab", "a", "b", 1.25), sluice("out", "b", "drain", 1.875)]
+  given = with_canal_at(101, hillside(fields, gates, [sprayed("b", 24, 48)], inflow: [0], days: 2))
+  rows = """
+    ab,2027-05-01 06:00,2027-05-02 06:00,1.25
+    out,2027-05-01 06:00,2027-05-02 06:00,1.875
+
+    """
+  expect_csv(Survey { ..given, rain_mm_per_day: [0, 60], shift_hours: 24 }, rows)
+}
