@@ -2,7 +2,7 @@
 // so it also covers the conversion to a Farm, which the claims take for granted.
 import random
 import ./blockers { audit_shortfalls }
-import ./drawn { Kind, careless_schedule, notched_survey, random_survey, wet_survey }
+import ./drawn { Kind, careless_schedule, notched_survey, random_survey, stormy_survey, wet_survey }
 import ./fallback
 import ./farm { Farm }
 import ./holds { Breach }
@@ -171,7 +171,7 @@ fn audit_wet_plan(seed: Int, kind: Kind) {
   least = model.simulate_plainly(given, model.only_outfalls(given))
   is_owed = least.all(hour => hour.leaks.is_empty())
   plan = planner.plan(farm) catch failure {
-    expect not is_owed
+    expect not is_owed and safe_days(given).is_empty()
     compare_with_model(
       given,
       farm,
@@ -195,6 +195,31 @@ fn audit_wet_plan(seed: Int, kind: Kind) {
 test "a wet farm gets a plan that's as safe as the fallback, whenever that keeps every hold" {
   set_time_limit(120s)
   audit_wet_plan(each(0..500), each(Kind.all))
+}
+
+fn keeps_holds(given: Survey, settings: model.Settings) -> Bool {
+  model.simulate_plainly(given, settings).all(hour => hour.leaks.is_empty())
+    and unhindered.flooded(given, settings).is_empty()
+}
+
+// Each number of days for which it's safe to begin with the gates wide open.
+fn safe_days(given: Survey) -> List<Int> {
+  List
+    .filled_by(given.days, passed => passed + 1)
+    .filter(days => keeps_holds(given, model.wide_open_for(given, days)))
+}
+
+test "a storm only leaves no plan if it's never safe to begin with the gates wide open" {
+  set_time_limit(120s)
+  var rng = random.new(each(0..600))
+  given = stormy_survey(edit rng)
+  farm = built(given)
+  plan = planner.plan(farm) catch _ {
+    expect safe_days(given).is_empty()
+    return
+  }
+
+  expect is_safe(given, drawn.by_name(farm, plan.schedule))
 }
 
 // Whether the plain simulator finds that some settings keep every hold, and any freeboard that the

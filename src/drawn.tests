@@ -81,6 +81,34 @@ pub fn branching_survey(edit rng: Rng) -> Survey {
   given
 }
 
+// Terraces with narrow gates, most of which spill into the next. Some are treated shortly before a
+// storm, so they and those above them have to be lowered first.
+pub fn stormy_survey(edit rng: Rng) -> Survey {
+  var given = hillside([], [sluice("in", "canal", "f0", 5)], days: 4)
+  given.shift_hours = pick(edit rng, [6, 12, 24])
+  given.freeboard_mm = pick(edit rng, [0, 0, 20])
+  storm = 1 + rng.below(3)
+  given.rain_mm_per_day = List<DailyRain>.filled(4, 0)
+  given.rain_mm_per_day[storm] = DailyRain.units(4000 + rng.below(4000))
+  count = 2 + rng.below(4)
+  for at in 0..count {
+    below: Text = if at + 1 < count { "f{at + 1}" } else { "drain" }
+    spillway: Text = if rng.chance(0.8) { below } else { "drain" }
+    given.fields.push(survey.Field {
+      ..paddy("f{at}", survey.Metres.units(9000 - 1000 * at), 30 + rng.below(70), spillway, loss: 4),
+      area_m2: pick(edit rng, [500, 1000, 2000]),
+    })
+
+    var gate = sluice("g{at}", "f{at}", below, thousandths(500 + rng.below(5000)))
+    if rng.chance(0.2) { gate.notch_m3h = 1 }
+    given.gates.push(gate)
+    from = 24 * storm - rng.below(24)
+    if rng.chance(0.4) { given.treatments.push(sprayed("f{at}", from, from + 48)) }
+  }
+
+  given
+}
+
 // Opens each gate a few times, with no thought for the holds.
 pub fn careless_schedule(edit rng: Rng, farm: Farm) -> Schedule {
   var careless = Schedule.all_shut(farm)

@@ -57,6 +57,24 @@ pub fn only_outfalls(given: Survey) -> Settings {
   settings
 }
 
+// As `only_outfalls`, but for the first few days every other gate out of a field is fully open too,
+// except in the shifts that a hold on its own field or an outlet touches.
+pub fn wide_open_for(given: Survey, days: Int) -> Settings {
+  var settings = only_outfalls(given)
+  for gate in given.gates {
+    if surveyed(given, gate.from) is none or gate.capacity_m3h == 0 { continue }
+    for hours in List.filled_by(days * 24, hour => Int(hour)).chunks(given.shift_hours) {
+      if hours.any(hour => (gate.to + [gate.from]).any(name => is_treated(given, name, hour))) {
+        continue
+      }
+
+      for hour in hours { settings[(gate.name, hour)] = gate.capacity_m3h.units }
+    }
+  }
+
+  settings
+}
+
 // Shift by shift, a gate with notches gets the setting that brings the total of its settings
 // nearest to the total of its planned flows, and the higher one in a tie.
 pub fn nearest_notches(given: Survey, planned: Settings) -> Settings {
