@@ -95,7 +95,13 @@ pub fn stormy_survey(edit rng: Rng) -> Survey {
     below: Text = if at + 1 < count { "f{at + 1}" } else { "drain" }
     spillway: Text = if rng.chance(0.8) { below } else { "drain" }
     given.fields.push(survey.Field {
-      ..paddy("f{at}", survey.Metres.units(9000 - 1000 * at), 30 + rng.below(70), spillway, loss: 4),
+      ..paddy(
+        "f{at}",
+        survey.Metres.units(9000 - 1000 * at),
+        30 + rng.below(70),
+        spillway,
+        loss: 4,
+      ),
       area_m2: pick(edit rng, [500, 1000, 2000]),
     })
 

@@ -16,6 +16,7 @@ import ./schedule { Course, Opening, Schedule }
 import ./shortfalls { Blocker, Shortfall }
 import ./simulation { Forecast, Water }
 import ./trial { Shift, Trial }
+import ./wide_open
 
 pub data Plan { schedule: Schedule, forecast: Forecast, unmet: List<Unmet> }
 pub data Unmet { shortfall: Shortfall, blockers: List<Blocker> }
@@ -172,6 +173,7 @@ fn within_brims(farm: Farm) -> Outlook {
     course = relief.improved(brims, 0, start, _ => true)
   }
 
+  if not brims.allows(course, 0, start) { course = wide_open.course(farm) else course }
   Outlook { ..brims, course }
 }
 

@@ -341,3 +341,29 @@ test "a field that was short anyway is only told of notches that cost it over ha
   given = hillside([paddy("a", 1, 0)], [notched(sluice("in", "canal", "a"), 2)], inflow: [inflow])
   expect plan(built(Survey { ..given, shift_hours: 1 })).unmet[0].blockers == blockers
 }
+
+// Before the storm, a and b can only be made safe by opening both of their gates.
+fn only_safe_wide_open(others: [survey.Field], gates: [survey.Gate]) -> Survey {
+  fields: List<survey.Field> = [
+    paddy("a", 9, 90, "b"),
+    survey.Field { ..paddy("b", 8, 30), area_m2: 500 },
+  ]
+  needed: List<survey.Gate> = [sluice("ab", "a", "b", 1.25), sluice("out", "b", "drain", 1.875)]
+  given = hillside(fields + others, needed + gates, [sprayed("b", 24, 48)], days: 2)
+  Survey { ..given, shift_hours: 24 }
+}
+
+test "gates with notches can be wide open too" {
+  var given = only_safe_wide_open([], [])
+  for edit gate in given.gates { gate.notch_m3h = 0.7 }
+  expect before_storm(given) == [[60, 0]]
+}
+
+test "a plan that needs some gates wide open still serves the other freeboards and targets" {
+  // Wide open, p would drain into q, and leave it just 4 mm of room.
+  others = [paddy("p", 3), paddy("q", 2, 12), paddy("dry", 1, 0)]
+  gates = [sluice("pq", "p", "q", 1), sluice("cq", "canal", "q"), sluice("own", "canal", "dry")]
+  var given = Survey { ..only_safe_wide_open(others, gates), freeboard_mm: 20 }
+  given.treatments.push(sprayed("q", 24, 48))
+  expect before_storm(given) == [[60, 0, 50, 20, 50]]
+}
