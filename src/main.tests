@@ -1110,3 +1110,72 @@ test "there's a plan if opening every gate on the day before the rain is safe" w
     """
   expect_csv(Survey { ..given, rain_mm_per_day: [0, 60], shift_hours: 24 }, rows)
 }
+
+// Two fields that share a gate, and lose 0.375 m3/h between them.
+fn forked(shares: [survey.Share], capacity_m3h: survey.Flow, inflow: survey.Flow) -> Survey {
+  fields = [losing(paddy("east", 100), 900, 6), losing(paddy("west", 100), 600, 6)]
+  fork = survey.Gate { ..sluice("fork", "canal", "east west", capacity_m3h), shares: copy shares }
+  with_canal_at(101, hillside(fields, [fork], inflow: [inflow], days: 7))
+}
+
+test "shares can be given as the fields' areas" with scenarios {
+  printed = """
+    Gate openings
+      gate  open              close              m3/h
+      fork  2027-05-01 06:00  2027-05-08 06:00  0.375
+
+    Holding periods
+      No treated water leaves its field.
+
+    Depths in mm (* in a holding period)
+      field  target  start  day 1  day 2  day 3  day 4  day 5  day 6  day 7
+      east       50     50     50     50     50     50     50     50     50
+      west       50     50     50     50     50     50     50     50     50
+
+    Shortfalls
+      Every field meets its target.
+
+    Water balance in m3
+        in the fields at the start   75.000
+      + inflow                      168.000
+      - inflow not taken            105.000
+      - daily losses                 63.000
+      - sent to the drain             0.000
+      = in the fields at the end     75.000
+
+    """
+  expect_printed(forked([900, 600], 10, inflow: 1), none, 0, printed)
+}
+
+test "a narrow gate is fully open for short fields, though its shares have no common factor"
+    with scenarios {
+  printed = """
+    Gate openings
+      gate  open              close             m3/h
+      fork  2027-05-01 06:00  2027-05-08 06:00   0.3
+
+    Holding periods
+      No treated water leaves its field.
+
+    Depths in mm (* in a holding period)
+      field  target  start  day 1  day 2  day 3  day 4  day 5  day 6  day 7
+      east       50     50     49     48     46     45     44     43     42
+      west       50     50     49     48     46     45     44     43     41
+
+    Shortfalls
+      east is up to 8 mm (7.56 m3) short from 2027-05-01 18:00 to 2027-05-08 06:00
+        - gate fork can't carry any more
+      west is up to 9 mm (5.208 m3) short from 2027-05-01 18:00 to 2027-05-08 06:00
+        - gate fork can't carry any more
+
+    Water balance in m3
+        in the fields at the start    75.000
+      + inflow                      1680.000
+      - inflow not taken            1629.768
+      - daily losses                  63.000
+      - sent to the drain              0.000
+      = in the fields at the end      62.232
+
+    """
+  expect_printed(forked([901, 599], 0.3, inflow: 10), none, 0, printed)
+}
