@@ -1,13 +1,14 @@
 // Tries other settings for a shift that a plan leaves short, to see whether it had to.
 import random
 import ./blockers { Link, Path, is_from_source, is_usable, paths_to }
-import ./drawn { Kind, branching_survey, random_survey }
+import ./drawn { Kind, branching_survey, notched_survey, random_survey, thousandths }
 import ./farm { Farm }
 import ./flow
 import ./planner { Plan, Unmet }
-import ./samples { built }
+import ./samples { built, hillside, paddy, sluice }
 import ./shortfalls { Shortfall }
 import ./simulation { Water }
+import ./survey { Share, Survey }
 import ./trial { Shift, Trial }
 
 test "no field goes short of water that's sent where nobody needs it" {
@@ -109,4 +110,40 @@ fn deprives(farm: Farm, planned: [Size], other: [Size]) -> Bool {
   }
 
   false
+}
+
+test "shares in the same proportion give the same plan" {
+  set_time_limit(120s)
+  var rng = random.new(each(0..300))
+  var given = if rng.chance(0.3) {
+    notched_survey(edit rng, :uneven)
+  } else {
+    random_survey(edit rng, :uneven)
+  }
+
+  expected = planned(given)
+  for edit gate in given.gates {
+    factor = 2 + rng.below(141)
+    gate.shares = gate.shares.map(shares => shares.map(share => Share(share * factor)))
+  }
+
+  expect planned(given) == expected
+}
+
+fn planned(given: Survey) -> Plan? {
+  planner.plan(built(given)) catch _ { none }
+}
+
+test "whatever its shares, a shared gate carries all that it can to fields that are short" {
+  set_time_limit(120s)
+  var rng = random.new(each(0..300))
+  fields = List.filled_by(2 + rng.below(3), at => paddy("f{at}", 1, 0))
+  (capacity, inflow) = (20 + rng.below(2000), 20 + rng.below(2000))
+  var fork =
+    sluice("fork", "canal", fields.map(field => field.name).join(" "), thousandths(capacity))
+  fork.shares = List<Share>.filled_by(fields.size, _ => 1 + rng.below(1000))
+  plan = planner.plan(built(hillside(fields, [fork], inflow: [thousandths(inflow)])))
+
+  // Each outlet's share is rounded down to a whole litre.
+  expect plan.forecast.balance().at_end >= 24 * (min(capacity, inflow) - fields.size)
 }
