@@ -23,6 +23,7 @@
 8. The depths and shortfalls that a plan prints are those that its rounded flows give.
 9. A farm with no notches is planned with no rounding, and takes no longer for it.
 10. Whenever the check passes the fallback with a wide-open start of some number of days, I get a plan.
+11. Shares in the same proportion give the same plan.
 
 ## Other rules
 - Inflow can always be turned away at the intake, and rain can't.

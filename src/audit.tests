@@ -164,6 +164,18 @@ test "so does a plan for a farm whose floors are within a brim of each other" {
   audit_plan(each(0..1500), :stepped)
 }
 
+test "so does a plan for a farm with large shares" {
+  set_time_limit(120s)
+  var rng = random.new(each(0..600))
+  var given = random_survey(edit rng, :uneven)
+  for edit gate in given.gates {
+    gate.shares = List<survey.Share>.filled_by(gate.to.size, _ => 100 + rng.below(901))
+  }
+
+  farm = built(given)
+  audit_planned(given, farm, planner.plan(farm), :uneven)
+}
+
 fn audit_wet_plan(seed: Int, kind: Kind) {
   var rng = random.new(seed)
   given = wet_survey(edit rng, kind)

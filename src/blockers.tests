@@ -60,7 +60,7 @@ pub fn paths_to(farm: Farm, field: Size, below: [Link], rate: Int) -> List<Path>
   var links = List<Link>()
   for at, gate in farm.gates {
     outlet = gate.outlets.first_where(outlet => outlet.to == :field(field)) else continue
-    step = rate.ceil_div(outlet.share) * gate.total_shares()
+    step = (rate * gate.total_shares()).ceil_div(outlet.share)
     links.push(Link { from: gate.from, to: field, gate: at, step })
   }
 

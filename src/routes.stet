@@ -1,6 +1,6 @@
 // Searches uphill from a field for a way to bring it more water. A route is only a proposal, which
 // the planner then tries in the simulator.
-import ./farm { Farm, Outlet, Place }
+import ./farm { Farm, Gate, Outlet, Place }
 import ./flow
 import ./shortfalls { Blocker }
 import ./trial { Shift, Trial }
@@ -39,17 +39,14 @@ pub type Network {
 // go.
 type Diversion { gate: Size, to: Size }
 
-// `live_shares` leaves out the gate's uphill outlets, which take no water.
-type Inlet { gate: Size, share: Int, live_shares: Int }
+type Inlet { gate: Size, share: Int }
 
 pub fn Network.new(farm: Farm) -> Network {
   var inlets = List.filled(farm.fields.size, List<Inlet>())
   for at, gate in farm.gates {
-    live = gate.outlets.filter(outlet => not farm.is_uphill(gate.from, outlet.to))
-    live_shares = live.sum(outlet => outlet.share)
     for outlet in gate.outlets {
       :field(field) = outlet.to else continue
-      inlets[field].push(Inlet { gate: at, share: outlet.share, live_shares })
+      inlets[field].push(Inlet { gate: at, share: outlet.share })
     }
   }
 
@@ -232,12 +229,11 @@ fn Search.through_gate(self, need: Need, field: Size, inlet: Inlet, request: Req
   if @farm.is_uphill(gate.from, need.place) { fail :uphill(inlet.gate, field) }
   if gate.from is :field(feeder) and @is_held(feeder) { fail :held_above(feeder) }
 
-  per_share = need.rate.ceil_div(inlet.share)
-  rate = per_share * inlet.live_shares
+  change = opening_for(gate, @trial.settings[inlet.gate], inlet.share, need.rate)
+  rate = @drawn_by(inlet.gate, change)
   if @trial.last_flow[inlet.gate] + rate > gate.capacity { fail :gate_full(inlet.gate) }
 
   var above = Need { ..need, place: gate.from, rate }
-  change = per_share * gate.total_shares()
   above.route.legs.push(Leg { gate: inlet.gate, change, to: field, rate: need.rate })
   :field(feeder) = gate.from else return above
 
@@ -265,6 +261,23 @@ fn Search.through_gate(self, need: Need, field: Size, inlet: Inlet, request: Req
   }
 
   above
+}
+
+// The least to add to a setting, for an outlet with this share to get `rate` more litres an hour.
+fn opening_for(gate: Gate, setting: Int, share: Int, rate: Int) -> Int {
+  shares = gate.total_shares()
+  ((setting * share / shares + rate) * shares).ceil_div(share) - setting
+}
+
+// How much more a gate would draw if it were opened further. Its uphill outlets take no water.
+fn Search.drawn_by(self, at: Size, change: Int) -> Int {
+  (gate, setting) = (@farm.gates[at], @trial.settings[at])
+  shares = gate.total_shares()
+  gate.outlets.sum(outlet => if @farm.is_uphill(gate.from, outlet.to) {
+    0
+  } else {
+    (setting + change) * outlet.share / shares - setting * outlet.share / shares
+  })
 }
 
 fn Search.can_rise_above(self, feeder: Size, field: Size) -> Bool {
