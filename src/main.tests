@@ -1179,3 +1179,35 @@ test "a narrow gate is fully open for short fields, though its shares have no co
     """
   expect_printed(forked([901, 599], 0.3, inflow: 10), none, 0, printed)
 }
+
+test "a field is stocked for all that it will lose, though it would otherwise run dry"
+    with scenarios {
+  field = survey.Field { ..paddy("f", 100, 30, loss: 12), target_mm: 30, overflow_mm: 150 }
+  given =
+    hillside([field], [sluice("in", "canal", "f", 3.5)], inflow: [10, 0, 0, 0, 0, 0, 0], days: 7)
+  printed = """
+    Gate openings
+      gate  open              close             m3/h
+      in    2027-05-01 06:00  2027-05-02 06:00   3.5
+
+    Holding periods
+      No treated water leaves its field.
+
+    Depths in mm (* in a holding period)
+      field  target  start  day 1  day 2  day 3  day 4  day 5  day 6  day 7
+      f          30     30    102     90     78     66     54     42     30
+
+    Shortfalls
+      Every field meets its target.
+
+    Water balance in m3
+        in the fields at the start   30.000
+      + inflow                      240.000
+      - inflow not taken            156.000
+      - daily losses                 84.000
+      - sent to the drain             0.000
+      = in the fields at the end     30.000
+
+    """
+  expect_printed(with_canal_at(101, given), none, 0, printed)
+}
