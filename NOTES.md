@@ -78,6 +78,9 @@
   the field partway, and the field goes short.
 - The planner only drains surplus through gates that lead to nothing but the drain, unless it's making
   room for rain.
+- Spare water stocks a field for all that it will lose in its worst later spell of shortfalls, even
+  where it would otherwise be dry. It's stocked for several spells at once only if it's still short
+  after that. Stocking begins on the first day, and comes after every field's target.
 - A target is only measured at the end of each shift, so a field that's filled just in time meets it.
 - A shortfall of half a millimetre or less isn't reported. Only a plan names blockers, and the check
   of a schedule doesn't.

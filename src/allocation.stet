@@ -6,6 +6,7 @@ import ./farm { Farm, Place }
 import ./holds { Breach }
 import ./lowering
 import ./outlook { Outlook, Refusal }
+import ./reserves { Aim }
 import ./routes { Leg, Network, Request, Route, Search }
 import ./shortfalls { Blocker }
 import ./simulation
@@ -32,14 +33,16 @@ pub fn Allocation.new(outlook: Outlook, network: Network, take shift: Shift) -> 
 pub fn Allocation.share_out(
   edit self,
   targets: [Int],
-  with_reserves: [Int],
+  with_reserves: [Aim],
   may_drain: Bool,
 ) -> List<List<Blocker>> {
+  (least, full) = (with_reserves.map(aim => aim.least), with_reserves.map(aim => aim.full))
   var blockers = @fill(targets)
   loop {
     before = copy @trial.volumes
-    if with_reserves != targets { _ = @fill(with_reserves) }
-    if may_drain { @drain_surplus(with_reserves) }
+    if least != targets { _ = @fill(least) }
+    if full != least { _ = @fill(full) }
+    if may_drain { @drain_surplus(full) }
     if @trial.volumes == before { return blockers }
 
     // That may have cleared a way to a target, as when draining makes room below a shared gate.

@@ -10,6 +10,7 @@ import ./freeboard
 import ./holds
 import ./outlook { Outlook }
 import ./relief
+import ./reserves { Aim, Reserves }
 import ./rounding
 import ./routes { Network }
 import ./schedule { Course, Opening, Schedule }
@@ -194,16 +195,27 @@ fn best_draft(farm: Farm, outlook: Outlook) -> Plan {
   claim result.unmet.map(unmet => unmet.shortfall) == shortfalls.find(farm, result.forecast)
 
   // The first draft looks no further than each shift. Its shortfalls show who should stock up.
-  var best = draft(farm, outlook, [], may_drain: true)
-  foreseen = best.unmet.map(unmet => unmet.shortfall)
+  var best = draft(farm, outlook, reserves.just_targets(farm), may_drain: true), drains = true
+  modest = reserves.foreseen(farm, best.forecast, :apart)
+  generous = reserves.foreseen(farm, best.forecast, :together)
 
   // Stocking up can leave a held field no room for a shared gate's water, and draining can throw
   // away what a neighbor could have had later. So try both ways, and keep whichever is best.
   for may_drain in [true, false] {
     if best.unmet.is_empty() { break }
-    other = draft(farm, outlook, foreseen, may_drain)
-    if other.total_shortfall() < best.total_shortfall() { best = other }
+    other = draft(farm, outlook, modest, may_drain)
+    if other.total_shortfall() < best.total_shortfall() {
+      best = other
+      drains = may_drain
+    }
+
     if not farm.gates.any(gate => gate.only_drains()) { break }
+  }
+
+  // A field that's still short may have had too little water between two spells.
+  if best.unmet.any(unmet => generous[unmet.shortfall.field] != modest[unmet.shortfall.field]) {
+    other = draft(farm, outlook, generous, drains)
+    if other.total_shortfall() < best.total_shortfall() { best = other }
   }
 
   best
@@ -211,7 +223,7 @@ fn best_draft(farm: Farm, outlook: Outlook) -> Plan {
 
 fn Plan.total_shortfall(self) -> i128 { @unmet.sum(unmet => i128(unmet.shortfall.litres)) }
 
-fn draft(farm: Farm, outlook: Outlook, foreseen: [Shortfall], may_drain: Bool) -> Plan {
+fn draft(farm: Farm, outlook: Outlook, wanted: Reserves, may_drain: Bool) -> Plan {
   claim result.forecast == simulation.forecast(farm, result.schedule)
   claim result.forecast.keeps_holds() and nothing_leaves_a_hold(farm, result.forecast)
   claim result.unmet.map(unmet => unmet.shortfall) == shortfalls.find(farm, result.forecast)
@@ -231,7 +243,7 @@ fn draft(farm: Farm, outlook: Outlook, foreseen: [Shortfall], may_drain: Bool) -
     }
 
     // Few shifts hide a flood, so each is first planned by the figures alone.
-    aims = with_reserves(farm, foreseen, until)
+    aims = wanted.map(by_shift => by_shift[number])
     task = Task { outlook: ahead, network, ample_farm, targets, aims, may_drain }
     earlier = blockers.last() else []
     var choice = task.choose(shift.only_shown(), earlier)
@@ -264,7 +276,7 @@ type Task {
   network: read Network,
   ample_farm: read Farm,
   targets: [Int],
-  aims: [Int],
+  aims: [Aim],
   may_drain: Bool,
 }
 
@@ -292,7 +304,11 @@ fn Task.choose(self, shift: Shift, earlier: [List<Blocker>]) -> Choice {
 fn revised(outlook: Outlook, network: Network, shift: Shift, targets: [Int]) -> Course {
   near = Outlook { ..outlook, ceilings: outlook.ceilings.before(shift.until) }
   var wish = Allocation.new(near, network, shift.only_shown())
-  _ = wish.share_out(targets, targets, may_drain: true)
+  _ = wish.share_out(
+    targets,
+    targets.map(litres => Aim { least: litres, full: litres }),
+    may_drain: true,
+  )
   next = shift.until / outlook.farm.shift_hours
   relief.improved(
     outlook,
@@ -302,30 +318,17 @@ fn revised(outlook: Outlook, network: Network, shift: Shift, targets: [Int]) -> 
   )
 }
 
-fn with_leeway(outlook: Outlook, shift: Shift, aims: [Int]) -> Outlook {
+fn with_leeway(outlook: Outlook, shift: Shift, aims: [Aim]) -> Outlook {
   if shift.until >= outlook.ceilings.until() { return outlook }
 
   // A field may end the shift with all of its rain, and a portion may overshoot by a millimetre.
   wanted = List.filled_by(aims.size, at => {
     field = outlook.farm.fields[at]
-    max(aims[at], shift.opening.shown[at] + field.rain(shift.from) * shift.hours())
+    max(aims[at].full, shift.opening.shown[at] + field.rain(shift.from) * shift.hours())
       + field.litres_at(1)
   })
 
   Outlook { ..outlook, leeway: relief.leeway(outlook, shift.until / shift.hours(), wanted) }
-}
-
-// Each field's target, plus as much as it can store of its worst shortfall after this hour.
-fn with_reserves(farm: Farm, foreseen: [Shortfall], hour: Int) -> List<Int> {
-  var aims = farm.fields.map(field => field.target())
-  for shortfall in foreseen {
-    if shortfall.hour <= hour { continue }
-    field = farm.fields[shortfall.field]
-    aims[shortfall.field] =
-      max(aims[shortfall.field], min(field.target() + shortfall.litres, field.brim()))
-  }
-
-  aims
 }
 
 // A finished plan goes through the same check as a handwritten schedule.

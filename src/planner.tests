@@ -127,6 +127,29 @@ test "a field stocks up before a hold cuts it off, or the canal runs dry" {
   expect plan(built(given)).unmet.is_empty() and ending(given) == Ending { depths: [50, 50] }
 }
 
+// A field's depth after the first day, if it loses 12 mm a day and has a target of 30.
+fn stocked_depth(
+  depth_mm: survey.Depth,
+  inflow: [survey.Flow],
+  holds: [survey.Treatment] = [],
+) -> Int {
+  field = survey.Field { ..paddy("f", 1, depth_mm, loss: 12), target_mm: 30, overflow_mm: 200 }
+  farm = built(hillside([field], [sluice("in", "canal", "f")], holds, inflow, days: inflow.size))
+  made = plan(farm)
+  expect made.unmet.is_empty()
+  farm.fields[0].depth_mm(made.forecast.volumes_after(24)[0])
+}
+
+test "a field is stocked for a week, however deep it begins, and whether or not it's held" {
+  holds = each<List<survey.Treatment>>([], [sprayed("f", 0, 168)])
+  expect stocked_depth(each(0, 30, 60, 90), [10, 0, 0, 0, 0, 0, 0], holds) == 102
+}
+
+test "it's only stocked for a second spell too if there's too little water between them" {
+  expect stocked_depth(30, [10, 0, 0, 0, 0, 10, 0, 0, 0, 0]) == 78
+  expect stocked_depth(30, [10, 0, 0, 0, 0, 2, 0, 0, 0, 0]) > 78
+}
+
 test "surplus goes to a neighbor first, then to the drain, and nowhere during a hold" {
   fields = [paddy("a", 2, 90), paddy("b", 1, 40)]
   gates = [sluice("out", "a", "drain"), sluice("ab", "a", "b")]
