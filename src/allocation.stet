@@ -39,16 +39,18 @@ pub fn Allocation.share_out(
   (least, full) = (with_reserves.map(aim => aim.least), with_reserves.map(aim => aim.full))
   var blockers = @fill(targets)
   loop {
-    before = copy @trial.volumes
+    (settings, volumes) = (copy @trial.settings, copy @trial.volumes)
     if least != targets { _ = @fill(least) }
     if full != least { _ = @fill(full) }
     if may_drain { @drain_surplus(full) }
-    if @trial.volumes == before { return blockers }
+    if @trial.settings == settings { return blockers }
 
     // That may have cleared a way to a target, as when draining makes room below a shared gate.
+    // Even if it changed no depth, the blockers have to be true of the new settings.
+    is_settled = @trial.volumes == volumes
     missing = @missing(targets)
     blockers = @fill(targets)
-    if @missing(targets) == missing { return blockers }
+    if is_settled or @missing(targets) == missing { return blockers }
   }
 }
 
