@@ -44,10 +44,16 @@ pub fn forecast(farm: Farm, schedule: Schedule) -> Forecast {
   claim if farm.hours > 0 { result.hours[0].ledger.opening == farm.start_volumes() }
   claim every at, hour in result.hours { is_sound(farm, at, schedule.settings[at], hour) }
 
+  // Water is followed onward in every hour up to the end of the last hold.
+  claim every at, hour in result.hours {
+    if farm.has_holds_from(at) { hour.onward is not none }
+  }
+
   var hours = List<Hour>(), water = Water.at_start(farm)
   for at, settings in schedule.settings {
     invariant at == 0 or water.shown == hours[at - 1].ledger.volumes
     invariant farm.start_volumes() == if at == 0 { water.shown } else { hours[0].ledger.opening }
+    invariant if farm.has_holds_from(at) { water.onward is not none }
 
     hour = next_hour(farm, at, water, settings)
     water = hour.water()
@@ -59,6 +65,7 @@ pub fn forecast(farm: Farm, schedule: Schedule) -> Forecast {
 
 pub fn next_hour(farm: Farm, hour: Int, water: Water, settings: [Size]) -> Hour {
   claim result.ledger.opening == water.shown and is_sound(farm, hour, settings, result)
+  claim if water.onward is not none and farm.has_holds_from(hour) { result.onward is not none }
 
   ledger = flow.run_hour(farm, hour, water.shown, settings)
   breaches = holds.breaches(farm, hour, settings, ledger)
