@@ -309,7 +309,23 @@ fn Allocation.try_route(self, route: Route, short: Size, aims: [Int]) -> Trial {
 
   for (gate, rate) in route.eased { settings[gate] -= min(rate, settings[gate]) }
 
-  trial = @outlook.attempt(@shift, settings, @trial.volumes) catch refusal {
+  // Most routes fail by the figures alone, which is quicker to find.
+  if @shift.opening.onward is not none {
+    _ = @try_settings(@shift.only_shown(), settings, route, short, aims)
+  }
+
+  @try_settings(@shift, settings, route, short, aims)
+}
+
+fn Allocation.try_settings(
+  self,
+  shift: Shift,
+  settings: [Size],
+  route: Route,
+  short: Size,
+  aims: [Int],
+) -> Trial {
+  trial = @outlook.attempt(shift, copy settings, @trial.volumes) catch refusal {
     if refusal is :no_room(_) and @passed_through(settings, route.field, aims) is some(other) {
       return other
     }

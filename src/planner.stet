@@ -213,7 +213,7 @@ fn best_draft(farm: Farm, outlook: Outlook) -> Plan {
   }
 
   // A field that's still short may have had too little water between two spells.
-  if best.unmet.any(unmet => generous[unmet.shortfall.field] != modest[unmet.shortfall.field]) {
+  if reserves.could_help(farm, best.forecast, modest, generous) {
     other = draft(farm, outlook, generous, drains)
     if other.total_shortfall() < best.total_shortfall() { best = other }
   }
@@ -234,6 +234,7 @@ fn draft(farm: Farm, outlook: Outlook, wanted: Reserves, may_drain: Bool) -> Pla
   targets = farm.fields.map(field => field.target())
   var schedule = Schedule.all_shut(farm), water = Water.at_start(farm)
   var blockers = List<List<List<Blocker>>>()  // by shift, and then by field
+  var hides_floods = false
   for number in 0..farm.hours / farm.shift_hours {
     from = number * farm.shift_hours
     until = from + farm.shift_hours
@@ -242,12 +243,13 @@ fn draft(farm: Farm, outlook: Outlook, wanted: Reserves, may_drain: Bool) -> Pla
       ahead.course = revised(ahead, network, shift, targets)
     }
 
-    // Few shifts hide a flood, so each is first planned by the figures alone.
+    // Few farms hide a flood, so shifts are planned by the figures alone until one does.
     aims = wanted.map(by_shift => by_shift[number])
     task = Task { outlook: ahead, network, ample_farm, targets, aims, may_drain }
     earlier = blockers.last() else []
-    var choice = task.choose(shift.only_shown(), earlier)
+    var choice = task.choose(if hides_floods { shift } else { shift.only_shown() }, earlier)
     trial = ahead.attempt(shift, choice.trial.settings) catch _ {
+      hides_floods = true
       choice = task.choose(shift, earlier)
       choice.trial
     }

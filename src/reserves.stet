@@ -30,6 +30,22 @@ pub fn foreseen(farm: Farm, draft: Forecast, spells: Spells) -> Reserves {
   List.filled_by(farm.fields.size, at => aims_of(farm, draft, at, is_short[at], spells))
 }
 
+// Whether a draft that had the `modest` reserves leaves a field short, after stocking it as far as
+// those asked, where the `generous` ones ask for over half a millimetre more.
+pub fn could_help(farm: Farm, draft: Forecast, modest: Reserves, generous: Reserves) -> Bool {
+  shortfalls.find(farm, draft).any(short => {
+    at = short.field
+    for shift, aim in modest[at][..short.hour / farm.shift_hours] {
+      had = draft.volumes_after((shift + 1) * farm.shift_hours)[at]
+      if had >= aim.full and 2 * (generous[at][shift].full - had) > farm.fields[at].area_m2 {
+        return true
+      }
+    }
+
+    false
+  })
+}
+
 // Works back from the period's end. `needed` is what the field has to hold to meet its later
 // targets, and `worst` is the most that it lacks of that while it's short. That can be more than
 // its target, since a field that's dry would have gone on losing water.

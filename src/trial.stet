@@ -73,7 +73,9 @@ pub fn Trial.water(self) -> Water { Water { shown: @volumes, onward: @onward } }
 
 // The litres that a gate brought to one of its outlets.
 pub fn Trial.delivered(self, gate: Size, field: Size) -> Int {
-  @moves
-    .filter(move => move.way == :gate(gate) and move.to == :field(field))
-    .sum(move => move.litres)
+  @moves.sum(move => if move.way is :gate(at) and at == gate and move.to == :field(field) {
+    move.litres
+  } else {
+    0
+  })
 }
