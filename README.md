@@ -25,7 +25,7 @@ as in `2027-05-01 06:00`. A *daily* list has a figure for each day, or one for a
 | `freeboard_mm` | The room to keep in a held field, which is 0 if left out. A field's *safe depth* is its overflow depth less this, but at least 0. One that ends a held hour above that gets a caution. |
 | `sources` | Each has a `name`, the `elevation_m` of its water, and a daily `inflow_m3h`. What no gate takes flows past. |
 | `fields` | Each has a `name`, its floor's `elevation_m`, `area_m2`, its `depth_mm` now, `target_mm`, and a daily `loss_mm_per_day`. Water above `overflow_mm` goes to `overflows_to`, a lower field or `drain`. |
-| `gates` | Each has a `name`, a source or field that it draws `from`, a list `to` of fields or `drain`, and `capacity_m3h`. It feeds all of `to` at once, evenly or by `shares` such as `[2, 1]`. It draws nothing from below `sill_mm`, which is 0 if left out. It may have a `notch_m3h` above 0, the step between its [settings](#notches). |
+| `gates` | Each has a `name`, a source or field that it draws `from`, a list `to` of fields or `drain`, and `capacity_m3h`. It feeds all of `to` at once, evenly or by `shares` such as `[2, 1]`, of which only the proportions matter. It draws nothing from below `sill_mm`, which is 0 if left out. It may have a `notch_m3h` above 0, the step between its [settings](#notches). |
 | `treatments` | Each has a `field`, a `chemical`, the time that it's `applied`, which may be before `start`, and `hold_hours`. |
 
 A schedule is a CSV file like [examples/handwritten.csv](examples/handwritten.csv). A blank flow means
@@ -41,26 +41,31 @@ or a field's floor plus its overflow depth.
 The planner starts each shift with every gate shut. It gives a little water at a time to the field
 with the smallest fraction of its target, so scarcity is shared between top and bottom alike. It keeps
 each change only if the simulator shows that no hold is broken and no other field is deprived. Spare
-water stocks up the fields that would go short later, and any other surplus is drained.
+water stocks up the fields that would go short later, for all that they'll lose, as far as their brims,
+their gates and the holds allow. Any other surplus is drained.
 
 This is a heuristic, so a shortfall doesn't show that no better schedule exists. Along a row of three
 or more level or rising fields, it often overfills the first and leaves a later one short for a shift.
-A week for 100 fields takes under a second, for 300 about 20 seconds, and for 1,000 a few minutes. Long
-chains, level ground and very wide fields behind narrow gates take longer.
+A week for 100 fields takes under a second, for 200 about 6 seconds, and for 300 about a minute. Long
+chains, level ground, hidden floods and very wide fields behind narrow gates take longer.
 
 ### Rain
 A plan looks ahead over the whole period. Holds come first, then safe depths during holds, then
 targets. It withholds water that would leave too little room, and lowers a field before its hold, or
 one that would spill into a held field, as late and as little as it finds safe. A field that's short
 for this is told that "room is kept for rain in" the held field. This is a heuristic too, so it can give
-up more than it has to. A wet week for 100 fields takes 3 to 10 seconds.
+up more than it has to. A wet week for 100 fields takes up to about 10 seconds.
 
 An *outfall* is a gate from a field to nothing but the drain. The *fallback* has each outfall fully open,
 except in the shifts that its field's holds touch, and every other gate shut. If that keeps every hold,
 there's a plan, in which no field ends a held hour above both its safe depth and its depth under the
-fallback. If it doesn't, the planner tries lowering fields through their neighbors, and **it may miss a
-safe schedule.** With no safe plan, it prints the check's report of the fallback and no schedule, or
-with `--csv` just one sentence on standard error.
+fallback. If it doesn't, the planner tries lowering fields through their neighbors.
+
+Failing that, it tries the fallback with a *wide-open start*. For the first day, or the first two, or any
+number, every other gate out of a field is fully open too, except in the shifts that a hold on its own
+field or an outlet touches. If the check passes one of those, there's a plan, which serves freeboard and
+targets as far as it finds safe. **Other safe schedules may be missed.** With no safe plan, it prints the
+check's report of the fallback and no schedule, or with `--csv` just one sentence on standard error.
 
 ### Notches
 A gate with notches can be shut, at a whole number of notches up to its capacity, or fully open. A plan
@@ -74,25 +79,46 @@ gates are set to their nearest notches". The check of a schedule takes any flow,
 nearest settings would break either, some gates get others, and even a gate without notches may leave
 its planned flow. The report doesn't say which were moved. Finding them is a heuristic: it can move more
 than it has to, and where the fallback breaks a hold, it may find no safe plan though there's one without
-notches. It took a week for 300 fields from 25 seconds to about 40, and is slow over years of hourly shifts.
+notches. It can add 30 seconds to a week for 300 fields, and is slow over years of hourly shifts.
 
-### A flood can show late
-Water that has climbed to a higher floor only goes on in the next hour. So a flood in a held field
-beyond that floor shows an hour late, and **the check misses it if the gates are shut by then.** The
-same goes for level fields whose gates are listed bottom first. **A plan can make such a flood,** with
-no caution.
+### Floods that the figures don't show
+The figures run each gate once an hour. So water that climbs to a higher floor, comes over a spillway, or
+crosses level fields whose gates are listed bottom first only goes on in the next hour. And far more can
+pass through a [small field](#ditches-and-other-small-fields) than is shown.
+
+So in judging whether a held field overflows, the period is simulated a second time, and water doesn't
+wait. It goes on, by gates and spillways, until each open gate has carried that hour's setting or can
+carry no more. If a held field then overflows, the check fails. Unless the field already has an
+"overflows" line, it gets this one, after any other BROKEN lines. No plan earns it.
+
+    BROKEN: NAME would overflow, since more water can reach it than is shown
+
+**What can still be missed:**
+- Water that runs backward through an open gate isn't simulated. It's a breach if it would leave a held
+  field. But if it runs back into another field, and floods a held one from there, the check passes it.
+- Gates that compete for too little water draw in the order of the file, and real ones would share it.
+  So a held field behind a later gate can get more than is predicted, and a schedule that passes can
+  fail if the gates are listed in another order.
+- Water moves in whole litres. So each field of a square metre on the way can hold back a millimetre or
+  two of the water behind it.
+- Freeboard and backflow are judged by the figures alone.
+
+**How far the water is followed:** for up to 100,000 rounds of the gates in each hour, not counting most
+of those that just repeat. If it's still moving then, every open gate is taken to deliver the rest of its
+setting. So the limit errs toward a flood, and can fail a flow that fits. A row of 400 level fields with
+their gates wide open reached it, and a tiny field behind a wide shared gate could. Level ground is also
+slow to follow: a week for such a row of 100 took 8 seconds to check.
 
 ### Ditches and other small fields
-In an hour, a gate brings a field no more than would raise it to the water behind the gate. So far
-more can pass through a very small field than is shown, and **the check can miss a flood in a held
-field beyond it.** A plan that's rounded to notches can make one. Describe a ditch as gates instead,
-from where its water comes straight to where it goes.
+In an hour of the figures, a gate brings a field no more than would raise it to the water behind the
+gate. So the depths beyond a very small field can be far too low, though a flood in a held field is still
+found. For truer depths, describe a ditch as gates, from where its water comes straight to where it goes.
 
 A report lists each field that's *too small* under "Cautions". For each gate into a field, take the
 field's area times the height from its floor to the top level behind that gate. The field is too small
 if that volume is above 0, and is less than an hour's capacity of both that gate and some gate out of
 the field. A field with no caution can still be underestimated while the water behind it is only a
-little higher than its own.
+little higher than its own, or if it passes water on by its spillway or by several gates.
 
 ## The library
 In your own project, run `stet add THIS_FOLDER/src coop/planner`. Then write `import coop/planner`,
@@ -104,15 +130,14 @@ and `import coop/planner/farm` or the like for the other modules below.
 | Describe a farm | `survey.parse(json)`, or build a `Survey`, and then `Farm.new(survey)` |
 | Plan | `planner.plan(farm)`, which has a `schedule`, a `forecast` and the `unmet` targets. It can fail with `NoSafePlan`, whose `fallback` is the fallback's forecast |
 | Write a schedule | `schedule.parse(csv, farm)`, or `Schedule.all_shut(farm)` and `add` |
-| Simulate and check it | `simulation.forecast(farm, schedule)`, then `keeps_holds()`, `volumes_after(hours)` and `balance()` |
+| Simulate and check it | `simulation.forecast(farm, schedule)`, then `keeps_holds()`, `hidden_floods()`, `volumes_after(hours)` and `balance()` |
 | Find the fields that are too small | `farm.too_small_fields()` |
 | Find those above their safe depth | `freeboard.peaks(farm, forecast)` |
 | Print a report | `report.of_plan`, `report.of_check` and `report.of_no_safe_plan` |
 
 ## What's proved
-The proofs are about the *forecast*, which is what the simulator predicts. It can miss a real flood that
-[shows late](#a-flood-can-show-late) or passes through a [small field](#ditches-and-other-small-fields).
-So **even a plan can overflow a held field** in those two cases. [REVIEWS.md](REVIEWS.md) has examples.
+The proofs are about the *forecast*, which is what the simulator predicts, and nearly all are about its
+figures. Finding the [floods that those don't show](#floods-that-the-figures-dont-show) is only tested.
 
 In the forecast of any schedule, planned or handwritten:
 - Every litre is accounted for, in each field and source in each hour, and over the whole period. The
@@ -131,6 +156,8 @@ In the forecast of any schedule, planned or handwritten:
   - A gate out of it is open.
   - A gate into it is open, and its water could run back as the hour begins or ends. That's when it stands
     above the water on the other side, or the other side is a source with no inflow that day.
+- The second simulation isn't dropped before the last hold ends, and it only reports a flood in a field
+  that's held in that hour. A forecast only keeps the holds if it has no breach and no such flood.
 
 For a plan:
 - Its forecast is the forecast of its own schedule, after any rounding.
@@ -152,8 +179,8 @@ the water that it could, or that good input is accepted. Nothing ties a schedule
 of the library has to keep the two together.
 
 **Checked on every call,** so that the program panics rather than give an answer that breaks these:
-- A plan's forecast has no breach. It goes through the same check as a handwritten schedule, after any
-  rounding.
+- A plan's forecast has no breach, and no flood that the figures don't show. It goes through the same
+  check as a handwritten schedule, after any rounding.
 - If the [fallback](#rain) keeps every hold, you're never told that no safe plan was found.
 - In that case, no field ends a held hour above both its safe depth and its depth under the fallback.
 - A farm's spillways run downhill. One that doesn't is refused as bad input.
@@ -161,11 +188,13 @@ of the library has to keep the two together.
 **Only tested:**
 - Reading and writing the files, and turning the rest of a survey into a farm: its units, its names,
   and that it has no holds but its treatments'.
-- How much a gate carries, including its setting, capacity, sill and shares. Plans for 5,500 random
+- How much a gate carries, including its setting, capacity, sill and shares. Plans for 6,100 random
   farms and 2,900 careless schedules have to match a [plain simulator](src/model.tests), to the
   litre. That was written from the same rules, so it doesn't show that real water behaves so.
-  In a [small field](#ditches-and-other-small-fields) it doesn't, and a flood can
-  [show late](#a-flood-can-show-late).
+- Floods that the figures don't show. On 1,200 careless schedules, the second simulation has to match a
+  [plain one](src/unhindered.tests) to the litre, and that also judges the plans and reports in these
+  tests. On 600 rows of small fields, with gates in any order, the check has to pass a flow that fits and
+  fail one that doesn't. On 300, a plan mustn't send more than fits. The limit on rounds has one example.
 - Planning for rain. On 1,500 more farms with rain or a freeboard, a plan has to come back whenever the
   plain simulator's own fallback keeps every hold, and has to pass the same audits. Which gates the
   fallback opens is only tested. "Room is kept" has to name a field whose hold isn't over. That the room
@@ -182,5 +211,10 @@ of the library has to keep the two together.
   compared with what that gives.
 - Waste. On 1,500 farms with no shared gates, no field goes short of water that's sent where nobody
   needs it.
+- The wide-open start. On the 1,500 wet farms and 600 stormy ones, there can only be no plan if the plain
+  simulators find no such start safe. That the plan then serves freeboard and targets has one example.
+- Shares. On 300 farms, multiplying them mustn't change the plan. On 300 more, a gate with any shares has to
+  bring short fields all that it can.
+- Stocking up. On 1,000 farms of one field with no hold, it mustn't be left shorter than with its gate
+  always open. Stocking held fields, or several at once, only has examples.
 - The exit codes, and that the planner finds water and shares it fairly. These only have examples.
-  With large `shares`, such as `[900, 600]`, it can miss water and give a false blocker. Write `[3, 2]`.
