@@ -260,6 +260,14 @@ pub fn Farm.needs_room(self) -> Bool {
 }
 
 pub fn Farm.has_holds_from(self, hour: Int) -> Bool {
+  claim every field in @fields {
+    every hold in field.holds {
+      every later in hour..@hours {
+        if hold.from <= later < hold.until { result }
+      }
+    }
+  }
+
   @fields.any(field => field.is_held_during(hour, @hours))
 }
 
