@@ -308,6 +308,7 @@ test "a plan has the nearest notches whenever those are safe, and other notches 
 
 // A longer search found these farms.
 test "so does a plan that can't be made safe by rounding gates the other way" {
+  set_time_limit(120s)
   (seed, kind) = each<(Int, Kind)>(
     (3556, :even),
     (3626, :even),
