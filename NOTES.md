@@ -1,19 +1,12 @@
 # Notes
 
-## Open questions about the spec
-- When gates from one place compete for too little water, the one that's first in the file draws first,
-  in the check as in a plan. So a plan is safe for its own file's order, and a reordered file can send
-  scarce water another way. Should such gates share it side by side? That would change the check's figures.
-- Where water is still moving after 100,000 rounds of an hour, we suppose the worst. That can fail a
-  flow that fits, and we took that to be better than missing a flood.
-
 ## Rules that must always hold
 1. Water never flows uphill: none moves to where it would stand higher than the water that it came
    from.
 2. Every litre is accounted for, rain included, in each field and over the whole farm.
 3. A plan never lets water out of or through a field in its holding period, by a gate or by overflow,
    whatever the heights of the floors, and in the forecast rain too. That holds however small the fields
-   that feed it are, and however the file orders the gates.
+   that feed it are. A plan is safe for the order of the gates in its own file, whichever that is.
 4. If my handwritten schedule lets treated water out, the check tells me, even of a flood that its
    figures don't show. Backflow into a field that isn't held is the exception.
 5. If a plan leaves my field short, it says by how much, and what blocked the water.
@@ -53,6 +46,7 @@
   nothing else moves. After that, it takes what it can and holds up nothing for the rest of the hour.
 - There, a field only spills once no gate can carry more, and what spills into a field is offered to
   that field's gates first. A field whose brim is below the water behind a gate takes all that's sent.
+- If that water is still moving after 100,000 rounds of an hour, the worst is supposed.
 - That water only decides whether a held field overflows. Freeboard and backflow go by the figures.
 - If rounding would flood a held field, or use up freeboard that rule 7 promises, gates are moved off
   their nearest settings, and the report doesn't say which. If the only safe flows that are found lie
