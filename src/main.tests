@@ -2,12 +2,13 @@
 import json
 import server/scenarios { CommandResult, run_command, start_command, write_file }
 import ./samples { hillside, notched, paddy, sluice, sprayed }
-import ./survey { Depth, Metres, Survey }
+import ./survey { Metres, Survey }
 
 const terraces: [u8] = embed "../examples/terraces.json"
 const handwritten: [u8] = embed "../examples/handwritten.csv"
 const plan_report: [u8] = embed "../examples/plan.txt"
 const check_report: [u8] = embed "../examples/check.txt"
+const header = "gate,open,close,flow_m3h\n"
 
 fn with_tool(scene: fn()) {
   scenarios.run(main, autostart: false, () => {
@@ -41,7 +42,7 @@ test "a schedule that floods a held field for its neighbor's sake fails the chec
 
 test "a schedule that opens nothing passes the check" with scenarios {
   with_tool(() => {
-    write_file("gates", "gate,open,close,flow_m3h\n")
+    write_file("gates", header)
     result = run_command("check farm gates")
     expect result.exit_code == 0 and result.stdout.contains("No treated water leaves its field.")
     expect result.stdout.contains("west is up to 44 mm (132 m3) short")
@@ -70,35 +71,40 @@ test "a reader that goes away ends the tool with 141" with scenarios {
   })
 }
 
-fn terrace(name: Str, elevation_m: Metres, depth_mm: Depth, overflow_mm: Depth) -> survey.Field {
-  survey.Field { ..paddy(name, elevation_m, depth_mm), overflow_mm }
-}
-
-// Plans a farm, or checks some rows of a schedule for it, with its canal at 120 m.
-fn expect_report(take given: Survey, rows: Str?, exit_code: u8, printed: Str) {
-  given.sources[0].elevation_m = 120
-  expect_printed(given, rows, exit_code, printed)
-}
-
-// The same, with the canal where the survey has it.
-fn expect_printed(given: Survey, rows: Str?, exit_code: u8, printed: Str) {
+// Plans a farm, and compares all that's printed.
+fn expect_plan(given: Survey, printed: Str, exit_code: u8 = 0) {
   with_tool(() => {
     write_file("farm", json.encode(given))
-    write_file("gates", "gate,open,close,flow_m3h\n{rows else ""}")
-    expect run_command(if rows is none { "plan farm" } else { "check farm gates" })
-      == CommandResult { exit_code, stdout: printed }
+    expect run_command("plan farm") == CommandResult { exit_code, stdout: printed }
+  })
+}
+
+// `rows` are the plan's schedule, without its header.
+fn expect_csv(given: Survey, rows: Str) {
+  with_tool(() => {
+    write_file("farm", json.encode(given))
+    expect run_command("plan farm --csv") == CommandResult { stdout: header + rows }
+  })
+}
+
+// Checks some rows of a schedule, and compares all that's printed.
+fn expect_check(given: Survey, rows: Str, printed: Str, exit_code: u8 = 0) {
+  with_tool(() => {
+    write_file("farm", json.encode(given))
+    write_file("gates", header + rows)
+    expect run_command("check farm gates") == CommandResult { exit_code, stdout: printed }
   })
 }
 
 // The held field is full. Its floor is above the upper field's, but its water is lower.
 fn fork_to_higher_floor() -> Survey {
   fields = [
-    terrace("upper", 100, 100, 150),
-    terrace("held", 100.02, 50, 50),
-    terrace("low", 99, 20, 120),
+    paddy("upper", 100, 100, overflow_mm: 150),
+    paddy("held", 100.02, 50, overflow_mm: 50),
+    paddy("low", 99, 20, overflow_mm: 120),
   ]
   gates = [sluice("intake", "canal", "upper", 40), sluice("fork", "upper", "held low", 40)]
-  hillside(fields, gates, [sprayed("held", 0, 96)], inflow: [20])
+  hillside(fields, gates, [sprayed("held", 0, 96)], inflow: [20], canal_m: 120)
 }
 
 test "a plan doesn't open a gate that would flood a held field on a higher floor" with scenarios {
@@ -128,7 +134,7 @@ test "a plan doesn't open a gate that would flood a held field on a higher floor
       = in the fields at the end    170.000
 
     """
-  expect_report(fork_to_higher_floor(), none, 0, printed)
+  expect_plan(fork_to_higher_floor(), printed)
 }
 
 test "a schedule that floods a held field on a higher floor fails the check" with scenarios {
@@ -154,13 +160,23 @@ test "a schedule that floods a held field on a higher floor fails the check" wit
       = in the fields at the end    160.000
 
     """
-  expect_report(fork_to_higher_floor(), "fork,2027-05-01 06:00,2027-05-01 10:00,5", 1, printed)
+  expect_check(
+    fork_to_higher_floor(),
+    "fork,2027-05-01 06:00,2027-05-01 10:00,5",
+    printed,
+    exit_code: 1,
+  )
 }
 
 // The top level of a is 100.15 m.
 fn step_up_to(elevation_m: Metres) -> Survey {
-  fields = [terrace("a", 100, 120, 150), terrace("b", elevation_m, 10, 120)]
-  hillside(fields, [sluice("intake", "canal", "a", 40), sluice("ab", "a", "b", 40)], inflow: [20])
+  fields = [paddy("a", 100, 120, overflow_mm: 150), paddy("b", elevation_m, 10, overflow_mm: 120)]
+  hillside(
+    fields,
+    [sluice("intake", "canal", "a", 40), sluice("ab", "a", "b", 40)],
+    inflow: [20],
+    canal_m: 120,
+  )
 }
 
 test "a gate carries water to a higher floor until the surfaces meet" with scenarios {
@@ -185,11 +201,7 @@ test "a gate carries water to a higher floor until the surfaces meet" with scena
       = in the fields at the end    130.000
 
     """
-  expect_report(step_up_to(100.02), "ab,2027-05-01 06:00,2027-05-01 18:00,", 0, printed)
-}
-
-test "a plan feeds a field on a higher floor" {
-  expect planner.plan(samples.built(step_up_to(100.02))).unmet.is_empty()
+  expect_check(step_up_to(100.02), "ab,2027-05-01 06:00,2027-05-01 18:00,", printed)
 }
 
 test "a gate would have to run uphill to a floor above the top level behind it" with scenarios {
@@ -218,13 +230,13 @@ test "a gate would have to run uphill to a floor above the top level behind it" 
       = in the fields at the end    130.000
 
     """
-  expect_report(step_up_to(100.151), none, 0, printed)
+  expect_plan(step_up_to(100.151), printed)
 }
 
 test "a gate left open on a dry canal lets a held field drain back" with scenarios {
-  fields = [terrace("held", 110, 80, 120), terrace("low", 109, 50, 120)]
+  fields = [paddy("held", 110, 80, overflow_mm: 120), paddy("low", 109, 50, overflow_mm: 120)]
   gates = [sluice("fork", "canal", "held low", 40)]
-  given = hillside(fields, gates, [sprayed("held", 0, 96)], inflow: [4, 0], days: 2)
+  given = hillside(fields, gates, [sprayed("held", 0, 96)], inflow: [4, 0], days: 2, canal_m: 120)
   printed = """
     Holding periods
       BROKEN: held (molinate) can drain backward through gate fork, from 2027-05-02 06:00 to 2027-05-02 18:00
@@ -246,19 +258,25 @@ test "a gate left open on a dry canal lets a held field drain back" with scenari
       = in the fields at the end    154.000
 
     """
-  expect_report(given, "fork,2027-05-01 06:00,2027-05-02 18:00,1", 1, printed)
+  expect_check(given, "fork,2027-05-01 06:00,2027-05-02 18:00,1", printed, exit_code: 1)
 }
 
 test "a gate may stand open from a dry field above, or into a held field that's dry"
     with scenarios {
   fields = [
-    survey.Field { ..terrace("bare", 111, 0, 120), target_mm: 0 },
-    terrace("held", 110, 80, 120),
-    terrace("low", 109, 50, 120),
-    survey.Field { ..terrace("drained", 108, 0, 120), target_mm: 0 },
+    paddy("bare", 111, 0, target_mm: 0, overflow_mm: 120),
+    paddy("held", 110, 80, overflow_mm: 120),
+    paddy("low", 109, 50, overflow_mm: 120),
+    paddy("drained", 108, 0, target_mm: 0, overflow_mm: 120),
   ]
   gates = [sluice("fork", "bare", "held low", 40), sluice("inlet", "canal", "drained", 40)]
-  given = hillside(fields, gates, [sprayed("held", 0, 96), sprayed("drained", 0, 96)], inflow: [0])
+  given = hillside(
+    fields,
+    gates,
+    [sprayed("held", 0, 96), sprayed("drained", 0, 96)],
+    inflow: [0],
+    canal_m: 120,
+  )
   rows = "fork,2027-05-01 06:00,2027-05-01 18:00,\ninlet,2027-05-01 06:00,2027-05-01 18:00,"
   printed = """
     Holding periods
@@ -283,14 +301,14 @@ test "a gate may stand open from a dry field above, or into a held field that's 
       = in the fields at the end    130.000
 
     """
-  expect_report(given, rows, 0, printed)
+  expect_check(given, rows, printed)
 }
 
 test "a flood through a level ditch fails the check, which warns of the ditch too" with scenarios {
   fields = [
-    survey.Field { ..terrace("deep", 100, 150, 150), area_m2: 3000 },
-    survey.Field { ..terrace("ditch", 100, 90, 150), area_m2: 10, target_mm: 0 },
-    terrace("held", 100, 90, 100),
+    paddy("deep", 100, 150, area_m2: 3000, overflow_mm: 150),
+    paddy("ditch", 100, 90, area_m2: 10, target_mm: 0, overflow_mm: 150),
+    paddy("held", 100, 90),
   ]
   gates = [sluice("in", "deep", "ditch"), sluice("on", "ditch", "held")]
   rows = "in,2027-05-01 06:00,2027-05-01 18:00,\non,2027-05-01 06:00,2027-05-01 18:00,"
@@ -319,17 +337,22 @@ test "a flood through a level ditch fails the check, which warns of the ditch to
       = in the fields at the end    540.900
 
     """
-  expect_report(hillside(fields, gates, [sprayed("held", 0, 96)], inflow: [0]), rows, 1, printed)
+  expect_check(
+    hillside(fields, gates, [sprayed("held", 0, 96)], inflow: [0], canal_m: 120),
+    rows,
+    printed,
+    exit_code: 1,
+  )
 }
 
 test "a plan warns of each field that's too small, even if its gates stay shut" with scenarios {
   // Up to the top level behind their gates, south holds 6 m3, north 3 m3 and even 10 m3.
   fields = [
-    terrace("top", 101, 50, 100),
-    survey.Field { ..terrace("south", 100.5, 50, 120), area_m2: 10 },
-    survey.Field { ..terrace("north", 100.8, 50, 120), area_m2: 10 },
-    survey.Field { ..terrace("even", 100.1, 50, 120), area_m2: 10 },
-    terrace("bottom", 99, 50, 120),
+    paddy("top", 101, 50),
+    paddy("south", 100.5, 50, area_m2: 10, overflow_mm: 120),
+    paddy("north", 100.8, 50, area_m2: 10, overflow_mm: 120),
+    paddy("even", 100.1, 50, area_m2: 10, overflow_mm: 120),
+    paddy("bottom", 99, 50, overflow_mm: 120),
   ]
   gates = [
     sluice("s_in", "top", "south", 20),
@@ -370,22 +393,17 @@ test "a plan warns of each field that's too small, even if its gates stay shut" 
       = in the fields at the end    101.500
 
     """
-  expect_report(hillside(fields, gates, inflow: [20]), none, 0, printed)
+  expect_plan(hillside(fields, gates, inflow: [20], canal_m: 120), printed)
 }
 
 test "a held field that overflows from rain fails the check" with scenarios {
   fields = [
-    survey.Field { ..paddy("top", 103, 100, "east", loss: 6), area_m2: 2000, overflow_mm: 120 },
+    paddy("top", 103, 100, "east", loss: 6, area_m2: 2000, overflow_mm: 120),
     paddy("east", 102, 60, loss: 6),
-    survey.Field {
-      ..paddy("fallow", 101, 0, loss: 8),
-      area_m2: 733,
-      target_mm: 0,
-      overflow_mm: 120,
-    },
+    paddy("fallow", 101, 0, loss: 8, area_m2: 733, target_mm: 0, overflow_mm: 120),
   ]
   gates = [sluice("intake", "canal", "top", 40), sluice("step", "top", "east", 40)]
-  var given = hillside(fields, gates, [sprayed("east", 0, 96)], inflow: [20], days: 2)
+  var given = hillside(fields, gates, [sprayed("east", 0, 96)], inflow: [20], days: 2, canal_m: 120)
   given.rain_mm_per_day = [3.33, 42]
   printed = """
     Holding periods
@@ -410,16 +428,16 @@ test "a held field that overflows from rain fails the check" with scenarios {
       = in the fields at the end    364.922
 
     """
-  expect_report(given, "intake,2027-05-01 06:00,2027-05-01 10:00,5", 1, printed)
+  expect_check(given, "intake,2027-05-01 06:00,2027-05-01 10:00,5", printed, exit_code: 1)
 }
 
 test "each held field that's above its safe depth gets one caution" with scenarios {
   fields = [
-    survey.Field { ..paddy("west", 101, 110, loss: 12), overflow_mm: 120 },
+    paddy("west", 101, 110, loss: 12, overflow_mm: 120),
     paddy("east", 102, 60, loss: 6),
-    survey.Field { ..paddy("plain", 100.5, 100, loss: 6), overflow_mm: 120 },
-    survey.Field { ..terrace("ditch", 100, 0, 120), area_m2: 10, target_mm: 0 },
-    terrace("level", 99, 83, 120),
+    paddy("plain", 100.5, 100, loss: 6, overflow_mm: 120),
+    paddy("ditch", 100, 0, area_m2: 10, target_mm: 0, overflow_mm: 120),
+    paddy("level", 99, 83, overflow_mm: 120),
   ]
   gates = [
     sluice("intake", "canal", "east", 40),
@@ -427,7 +445,7 @@ test "each held field that's above its safe depth gets one caution" with scenari
     sluice("tail", "ditch", "drain", 40),
   ]
   treatments = [sprayed("east", 0, 96), sprayed("west", 0, 96), sprayed("level", 0, 96)]
-  var given = hillside(fields, gates, treatments, inflow: [20], days: 2)
+  var given = hillside(fields, gates, treatments, inflow: [20], days: 2, canal_m: 120)
   given.rain_mm_per_day = [12, 0]
   given.freeboard_mm = 25
   printed = """
@@ -460,21 +478,21 @@ test "each held field that's above its safe depth gets one caution" with scenari
       = in the fields at the end    382.320
 
     """
-  expect_report(given, "intake,2027-05-01 06:00,2027-05-01 16:00,2.92", 0, printed)
+  expect_check(given, "intake,2027-05-01 06:00,2027-05-01 16:00,2.92", printed)
 }
 
 // The hold touches the second shift, and one shift is too short to make room in east.
 fn flooded_by_rain() -> Survey {
   fields = [
-    survey.Field { ..paddy("east", 102, 90, "bottom", loss: 6), target_mm: 60 },
-    survey.Field { ..paddy("bottom", 100, loss: 8), area_m2: 1500, overflow_mm: 120 },
+    paddy("east", 102, 90, "bottom", loss: 6, target_mm: 60),
+    paddy("bottom", 100, loss: 8, area_m2: 1500, overflow_mm: 120),
   ]
   gates = [
     sluice("fork", "canal", "east bottom", 40),
     sluice("outfall", "east", "drain", 1),
     sluice("tail", "bottom", "drain", 8, sill_mm: 40),
   ]
-  given = hillside(fields, gates, [sprayed("east", 15, 111)], inflow: [20], days: 2)
+  given = hillside(fields, gates, [sprayed("east", 15, 111)], inflow: [20], days: 2, canal_m: 120)
   Survey { ..given, rain_mm_per_day: [0, 54] }
 }
 
@@ -503,21 +521,23 @@ test "with no safe plan, the fallback is reported" with scenarios {
       = in the fields at the end    162.000
 
     """
-  expect_report(flooded_by_rain(), none, 1, printed)
+  expect_plan(flooded_by_rain(), printed, exit_code: 1)
 }
 
 test "with no safe plan, no schedule is printed" with scenarios {
   with_tool(() => {
-    write_file("farm", json.encode(flooded_by_rain()))
+    var given = flooded_by_rain()
+    given.sources[0].elevation_m = each(20, 120)  // below the fields, or above them
+    write_file("farm", json.encode(given))
     expect run_command("plan farm --csv")
       == CommandResult { exit_code: 1, stderr: "No safe plan was found.\n" }
   })
 }
 
 test "a plan withholds water that would leave too little room later" with scenarios {
-  fields = [paddy("east", 102, 76), terrace("west", 101, 10, 120)]
+  fields = [paddy("east", 102, 76), paddy("west", 101, 10, overflow_mm: 120)]
   gates = [sluice("fork", "canal", "east west", 40)]
-  given = hillside(fields, gates, [sprayed("east", 0, 96)], inflow: [20], days: 2)
+  given = hillside(fields, gates, [sprayed("east", 0, 96)], inflow: [20], days: 2, canal_m: 120)
   printed = """
     Gate openings
       Every gate stays shut.
@@ -546,13 +566,13 @@ test "a plan withholds water that would leave too little room later" with scenar
       = in the fields at the end    134.000
 
     """
-  expect_report(Survey { ..given, shift_hours: 24, rain_mm_per_day: [0, 24] }, none, 0, printed)
+  expect_plan(Survey { ..given, shift_hours: 24, rain_mm_per_day: [0, 24] }, printed)
 }
 
 test "a plan lowers a field before its hold, and still serves the others" with scenarios {
   fields = [
-    survey.Field { ..paddy("east", 102, 80), target_mm: 80 },
-    survey.Field { ..terrace("west", 101, 50, 120), loss_mm_per_day: [24, 44] },
+    paddy("east", 102, 80, target_mm: 80),
+    survey.Field { ..paddy("west", 101, 50, overflow_mm: 120), loss_mm_per_day: [24, 44] },
   ]
   gates = [
     sluice("intake", "canal", "east", 40),
@@ -560,7 +580,7 @@ test "a plan lowers a field before its hold, and still serves the others" with s
     sluice("outfall", "east", "drain", 1),
     sluice("tail", "west", "drain", 40),
   ]
-  given = hillside(fields, gates, [sprayed("east", 24, 120)], inflow: [20], days: 2)
+  given = hillside(fields, gates, [sprayed("east", 24, 120)], inflow: [20], days: 2, canal_m: 120)
   printed = """
     Gate openings
       gate     open              close             m3/h
@@ -589,13 +609,13 @@ test "a plan lowers a field before its hold, and still serves the others" with s
       = in the fields at the end    150.000
 
     """
-  expect_report(Survey { ..given, shift_hours: 24, rain_mm_per_day: [0, 44] }, none, 0, printed)
+  expect_plan(Survey { ..given, shift_hours: 24, rain_mm_per_day: [0, 44] }, printed)
 }
 
 test "a freeboard comes before the targets, even with no rain forecast" with scenarios {
-  fields = [survey.Field { ..paddy("east", 102, 94), target_mm: 80 }, terrace("west", 101, 30, 120)]
+  fields = [paddy("east", 102, 94, target_mm: 80), paddy("west", 101, 30, overflow_mm: 120)]
   gates = [sluice("fork", "canal", "east west", 40), sluice("outfall", "east", "drain", 2)]
-  given = hillside(fields, gates, [sprayed("east", 12, 108)], inflow: [20])
+  given = hillside(fields, gates, [sprayed("east", 12, 108)], inflow: [20], canal_m: 120)
   printed = """
     Gate openings
       gate     open              close             m3/h
@@ -624,7 +644,7 @@ test "a freeboard comes before the targets, even with no rain forecast" with sce
       = in the fields at the end    100.000
 
     """
-  expect_report(Survey { ..given, freeboard_mm: 30 }, none, 0, printed)
+  expect_plan(Survey { ..given, freeboard_mm: 30 }, printed)
 }
 
 test "a plan lowers a held field, and one that would spill into it, through neighbors"
@@ -632,15 +652,15 @@ test "a plan lowers a held field, and one that would spill into it, through neig
   fields = [
     paddy("top", 103, 100, "east"),
     paddy("east", 102, 76),
-    survey.Field { ..terrace("west", 101, 50, 120), area_m2: 4000 },
-    survey.Field { ..terrace("bottom", 100, 50, 120), area_m2: 2000 },
+    paddy("west", 101, 50, area_m2: 4000, overflow_mm: 120),
+    paddy("bottom", 100, 50, area_m2: 2000, overflow_mm: 120),
   ]
   gates = [
     sluice("intake", "canal", "top", 40),
     sluice("side", "top", "west", 1),
     sluice("step", "east", "bottom", 1),
   ]
-  given = hillside(fields, gates, [sprayed("east", 24, 120)], inflow: [20], days: 2)
+  given = hillside(fields, gates, [sprayed("east", 24, 120)], inflow: [20], days: 2, canal_m: 120)
   printed = """
     Gate openings
       gate  open              close             m3/h
@@ -670,14 +690,14 @@ test "a plan lowers a held field, and one that would spill into it, through neig
       = in the fields at the end    860.000
 
     """
-  expect_report(Survey { ..given, shift_hours: 24, rain_mm_per_day: [0, 48] }, none, 0, printed)
+  expect_plan(Survey { ..given, shift_hours: 24, rain_mm_per_day: [0, 48] }, printed)
 }
 
 // One field that loses 8 m3 a day, behind a gate with notches.
 fn notched_intake(notch_m3h: survey.Notch, days: Int) -> Survey {
-  top = survey.Field { ..terrace("top", 110, 50, 120), loss_mm_per_day: [8] }
+  top = paddy("top", 110, 50, loss: 8, overflow_mm: 120)
   intake = notched(sluice("intake", "canal", "top", 40), notch_m3h)
-  hillside([top], [intake], inflow: [20], days: days)
+  hillside([top], [intake], inflow: [20], days: days, canal_m: 120)
 }
 
 test "the check takes a flow that's between two notches" with scenarios {
@@ -702,7 +722,7 @@ test "the check takes a flow that's between two notches" with scenarios {
 
     """
   rows = "intake,2027-05-01 06:00,2027-05-02 06:00,0.37\n"
-  expect_report(notched_intake(0.5, days: 1), rows, 0, printed)
+  expect_check(notched_intake(0.5, days: 1), rows, printed)
 }
 
 test "a notch of 0 is refused" with scenarios {
@@ -743,24 +763,23 @@ test "a gate's notches keep up with the total of its planned flows" with scenari
       = in the fields at the end     49.600
 
     """
-  expect_report(notched_intake(0.1, days: 2), none, 0, printed)
-}
-
-fn losing(field: survey.Field, area_m2: Int, loss: survey.DailyLoss) -> survey.Field {
-  survey.Field { ..field, area_m2, overflow_mm: 120, loss_mm_per_day: [loss] }
+  expect_plan(notched_intake(0.1, days: 2), printed)
 }
 
 test "the CSV has the rounded flows, and the planned ones of a gate without notches"
     with scenarios {
-  fields = [paddy("top", 3, 50, "mid"), paddy("mid", 2, 50, "low"), paddy("low", 1)]
+  fields = [
+    paddy("top", 3, 50, "mid", loss: 5, area_m2: 1200, overflow_mm: 120),
+    paddy("mid", 2, 50, "low", loss: 5, area_m2: 1200, overflow_mm: 120),
+    paddy("low", 1, loss: 5, area_m2: 1200, overflow_mm: 120),
+  ]
   gates = [
     notched(sluice("intake", "canal", "top", 40), 0.25),
     sluice("step", "top", "mid", 40),
     notched(sluice("lower", "mid", "low", 40), 0.1),
   ]
-  given = hillside(fields.map(field => losing(field, 1200, 5)), gates, inflow: [20], days: 2)
-  printed = """
-    gate,open,close,flow_m3h
+  given = hillside(fields, gates, inflow: [20], days: 2)
+  rows = """
     intake,2027-05-01 06:00,2027-05-03 06:00,0.75
     step,2027-05-01 06:00,2027-05-03 06:00,0.5
     lower,2027-05-01 06:00,2027-05-01 18:00,0.3
@@ -769,14 +788,11 @@ test "the CSV has the rounded flows, and the planned ones of a gate without notc
     lower,2027-05-02 18:00,2027-05-03 06:00,0.2
 
     """
-  with_tool(() => {
-    write_file("farm", json.encode(given))
-    expect run_command("plan farm --csv") == CommandResult { stdout: printed }
-  })
+  expect_csv(given, rows)
 }
 
 test "fully open is a setting, even between two notches" with scenarios {
-  top = losing(paddy("top", 110, 30), 2400, 6)
+  top = paddy("top", 110, 30, loss: 6, area_m2: 2400, overflow_mm: 120)
   intake = notched(sluice("intake", "canal", "top", 2.3), 1)
   printed = """
     Gate openings
@@ -806,11 +822,11 @@ test "fully open is a setting, even between two notches" with scenarios {
       = in the fields at the end    122.400
 
     """
-  expect_report(hillside([top], [intake], inflow: [20], days: 2), none, 0, printed)
+  expect_plan(hillside([top], [intake], inflow: [20], days: 2, canal_m: 120), printed)
 }
 
 test "a gate whose notch is above its capacity is either shut or fully open" with scenarios {
-  top = losing(paddy("top", 110), 2400, 6)
+  top = paddy("top", 110, loss: 6, area_m2: 2400, overflow_mm: 120)
   intake = notched(sluice("intake", "canal", "top", 2), 5)
   printed = """
     Gate openings
@@ -840,12 +856,12 @@ test "a gate whose notch is above its capacity is either shut or fully open" wit
       = in the fields at the end     124.800
 
     """
-  expect_report(hillside([top], [intake], inflow: [20], days: 3), none, 0, printed)
+  expect_plan(hillside([top], [intake], inflow: [20], days: 3, canal_m: 120), printed)
 }
 
 test "a short field keeps its blockers, and is told of the notches if they leave it lower"
     with scenarios {
-  top = losing(paddy("top", 110, 40), 1200, 10)
+  top = paddy("top", 110, 40, loss: 10, area_m2: 1200, overflow_mm: 120)
   intake = notched(sluice("intake", "canal", "top", 40), 0.25)
   printed = """
     Gate openings
@@ -877,17 +893,20 @@ test "a short field keeps its blockers, and is told of the notches if they leave
       = in the fields at the end    48.600
 
     """
-  expect_report(hillside([top], [intake], inflow: [0.7, 0.4], days: 2), none, 0, printed)
+  expect_plan(hillside([top], [intake], inflow: [0.7, 0.4], days: 2, canal_m: 120), printed)
 }
 
 test "each gate on the way to a held field is rounded by itself" with scenarios {
-  fields = [losing(paddy("top", 110, 50, "low"), 1200, 6), losing(paddy("low", 109, 62), 1800, 8)]
+  fields = [
+    paddy("top", 110, 50, "low", loss: 6, area_m2: 1200, overflow_mm: 120),
+    paddy("low", 109, 62, loss: 8, area_m2: 1800, overflow_mm: 120),
+  ]
   gates = [
     notched(sluice("intake", "canal", "top", 40), 0.2),
     notched(sluice("step", "top", "low", 40), 0.25),
     notched(sluice("outfall", "low", "drain", 8), 0.25),
   ]
-  given = hillside(fields, gates, [sprayed("low", 24, 120)], inflow: [20], days: 3)
+  given = hillside(fields, gates, [sprayed("low", 24, 120)], inflow: [20], days: 3, canal_m: 120)
   printed = """
     Gate openings
       gate     open              close             m3/h
@@ -927,27 +946,22 @@ test "each gate on the way to a held field is rounded by itself" with scenarios 
       = in the fields at the end     149.400
 
     """
-  expect_report(given, none, 0, printed)
-}
-
-fn with_canal_at(elevation_m: Metres, take given: Survey) -> Survey {
-  given.sources[0].elevation_m = elevation_m
-  given
+  expect_plan(given, printed)
 }
 
 // The held field c can take 55 m3 in the first shift. The gates are listed bottom first.
 fn level_pair() -> Survey {
   fields = [
-    survey.Field { ..paddy("a", 100, 80), target_mm: 80 },
+    paddy("a", 100, 80, target_mm: 80),
     paddy("b", 100),
-    survey.Field { ..paddy("c", 99, loss: 10), target_mm: 80 },
+    paddy("c", 99, loss: 10, target_mm: 80),
   ]
   gates = [
     sluice("bc", "b", "c", 20, sill_mm: 50),
     sluice("ab", "a", "b", 20),
     sluice("in", "canal", "a", 20),
   ]
-  with_canal_at(101, hillside(fields, gates, [sprayed("c", 0, 240)], inflow: [20, 0, 0], days: 3))
+  hillside(fields, gates, [sprayed("c", 0, 240)], inflow: [20, 0, 0], days: 3, canal_m: 101)
 }
 
 test "a flood that the figures show too late fails the check" with scenarios {
@@ -981,7 +995,7 @@ test "a flood that the figures show too late fails the check" with scenarios {
       = in the fields at the end    209.844
 
     """
-  expect_printed(level_pair(), rows, 1, printed)
+  expect_check(level_pair(), rows, printed, exit_code: 1)
 }
 
 test "a plan passes on no more than a held field can take, however late that would show"
@@ -993,7 +1007,7 @@ test "a plan passes on no more than a held field can take, however late that wou
     0 => {}
     1 => given.fields[1].elevation_m = 100.01
     else => {
-      given.fields[0] = survey.Field { ..paddy("a", 100.5, 100, "b"), target_mm: 100 }
+      given.fields[0] = paddy("a", 100.5, 100, "b", target_mm: 100)
       given.gates.retain(gate => gate.name != "ab")
       twin.gates = [sluice("in", "canal", "b", 20), given.gates[0]]
     }
@@ -1010,17 +1024,17 @@ test "a plan passes on no more than a held field can take, however late that wou
 
 // The canal stands 300 mm above the small field's floor. The held field has room for 100 m3.
 fn beyond(small: survey.Field, gates: [survey.Gate]) -> Survey {
-  held = survey.Field { ..paddy("held", 99, 0), target_mm: 90 }
-  with_canal_at(100.3, hillside([small, held], gates, [sprayed("held", 0, 240)], inflow: [50]))
+  held = paddy("held", 99, 0, target_mm: 90)
+  hillside([small, held], gates, [sprayed("held", 0, 240)], inflow: [50], canal_m: 100.3)
 }
 
 fn beyond_box() -> Survey {
-  box = survey.Field { ..paddy("box", 100, 100, "held"), area_m2: 20, target_mm: 100 }
+  box = paddy("box", 100, 100, "held", area_m2: 20, target_mm: 100)
   beyond(box, [sluice("in", "canal", "box", 50)])
 }
 
 fn beyond_ditch() -> Survey {
-  ditch = survey.Field { ..terrace("ditch", 100, 0, 300), area_m2: 10, target_mm: 0 }
+  ditch = paddy("ditch", 100, 0, area_m2: 10, target_mm: 0, overflow_mm: 300)
   beyond(ditch, [sluice("in", "canal", "ditch", 50), sluice("out", "ditch", "held", 50)])
 }
 
@@ -1046,7 +1060,7 @@ test "a flood over a small field's spillway fails the check" with scenarios {
       = in the fields at the end      50.000
 
     """
-  expect_printed(beyond_box(), "in,2027-05-01 06:00,2027-05-01 18:00,", 1, printed)
+  expect_check(beyond_box(), "in,2027-05-01 06:00,2027-05-01 18:00,", printed, exit_code: 1)
 }
 
 test "a flow through a ditch passes the check if the held field has room for it" with scenarios {
@@ -1075,15 +1089,7 @@ test "a flow through a ditch passes the check if the held field has room for it"
       = in the fields at the end      72.000
 
     """
-  expect_printed(beyond_ditch(), rows, 0, printed)
-}
-
-fn expect_csv(given: Survey, rows: Str) {
-  with_tool(() => {
-    write_file("farm", json.encode(given))
-    expect run_command("plan farm --csv")
-      == CommandResult { stdout: "gate,open,close,flow_m3h\n{rows}" }
-  })
+  expect_check(beyond_ditch(), rows, printed)
 }
 
 test "a notch isn't used if it would flood a held field beyond a box" with scenarios {
@@ -1092,17 +1098,10 @@ test "a notch isn't used if it would flood a held field beyond a box" with scena
   expect_csv(given, "")
 }
 
-test "nor are two that would flood one beyond a ditch" {
-  var given = beyond_ditch()
-  for edit gate in given.gates { gate.notch_m3h = 10 }
-  settings = planner.plan(samples.built(given)).schedule.settings
-  expect settings.all(gates => gates[0] == 0 or gates[1] == 0)
-}
-
 test "there's a plan if opening every gate on the day before the rain is safe" with scenarios {
-  fields = [paddy("a", 100, 90, "b"), survey.Field { ..paddy("b", 99, 30), area_m2: 500 }]
+  fields = [paddy("a", 100, 90, "b"), paddy("b", 99, 30, area_m2: 500)]
   gates = [sluice("ab", "a", "b", 1.25), sluice("out", "b", "drain", 1.875)]
-  given = with_canal_at(101, hillside(fields, gates, [sprayed("b", 24, 48)], inflow: [0], days: 2))
+  given = hillside(fields, gates, [sprayed("b", 24, 48)], inflow: [0], days: 2, canal_m: 101)
   rows = """
     ab,2027-05-01 06:00,2027-05-02 06:00,1.25
     out,2027-05-01 06:00,2027-05-02 06:00,1.875
@@ -1113,9 +1112,12 @@ test "there's a plan if opening every gate on the day before the rain is safe" w
 
 // Two fields that share a gate, and lose 0.375 m3/h between them.
 fn forked(shares: [survey.Share], capacity_m3h: survey.Flow, inflow: survey.Flow) -> Survey {
-  fields = [losing(paddy("east", 100), 900, 6), losing(paddy("west", 100), 600, 6)]
+  fields = [
+    paddy("east", 100, loss: 6, area_m2: 900, overflow_mm: 120),
+    paddy("west", 100, loss: 6, area_m2: 600, overflow_mm: 120),
+  ]
   fork = survey.Gate { ..sluice("fork", "canal", "east west", capacity_m3h), shares: copy shares }
-  with_canal_at(101, hillside(fields, [fork], inflow: [inflow], days: 7))
+  hillside(fields, [fork], inflow: [inflow], days: 7, canal_m: 101)
 }
 
 test "shares can be given as the fields' areas" with scenarios {
@@ -1144,7 +1146,7 @@ test "shares can be given as the fields' areas" with scenarios {
       = in the fields at the end     75.000
 
     """
-  expect_printed(forked([900, 600], 10, inflow: 1), none, 0, printed)
+  expect_plan(forked([900, 600], 10, inflow: 1), printed)
 }
 
 test "a narrow gate is fully open for short fields, though its shares have no common factor"
@@ -1177,14 +1179,19 @@ test "a narrow gate is fully open for short fields, though its shares have no co
       = in the fields at the end      62.232
 
     """
-  expect_printed(forked([901, 599], 0.3, inflow: 10), none, 0, printed)
+  expect_plan(forked([901, 599], 0.3, inflow: 10), printed)
 }
 
 test "a field is stocked for all that it will lose, though it would otherwise run dry"
     with scenarios {
-  field = survey.Field { ..paddy("f", 100, 30, loss: 12), target_mm: 30, overflow_mm: 150 }
-  given =
-    hillside([field], [sluice("in", "canal", "f", 3.5)], inflow: [10, 0, 0, 0, 0, 0, 0], days: 7)
+  field = paddy("f", 100, 30, loss: 12, target_mm: 30, overflow_mm: 150)
+  given = hillside(
+    [field],
+    [sluice("in", "canal", "f", 3.5)],
+    inflow: [10, 0, 0, 0, 0, 0, 0],
+    days: 7,
+    canal_m: 101,
+  )
   printed = """
     Gate openings
       gate  open              close             m3/h
@@ -1209,5 +1216,5 @@ test "a field is stocked for all that it will lose, though it would otherwise ru
       = in the fields at the end     30.000
 
     """
-  expect_printed(with_canal_at(101, given), none, 0, printed)
+  expect_plan(given, printed)
 }

@@ -85,6 +85,12 @@ test "so is one whose neighbor has a higher floor, as far as its own brim allows
   expect ending(hillside([paddy("a", 1), paddy("b", floor, 0)], gates)) == expected
 }
 
+test "a field's surplus feeds a field on a higher floor" {
+  fields = [paddy("a", 100, 120, overflow_mm: 150), paddy("b", 100.02, 10, overflow_mm: 120)]
+  gates = [sluice("intake", "canal", "a", 40), sluice("ab", "a", "b", 40)]
+  expect plan(built(hillside(fields, gates, inflow: [20], canal_m: each(20, 120)))).unmet.is_empty()
+}
+
 test "a narrow gate, high ground and a low canal are each named" {
   expect ending(hillside([paddy("a", 1, 0)], [sluice("in", "canal", "a", 1)]))
     == Ending { depths: [24], blockers: [:gate_full(0)] }

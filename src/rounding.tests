@@ -64,6 +64,19 @@ test "a gate with millions of notches to make up is turned back without trying e
     == [[50_000_000, 0], [50_000_000, 0]]
 }
 
+test "two notches aren't used together if they would flood a held field beyond a ditch" {
+  fields = [
+    paddy("ditch", 100, 0, area_m2: 10, target_mm: 0, overflow_mm: 300),
+    paddy("held", 99, 0, target_mm: 90),
+  ]
+  gates = [
+    notched(sluice("in", "canal", "ditch", 50), 10),
+    notched(sluice("out", "ditch", "held", 50), 10),
+  ]
+  given = hillside(fields, gates, [sprayed("held", 0, 240)], inflow: [50], canal_m: 100.3)
+  expect planned_settings(given).all(settings => settings[0] == 0 or settings[1] == 0)
+}
+
 test "there's no safe plan if the only safe flows lie between two notches" {
   // Before the rain, a has to lose 10 m3, and b only has room for 14.
   fields = [paddy("a", 2), paddy("b", 1, 26)]

@@ -1,4 +1,4 @@
-// Small farms for the tests. A field has 1,000 m², so that a millimetre is a cubic metre.
+// Small farms for the tests. A field has 1,000 m² by default, so a millimetre is a cubic metre.
 import ./clock { Time }
 import ./farm { Farm }
 import ./survey { Depth, Field, Flow, Gate, Metres, Name, Source, Survey, Treatment }
@@ -12,14 +12,17 @@ pub fn paddy(
   depth_mm: Depth = 50,
   overflows_to: Str = "drain",
   loss: survey.DailyLoss = 0,
+  area_m2: survey.Area = 1000,
+  target_mm: Depth = 50,
+  overflow_mm: Depth = 100,
 ) -> Field {
   Field {
     name,
     elevation_m,
-    area_m2: 1000,
+    area_m2,
     depth_mm,
-    target_mm: 50,
-    overflow_mm: 100,
+    target_mm,
+    overflow_mm,
     overflows_to,
     loss_mm_per_day: [loss],
   }
@@ -38,15 +41,16 @@ pub fn sprayed(field: Str, from: Int, until: Int) -> Treatment {
   Treatment { field, chemical: "molinate", applied: start.plus(from), hold_hours: until - from }
 }
 
-// Its one source is "canal", at 20 m.
+// Its one source is "canal".
 pub fn hillside(
   fields: [Field],
   gates: [Gate],
   treatments: [Treatment] = [],
   inflow: [Flow] = [100],
   days: Int = 1,
+  canal_m: Metres = 20,
 ) -> Survey {
-  canal = Source { name: "canal", elevation_m: 20, inflow_m3h: inflow }
+  canal = Source { name: "canal", elevation_m: canal_m, inflow_m3h: inflow }
   Survey { start, days, sources: [canal], fields, gates, treatments }
 }
 
