@@ -2,6 +2,7 @@
 // The main_*.tests files use its helpers, and each has the reports on one subject.
 import json
 import server/scenarios { CommandResult, run_command, start_command, write_file }
+import ./samples { hillside, paddy, sluice, sprayed }
 import ./survey { Survey }
 
 const terraces: [u8] = embed "../examples/terraces.json"
@@ -85,6 +86,32 @@ test "bad input is named, and exits with 2" with scenarios {
     ] {
       expect run_command(arguments) == CommandResult { exit_code: 2, stderr: "paddy: {message}\n" }
     }
+  })
+}
+
+fn one_held_field() -> Survey {
+  gates = [sluice("in", "canal", "top", 10)]
+  hillside([paddy("top", 100)], gates, [sprayed("top", 0, 240)], inflow: [10], canal_m: 101)
+}
+
+test "a misspelled key is refused, so that it can't drop the holds" with scenarios {
+  with_tool(() => {
+    write_file("farm", json.encode(one_held_field()).replace(`"treatments"`, `"treatment"`))
+    result = run_command("plan farm")
+    expect result.exit_code == 2 and result.stdout == "" and result.stderr.contains("treatment")
+  })
+}
+
+test "a schedule that opens a gate twice at once is refused" with scenarios {
+  rows = """
+    in,2027-05-01 06:00,2027-05-01 10:00,1
+    in,2027-05-01 09:00,2027-05-01 12:00,2
+    """
+  with_tool(() => {
+    write_file("farm", json.encode(one_held_field()))
+    write_file("gates", header + rows)
+    stderr = "paddy: gates: line 3: gate in is already open for some of that time\n"
+    expect run_command("check farm gates") == CommandResult { exit_code: 2, stderr }
   })
 }
 

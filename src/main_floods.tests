@@ -119,6 +119,54 @@ test "a flood over a small field's spillway fails the check" with scenarios {
   expect_check(beyond_box(), "in,2027-05-01 06:00,2027-05-01 18:00,", printed, exit_code: 1)
 }
 
+test "hidden floods are listed after the other breaches, from the top down" with scenarios {
+  fields = [
+    paddy("lower", 98, 0, target_mm: 0),
+    paddy("upper", 99, 0, target_mm: 0),
+    paddy("box1", 100, 100, "lower", area_m2: 20, target_mm: 100),
+    paddy("box2", 100, 100, "upper", area_m2: 20, target_mm: 100),
+    paddy("side", 97),
+  ]
+  gates = [
+    sluice("in1", "canal", "box1", 50),
+    sluice("in2", "canal", "box2", 50),
+    sluice("out", "side", "drain", 1),
+  ]
+  holds = [sprayed("lower", 0, 240), sprayed("upper", 0, 240), sprayed("side", 0, 240)]
+  rows = """
+    in1,2027-05-01 06:00,2027-05-01 09:00,
+    in2,2027-05-01 06:00,2027-05-01 09:00,
+    out,2027-05-02 02:00,2027-05-02 04:00,
+    """
+  printed = """
+    Holding periods
+      BROKEN: side (molinate) has gate out open, which lets out 2 m3, from 2027-05-02 02:00 to 2027-05-02 04:00
+      BROKEN: upper would overflow, since more water can reach it than is shown
+      BROKEN: lower would overflow, since more water can reach it than is shown
+
+    Depths in mm (* in a holding period)
+      field  target  start  day 1
+      box1      100    100    100
+      box2      100    100    100
+      upper       0     *0    *12
+      lower       0     *0    *12
+      side       50    *50    *48
+
+    Shortfalls
+      side is 2 mm (2 m3) short at 2027-05-02 06:00
+
+    Water balance in m3
+        in the fields at the start    54.000
+      + inflow                      2400.000
+      - inflow not taken            2376.000
+      - daily losses                   0.000
+      - sent to the drain              2.000
+      = in the fields at the end      76.000
+
+    """
+  expect_check(hillside(fields, gates, holds, canal_m: 100.3), rows, printed, exit_code: 1)
+}
+
 test "a flood through a level ditch fails the check, which warns of the ditch too" with scenarios {
   fields = [
     paddy("deep", 100, 150, area_m2: 3000, overflow_mm: 150),

@@ -1,8 +1,39 @@
-// Runs the command on water that climbs to a higher floor, or could run back through a gate.
+// Runs the command on what an open gate lets through: out of a held field, up to a higher floor, or
+// backward.
 import server/scenarios
 import ./main { expect_check, expect_plan }
 import ./samples { hillside, paddy, sluice, sprayed }
 import ./survey { Metres, Survey }
+
+test "a gate out of a field with two holds is one breach, which names both chemicals"
+    with scenarios {
+  fields = [paddy("top", 100, 80), paddy("low", 99)]
+  gates = [sluice("step", "top", "low", 2, sill_mm: 70)]
+  second = survey.Treatment { ..sprayed("top", 4, 8), chemical: "thiobencarb" }
+  given = hillside(fields, gates, [sprayed("top", -20, 6), second], inflow: [0], canal_m: 101)
+  printed = """
+    Holding periods
+      BROKEN: top (molinate, thiobencarb) has gate step open, which lets out 10 m3, from 2027-05-01 08:00 to 2027-05-01 14:00
+
+    Depths in mm (* in a holding period)
+      field  target  start  day 1
+      top        50    *80     70
+      low        50     50     60
+
+    Shortfalls
+      Every field meets its target.
+
+    Water balance in m3
+        in the fields at the start  130.000
+      + inflow                        0.000
+      - inflow not taken              0.000
+      - daily losses                  0.000
+      - sent to the drain             0.000
+      = in the fields at the end    130.000
+
+    """
+  expect_check(given, "step,2027-05-01 08:00,2027-05-01 18:00,", printed, exit_code: 1)
+}
 
 // The held field is full. Its floor is above the upper field's, but its water is lower.
 fn fork_to_higher_floor() -> Survey {
