@@ -5,8 +5,7 @@ import ./drawn { Kind, branching_survey, notched_survey, pick, random_survey, th
 import ./farm { Farm }
 import ./flow
 import ./planner { Plan, Unmet }
-import ./samples { built, hillside, paddy, sluice }
-import ./schedule { Opening, Schedule }
+import ./samples { built, hillside, open_for, paddy, sluice }
 import ./shortfalls { Shortfall }
 import ./simulation { Water }
 import ./survey { DailyLoss, DailyRain, Flow, Share, Survey }
@@ -176,15 +175,7 @@ test "a field that has a canal to itself is no shorter than with its gate always
   set_time_limit(120s)
   var rng = random.new(each(0..1000))
   farm = built(lone_field(edit rng))
-  var always = Schedule.all_shut(farm)
-  always.add(farm, Opening {
-    gate: 0,
-    from: 0,
-    until: farm.hours,
-    litres_per_hour: farm.gates[0].capacity,
-  })
-
-  fullest = simulation.forecast(farm, always)
+  fullest = simulation.forecast(farm, open_for(farm, farm.hours, [farm.gates[0].capacity]))
   for unmet in planner.plan(farm).unmet {
     Shortfall { hour, litres, .. } = unmet.shortfall
     unavoidable = max(farm.fields[0].target() - fullest.volumes_after(hour)[0], 0)

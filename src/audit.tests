@@ -176,14 +176,42 @@ test "so does a plan for a farm with large shares" {
   audit_planned(given, farm, planner.plan(farm), :uneven)
 }
 
+// What the plain simulators make of some settings. A plan has to be safe.
+type Verdict =
+  | leaks     // a hold is broken, whether or not the figures show it
+  | too_deep  // a held field has less freeboard than the fallback promises
+  | safe
+
+fn verdict(given: Survey, settings: model.Settings) -> Verdict {
+  hours = model.simulate_plainly(given, settings)
+  if shows_leak(hours) or not unhindered.flooded(given, settings).is_empty() { return :leaks }
+  promised = watertight_fallback(given) else return :safe
+  for at, hour in hours {
+    for field in given.fields {
+      most = max(model.safe_litres(given, field), model.litres_in(promised[at].water, field.name))
+      if is_treated(given, field.name, at) and model.litres_in(hour.water, field.name) > most {
+        return :too_deep
+      }
+    }
+  }
+
+  :safe
+}
+
+fn shows_leak(hours: [model.Hour]) -> Bool { hours.any(hour => not hour.leaks.is_empty()) }
+
+// Returns none if the fallback breaks a hold, and so promises nothing.
+fn watertight_fallback(given: Survey) -> List<model.Hour>? {
+  hours = model.simulate_plainly(given, model.only_outfalls(given))
+  if shows_leak(hours) { none } else { hours }
+}
+
 fn audit_wet_plan(seed: Int, kind: Kind) {
   var rng = random.new(seed)
   given = wet_survey(edit rng, kind)
   farm = built(given)
-  least = model.simulate_plainly(given, model.only_outfalls(given))
-  is_owed = least.all(hour => hour.leaks.is_empty())
   plan = planner.plan(farm) catch failure {
-    expect not is_owed and safe_days(given).is_empty()
+    expect watertight_fallback(given) is none and safe_days(given).is_empty()
     compare_with_model(
       given,
       farm,
@@ -194,14 +222,7 @@ fn audit_wet_plan(seed: Int, kind: Kind) {
   }
 
   audit_planned(given, farm, plan, kind)
-  if not is_owed { return }
-  for at, hour in plan.forecast.hours {
-    for number, field in model.top_down(given) {
-      if not is_treated(given, field.name, at) { continue }
-      expect hour.ledger.volumes[number]
-        <= max(model.safe_litres(given, field), model.litres_in(least[at].water, field.name))
-    }
-  }
+  expect verdict(given, drawn.by_name(farm, plan.schedule)) == :safe
 }
 
 test "a wet farm gets a plan that's as safe as the fallback, whenever that keeps every hold" {
@@ -209,16 +230,11 @@ test "a wet farm gets a plan that's as safe as the fallback, whenever that keeps
   audit_wet_plan(each(0..500), each(Kind.all))
 }
 
-fn keeps_holds(given: Survey, settings: model.Settings) -> Bool {
-  model.simulate_plainly(given, settings).all(hour => hour.leaks.is_empty())
-    and unhindered.flooded(given, settings).is_empty()
-}
-
-// Each number of days for which it's safe to begin with the gates wide open.
+// Each number of days for which a wide-open start keeps the holds.
 fn safe_days(given: Survey) -> List<Int> {
   List
     .filled_by(given.days, passed => passed + 1)
-    .filter(days => keeps_holds(given, model.wide_open_for(given, days)))
+    .filter(days => verdict(given, model.wide_open_for(given, days)) != :leaks)
 }
 
 test "a storm only leaves no plan if it's never safe to begin with the gates wide open" {
@@ -231,27 +247,7 @@ test "a storm only leaves no plan if it's never safe to begin with the gates wid
     return
   }
 
-  expect is_safe(given, drawn.by_name(farm, plan.schedule))
-}
-
-// Whether the plain simulator finds that some settings keep every hold, and any freeboard that the
-// fallback promises.
-fn is_safe(given: Survey, settings: model.Settings) -> Bool {
-  hours = model.simulate_plainly(given, settings)
-  if hours.any(hour => not hour.leaks.is_empty()) { return false }
-  if not unhindered.flooded(given, settings).is_empty() { return false }
-  least = model.simulate_plainly(given, model.only_outfalls(given))
-  if least.any(hour => not hour.leaks.is_empty()) { return true }
-  for at, hour in hours {
-    for field in given.fields {
-      most = max(model.safe_litres(given, field), model.litres_in(least[at].water, field.name))
-      if is_treated(given, field.name, at) and model.litres_in(hour.water, field.name) > most {
-        return false
-      }
-    }
-  }
-
-  true
+  expect verdict(given, drawn.by_name(farm, plan.schedule)) == :safe
 }
 
 fn audit_notched_plan(seed: Int, kind: Kind) {
@@ -271,8 +267,8 @@ fn audit_notched_plan(seed: Int, kind: Kind) {
   plan = planner.plan(farm)
   settings = drawn.by_name(farm, plan.schedule)
   nearest = model.nearest_notches(given, drawn.by_name(farm, exact.schedule))
-  expect is_safe(given, settings)
-  expect settings == nearest or not is_safe(given, nearest)
+  expect verdict(given, settings) == :safe
+  expect settings == nearest or verdict(given, nearest) != :safe
   for gate in given.gates {
     notch = gate.notch_m3h?.units else continue
     for hour in 0..farm.hours {
@@ -358,20 +354,7 @@ test "the fallback opens just the outfalls, in the shifts that no hold on their 
 // Each hour's leaks, by name.
 fn leaks_of(given: Survey, settings: model.Settings) -> List<Set<Leak>> {
   farm = built(given)
-  var followed = Schedule.all_shut(farm)
-  for at, gate in farm.gates {
-    for hour in 0..farm.hours {
-      litres_per_hour = settings.get((gate.name, hour)) else continue
-      followed.add(farm, schedule.Opening {
-        gate: at,
-        from: hour,
-        until: hour + 1,
-        litres_per_hour,
-      })
-    }
-  }
-
-  simulation.forecast(farm, followed).hours
+  simulation.forecast(farm, drawn.by_position(farm, settings)).hours
     .map(hour => Set.of(hour.breaches.map(breach => as_leak(farm, breach))))
 }
 

@@ -143,6 +143,17 @@ pub fn by_name(farm: Farm, followed: Schedule) -> Settings {
   settings
 }
 
+// The reverse of `by_name`.
+pub fn by_position(farm: Farm, settings: Settings) -> Schedule {
+  var followed = Schedule.all_shut(farm)
+  for (name, hour), litres_per_hour in settings {
+    gate = farm.gates.find_where(known => known.name == name) else panic("it's surveyed")
+    followed.add(farm, Opening { gate, from: hour, until: hour + 1, litres_per_hour })
+  }
+
+  followed
+}
+
 pub fn pick(edit rng: Rng, choices: [Int]) -> Int { choices[rng.below(choices.size)] }
 pub fn thousandths(count: Int) -> CubicMetres { CubicMetres.units(count) }
 

@@ -2,10 +2,8 @@
 // say what's right: what goes in at the top, and isn't stored on the way, has to arrive.
 import random { Rng }
 import ./drawn { pick, thousandths }
-import ./farm { Farm }
 import ./planner
-import ./samples { built, hillside, paddy, sluice, sprayed }
-import ./schedule { Opening, Schedule }
+import ./samples { built, hillside, open_for, paddy, sluice, sprayed }
 import ./simulation
 import ./survey { Metres, Survey }
 
@@ -43,25 +41,18 @@ fn storage(given: Survey) -> Int {
     .sum(field => field.area_m2 * min(field.overflow_mm, 20_000 - field.elevation_m.units))
 }
 
-fn all_open(farm: Farm, hours: Int, litres_per_hour: Size) -> Schedule {
-  var opened = Schedule.all_shut(farm)
-  for gate in 0..farm.gates.size {
-    opened.add(farm, Opening { gate, from: 0, until: hours, litres_per_hour })
-  }
-
-  opened
-}
-
 test "the check passes a flow that fits, and no small fields can hide one that doesn't" {
   set_time_limit(120s)
   var rng = random.new(each(0..600))
   given = detour(edit rng)
   farm = built(given)
   hours = pick(edit rng, [2, 5, 24])
-  fitting = all_open(farm, hours, room_litres / hours)
-  flooding = all_open(farm, hours, (room_litres + storage(given)) / hours + 1)
-  expect simulation.forecast(farm, fitting).keeps_holds()
-  expect not simulation.forecast(farm, flooding).keeps_holds()
+  fitting = Size(room_litres / hours)
+  flooding = Size((room_litres + storage(given)) / hours + 1)
+  for (litres_per_hour, fits) in [(fitting, true), (flooding, false)] {
+    opened = open_for(farm, hours, farm.gates.map(_ => litres_per_hour))
+    expect simulation.forecast(farm, opened).keeps_holds() == fits
+  }
 }
 
 test "a plan sends no more through small fields than the held field can take" {

@@ -2,7 +2,7 @@
 import random
 import ./drawn { Kind, careless_schedule, notched_survey, random_survey, wet_survey }
 import ./model { Hour, Leak, Settings, litres_in }
-import ./samples { built, hillside, paddy, sluice, sprayed }
+import ./samples { built, hillside, open_for, paddy, sluice, sprayed }
 import ./survey { Field, Survey }
 import ./unhindered
 
@@ -269,17 +269,7 @@ test "a report has a caution just when the hourly step throttles a ditch" {
     sluice("out", "ditch", "drain", each(0, 1, 1.001, 2, 50)),
   ]
   farm = built(hillside([ditch], gates))
-  var wide_open = Schedule.all_shut(farm)
-  for at, gate in farm.gates {
-    wide_open.add(farm, schedule.Opening {
-      gate: at,
-      from: 0,
-      until: 1,
-      litres_per_hour: gate.capacity,
-    })
-  }
-
-  forecast = simulation.forecast(farm, wide_open)
+  forecast = simulation.forecast(farm, open_for(farm, 1, farm.gates.map(gate => gate.capacity)))
   is_throttled =
     0 < forecast.balance().drained < min(farm.gates[0].capacity, farm.gates[1].capacity)
   expect of_check(farm, forecast).contains("ditch is too small") == is_throttled

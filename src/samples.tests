@@ -1,6 +1,7 @@
 // Small farms for the tests. A field has 1,000 m² by default, so a millimetre is a cubic metre.
 import ./clock { Time }
 import ./farm { Farm }
+import ./schedule { Opening, Schedule }
 import ./survey { Depth, Field, Flow, Gate, Metres, Name, Source, Survey, Treatment }
 
 // 2027-05-01 06:00
@@ -56,4 +57,15 @@ pub fn hillside(
 
 pub fn built(given: Survey) -> Farm {
   Farm.new(given) catch e { panic("a sample is valid: {e}") }
+}
+
+// Opens the gates for the first few hours, and then shuts them. `settings` has their litres per
+// hour, from the top of the hill down. Any gate that it leaves out stays shut.
+pub fn open_for(farm: Farm, hours: Int, settings: [Size]) -> Schedule {
+  var opened = Schedule.all_shut(farm)
+  for gate, litres_per_hour in settings {
+    opened.add(farm, Opening { gate, from: 0, until: hours, litres_per_hour })
+  }
+
+  opened
 }

@@ -1,13 +1,10 @@
-import ./samples { built, hillside, paddy, sluice, sprayed }
-import ./schedule { Opening }
+import ./samples { built, hillside, open_for, paddy, sluice, sprayed }
 import ./survey { Survey }
 
 // Opens the first gate for the first few hours.
 fn opened(given: Survey, hours: Int, litres_per_hour: Size) -> Forecast {
   farm = built(given)
-  var schedule = Schedule.all_shut(farm)
-  schedule.add(farm, Opening { gate: 0, from: 0, until: hours, litres_per_hour })
-  forecast(farm, schedule)
+  forecast(farm, open_for(farm, hours, [litres_per_hour]))
 }
 
 fn Forecast.bad_hours(self) -> List<Int> {
