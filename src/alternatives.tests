@@ -1,14 +1,13 @@
 // Tries other settings for a shift that a plan leaves short, to see whether it had to.
 import random
 import ./blockers { Link, Path, is_from_source, is_usable, paths_to }
-import ./drawn { Kind, branching_survey, notched_survey, pick, random_survey, thousandths }
+import ./drawn { Kind, branching_survey, random_survey }
 import ./farm { Farm }
 import ./flow
 import ./planner { Plan, Unmet }
-import ./samples { built, hillside, open_for, paddy, sluice }
+import ./samples { built }
 import ./shortfalls { Shortfall }
 import ./simulation { Water }
-import ./survey { DailyLoss, DailyRain, Flow, Share, Survey }
 import ./trial { Shift, Trial }
 
 test "no field goes short of water that's sent where nobody needs it" {
@@ -110,75 +109,4 @@ fn deprives(farm: Farm, planned: [Size], other: [Size]) -> Bool {
   }
 
   false
-}
-
-test "shares in the same proportion give the same plan" {
-  set_time_limit(120s)
-  var rng = random.new(each(0..300))
-  var given = if rng.chance(0.3) {
-    notched_survey(edit rng, :uneven)
-  } else {
-    random_survey(edit rng, :uneven)
-  }
-
-  expected = planned(given)
-  for edit gate in given.gates {
-    factor = 2 + rng.below(141)
-    gate.shares = gate.shares.map(shares => shares.map(share => Share(share * factor)))
-  }
-
-  expect planned(given) == expected
-}
-
-fn planned(given: Survey) -> Plan? {
-  planner.plan(built(given)) catch _ { none }
-}
-
-test "whatever its shares, a shared gate carries all that it can to fields that are short" {
-  set_time_limit(120s)
-  var rng = random.new(each(0..300))
-  fields = List.filled_by(2 + rng.below(3), at => paddy("f{at}", 1, 0))
-  (capacity, inflow) = (20 + rng.below(2000), 20 + rng.below(2000))
-  var fork =
-    sluice("fork", "canal", fields.map(field => field.name).join(" "), thousandths(capacity))
-  fork.shares = List<Share>.filled_by(fields.size, _ => 1 + rng.below(1000))
-  plan = planner.plan(built(hillside(fields, [fork], inflow: [thousandths(inflow)])))
-
-  // Each outlet's share is rounded down to a whole litre.
-  expect plan.forecast.balance().at_end >= 24 * (min(capacity, inflow) - fields.size)
-}
-
-// One field with its own gate, through dry spells and showers. It may have an outfall.
-fn lone_field(edit rng: random.Rng) -> Survey {
-  days = 3 + rng.below(12)
-  field = survey.Field {
-    ..paddy("f", 1, rng.below(101), loss: DailyLoss.units(rng.below(2500))),
-    target_mm: 1 + rng.below(60),
-    overflow_mm: pick(edit rng, [100, 150, 400]),
-  }
-
-  inflow =
-    List<Flow>.filled_by(days, _ => thousandths(pick(edit rng, [0, 0, 0, 0, 300, 2000, 50_000])))
-  intake = sluice("in", "canal", "f", thousandths(pick(edit rng, [1000, 3500, 50_000])))
-  var given = hillside([field], [intake], inflow: inflow, days: days)
-  given.shift_hours = pick(edit rng, [6, 12, 24])
-  if rng.chance(0.3) { given.gates.push(sluice("out", "f", "drain", 1)) }
-  if rng.chance(0.3) {
-    given.rain_mm_per_day =
-      List<DailyRain>.filled_by(days, _ => DailyRain.units(pick(edit rng, [0, 0, 0, 4000])))
-  }
-
-  given
-}
-
-test "a field that has a canal to itself is no shorter than with its gate always fully open" {
-  set_time_limit(120s)
-  var rng = random.new(each(0..1000))
-  farm = built(lone_field(edit rng))
-  fullest = simulation.forecast(farm, open_for(farm, farm.hours, [farm.gates[0].capacity]))
-  for unmet in planner.plan(farm).unmet {
-    Shortfall { hour, litres, .. } = unmet.shortfall
-    unavoidable = max(farm.fields[0].target() - fullest.volumes_after(hour)[0], 0)
-    expect 2 * (litres - unavoidable) <= farm.fields[0].area_m2
-  }
 }

@@ -153,18 +153,18 @@ test "a plan keeps every rule, and explains every shortfall" {
   audit_plan(seeds[each(0..seeds.size)], :even)
 }
 
-test "so does a plan for a farm with uneven shares and brims" {
+test "a plan for uneven shares and brims keeps every rule, and explains every shortfall" {
   set_time_limit(120s)
   seeds = List.filled_by(1500, seed => Int(seed)) + awkward_uneven_seeds
   audit_plan(seeds[each(0..seeds.size)], :uneven)
 }
 
-test "so does a plan for a farm whose floors are within a brim of each other" {
+test "a plan for floors within a brim of each other keeps every rule, and explains every shortfall" {
   set_time_limit(120s)
   audit_plan(each(0..1500), :stepped)
 }
 
-test "so does a plan for a farm with large shares" {
+test "a plan for large shares keeps every rule, and explains every shortfall" {
   set_time_limit(120s)
   var rng = random.new(each(0..600))
   var given = random_survey(edit rng, :uneven)
@@ -303,7 +303,7 @@ test "a plan has the nearest notches whenever those are safe, and other notches 
 }
 
 // A longer search found these farms.
-test "so does a plan that can't be made safe by rounding gates the other way" {
+test "a plan finds safe notches where rounding gates the other way isn't enough" {
   set_time_limit(120s)
   (seed, kind) = each<(Int, Kind)>(
     (3556, :even),
@@ -338,7 +338,7 @@ test "careless schedules on many uneven and stepped farms flow as the model says
   audit_careless(each(0..1000), each(:uneven, :stepped))
 }
 
-test "so do careless schedules in the rain" {
+test "careless schedules in the rain flow as the model says" {
   set_time_limit(120s)
   audit_careless(each(0..300), each(Kind.all), is_wet: true)
 }

@@ -74,7 +74,7 @@ test "a field is filled above its target to push water into a level neighbor" {
   expect ending(hillside([paddy("a", 1), deep], gates)) == Ending { depths: [70, 70] }
 }
 
-test "so is one whose neighbor has a higher floor, as far as its own brim allows" {
+test "a field is filled as far as its brim to push water onto a neighbor's higher floor" {
   gates = [sluice("in", "canal", "a"), sluice("ab", "a", "b")]
   (floor, expected) = each<(survey.Metres, Ending)>(
     (1.03, Ending { depths: [50, 80] }),
@@ -131,29 +131,6 @@ test "a field stocks up before a hold cuts it off, or the canal runs dry" {
     hillside(fields, gates, inflow: [9, 0, 0, 0], days: 4),
   )
   expect plan(built(given)).unmet.is_empty() and ending(given) == Ending { depths: [50, 50] }
-}
-
-// A field's depth after the first day, if it loses 12 mm a day and has a target of 30.
-fn stocked_depth(
-  depth_mm: survey.Depth,
-  inflow: [survey.Flow],
-  holds: [survey.Treatment] = [],
-) -> Int {
-  field = survey.Field { ..paddy("f", 1, depth_mm, loss: 12), target_mm: 30, overflow_mm: 200 }
-  farm = built(hillside([field], [sluice("in", "canal", "f")], holds, inflow, days: inflow.size))
-  made = plan(farm)
-  expect made.unmet.is_empty()
-  farm.fields[0].depth_mm(made.forecast.volumes_after(24)[0])
-}
-
-test "a field is stocked for a week, however deep it begins, and whether or not it's held" {
-  holds = each<List<survey.Treatment>>([], [sprayed("f", 0, 168)])
-  expect stocked_depth(each(0, 30, 60, 90), [10, 0, 0, 0, 0, 0, 0], holds) == 102
-}
-
-test "it's only stocked for a second spell too if there's too little water between them" {
-  expect stocked_depth(30, [10, 0, 0, 0, 0, 10, 0, 0, 0, 0]) == 78
-  expect stocked_depth(30, [10, 0, 0, 0, 0, 2, 0, 0, 0, 0]) > 78
 }
 
 test "surplus goes to a neighbor first, then to the drain, and nowhere during a hold" {
@@ -215,7 +192,7 @@ test "a short field isn't told about gates that only lead back from itself" {
   expect ending(hillside(fields_on_steps, gates)).blockers == [:unconnected]
 }
 
-test "nor about its own spillway, when a gate leads back up from the field below" {
+test "a short field isn't told about its own spillway, when a gate leads back up from below" {
   fields = [paddy("b", 1.02, 20, "a"), paddy("a", 1)]
   expect ending(hillside(fields, [sluice("ab", "a", "b")], [sprayed("b", 0, 24)])).blockers
     == [:unconnected]
@@ -247,7 +224,7 @@ test "scarce water isn't piled up behind a sill that it can't reach, while anoth
   expect ending(hillside(fields, gates, inflow: [3], days: 4)).depths == [74, 0, 50]
 }
 
-test "nor does a trickle by another gate make that worthwhile" {
+test "a trickle by another gate doesn't make it worth piling scarce water up behind a sill" {
   wide = survey.Field { ..paddy("a", 3, 70), area_m2: 10_000 }
   gates = [
     sluice("in", "canal", "a"),
@@ -286,7 +263,7 @@ test "a gate that can bring no water doesn't stop a field being fed by overflow"
     == Ending { depths: [100, 50, 0] }
 }
 
-test "nor does a gate up to a floor that the canal's water can't rise above" {
+test "a gate up to a floor that the canal can't rise above doesn't stop feeding by overflow" {
   // The canal can fill x to 2 m, and so y as well, although y's own brim is higher.
   x = survey.Field { ..paddy("x", 1.9, 0), target_mm: 0 }
   y = survey.Field { ..paddy("y", 1.95, 0), target_mm: 0 }

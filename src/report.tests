@@ -234,13 +234,13 @@ fn check_plan_or_fallback(given: Survey) {
   check_plan(given)
 }
 
-test "so does following a plan for rain, or the fallback if there's none" {
+test "following a plan for rain, or the fallback if there's none, gives the printed figures" {
   set_time_limit(120s)
   var rng = random.new(each(0..100))
   check_plan_or_fallback(wet_survey(edit rng, each(Kind.all)))
 }
 
-test "so does following a plan for gates with notches" {
+test "following a plan for gates with notches gives the printed figures" {
   set_time_limit(120s)
   var rng = random.new(each(0..200))
   check_plan_or_fallback(notched_survey(edit rng, each(Kind.all)))
@@ -253,7 +253,7 @@ test "a check prints the hours and litres of each breach, and what else comes of
   check_careless(edit rng, given)
 }
 
-test "so does a check in the rain" {
+test "a check in the rain prints each breach, and what else comes of a schedule" {
   set_time_limit(120s)
   var rng = random.new(each(0..150))
   given = wet_survey(edit rng, each(Kind.all))
@@ -327,7 +327,7 @@ test "the largest and smallest numbers that a survey allows are worked out exact
   check_careless(edit rng, given)
 }
 
-test "so are the finest and the widest notches" {
+test "the finest and the widest notches that a survey allows are worked out exactly" {
   var given = extreme_survey(each(1, 100_000_000))
   notch = each<survey.Notch>(0.001, 0.002, 999_999.999, 1_000_000)
   for edit gate in given.gates { gate.notch_m3h = notch }

@@ -19,7 +19,7 @@ test "a gate is rounded down where it would flood a held field, and makes that u
   expect planned_settings(given) == [[300, 300], [300, 400], [400, 300], [300, 300]]
 }
 
-test "so is one that would use up freeboard that the fallback keeps" {
+test "a gate is rounded down where it would use up freeboard that the fallback keeps" {
   gates = [notched(sluice("in", "canal", "a"), 0.1)]
   given = hillside([paddy("a", 1, loss: 8)], gates, [sprayed("a", 0, 48)], days: 2)
   expect planned_settings(Survey { ..given, freeboard_mm: 50 }) == [[300], [300], [400], [300]]
@@ -48,7 +48,7 @@ test "a gate without notches gives way where no notch of another is safe, and th
 }
 
 test "a gate with millions of notches to make up is turned back without trying each one" {
-  // As above, the intake has to give way, and then it can't make that up without a flood.
+  // The intake has to give way to the step's one notch, and can't make that up without a flood.
   a = survey.Field { ..paddy("a", 3, 100, "below", loss: 12), target_mm: 100 }
   fields = [a, paddy("below", 2, 100), brimful("held", 2)].map(field => survey.Field {
     ..field,
