@@ -4,6 +4,9 @@ import ./simulation { Forecast }
 
 pub data Ceiling { field: Size, litres: Int }
 
+// It's negative for a field that's below its ceiling.
+pub fn Ceiling.excess(self, volumes: [Size]) -> Int { volumes[@field] - @litres }
+
 // There's a list for the end of each hour, up to the last in which a field is held.
 pub type Ceilings { by_hour: List<List<Ceiling>> }
 
@@ -44,5 +47,5 @@ pub fn Ceilings.after(self, hour: Int) -> [Ceiling] {
 
 // Finds a field that ends an hour above its ceiling.
 pub fn Ceilings.too_deep(self, hour: Int, volumes: [Size]) -> Size? {
-  @after(hour).first_where(ceiling => volumes[ceiling.field] > ceiling.litres)?.field
+  @after(hour).first_where(ceiling => ceiling.excess(volumes) > 0)?.field
 }

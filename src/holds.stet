@@ -4,7 +4,7 @@ pub module
 
 import ./farm { Farm, Place }
 import ./flow
-import ./ledger { Ledger }
+import ./ledger { Ledger, Way }
 
 // An open gate counts even if no flow is predicted, since a little more water would be enough.
 pub type Cause =
@@ -13,6 +13,21 @@ pub type Cause =
   | overflow
 
 pub data Breach { field: Size, cause: Cause }
+
+// `ledger` is that of the hour in which the breach happened.
+internal fn Breach.litres_let_out(self, ledger: Ledger) -> Int {
+  way: Way = match @cause {
+    :open_gate(gate) => :gate(gate)
+    :overflow => :spillway
+    :backflow(_) => return 0  // It isn't simulated.
+  }
+
+  ledger.moves.sum(move => if move.from == :field(@field) and move.way == way {
+    move.litres
+  } else {
+    0
+  })
+}
 
 // Whether every field that water left during one of its holds has a breach.
 pub spec fn names_every_leak(breaches: [Breach], farm: Farm, hour: Int, ledger: Ledger) -> Bool {

@@ -3,6 +3,7 @@
 // can't be cornered by later rain.
 import ./ceilings { Ceilings }
 import ./farm { Farm }
+import ./harm
 import ./holds { Breach }
 import ./schedule { Course, Schedule }
 import ./simulation { Water }
@@ -66,10 +67,8 @@ fn Outlook.endangered(self, course: Course, from: Int, opening: Water) -> Size? 
   if from >= @ceilings.until() { return none }
   var water = copy opening
   for at in from..@ceilings.until() {
-    hour = simulation.next_hour(@farm, at, water, course[at / @farm.shift_hours])
-    if hour.leak() is some(breach) { return breach.field }
-    water = hour.water()
-    if @ceilings.too_deep(at, water.shown) is some(field) { return field }
+    harms = harm.play_hour(@farm, @ceilings, at, edit water, course[at / @farm.shift_hours])
+    if harms.first() is some(first) { return first.field() }
   }
 
   none

@@ -1,7 +1,7 @@
 // Improves on the fallback by lowering fields through their neighbors. It's a local search, which
 // keeps a change if some held field is the better for it and none is the worse.
-import ./ceilings { Ceilings }
 import ./farm { Farm, Place }
+import ./harm { Trouble }
 import ./outlook { Outlook }
 import ./schedule { Course }
 import ./simulation { Water }
@@ -75,38 +75,26 @@ fn Window.split(self, farm: Farm, field: Size) -> List<Window> {
   []
 }
 
-// A held field's breaches by gates, and then its litres spilled or above a ceiling, hour by hour.
-type Trouble = (Int, Int)
-
-// `spillers` are the fields whose water adds to some trouble.
+// `troubles` has one for each field. `spillers` are the fields whose water adds to some trouble.
 type Judged { course: Course, troubles: List<Trouble>, spillers: List<Bool> }
 
 fn judged(outlook: Outlook, first: Int, opening: Water, take course: Course) -> Judged {
   farm = outlook.farm
-  var troubles = List<Trouble>.filled(farm.fields.size, (0, 0)), water = copy opening
+  var troubles = List.filled(farm.fields.size, Trouble {}), water = copy opening
   var spillers = List.filled(farm.fields.size, false)
   for at in first * farm.shift_hours..outlook.ceilings.until() {
-    hour = simulation.next_hour(farm, at, water, course[at / farm.shift_hours])
-    water = hour.water()
-    for flood in hour.floods { troubles[flood.field].1 += flood.litres }
-    for breach in hour.breaches {
-      if breach.cause is not :overflow { troubles[breach.field].0 += 1 }
-    }
-
-    for move in hour.ledger.moves {
-      if move.way is :spillway and move.from is :field(field) {
-        spillers[field] = true
-        if farm.fields[field].is_held(at) { troubles[field].1 += move.litres }
+    settings = course[at / farm.shift_hours]
+    harms = harm.play_hour(farm, outlook.ceilings, at, edit water, settings, ledger => {
+      for move in ledger.moves {
+        if move.way is :spillway and move.from is :field(field) { spillers[field] = true }
       }
-    }
+    })
 
-    for ceiling in outlook.ceilings.after(at) {
-      troubles[ceiling.field].1 += max(water.shown[ceiling.field] - ceiling.litres, 0)
-    }
+    for found in harms { troubles[found.field()].add(found) }
   }
 
   for at, field in reverse farm.fields {
-    spillers[at] = troubles[at] != (0, 0)
+    spillers[at] = not troubles[at].is_nil()
       or (spillers[at] and field.spillway is :field(below) and spillers[below])
   }
 

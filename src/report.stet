@@ -7,7 +7,6 @@ import ./clock { hours_per_day }
 import ./farm { Farm }
 import ./freeboard
 import ./holds { Breach }
-import ./ledger { Ledger, Way }
 import ./planner { NoSafePlan, Plan }
 import ./schedule { Schedule, cubic_metres }
 import ./shortfalls { Blocker, Shortfall }
@@ -101,25 +100,11 @@ fn incidents(forecast: Forecast) -> List<Incident> {
 
       edit incident = found[latest.get(breach) else panic("it was just added")]
       incident.until += 1
-      incident.litres += escaped(breach, hour.ledger)
+      incident.litres += breach.litres_let_out(hour.ledger)
     }
   }
 
   found
-}
-
-fn escaped(breach: Breach, ledger: Ledger) -> Int {
-  way: Way = match breach.cause {
-    :open_gate(gate) => :gate(gate)
-    :overflow => :spillway
-    :backflow(_) => return 0  // It isn't simulated.
-  }
-
-  ledger.moves.sum(move => if move.from == :field(breach.field) and move.way == way {
-    move.litres
-  } else {
-    0
-  })
 }
 
 fn breach_lines(farm: Farm, forecast: Forecast) -> List<Text> {

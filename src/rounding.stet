@@ -1,6 +1,7 @@
 // Rounds planned flows to the gates' notches, one shift after another. What a gate is set short in
 // one shift, or over, is made up in the next. A gate only leaves its nearest setting if a held
 // field would otherwise leak or pass its ceiling.
+import ./harm { Trouble }
 import ./outlook { Outlook }
 import ./schedule { Course, Schedule }
 import ./simulation { Water }
@@ -28,12 +29,14 @@ pub fn on_notches(outlook: Outlook, planned: Schedule) -> Course? {
   rounding.steps.map(step => farm.settings_at(step.positions))
 }
 
-// The breaches by gates, and then the litres spilled or above a ceiling, hour by hour.
-type Trouble = (Int, i128)
-
 // The gates' positions in one shift, and how things stand once it's over. `owed` has each gate's
 // planned flows so far, less its settings. `trouble` includes that of the shifts before.
-type Step { positions: List<Size> = [], water: Water, owed: List<Int>, trouble: Trouble = (0, 0) }
+type Step {
+  positions: List<Size> = [],
+  water: Water,
+  owed: List<Int>,
+  trouble: Trouble = Trouble {},
+}
 
 // Another position for one gate in one shift.
 type Turn { shift: Size, gate: Size, position: Size }
@@ -45,7 +48,7 @@ fn Rounding.before(self, shift: Int) -> read Step {
   if shift == 0 { @start } else { @steps[shift - 1] }
 }
 
-fn Rounding.is_safe(self) -> Bool { trouble_of(@steps) == (0, 0) }
+fn Rounding.is_safe(self) -> Bool { trouble_of(@steps).is_nil() }
 fn trouble_of(steps: [Step]) -> Trouble { steps[steps.size - 1].trouble }
 
 fn Rounding.planned_flow(self, shift: Int, gate: Size) -> Size {
@@ -110,7 +113,7 @@ fn Rounding.fall_back(edit self) {
       settings => List.filled_by(gates.size, at => gates[at].position_nearest(settings[at]))
     )
     steps = @replayed(first, positions)
-    if trouble_of(steps) != (0, 0) { continue }
+    if not trouble_of(steps).is_nil() { continue }
 
     var turns = List<Turn>()
     for shift in first..@steps.size {
@@ -135,7 +138,7 @@ fn Rounding.turn_where_safe(edit self, first: Size, take turns: List<Turn>) {
     for turn in turns {
       notches = @notches_to(turn)
         .abs()
-        .partition_point(passed => trouble_of(@turned(@part_of(turn, passed + 1))) == (0, 0))
+        .partition_point(passed => trouble_of(@turned(@part_of(turn, passed + 1))).is_nil())
       @turn_if_safe(@part_of(turn, notches))
     }
 
@@ -146,7 +149,7 @@ fn Rounding.turn_where_safe(edit self, first: Size, take turns: List<Turn>) {
 fn Rounding.turn_if_safe(edit self, turn: Turn) {
   if @notches_to(turn) == 0 { return }
   steps = @turned(turn)
-  if trouble_of(steps) == (0, 0) { @adopt(steps) }
+  if trouble_of(steps).is_nil() { @adopt(steps) }
 }
 
 // It's negative for a turn that closes the gate.
@@ -189,19 +192,8 @@ fn Rounding.followed(self, before: Step, shift: Int, take positions: List<Size>)
   for gate, setting in settings { step.owed[gate] += @planned_flow(shift, gate) - setting }
 
   for at in shift * farm.shift_hours..(shift + 1) * farm.shift_hours {
-    hour = simulation.next_hour(farm, at, step.water, settings)
-    step.water = hour.water()
-    step.trouble.0 += hour.breaches.count(breach => breach.cause is not :overflow)
-    step.trouble.1 += hour.floods.sum(flood => flood.litres)
-    for move in hour.ledger.moves {
-      if move.way is :spillway and move.from is :field(field) and farm.fields[field].is_held(at) {
-        step.trouble.1 += move.litres
-      }
-    }
-
-    for ceiling in @outlook.ceilings.after(at) {
-      step.trouble.1 += max(step.water.shown[ceiling.field] - ceiling.litres, 0)
-    }
+    harms = harm.play_hour(farm, @outlook.ceilings, at, edit step.water, settings)
+    for found in harms { step.trouble.add(found) }
   }
 
   step

@@ -27,12 +27,6 @@ pub data Hour { ledger: Ledger, breaches: List<Breach>, floods: List<Flood>, onw
 
 pub fn Hour.water(self) -> Water { Water { shown: @ledger.volumes, onward: @onward } }
 
-// The first breach or flood.
-pub fn Hour.leak(self) -> Breach? {
-  if @breaches.first() is some(breach) { return breach }
-  Breach { field: (try @floods.first()).field, cause: :overflow }
-}
-
 pub data Forecast { hours: List<Hour> }
 
 // A schedule that breaks a hold is followed all the same, to show what it would do.

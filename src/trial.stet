@@ -2,7 +2,8 @@
 // here, so it has no physics of its own that could disagree with the simulator's.
 import ./ceilings { Ceilings }
 import ./farm { Farm }
-import ./ledger { Move }
+import ./harm
+import ./ledger { Ledger, Move }
 import ./simulation { Water }
 
 // The hours `from..until`, and the water in the fields when they begin.
@@ -27,7 +28,7 @@ pub type Trial {
   moves: List<Move> = [],
 }
 
-// Fails with the first Breach, if there is one. A flood that isn't shown counts as an overflow.
+// Fails with the first Breach, if there is one. A hidden flood counts as an overflow.
 pub fn Trial.new(
   farm: Farm,
   shift: Shift,
@@ -35,7 +36,7 @@ pub fn Trial.new(
   ceilings: Ceilings = Ceilings.empty(),
 ) -> Trial {
   var trial = Trial {
-    settings,
+    settings: [],
     volumes: [],
     spilled: List.filled(farm.fields.size, 0),
     unused: List.filled(farm.sources.size, 0),
@@ -45,27 +46,35 @@ pub fn Trial.new(
 
   var water = copy shift.opening
   for at in shift.from..shift.until {
-    hour = simulation.next_hour(farm, at, water, trial.settings)
-    if hour.leak() is some(breach) { fail breach }
-    trial.too_deep = trial.too_deep else ceilings.too_deep(at, hour.ledger.volumes)
+    harms = harm.play_hour(farm, ceilings, at, edit water, settings, ledger => {
+      trial.tally(ledger, is_last_hour: at == shift.until - 1)
+    })
 
-    for source, litres in hour.ledger.unused {
-      trial.unused[source] += litres
-      if litres == 0 { trial.ran_out[source] = true }
-    }
-
-    for move in hour.ledger.moves {
-      match move.way {
-        :gate(gate) => if at == shift.until - 1 { trial.last_flow[gate] += move.litres }
-        :spillway => if move.from is :field(field) { trial.spilled[field] += move.litres }
+    for found in harms {
+      match found {
+        :leak(breach, _) => fail breach
+        :too_deep(field, _) => trial.too_deep = trial.too_deep else field
       }
     }
-
-    trial.moves.extend(hour.ledger.moves)
-    water = hour.water()
   }
 
-  Trial { ..trial, volumes: water.shown, onward: water.onward }
+  Trial { ..trial, settings, volumes: water.shown, onward: water.onward }
+}
+
+fn Trial.tally(edit self, ledger: Ledger, is_last_hour: Bool) {
+  for source, litres in ledger.unused {
+    @unused[source] += litres
+    if litres == 0 { @ran_out[source] = true }
+  }
+
+  for move in ledger.moves {
+    match move.way {
+      :gate(gate) => if is_last_hour { @last_flow[gate] += move.litres }
+      :spillway => if move.from is :field(field) { @spilled[field] += move.litres }
+    }
+  }
+
+  @moves.extend(ledger.moves)
 }
 
 // What the next shift would begin with.
