@@ -8,6 +8,7 @@ import ./lowering
 import ./outlook { Outlook, Refusal }
 import ./reserves { Aim }
 import ./routes { Leg, Network, Request, Route, Search }
+import ./shortcut
 import ./shortfalls { Blocker }
 import ./simulation
 import ./trial { Shift, Trial }
@@ -98,10 +99,11 @@ pub fn Allocation.add_room_blockers(
     if @trial.volumes[field] >= targets[field] or names_room(known) { continue }
     var held = @lowered_for(field)
     if held is none and earlier.get(field) is some(before) and names_room(before) {
+      // The figures will do, since this only chooses the words for a shortfall.
       var refilled = copy @trial.volumes
       refilled[field] = targets[field]
       held = @outlook.ceilings.too_deep(@shift.until - 1, refilled)
-        else @outlook.lacks_room(@shift.until, simulation.Water { shown: refilled, onward: none })
+        else @outlook.lacks_room(@shift.until, simulation.Water.figures_only(refilled))
     }
 
     if held is some(at) { known.push(:room_kept(at)) }
@@ -309,12 +311,12 @@ fn Allocation.try_route(self, route: Route, short: Size, aims: [Int]) -> Trial {
 
   for (gate, rate) in route.eased { settings[gate] -= min(rate, settings[gate]) }
 
-  // Most routes fail by the figures alone, which is quicker to find.
-  if @shift.opening.onward is not none {
-    _ = @try_settings(@shift.only_shown(), settings, route, short, aims)
-  }
-
-  @try_settings(@shift, settings, route, short, aims)
+  // Most routes fail by the figures alone. For one that doesn't, the check is to try it in full.
+  shortcut.figures_first(
+    @shift,
+    search: shift => @try_settings(shift, settings, route, short, aims),
+    confirm: _ => none,
+  )
 }
 
 fn Allocation.try_settings(

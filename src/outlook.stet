@@ -59,8 +59,17 @@ pub fn Outlook.lacks_room(self, from: Int, opening: Water) -> Size? {
   @endangered(@course, from, opening)
 }
 
+// Whether a course keeps every hold and ceiling from an hour on, and hides no flood.
 pub fn Outlook.allows(self, course: Course, from: Int, opening: Water) -> Bool {
+  require not opening.skips_floods()
+
   @endangered(course, from, opening) is none
+}
+
+// Whether a course looks safe by the figures, from a shift on, but isn't.
+pub fn Outlook.hides_a_flood(self, course: Course, shift: Shift) -> Bool {
+  @endangered(course, shift.from, shift.figures_only().opening) is none
+    and not @allows(course, shift.from, shift.opening)
 }
 
 fn Outlook.endangered(self, course: Course, from: Int, opening: Water) -> Size? {

@@ -14,6 +14,7 @@ import ./reserves { Aim, Reserves }
 import ./rounding
 import ./routes { Network }
 import ./schedule { Course, Opening, Schedule }
+import ./shortcut
 import ./shortfalls { Blocker, Shortfall }
 import ./simulation { Forecast, Water }
 import ./trial { Shift, Trial }
@@ -168,24 +169,21 @@ fn within_brims(farm: Farm) -> Outlook {
     course: fallback.course(farm),
   }
 
-  start = Water.at_start(farm)
-  var course = relief.improved(brims, 0, start.only_shown(), _ => true)
-  if brims.allows(course, 0, start.only_shown()) and not brims.allows(course, 0, start) {
-    course = relief.improved(brims, 0, start, _ => true)
-  }
-
-  if not brims.allows(course, 0, start) { course = wide_open.course(farm) else course }
+  start = Shift.first(farm)
+  var course = shortcut.figures_first(
+    start,
+    search: shift => relief.improved(brims, 0, shift.opening, _ => true),
+    confirm: found => if brims.hides_a_flood(found, start) { none } else { found },
+  )
+  if not brims.allows(course, 0, start.opening) { course = wide_open.course(farm) else course }
   Outlook { ..brims, course }
 }
 
 fn with_most_freeboard(farm: Farm, course: Course) -> Outlook {
-  start = Water.at_start(farm)
+  start = Shift.first(farm)
   known = Outlook.matching(farm, course)
   ideal = Outlook { farm, ceilings: Ceilings.new(farm, (at, _) => farm.fields[at].safe()), course }
-  Outlook.matching(
-    farm,
-    relief.improved(ideal, 0, start.only_shown(), other => known.allows(other, 0, start)),
-  )
+  Outlook.matching(farm, shortcut.relief_by_figures(ideal, 0, start.opening.shown, known, start))
 }
 
 fn best_draft(farm: Farm, outlook: Outlook) -> Plan {
@@ -243,20 +241,27 @@ fn draft(farm: Farm, outlook: Outlook, wanted: Reserves, may_drain: Bool) -> Pla
       ahead.course = revised(ahead, network, shift, targets)
     }
 
-    // Few farms hide a flood, so shifts are planned by the figures alone until one does.
     aims = wanted.map(by_shift => by_shift[number])
     task = Task { outlook: ahead, network, ample_farm, targets, aims, may_drain }
     earlier = blockers.last() else []
-    var choice = task.choose(if hides_floods { shift } else { shift.only_shown() }, earlier)
-    trial = ahead.attempt(shift, choice.trial.settings) catch _ {
-      hides_floods = true
-      choice = task.choose(shift, earlier)
-      choice.trial
+
+    // Few farms hide a flood, so shifts are planned by the figures first until one does.
+    choice = if hides_floods {
+      task.choose(shift, earlier)
+    } else {
+      shortcut.figures_first(shift, search: each => task.choose(each, earlier), confirm: quick => {
+        trial = ahead.attempt(shift, quick.trial.settings) catch _ {
+          hides_floods = true
+          return none
+        }
+
+        Choice { trial, blockers: quick.blockers }
+      })
     }
 
     blockers.push(choice.blockers)
-    water = trial.water()
-    for gate, litres_per_hour in trial.settings {
+    water = choice.trial.water()
+    for gate, litres_per_hour in choice.trial.settings {
       schedule.add(farm, Opening { gate, from, until, litres_per_hour }) catch e {
         panic("a planned opening is valid: {e}")
       }
@@ -289,6 +294,8 @@ fn Task.choose(self, shift: Shift, earlier: [List<Blocker>]) -> Choice {
   quick = with_leeway(@outlook, shift, @aims)
   var allocation = Allocation.new(quick, @network, shift)
   var blockers = allocation.share_out(@targets, @aims, @may_drain)
+
+  // The leeway is only an estimate, so this is its check.
   if @outlook.lacks_room(shift.until, allocation.trial.water()) is not none {
     allocation = Allocation.new(@outlook, @network, shift)
     blockers = allocation.share_out(@targets, @aims, @may_drain)
@@ -305,19 +312,16 @@ fn Task.choose(self, shift: Shift, earlier: [List<Blocker>]) -> Choice {
 // day.
 fn revised(outlook: Outlook, network: Network, shift: Shift, targets: [Int]) -> Course {
   near = Outlook { ..outlook, ceilings: outlook.ceilings.before(shift.until) }
-  var wish = Allocation.new(near, network, shift.only_shown())
+
+  // This only estimates what the fields would take. Each change that's made for it is checked.
+  var wish = Allocation.new(near, network, shift.figures_only())
   _ = wish.share_out(
     targets,
     targets.map(litres => Aim { least: litres, full: litres }),
     may_drain: true,
   )
   next = shift.until / outlook.farm.shift_hours
-  relief.improved(
-    outlook,
-    next,
-    wish.trial.water(),
-    course => outlook.allows(course, shift.from, shift.opening),
-  )
+  shortcut.relief_by_figures(outlook, next, wish.trial.volumes, outlook, shift)
 }
 
 fn with_leeway(outlook: Outlook, shift: Shift, aims: [Aim]) -> Outlook {

@@ -42,13 +42,13 @@ pub fn improved(
 }
 
 // Estimates how full each field could be when the shift `first` begins, and trouble no held field.
-// That's its brim, or else the litres that are `wanted`, or else 0.
+// That's its brim, or else the litres that are `wanted`, or else 0. It goes by the figures, and a
+// shift that relies on it is checked when it's finished.
 pub fn leeway(outlook: Outlook, first: Int, wanted: [Int]) -> List<Size> {
   var volumes: List<Size> = outlook.farm.fields.map(field => Size(field.brim()))
   loop {
     before = copy volumes
-    spillers =
-      judged(outlook, first, Water { shown: before, onward: none }, copy outlook.course).spillers
+    spillers = judged(outlook, first, Water.figures_only(before), copy outlook.course).spillers
     for at, edit litres in volumes {
       if spillers[at] {
         litres = if litres > wanted[at] { wanted[at] } else { 0 }

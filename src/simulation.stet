@@ -9,23 +9,38 @@ import ./ledger { Ledger, gain }
 import ./onward { Flood, Onward }
 import ./schedule { Schedule }
 
-// The litres in each field, as they're `shown` in the figures, and as they'd be if water always
-// went `onward` within the hour. The second only serves to find floods, so it's none where those
-// aren't looked for, as after the last hold.
-pub data Water { shown: List<Size>, onward: List<Size>? }
+// The litres in each field as they're `shown` in the figures, and the search for the floods that
+// those don't show.
+pub data Water { shown: List<Size>, flood_search: FloodSearch }
+
+pub type FloodSearch =
+  | under_way(List<Size>)  // the litres in each field if water always went onward within the hour
+  | finished  // no field is held any more, so there are no floods left to find
+  | skipped  // a shortcut was taken, and whatever comes of this water may hide a flood
 
 pub fn Water.at_start(farm: Farm) -> Water {
-  Water { shown: farm.start_volumes(), onward: farm.start_volumes() }
+  Water { shown: farm.start_volumes(), flood_search: :under_way(farm.start_volumes()) }
 }
 
-// It's several times quicker to simulate, so a search can use it if its answer is then checked.
-pub fn Water.only_shown(self) -> Water { Water { shown: @shown, onward: none } }
+// This is the only way to skip the search. shortcut.stet says when that's safe.
+internal fn Water.figures_only(volumes: [Size]) -> Water {
+  Water { shown: volumes, flood_search: :skipped }
+}
+
+pub fn Water.skips_floods(self) -> Bool { @flood_search is :skipped }
 
 // The ledger and the breaches are about the water that's shown, and the rest about water that goes
 // onward.
-pub data Hour { ledger: Ledger, breaches: List<Breach>, floods: List<Flood>, onward: List<Size>? }
+pub data Hour {
+  ledger: Ledger,
+  breaches: List<Breach>,
+  floods: List<Flood>,
+  flood_search: FloodSearch,
+}
 
-pub fn Hour.water(self) -> Water { Water { shown: @ledger.volumes, onward: @onward } }
+pub fn Hour.water(self) -> Water {
+  Water { shown: @ledger.volumes, flood_search: @flood_search }
+}
 
 pub data Forecast { hours: List<Hour> }
 
@@ -40,14 +55,14 @@ pub fn forecast(farm: Farm, schedule: Schedule) -> Forecast {
 
   // Water is followed onward in every hour up to the end of the last hold.
   claim every at, hour in result.hours {
-    if farm.has_holds_from(at) { hour.onward is not none }
+    if farm.has_holds_from(at) { hour.flood_search is :under_way(_) }
   }
 
   var hours = List<Hour>(), water = Water.at_start(farm)
   for at, settings in schedule.settings {
     invariant at == 0 or water.shown == hours[at - 1].ledger.volumes
     invariant farm.start_volumes() == if at == 0 { water.shown } else { hours[0].ledger.opening }
-    invariant if farm.has_holds_from(at) { water.onward is not none }
+    invariant if farm.has_holds_from(at) { water.flood_search is :under_way(_) }
 
     hour = next_hour(farm, at, water, settings)
     water = hour.water()
@@ -59,16 +74,21 @@ pub fn forecast(farm: Farm, schedule: Schedule) -> Forecast {
 
 pub fn next_hour(farm: Farm, hour: Int, water: Water, settings: [Size]) -> Hour {
   claim result.ledger.opening == water.shown and is_sound(farm, hour, settings, result)
-  claim if water.onward is not none and farm.has_holds_from(hour) { result.onward is not none }
+  claim if water.flood_search is :under_way(_) and farm.has_holds_from(hour) {
+    result.flood_search is :under_way(_)
+  }
+
+  claim (result.flood_search is :skipped) == water.skips_floods()
 
   ledger = flow.run_hour(farm, hour, water.shown, settings)
   breaches = holds.breaches(farm, hour, settings, ledger)
-  if water.onward is some(opening) and farm.has_holds_from(hour) {
+  if water.flood_search is :under_way(opening) and farm.has_holds_from(hour) {
     Onward { volumes, floods } = take onward.run_hour(farm, hour, opening, settings)
-    return Hour { ledger, breaches, floods, onward: volumes }
+    return Hour { ledger, breaches, floods, flood_search: :under_way(volumes) }
   }
 
-  Hour { ledger, breaches, floods: [], onward: none }
+  flood_search: FloodSearch = if water.skips_floods() { :skipped } else { :finished }
+  Hour { ledger, breaches, floods: [], flood_search }
 }
 
 // Each hour begins with the water that the one before it ended with.

@@ -4,18 +4,23 @@ import ./ceilings { Ceilings }
 import ./farm { Farm }
 import ./harm
 import ./ledger { Ledger, Move }
-import ./simulation { Water }
+import ./simulation { FloodSearch, Water }
 
 // The hours `from..until`, and the water in the fields when they begin.
 pub data Shift { from: Int, until: Int, opening: Water }
 
-pub fn Shift.hours(self) -> Int { @until - @from }
-
-pub fn Shift.only_shown(self) -> Shift {
-  Shift { from: @from, until: @until, opening: @opening.only_shown() }
+pub fn Shift.first(farm: Farm) -> Shift {
+  Shift { from: 0, until: farm.shift_hours, opening: Water.at_start(farm) }
 }
 
-// Settings that keep every hold, and what comes of them, in litres.
+pub fn Shift.hours(self) -> Int { @until - @from }
+
+pub fn Shift.figures_only(self) -> Shift {
+  Shift { from: @from, until: @until, opening: Water.figures_only(@opening.shown) }
+}
+
+// Settings that keep every hold, and what comes of them, in litres. They've only been searched for
+// hidden floods if the shift's water was.
 pub type Trial {
   pub readonly settings: List<Size>,
   pub readonly volumes: List<Size>,     // in each field at the end
@@ -24,7 +29,7 @@ pub type Trial {
   pub readonly ran_out: List<Bool>,     // whether each source did, in any hour
   pub readonly last_flow: List<Int>,    // through each gate in the last hour
   pub readonly too_deep: Size? = none,  // the first held field to pass its ceiling
-  onward: List<Size>? = none,
+  flood_search: FloodSearch = :skipped,
   moves: List<Move> = [],
 }
 
@@ -58,7 +63,7 @@ pub fn Trial.new(
     }
   }
 
-  Trial { ..trial, settings, volumes: water.shown, onward: water.onward }
+  Trial { ..trial, settings, volumes: water.shown, flood_search: water.flood_search }
 }
 
 fn Trial.tally(edit self, ledger: Ledger, is_last_hour: Bool) {
@@ -78,7 +83,7 @@ fn Trial.tally(edit self, ledger: Ledger, is_last_hour: Bool) {
 }
 
 // What the next shift would begin with.
-pub fn Trial.water(self) -> Water { Water { shown: @volumes, onward: @onward } }
+pub fn Trial.water(self) -> Water { Water { shown: @volumes, flood_search: @flood_search } }
 
 // The litres that a gate brought to one of its outlets.
 pub fn Trial.delivered(self, gate: Size, field: Size) -> Int {
