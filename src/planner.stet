@@ -3,6 +3,7 @@
 pub module
 
 import ./allocation { Allocation }
+import ./blame
 import ./ceilings { Ceilings }
 import ./fallback
 import ./farm { Farm }
@@ -302,8 +303,8 @@ fn Task.choose(self, shift: Shift, earlier: [List<Blocker>]) -> Choice {
   }
 
   ample = Outlook { ..copy @outlook, farm: @ample_farm }
-  allocation.add_hidden_blockers(ample, @targets, edit blockers)
-  allocation.add_room_blockers(@targets, earlier, edit blockers)
+  blame.add_blockers_past_sources(allocation.supply(@targets), ample, edit blockers)
+  blame.add_room_blockers(allocation.supply(@targets), earlier, edit blockers)
   Choice { trial: allocation.trial, blockers }
 }
 

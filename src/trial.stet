@@ -93,3 +93,12 @@ pub fn Trial.delivered(self, gate: Size, field: Size) -> Int {
     0
   })
 }
+
+// Finds a field that this leaves below its aim, and worse off than the trial `before` did.
+pub fn Trial.deprives(self, before: Trial, aims: [Int]) -> Size? {
+  for at, aim in aims {
+    if @volumes[at] < min(before.volumes[at], aim) { return at }
+  }
+
+  none
+}
