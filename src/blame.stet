@@ -1,11 +1,12 @@
 // Works out the blockers that a plan gives for a short field: why a route that was tried didn't
-// serve it, and what else is in the way once a shift is settled. The obstacles that need no trial
-// to see are noted by the search in routes.stet.
+// serve it, what else is in the way once a shift is settled, and what rounding cost it. The
+// obstacles that need no trial to see are noted by the search in routes.stet.
 import ./farm { Farm }
 import ./holds { Breach }
 import ./outlook { Outlook, Refusal }
+import ./plans { Unmet }
 import ./routes { Leg, Request, Route }
-import ./shortfalls { Blocker }
+import ./shortfalls { Blocker, Shortfall }
 import ./simulation { Water }
 import ./supply { Supply, most_parts }
 import ./trial { Trial }
@@ -134,4 +135,12 @@ fn lowered_for(supply: Supply, field: Size) -> Size? {
   }
 
   none
+}
+
+// Says whether the notches are to blame. `before` is what the field lacked at that hour before the
+// flows were rounded.
+pub fn after_rounding(farm: Farm, shortfall: Shortfall, before: Unmet?) -> List<Blocker> {
+  known = before else return [:notches]
+  is_lower = 2 * (shortfall.litres - known.shortfall.litres) > farm.fields[shortfall.field].area_m2
+  if is_lower { known.blockers + [:notches] } else { known.blockers }
 }

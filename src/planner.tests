@@ -1,4 +1,5 @@
 import ./samples { built, hillside, notched, paddy, sluice, sprayed }
+import ./shortfalls { Blocker }
 import ./survey { Survey }
 
 // Each field's depth when the plan ends, and what blocks the short ones then, from the top down.
