@@ -3,7 +3,7 @@ import random
 import ./blockers { Link, Path, is_from_source, is_usable, paths_to }
 import ./drawn { Kind, branching_survey, random_survey }
 import ./farm { Farm }
-import ./flow
+import ./gravity
 import ./planner { Plan, Unmet }
 import ./samples { built }
 import ./shortfalls { Shortfall }
@@ -83,7 +83,7 @@ fn is_too_shallow(farm: Farm, link: Link, volumes: [Size]) -> Bool {
   (high, low) = (farm.fields[at], farm.fields[link.to])
   volumes[at] < high.brim()
     and (not (link.gate is some(gate) and volumes[at] >= high.litres_at(farm.gates[gate].sill_mm))
-      or flow.scaled_head(high, volumes[at], low, volumes[link.to]) <= 0)
+      or gravity.scaled_head(high, volumes[at], low, volumes[link.to]) <= 0)
 }
 
 fn shift_of(farm: Farm, plan: Plan, short: Shortfall) -> Shift {

@@ -1,6 +1,7 @@
 // How water moves in one hour. Fields gain rain and lose water, then the open gates run from the
 // top of the hill down, and then whatever is above a field's brim goes over its spillway.
 import ./farm { Farm, Field, Gate, Outlet, Place, figure_on, part_due }
+import ./gravity
 import ./ledger { Ledger, Move }
 
 // `settings` has the litres per hour that each gate is opened for, and 0 for one that's shut.
@@ -90,11 +91,12 @@ pub spec fn never_climbs(farm: Farm, ledger: Ledger) -> Bool {
 spec fn runs_downhill(farm: Farm, move: Move, behind: Int, ahead: Int) -> Bool {
   :field(to) = move.to else return move.to is :drain
   low = farm.fields.get(to) else return false
-  :field(from) = move.from else return is_at_or_below(low, ahead, height(farm, move.from))
+  :field(from) = move.from else return gravity.is_at_or_below(low, ahead, height(farm, move.from))
   high = farm.fields.get(from) else return false
   crest_mm = high.floor_mm + high.brim_mm
   match move.way {
-    :gate(_) => is_at_or_below(low, ahead, crest_mm) and is_no_higher(low, ahead, high, behind)
+    :gate(_) => gravity.is_at_or_below(low, ahead, crest_mm)
+      and gravity.is_no_higher(low, ahead, high, behind)
     // The upper field is left full, and the lower one can't stand above its own brim.
     :spillway => behind == high.brim_mm * high.area_m2 and low.floor_mm + low.brim_mm <= crest_mm
   }
@@ -109,17 +111,6 @@ spec fn would_climb(farm: Farm, ledger: Ledger, gate: Size, to: Place) -> Bool {
     ledger.litres_after(ledger.moves.size, from) - 1,
     ledger.litres_after(ledger.moves.size, to) + 1,
   )
-}
-
-// These two compare surfaces. The heights are multiplied by areas, to keep them whole.
-pub spec fn is_at_or_below(field: Field, litres: Int, level_mm: Int) -> Bool {
-  field.floor_mm * field.area_m2 + litres <= level_mm * field.area_m2
-}
-
-pub spec fn is_no_higher(low: Field, low_litres: Int, high: Field, high_litres: Int) -> Bool {
-  opaque
-  (low.floor_mm * low.area_m2 + low_litres) * high.area_m2
-    <= (high.floor_mm * high.area_m2 + high_litres) * low.area_m2
 }
 
 pub spec fn is_within_brims(farm: Farm, volumes: [Size]) -> Bool {
@@ -157,11 +148,12 @@ fn run_gate(edit ledger: Ledger, farm: Farm, settings: [Size], at: Size) {
 // The litres `from..until` of a gate's setting, and the outlets that can take no more.
 type Stage { shares: Int, from: Int = 0, until: Int = 0, stopped: List<Place> = [] }
 
-// An outlet's part of a stage, if that ends at `until`.
+// An outlet's part of a stage, if that ends at `until`. A gate only runs once, so an outlet has
+// either had all of its share so far, or has stopped for the hour.
 fn Stage.due(self, outlet: Outlet, until: Int) -> Int {
   if @stopped.has(outlet.to) { return 0 }
-  given = if @from == 0 { 0 } else { @from * outlet.share / @shares }
-  until * outlet.share / @shares - given
+  given = if @from == 0 { 0 } else { gravity.part_of(@from, outlet.share, @shares) }
+  gravity.part_of(until, outlet.share, @shares) - given
 }
 
 // How far the outlets can all keep running. It's at least a litre further, to see which of them
@@ -176,22 +168,25 @@ fn stage_end(ledger: Ledger, farm: Farm, gate: Gate, stage: Stage, setting: Int)
   )
 }
 
-// Whether each outlet could take its part, even after the others have drawn theirs.
-fn all_keep_running(ledger: Ledger, farm: Farm, gate: Gate, stage: Stage, until: Int) -> Bool {
-  total = gate.outlets.sum(outlet => stage.due(outlet, until))
-  total <= available(ledger, farm, gate) and gate.outlets.all(outlet => {
-    due = stage.due(outlet, until)
-    due == 0 or carried(ledger, farm, gate.from, outlet.to, due, total - due) == due
-  })
+inline fn all_keep_running(
+  ledger: Ledger,
+  farm: Farm,
+  gate: Gate,
+  stage: Stage,
+  until: Int,
+) -> Bool {
+  gravity.all_keep_running(
+    gate.outlets,
+    available(ledger, farm, gate),
+    due: outlet => stage.due(outlet, until),
+    takes: (outlet, part, drawn) => gravity.carried(
+      farm, ledger.volumes, gate.from, outlet.to, part, drawn,
+    ),
+  )
 }
 
-// The water that can reach a gate.
 fn available(ledger: Ledger, farm: Farm, gate: Gate) -> Int {
-  match gate.from {
-    :source(at) => ledger.unused[at]
-    :field(at) => max(ledger.volumes[at] - farm.fields[at].litres_at(gate.sill_mm), 0)
-    :drain => panic("no gate draws from the drain")
-  }
+  gravity.available(farm, gate, ledger.volumes, ledger.unused)
 }
 
 // Moves as much of `offered` through a gate as gravity will carry, and returns how much that is.
@@ -208,7 +203,7 @@ fn pour(edit ledger: Ledger, farm: Farm, gate: Size, to: Place, offered: Int) ->
   claim if result < offered { would_climb(farm, ledger, gate, to) }
 
   from = farm.gates[gate].from
-  litres = carried(ledger, farm, from, to, offered, 0)
+  litres = gravity.carried(farm, ledger.volumes, from, to, offered, 0)
   if litres <= 0 { return 0 }
   move = Move { from, to, way: :gate(gate), litres }
   ledger.record(move)
@@ -220,61 +215,4 @@ fn pour(edit ledger: Ledger, farm: Farm, gate: Size, to: Place, offered: Int) ->
   )
 
   litres
-}
-
-// How much of `offered` gravity would carry, once `drawn` litres have left by other outlets. It can
-// be negative, if the water ahead already stands higher.
-fn carried(ledger: Ledger, farm: Farm, from: Place, to: Place, offered: Int, drawn: Int) -> Int {
-  match (from, to) {
-    (:source(source), :field(low)) =>
-      min(offered, room_below(farm.sources[source].level_mm, farm.fields[low], ledger.volumes[low]))
-    (:field(high), :field(low)) => until_level(
-      offered,
-      farm.fields[high],
-      ledger.volumes[high] - drawn,
-      farm.fields[low],
-      ledger.volumes[low],
-    )
-    else => offered
-  }
-}
-
-// The litres that would bring a field's surface to a level. It's negative if it's already higher.
-pub fn room_below(level_mm: Int, field: Field, volume: Int) -> Int {
-  field.litres_at(level_mm - field.floor_mm) - volume
-}
-
-// How far one field's surface is above another's, multiplied by both areas to keep it whole.
-pub fn scaled_head(high: Field, high_volume: Int, low: Field, low_volume: Int) -> i128 {
-  i128(high_volume) * low.area_m2 + i128(room_below(high.floor_mm, low, low_volume)) * high.area_m2
-}
-
-// How much of `offered` runs from one field to another before their surfaces meet.
-pub fn until_level(
-  offered: Int,
-  high: Field,
-  high_volume: Int,
-  low: Field,
-  low_volume: Int,
-) -> Int {
-  // Afterward, the lower surface is no higher than the upper one.
-  claim result <= offered
-  claim is_at_or_below(low, low_volume + result, high.floor_mm + high.brim_mm)
-  claim if result > 0 {
-    is_no_higher(low, low_volume + result, high, high_volume - result)
-  }
-
-  // One more litre would put it higher.
-  spec more = max(result, 0) + 1
-  claim if more <= offered {
-    not is_at_or_below(low, low_volume + more, high.floor_mm + high.brim_mm)
-      or not is_no_higher(low, low_volume + more, high, high_volume - more)
-  }
-
-  // Water that's passing through can put a field over its brim for a moment, but gains no height by
-  // it.
-  litres = min(offered, room_below(high.floor_mm + high.brim_mm, low, low_volume))
-  head = scaled_head(high, high_volume, low, low_volume)
-  both_areas = i128(high.area_m2 + low.area_m2)
-  if litres * both_areas <= head { litres } else { min(litres, Int(head / both_areas)) }
 }

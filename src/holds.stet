@@ -4,6 +4,7 @@ pub module
 
 import ./farm { Farm, Place }
 import ./flow
+import ./gravity
 import ./ledger { Ledger, Way }
 
 // An open gate counts even if no flow is predicted, since a little more water would be enough.
@@ -88,9 +89,9 @@ spec fn would_run_back(
   litres > 0 and match supply {
     :source(source) => not (inflow.get(source) is some(arriving)
       and arriving > 0
-      and flow.is_at_or_below(field, litres, flow.height(farm, supply)))
+      and gravity.is_at_or_below(field, litres, flow.height(farm, supply)))
     :field(other) => farm.fields.get(other) is some(feeder)
-      and not flow.is_no_higher(field, litres, feeder, volumes.get(other) else 0)
+      and not gravity.is_no_higher(field, litres, feeder, volumes.get(other) else 0)
     :drain => true
   }
 }
@@ -196,7 +197,8 @@ fn stands_above(farm: Farm, at: Size, other: Place, inflow: [Size], volumes: [Si
   volumes[at] > 0 and match other {
     :source(source) => inflow[source] == 0
       or volumes[at] > field.litres_at(farm.sources[source].level_mm - field.floor_mm)
-    :field(feeder) => flow.scaled_head(field, volumes[at], farm.fields[feeder], volumes[feeder]) > 0
+    :field(feeder) =>
+      gravity.scaled_head(field, volumes[at], farm.fields[feeder], volumes[feeder]) > 0
     :drain => true
   }
 }

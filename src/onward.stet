@@ -1,11 +1,15 @@
 // Follows an hour's water as far as it can go, to find the floods that a forecast's figures show
 // late or not at all. In those, each gate runs once an hour. Here the gates run round after round,
 // until each has carried its setting or can carry no more.
+//
+// The rules that it shares with the figures are in gravity.stet. It differs from flow.stet in three
+// ways, each because the water goes round again: an outlet that stops can start again (`due`), a
+// field spills while the gates run (`carried`), and the books are bare numbers (`Passage`).
 
 pub module
 
 import ./farm { Farm, Gate, Place }
-import ./flow
+import ./gravity
 import ./holds
 
 // The litres in each field when an hour ends, and the held fields that overflowed in it.
@@ -36,10 +40,18 @@ pub fn run_hour(
   Onward { volumes: passage.volumes.map(litres => Size(litres)), floods }
 }
 
-// One outlet of an open gate, and what's `left` of its share of the setting. Until it's found to be
-// stuck, the gate's other outlets and the later gates from the same place wait for it. Otherwise
-// they could use up the water while a small field was still passing its first fill on.
-type Stream { from: Place, to: Place, share: Int, left: Int, is_waited_for: Bool = true }
+// One outlet of an open gate, with what it has been `given` of its share of the setting, and what's
+// `left`. Until it's found to be stuck, the gate's other outlets and the later gates from the same
+// place wait for it. Otherwise they could use up the water while a small field was still passing
+// its first fill on.
+type Stream {
+  from: Place,
+  to: Place,
+  share: Int,
+  left: Int,
+  given: Int = 0,
+  is_waited_for: Bool = true,
+}
 
 // An open gate, which has the streams `first..until`.
 type Open { gate: Size, setting: Size, shares: Int, first: Size, until: Size }
@@ -48,7 +60,8 @@ type Open { gate: Size, setting: Size, shares: Int, first: Size, until: Size }
 // the streams that were waited for and took nothing.
 type Round { moves: List<(Size, Int)> = [], held_up: List<Size> = [] }
 
-// How things stand partway through the hour, in litres.
+// How things stand partway through the hour, in litres. A Ledger won't do, since it would list the
+// moves of every round, and `repeat` tries leaps that overdraw a field.
 type Passage {
   farm: read Farm,
   volumes: List<Int>,
@@ -74,7 +87,7 @@ fn Passage.new(farm: Farm, hour: Int, volumes: [Size], settings: [Size]) -> Pass
     gate = farm.gates[at]
     (shares, first) = (gate.total_shares(), passage.streams.size)
     for outlet in gate.outlets {
-      left = setting * outlet.share / shares
+      left = gravity.part_of(setting, outlet.share, shares)
       passage.streams.push(Stream { from: gate.from, to: outlet.to, share: outlet.share, left })
     }
 
@@ -197,20 +210,21 @@ fn Passage.run(edit self, open: Open, edit round: Round) {
   for at in odd { @pour(open, at, 1, edit round) }
 }
 
-// What a stream still lacks of its share of the setting's first so many litres.
+// What a stream still lacks of its share of the setting's first so many litres. Unlike an outlet in
+// the figures, it may have stopped in an earlier round and be behind, or have had an odd litre and
+// be ahead. So this goes by what it has really carried.
 fn Passage.due(self, open: Open, at: Size, litres: Int) -> Int {
   stream = @streams[at]
-  given = open.setting * stream.share / open.shares - stream.left
-  max(litres * stream.share / open.shares - given, 0)
+  max(gravity.part_of(litres, stream.share, open.shares) - stream.given, 0)
 }
 
-// Whether each stream could take its part, even after the others have drawn theirs.
 fn Passage.all_keep_running(self, open: Open, running: [Size], litres: Int) -> Bool {
-  total = running.sum(at => @due(open, at, litres))
-  total <= @available(@farm.gates[open.gate]) and running.all(at => {
-    due = @due(open, at, litres)
-    due == 0 or @carried(@streams[at], due, total - due) == due
-  })
+  gravity.all_keep_running(
+    running,
+    @available(@farm.gates[open.gate]),
+    due: at => @due(open, at, litres),
+    takes: (at, part, drawn) => @carried(@streams[at], part, drawn),
+  )
 }
 
 fn Passage.pour(edit self, open: Open, at: Size, most: Int, edit round: Round) {
@@ -224,6 +238,7 @@ fn Passage.pour(edit self, open: Open, at: Size, most: Int, edit round: Round) {
 fn Passage.carry(edit self, at: Size, litres: Int) {
   edit stream = @streams[at]
   stream.left -= litres
+  stream.given += litres
   match stream.from {
     :source(source) => @unused[source] -= litres
     :field(field) => @volumes[field] -= litres
@@ -233,31 +248,17 @@ fn Passage.carry(edit self, at: Size, litres: Int) {
   if stream.to is :field(field) { @volumes[field] += litres }
 }
 
-// The water that can reach a gate. It's negative below the sill.
-fn Passage.available(self, gate: Gate) -> Int {
-  match gate.from {
-    :source(at) => @unused[at]
-    :field(at) => @volumes[at] - @farm.fields[at].litres_at(gate.sill_mm)
-    :drain => panic("no gate draws from the drain")
-  }
-}
+fn Passage.available(self, gate: Gate) -> Int { gravity.available(@farm, gate, @volumes, @unused) }
 
-// How much of `offered` gravity would carry, once `drawn` litres have left by other outlets. A
-// field that spills rises no higher, so it takes all the water that stands above its brim.
-fn Passage.carried(self, stream: Stream, offered: Int, drawn: Int) -> Int {
-  :field(to) = stream.to else return offered
-  (low, ahead) = (@farm.fields[to], @volumes[to])
-  (top_mm, crest_mm) = (@farm.top_level_mm(stream.from), @farm.top_level_mm(stream.to))
-  :field(from) = stream.from else {
-    return if crest_mm < top_mm {
-      offered
-    } else {
-      min(offered, flow.room_below(top_mm, low, ahead))
-    }
-  }
-
-  (high, behind) = (@farm.fields[from], @volumes[from] - drawn)
-  levelling = flow.until_level(offered, high, behind, low, ahead)
-  if crest_mm >= top_mm { return levelling }
-  max(levelling, min(offered, -flow.room_below(crest_mm, high, behind)))
+// How much of `offered` would be carried, once `drawn` litres have left by other outlets. The
+// figures let a full field rise until it stops the gate, which is how they can hide a flood. A real
+// one spills and rises no higher, so here it also takes all the water that stands above its brim.
+inline fn Passage.carried(self, stream: Stream, offered: Int, drawn: Int) -> Int {
+  levelling = gravity.carried(@farm, @volumes, stream.from, stream.to, offered, drawn)
+  if levelling == offered { return offered }
+  top_level_mm = @farm.top_level_mm(stream.to)
+  if top_level_mm >= @farm.top_level_mm(stream.from) { return levelling }
+  :field(from) = stream.from else return offered
+  above_brim = -gravity.room_below(top_level_mm, @farm.fields[from], @volumes[from] - drawn)
+  max(levelling, min(offered, above_brim))
 }

@@ -1,7 +1,7 @@
 // Searches uphill from a field for a way to bring it more water. A route is only a proposal, which
 // the planner then tries in the simulator.
 import ./farm { Farm, Gate, Outlet, Place }
-import ./flow
+import ./gravity
 import ./shortfalls { Blocker }
 import ./trial { Shift, Trial }
 
@@ -283,7 +283,7 @@ fn Search.drawn_by(self, at: Size, change: Int) -> Int {
 fn Search.can_rise_above(self, feeder: Size, field: Size) -> Bool {
   high = @farm.fields[feeder]
   @trial.volumes[feeder] < high.brim()
-    and flow.scaled_head(high, high.brim(), @farm.fields[field], @trial.volumes[field]) > 0
+    and gravity.scaled_head(high, high.brim(), @farm.fields[field], @trial.volumes[field]) > 0
 }
 
 fn Search.over_spillway(self, need: Need, spiller: Size, request: Request) -> Need fails Blocker {
