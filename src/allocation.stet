@@ -100,24 +100,29 @@ fn Allocation.fill(edit self, aims: [Int]) -> List<List<Blocker>> {
   // changes. The blockers are then true of the final settings.
   loop {
     before = copy @trial.volumes
-    var round = @serve_until_blocked(aims, :needed)
+    var round = @serve_until_blocked(aims, :this_shift)
 
     // Nobody else can use what's left, so it may go to priming that will take several shifts.
-    if round.took_back and @trial.volumes == before { round = @serve_until_blocked(aims, :spare) }
+    if round.took_back and @trial.volumes == before {
+      round = @serve_until_blocked(aims, :any_time)
+    }
+
     if @trial.volumes == before { return round.blockers }
   }
 }
 
-// Water that others may need is only spent on priming if that pays off within the shift.
-type Water = needed | spare
+// How soon priming has to bring water to the field that it's for.
+type Payoff =
+  | this_shift  // others may need that water, so priming that doesn't pay off is taken back
+  | any_time
 
 type Round { blockers: List<List<Blocker>>, took_back: Bool }
 
-fn Allocation.serve_until_blocked(edit self, aims: [Int], water: Water) -> Round {
+fn Allocation.serve_until_blocked(edit self, aims: [Int], payoff: Payoff) -> Round {
   var blockers = List.filled(aims.size, List<Blocker>())
   var requests = List.filled_by(aims.size, field => Request { field, parts_per_mm: 1 })
   while @neediest(aims, blockers) is some(field) {
-    blockers[field] = @take_turn(edit requests[field], aims, water)
+    blockers[field] = @take_turn(edit requests[field], aims, payoff)
   }
 
   Round { blockers, took_back: requests.any(request => not request.may_prime) }
@@ -129,7 +134,7 @@ fn Allocation.take_turn(
   edit self,
   edit request: Request,
   aims: [Int],
-  water: Water,
+  payoff: Payoff,
 ) -> List<Blocker> {
   volume = @trial.volumes[request.field]
   var blockers = List<Blocker>(), before_priming: (Allocation, Request)? = none
@@ -158,12 +163,12 @@ fn Allocation.take_turn(
   }
 
   (earlier, asked) = take before_priming else return blockers
-  if water is :spare or (blockers.is_empty() and request == asked) { return blockers }
+  if payoff is :any_time or (blockers.is_empty() and request == asked) { return blockers }
 
   // The field gained nothing, or only a smaller portion, which might have reached it anyway. The
   // priming is taken back unless it made the difference.
   var unprimed = earlier, direct = Request { ..asked, may_prime: false }
-  obstacles = unprimed.take_turn(edit direct, aims, water)
+  obstacles = unprimed.take_turn(edit direct, aims, payoff)
   if blockers.is_empty() and not obstacles.is_empty() { return blockers }
   self = unprimed
   request = direct

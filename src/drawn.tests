@@ -227,7 +227,7 @@ fn make_uneven(edit rng: Rng, edit given: Survey) {
     below =
       given.fields.first_where(field => field.name == given.fields[at].overflows_to) else continue
     if below.elevation_m >= given.fields[at].elevation_m
-        or crest_mm(below) > crest_mm(given.fields[at]) {
+        or top_level_mm(below) > top_level_mm(given.fields[at]) {
       given.fields[at].overflows_to = "drain"
     }
   }
@@ -251,4 +251,4 @@ fn set_brim(edit given: Survey, at: Size, brim_mm: Int) {
   }
 }
 
-fn crest_mm(field: survey.Field) -> Int { field.elevation_m.units + field.overflow_mm }
+fn top_level_mm(field: survey.Field) -> Int { field.elevation_m.units + field.overflow_mm }

@@ -3,8 +3,7 @@
 
 pub module
 
-import ./clock { hours_per_day }
-import ./farm { Farm, Gate, Place }
+import ./farm { Farm }
 import ./schedule { Course, Schedule }
 import ./simulation { Forecast }
 
@@ -12,25 +11,12 @@ pub fn forecast(farm: Farm) -> Forecast {
   simulation.forecast(farm, Schedule.of_course(farm, course(farm)))
 }
 
-// The outfalls are fully open, and for the first `days` so is every other gate out of a field.
-internal fn course(farm: Farm, days: Int = 0) -> Course {
+// Each outfall is fully open, except in the shifts that its field's holds touch.
+internal fn course(farm: Farm) -> Course {
   List.filled_by(farm.hours / farm.shift_hours, shift => {
-    from = shift * farm.shift_hours
     farm.gates.map(gate => {
-      is_wanted = gate.only_drains() or from < days * hours_per_day
-      if is_wanted and may_open(farm, gate, from) { gate.capacity } else { 0 }
+      is_outfall = gate.from is :field(_) and gate.only_drains()
+      if is_outfall and not farm.is_held_in_shift(gate.from, shift) { gate.capacity } else { 0 }
     })
   })
-}
-
-// Whether a gate draws from a field, and no hold on that or an outlet touches the shift that begins
-// at `from`.
-fn may_open(farm: Farm, gate: Gate, from: Int) -> Bool {
-  gate.from is :field(_)
-    and not is_touched(farm, gate.from, from)
-    and not gate.outlets.any(outlet => is_touched(farm, outlet.to, from))
-}
-
-fn is_touched(farm: Farm, place: Place, from: Int) -> Bool {
-  place is :field(at) and farm.fields[at].is_held_during(from, from + farm.shift_hours)
 }

@@ -205,17 +205,18 @@ pub fn Farm.top_level_mm(self, place: Place) -> Int {
 // Whether a floor is above any water that could be behind a gate.
 pub fn Farm.is_uphill(self, from: Place, to: Place) -> Bool { @height_mm(to) > @top_level_mm(from) }
 
-// Whether a flood in a place would reach a field.
+// Whether water that overflows in a place would reach a field.
 internal fn Farm.spills_to(self, from: Place, field: Size) -> Bool {
-  @floods(from, at => at == field)
+  @overflow_reaches(from, at => at == field)
 }
 
 // Whether it would reach one that's held at some time from this hour on.
 internal fn Farm.spills_to_hold(self, from: Place, hour: Int) -> Bool {
-  @floods(from, at => @fields[at].is_held_during(hour, @hours))
+  @overflow_reaches(from, at => @fields[at].is_held_during(hour, @hours))
 }
 
-fn Farm.floods(self, from: Place, matters: fn(Size) -> Bool) -> Bool {
+// Follows the spillways down from a place, and looks for a field that `matters`.
+fn Farm.overflow_reaches(self, from: Place, matters: fn(Size) -> Bool) -> Bool {
   var place = from
   while place is :field(at) {
     if matters(at) { return true }
@@ -257,6 +258,12 @@ pub fn Farm.needs_room(self) -> Bool {
   @fields.any(
     field => field.safe_mm < field.brim_mm or field.litres_of_rain_per_day.any(litres => litres > 0)
   )
+}
+
+// Whether a place is a field with a hold in any hour of a shift.
+internal fn Farm.is_held_in_shift(self, place: Place, shift: Int) -> Bool {
+  from = shift * @shift_hours
+  place is :field(at) and @fields[at].is_held_during(from, from + @shift_hours)
 }
 
 pub fn Farm.has_holds_from(self, hour: Int) -> Bool {
@@ -325,16 +332,21 @@ pub fn Farm.new(given: Survey) -> Farm fails Invalid {
   check_daily(given.rain_mm_per_day.size, given.days, "the farm", "rain_mm_per_day")
   fields = given.fields.sorted_by(field => -field.elevation_m.units)
   var sites = Sites { by_name: Map() }
-  sites.add("drain", Site { place: :drain, floor_mm: Int.min_value(), crest_mm: Int.min_value() })
+  sites.add("drain", Site {
+    place: :drain,
+    floor_mm: Int.min_value(),
+    top_level_mm: Int.min_value(),
+  })
+
   for at, source in given.sources {
     level_mm = source.elevation_m.units
-    sites.add(source.name, Site { place: :source(at), floor_mm: level_mm, crest_mm: level_mm })
+    sites.add(source.name, Site { place: :source(at), floor_mm: level_mm, top_level_mm: level_mm })
   }
 
   for at, field in fields {
     floor_mm = field.elevation_m.units
-    crest_mm = floor_mm + field.overflow_mm
-    sites.add(field.name, Site { place: :field(at), floor_mm, crest_mm })
+    top_level_mm = floor_mm + field.overflow_mm
+    sites.add(field.name, Site { place: :field(at), floor_mm, top_level_mm })
   }
 
   for treatment in given.treatments {
@@ -356,7 +368,7 @@ pub fn Farm.new(given: Survey) -> Farm fails Invalid {
 fn invalid(subject: Str, problem: Str) -> Invalid { Invalid { message: "{subject}: {problem}" } }
 
 // What a name in the survey stands for.
-type Site { place: Place, floor_mm: Int, crest_mm: Int }
+type Site { place: Place, floor_mm: Int, top_level_mm: Int }
 type Sites { by_name: Map<Text, Site> }
 
 fn Sites.add(edit self, name: Str, site: Site) {
@@ -399,7 +411,7 @@ fn checked_field(field: survey.Field, whole: Survey, sites: Sites) -> Field {
   below = sites.find(field.overflows_to, subject)
   if below.place is :source(_)
       or below.floor_mm >= here.floor_mm
-      or below.crest_mm > here.crest_mm {
+      or below.top_level_mm > here.top_level_mm {
     fail invalid(
       subject,
       "it must overflow to the drain, or to a lower field with no higher a brim",
@@ -442,7 +454,7 @@ fn checked_gates(gates: [survey.Gate], sites: Sites) -> List<Gate> {
       fail invalid(subject, "only a gate out of a field has a sill")
     }
 
-    if from.floor_mm + gate.sill_mm > from.crest_mm {
+    if from.floor_mm + gate.sill_mm > from.top_level_mm {
       fail invalid(subject, "its sill is above the depth at which its field overflows")
     }
 

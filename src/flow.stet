@@ -93,12 +93,13 @@ spec fn runs_downhill(farm: Farm, move: Move, behind: Int, ahead: Int) -> Bool {
   low = farm.fields.get(to) else return false
   :field(from) = move.from else return gravity.is_at_or_below(low, ahead, height(farm, move.from))
   high = farm.fields.get(from) else return false
-  crest_mm = high.floor_mm + high.brim_mm
+  top_level_mm = high.floor_mm + high.brim_mm
   match move.way {
-    :gate(_) => gravity.is_at_or_below(low, ahead, crest_mm)
+    :gate(_) => gravity.is_at_or_below(low, ahead, top_level_mm)
       and gravity.is_no_higher(low, ahead, high, behind)
     // The upper field is left full, and the lower one can't stand above its own brim.
-    :spillway => behind == high.brim_mm * high.area_m2 and low.floor_mm + low.brim_mm <= crest_mm
+    :spillway =>
+      behind == high.brim_mm * high.area_m2 and low.floor_mm + low.brim_mm <= top_level_mm
   }
 }
 

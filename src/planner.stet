@@ -15,6 +15,7 @@ import ./safe_course
 import ./schedule { Schedule }
 import ./simulation { Forecast }
 
+// Callers of the library find these here, beside the function that returns them.
 pub type Plan = plans.Plan
 pub type Unmet = plans.Unmet
 

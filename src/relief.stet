@@ -123,27 +123,27 @@ fn Search.relieve(edit self, window: Window, is_allowed: fn(Course) -> Bool) -> 
   harmed = @widen(copy @best.course, window, is_allowed)
   if not @could_help(window.gate) { return none }
   farm = @outlook.farm
-  var onward = gates_beyond(farm, window.gate)
-  while not onward.is_empty() {
+  var beyond = gates_beyond(farm, window.gate)
+  while not beyond.is_empty() {
     var course = @best.course
-    for gate in onward {
+    for gate in beyond {
       open_by(edit course, farm, Window { ..window, gate }, farm.gates[gate].capacity)
     }
 
     flooded = @widen(course, window, is_allowed) else break
 
     // Try again without the gates into that field, or failing those, into any that spill to it.
-    var others = onward.filter(
+    var others = beyond.filter(
       gate => not farm.gates[gate].outlets.any(outlet => outlet.to == :field(flooded))
     )
-    if others == onward {
+    if others == beyond {
       others.retain(
         gate => not farm.gates[gate].outlets.any(outlet => farm.spills_to(outlet.to, flooded))
       )
     }
 
-    if others == onward or not window.split(farm, flooded).is_empty() { return flooded }
-    onward = others
+    if others == beyond or not window.split(farm, flooded).is_empty() { return flooded }
+    beyond = others
   }
 
   harmed
@@ -209,10 +209,9 @@ fn Search.opened(self, before: Course, window: Window, rate: Int) -> Judged {
 // touch.
 fn open_by(edit course: Course, farm: Farm, window: Window, rate: Int) {
   gate = farm.gates[window.gate]
-  :field(field) = gate.from else panic("only a field is lowered")
+  if gate.from is not :field(_) { panic("only a field is lowered") }
   for shift in window.from..window.until {
-    from = shift * farm.shift_hours
-    if farm.fields[field].is_held_during(from, from + farm.shift_hours) { continue }
+    if farm.is_held_in_shift(gate.from, shift) { continue }
     edit setting = course[shift][window.gate]
     setting = gate.setting_at((setting + rate).ceil_div(gate.notch))
   }

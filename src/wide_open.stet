@@ -11,13 +11,28 @@ import ./trial { Shift, Trial }
 
 // Of the numbers of days that keep the holds, this takes the fewest that keep the most freeboard.
 pub fn course(farm: Farm) -> Course? {
-  best = try safe_days(farm).min_by(days => lost_freeboard_mm(farm, fallback.course(farm, days)))
-  without_needless_gates(farm, fallback.course(farm, best))
+  best = try safe_days(farm).min_by(days => lost_freeboard_mm(farm, open_for_days(farm, days)))
+  without_needless_gates(farm, open_for_days(farm, best))
+}
+
+// The fallback, except that for the first `days` every other gate out of a field is fully open too.
+// A gate stays shut in the shifts that a hold on its own field or an outlet touches.
+fn open_for_days(farm: Farm, days: Int) -> Course {
+  var opened = fallback.course(farm)
+  for shift in 0..days * hours_per_day / farm.shift_hours {
+    for at, gate in farm.gates {
+      if gate.from is not :field(_) or farm.is_held_in_shift(gate.from, shift) { continue }
+      if gate.outlets.any(outlet => farm.is_held_in_shift(outlet.to, shift)) { continue }
+      opened[shift][at] = gate.capacity
+    }
+  }
+
+  opened
 }
 
 fn safe_days(farm: Farm) -> List<Int> {
   count = farm.hours / hours_per_day
-  (wide, least) = (fallback.course(farm, count), fallback.course(farm))
+  (wide, least) = (open_for_days(farm, count), fallback.course(farm))
   var found = List<Int>(), opened = Water.at_start(farm)
 
   // Different starts often lead to the same water, which needn't be followed to the end again. So

@@ -13,7 +13,7 @@ test "the safe numbers of days are just those whose schedules pass the check" {
   given.treatments.push(sprayed("f1", 24 * 6, 24 * 8))
   farm = built(given)
   expect safe_days(farm) == List.filled_by(8, passed => passed + 1).filter(days => {
-    opened = Schedule.of_course(farm, fallback.course(farm, days))
+    opened = Schedule.of_course(farm, open_for_days(farm, days))
     expect by_name(farm, opened) == model.wide_open_for(given, days)
     simulation.forecast(farm, opened).keeps_holds()
   })
