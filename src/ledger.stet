@@ -52,7 +52,7 @@ pub fn Ledger.new(
   opening: [Size],
   take rain: List<Size>,
   losses: [Size],
-  inflow: [Size],
+  take inflow: List<Size>,
 ) -> Ledger {
   require rain.size == opening.size and losses.size == opening.size
 
